@@ -1,0 +1,28 @@
+// An undirected graph whose nodes are numbered from 0, with no self-loops or repeated edges.
+
+pub type Id = u32
+
+// Row n lists the neighbors of node n, in no particular order.
+pub type Adjacency { pub readonly rows: List<List<Id>> = [], pub readonly edge_count: Size = 0 }
+
+pub fn Adjacency.new(node_count: Size) -> Adjacency {
+  Adjacency { rows: List.filled(node_count, List<Id>()) }
+}
+
+pub fn Adjacency.add_node(edit self) { @rows.push([]) }
+
+// Searches the shorter of the two rows, so that a hub's many neighbors cost nothing.
+pub fn Adjacency.has_edge(self, a: Id, b: Id) -> Bool {
+  if @rows[a].size <= @rows[b].size { @rows[a].has(b) } else { @rows[b].has(a) }
+}
+
+// Returns false if the edge was already there.
+pub fn Adjacency.add_edge(edit self, a: Id, b: Id) -> ignorable Bool {
+  require a < @rows.size, b < @rows.size, a != b
+
+  if @has_edge(a, b) { return false }
+  @rows[a].push(b)
+  @rows[b].push(a)
+  @edge_count += 1
+  true
+}
