@@ -1,0 +1,68 @@
+import peeler { Graph, SelfLoop }
+import ./model { Model, clique, joins, random_edges }
+
+test "a triangle is deeper than its tail" {
+  graph = Graph<Text>.from_edges([("a", "b"), ("b", "c"), ("c", "a"), ("c", "d"), ("d", "e")])
+  expect graph.core_number("a") == 2 and graph.core_number("d") == 1
+  expect graph.core(2) == ["a", "b", "c"]
+  expect graph.max_core_number() == 2
+  expect graph.peeling_order()[..2] == ["e", "d"]
+}
+
+test "a hub is only as deep as its neighbors" {
+  graph = Graph<Int>.from_edges(List.filled_by(50, leaf => (-1, leaf)))
+  expect graph.core_number(-1) == 1
+}
+
+test "any k can be asked for" {
+  graph = Graph<Int>.from_edges(clique(0, 4))
+  expect graph.core(each(Int.min_value(), -1, 0, 3)) == [0, 1, 2, 3]
+  expect graph.core(each(4, Int.max_value())).is_empty()
+}
+
+test "an empty graph has nothing to peel" {
+  graph = Graph<Int>.from_edges([])
+  expect graph.max_core_number() == 0 and graph.core(0).is_empty()
+  expect graph.peeling_order().is_empty()
+}
+
+test "a node that isn't there has no core number and no neighbors" {
+  graph = Graph<Int>.from_edges([(1, 2)])
+  expect graph.core_number(3) is none and graph.neighbors(3).is_empty()
+  expect not graph.has_node(3) and not graph.has_edge(1, 3)
+}
+
+test "a repeated edge counts once, and a self-loop is refused" {
+  graph = Graph<Int>.from_edges([(1, 2), (2, 1), (1, 2)])
+  expect graph.edge_count() == 1 and graph.core_number(1) == 1
+  expect Graph<Int>.from_edges([(1, 2), (3, 3)]) fails SelfLoop {}
+}
+
+test "a fresh run agrees with the model" (seed: u64) {
+  edges = random_edges(seed)
+  expect_same(Graph<Int>.from_edges(edges), Model.of(edges))
+}
+
+pub fn expect_same(graph: Graph<Int>, model: Model) {
+  expect graph.nodes() == model.nodes
+  expect graph.node_count() == model.nodes.size and graph.edge_count() == model.edges.size
+
+  numbers = model.core_numbers()
+  for node in model.nodes {
+    neighbors = model.nodes.filter(other => joins(model.edges, node, other))
+    expect graph.has_node(node) and graph.core_number(node) == numbers[node]
+    expect graph.neighbors(node).sorted() == neighbors.sorted()
+    expect model.nodes.filter(other => graph.has_edge(node, other)) == neighbors
+  }
+
+  deepest = numbers.values().max() else 0
+  expect graph.max_core_number() == deepest
+  for k in 0..=deepest + 1 { expect graph.core(k) == model.core(k) }
+
+  order = graph.peeling_order()
+  expect order.sorted() == model.nodes.sorted()
+  expect order.map(node => numbers[node]).is_sorted()
+  for turn, node in order {
+    expect model.neighbors_among(node, order[turn..]) <= numbers[node]
+  }
+}

@@ -1,0 +1,70 @@
+// A slow and obvious graph, written from the definitions. It calls nothing in the package.
+
+import random
+
+pub data Model { nodes: List<Int> = [], edges: List<(Int, Int)> = [] }
+
+pub fn Model.of(edges: [(Int, Int)]) -> Model {
+  var model = Model {}
+  for (a, b) in edges { model.add_edge(a, b) }
+  model
+}
+
+pub fn joins(edges: [(Int, Int)], a: Int, b: Int) -> Bool { edges.has((a, b)) or edges.has((b, a)) }
+
+pub fn Model.add_edge(edit self, a: Int, b: Int) {
+  @nodes.push_unique(a)
+  @nodes.push_unique(b)
+  if not joins(@edges, a, b) { @edges.push((a, b)) }
+}
+
+pub fn Model.neighbors_among(self, node: Int, group: [Int]) -> Int {
+  @edges.count(((a, b)) => (a == node and group.has(b)) or (b == node and group.has(a)))
+}
+
+// Drops the nodes with fewer than k neighbors until there are no more of those.
+pub fn Model.core(self, k: Int) -> List<Int> {
+  var group = copy @nodes
+  loop {
+    kept = group.filter(node => @neighbors_among(node, group) >= k)
+    if kept.size == group.size { return kept }
+    group = kept
+  }
+}
+
+pub fn Model.core_numbers(self) -> Map<Int, Int> {
+  var numbers = Map<Int, Int>()
+  for k in 0..@nodes.size {
+    members = @core(k)
+    if members.is_empty() { break }
+    for node in members { numbers[node] = k }
+  }
+
+  numbers
+}
+
+// Up to three clusters of different densities, and a few edges that may tie them together. Some
+// edges are repeated.
+pub fn random_edges(seed: u64) -> List<(Int, Int)> {
+  var rng = random.new(seed), edges = List<(Int, Int)>()
+  for cluster in 0..3 {
+    size = 1 + rng.below(7)
+    for _ in 0..rng.below(size * size) {
+      edges.push((7 * cluster + rng.below(size), 7 * cluster + rng.below(size)))
+    }
+  }
+
+  for _ in 0..rng.below(6) { edges.push((rng.below(21), rng.below(21))) }
+  rng.shuffle(edit edges)
+  edges.filter(((a, b)) => a != b)
+}
+
+// Every pair of the nodes from first up to, but not including, end.
+pub fn clique(first: Int, end: Int) -> List<(Int, Int)> {
+  var edges = List<(Int, Int)>()
+  for a in first..end {
+    for b in a + 1..end { edges.push((a, b)) }
+  }
+
+  edges
+}
