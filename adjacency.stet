@@ -26,3 +26,19 @@ pub fn Adjacency.add_edge(edit self, a: Id, b: Id) -> ignorable Bool {
   @edge_count += 1
   true
 }
+
+// Returns false if there was no such edge.
+pub fn Adjacency.remove_edge(edit self, a: Id, b: Id) -> ignorable Bool {
+  require a < @rows.size, b < @rows.size
+
+  if not @has_edge(a, b) { return false }
+  drop_neighbor(edit @rows[a], b)
+  drop_neighbor(edit @rows[b], a)
+  @edge_count -= 1
+  true
+}
+
+fn drop_neighbor(edit row: List<Id>, neighbor: Id) {
+  at = row.find(neighbor) else panic("an edge is in the rows of both its ends")
+  row.swap_remove(at)
+}

@@ -1,36 +1,39 @@
-// A graph together with its nodes' core numbers and a peeling order.
+// A graph together with its nodes' core numbers and a peeling order, which follow its edits.
 
 import ./adjacency { Adjacency, Id }
 import ./peel { Peel }
+import ./ranking { Place, Ranking, is_before }
 
-// A node's place in the peeling order. Places are compared field by field.
-pub data Place { core: Int, round: Int }
-
-fn Place.is_before(self, other: Place) -> Bool {
-  if @core != other.core { @core < other.core } else { @round < other.round }
-}
-
-pub type Cores { pub readonly graph: Adjacency, pub readonly places: List<Place> }
+pub type Cores { pub readonly graph: Adjacency, pub readonly ranking: Ranking }
 
 // Peels the graph from scratch, in linear time.
 pub fn Cores.of(take graph: Adjacency) -> Cores {
-  places = peel_nodes(graph)
-  Cores { graph, places }
+  ranking = Ranking.of(graph, peel_nodes(graph))
+  Cores { graph, ranking }
 }
 
 fn peel_nodes(graph: Adjacency) -> List<Place> {
   var peel = Peel.new(graph.rows.map(row => u32(row.size)))
-  var places = List.filled(graph.rows.size, Place { core: 0, round: 0 })
+  var places = List.filled(graph.rows.size, Place { core: 0, round: 0, node: 0 })
   while peel.next() is some(node) {
-    places[node] = Place { core: peel.level, round: peel.peeled_count }
+    places[node] = Place { core: u32(peel.level), round: peel.peeled_count, node }
     for neighbor in graph.rows[node] { peel.weaken(neighbor) }
   }
 
   places
 }
 
+// Returns the nodes whose core numbers fell.
+pub fn Cores.remove_edge(edit self, a: Id, b: Id) -> List<Id> {
+  if not @graph.remove_edge(a, b) { return [] }
+  @ranking.forget_edge(a, b)
+  @ranking.settle(@graph, a, b)
+}
+
+pub fn Cores.number(self, node: Id) -> Int { @ranking.places[node].core }
+
 pub fn Cores.order(self) -> List<Id> {
-  var order = List.filled_by(@places.size, node => Id(node))
-  order.sort_with((a, b) => @places[a].is_before(@places[b]))
-  order
+  var places = copy @ranking.places
+  places.sort_with(is_before)
+  places.map(place => place.node)
 }

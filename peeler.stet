@@ -44,6 +44,15 @@ fn intern<Node: Key + Copy + Owned>(edit names: Set<Node>, node: Node) -> Id {
   Id(names.size - 1)
 }
 
+// Removes an edge, if it's there, and keeps its two nodes. Returns the nodes whose core numbers
+// fell, each by one, in no particular order.
+pub fn Graph.remove_edge(edit self, a: Node, b: Node) -> ignorable List<Node> {
+  a_id = @id_of(a) else return []
+  b_id = @id_of(b) else return []
+  fallen = @cores.remove_edge(a_id, b_id)
+  @names_of(fallen)
+}
+
 pub fn Graph.node_count(self) -> Size { @names.size }
 
 pub fn Graph.edge_count(self) -> Size { @cores.graph.edge_count }
@@ -64,19 +73,19 @@ pub fn Graph.neighbors(self, node: Node) -> List<Node> {
 }
 
 // Returns the largest k whose k-core has this node, or none if it isn't in the graph.
-pub fn Graph.core_number(self, node: Node) -> Int? { @cores.places[try @id_of(node)].core }
+pub fn Graph.core_number(self, node: Node) -> Int? { @cores.number(try @id_of(node)) }
 
 // Returns the largest core number, which is also called the degeneracy. It's 0 with no edges.
 pub fn Graph.max_core_number(self) -> Int {
   var deepest = 0
-  for place in @cores.places { deepest = max(deepest, place.core) }
+  for place in @cores.ranking.places { deepest = max(deepest, place.core) }
   deepest
 }
 
 // Returns the members of the k-core, in the same order as `nodes`.
 pub fn Graph.core(self, k: Int) -> List<Node> {
   var members = List<Node>()
-  for id, place in @cores.places {
+  for id, place in @cores.ranking.places {
     if place.core >= k { members.push(@names.key_at(id)) }
   }
 

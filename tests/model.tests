@@ -18,6 +18,10 @@ pub fn Model.add_edge(edit self, a: Int, b: Int) {
   if not joins(@edges, a, b) { @edges.push((a, b)) }
 }
 
+pub fn Model.remove_edge(edit self, a: Int, b: Int) {
+  @edges.retain(edge => edge != (a, b) and edge != (b, a))
+}
+
 pub fn Model.neighbors_among(self, node: Int, group: [Int]) -> Int {
   @edges.count(((a, b)) => (a == node and group.has(b)) or (b == node and group.has(a)))
 }
