@@ -23,6 +23,18 @@ fn peel_nodes(graph: Adjacency) -> List<Place> {
   places
 }
 
+pub fn Cores.add_node(edit self) {
+  @graph.add_node()
+  @ranking.add_node()
+}
+
+// Returns the nodes whose core numbers rose.
+pub fn Cores.add_edge(edit self, a: Id, b: Id) -> List<Id> {
+  if not @graph.add_edge(a, b) { return [] }
+  @ranking.note_edge(a, b)
+  @ranking.settle(@graph, a, b)
+}
+
 // Returns the nodes whose core numbers fell.
 pub fn Cores.remove_edge(edit self, a: Id, b: Id) -> List<Id> {
   if not @graph.remove_edge(a, b) { return [] }

@@ -24,6 +24,8 @@ SelfLoop is Shown {
   fn text(self) -> Text { "an edge can't join a node to itself" }
 }
 
+pub fn Graph.new() -> Graph<Node> { Graph { names: Set(), cores: Cores.of(Adjacency.new(0)) } }
+
 // Builds a graph and peels it once. An edge that's repeated, in either direction, counts once.
 pub fn Graph.from_edges(edges: [(Node, Node)]) -> Graph<Node> fails SelfLoop {
   var names = Set<Node>(), graph = Adjacency.new(0)
@@ -42,6 +44,23 @@ fn intern<Node: Key + Copy + Owned>(edit names: Set<Node>, node: Node) -> Id {
   if names.position(node) is some(id) { return Id(id) }
   names.add(node)
   Id(names.size - 1)
+}
+
+// Adds a node with no edges, and returns false if it was already there.
+pub fn Graph.add_node(edit self, node: Node) -> ignorable Bool {
+  is_new = not @names.has(node)
+  _ = @id_or_add(node)
+  is_new
+}
+
+// Adds an edge, unless it's already there, and either of its nodes that's new. Returns the nodes
+// whose core numbers rose, each by one, in no particular order. A new node rises from 0.
+pub fn Graph.add_edge(edit self, a: Node, b: Node) -> ignorable List<Node> fails SelfLoop {
+  if a == b { fail SelfLoop {} }
+  a_id = @id_or_add(a)
+  b_id = @id_or_add(b)
+  risen = @cores.add_edge(a_id, b_id)
+  @names_of(risen)
 }
 
 // Removes an edge, if it's there, and keeps its two nodes. Returns the nodes whose core numbers
@@ -97,5 +116,11 @@ pub fn Graph.core(self, k: Int) -> List<Node> {
 pub fn Graph.peeling_order(self) -> List<Node> { @names_of(@cores.order()) }
 
 fn Graph.id_of(self, node: Node) -> Id? { Id(try @names.position(node)) }
+
+fn Graph.id_or_add(edit self, node: Node) -> Id {
+  id = intern(edit @names, node)
+  if id == @cores.graph.rows.size { @cores.add_node() }
+  id
+}
 
 fn Graph.names_of(self, ids: [Id]) -> List<Node> { ids.map(id => copy @names.key_at(id)) }

@@ -10,26 +10,34 @@
 import ./adjacency { Adjacency, Id }
 
 // A node's place in the order. Places are compared field by field, so a node can be moved without
-// renumbering any other.
-pub data Place { core: u32, round: Int, node: Id }
+// renumbering any other: a new round puts it at either end of a shell, which is the nodes with one
+// core number, and a new step puts it just after another node.
+pub data Place { core: u32, round: Int, step: Int = 0, node: Id }
 
 pub fn is_before(a: Place, b: Place) -> Bool {
   if a.core != b.core { return a.core < b.core }
   if a.round != b.round { return a.round < b.round }
+  if a.step != b.step { return a.step < b.step }
   a.node < b.node
 }
 
 // How many of a node's neighbors come after it, and how many are at least as deep as it is.
 pub data Tally { later: u32, support: u32 }
 
-// No place has a round beyond the clock.
-pub type Ranking { pub readonly places: List<Place>, tallies: List<Tally>, clock: Int }
+pub type Ranking {
+  pub readonly places: List<Place>,
+  tallies: List<Tally>,
+  // Whether a node is waiting for its turn in `settle`. Between edits, none is.
+  is_queued: List<Bool>,
+  // Every place has a round between -clock and clock.
+  clock: Int,
+}
 
 // Takes the places from a fresh run, whose rounds are no higher than the number of nodes.
 pub fn Ranking.of(graph: Adjacency, take places: List<Place>) -> Ranking {
   tallies = List.filled_by(places.size, node => tally_of(graph.rows[node], places, places[node]))
-  clock = places.size
-  Ranking { places, tallies, clock }
+  node_count = places.size
+  Ranking { places, tallies, is_queued: List.filled(node_count, false), clock: node_count }
 }
 
 fn tally_of(row: [Id], places: [Place], place: Place) -> Tally {
@@ -48,6 +56,17 @@ fn Tally.remove(edit self, own: Place, neighbor: Place) {
   @support -= u32(neighbor.core >= own.core)
 }
 
+pub fn Ranking.add_node(edit self) {
+  @places.push(Place { core: 0, round: @tick(), node: Id(@places.size) })
+  @tallies.push(Tally { later: 0, support: 0 })
+  @is_queued.push(false)
+}
+
+pub fn Ranking.note_edge(edit self, a: Id, b: Id) {
+  @tallies[a].add(@places[a], @places[b])
+  @tallies[b].add(@places[b], @places[a])
+}
+
 pub fn Ranking.forget_edge(edit self, a: Id, b: Id) {
   @tallies[a].remove(@places[a], @places[b])
   @tallies[b].remove(@places[b], @places[a])
@@ -59,23 +78,64 @@ fn Ranking.is_settled(self, node: Id) -> Bool {
 
 // Mends the order after the edge between a and b was edited, and returns the nodes whose core
 // numbers changed.
+//
+// This replays the peeling, but only visits the nodes that the edit has touched. A node that has
+// too many neighbors left at its turn is lifted into the shell above, on trial. It's put back as
+// soon as enough of them have been peeled, and if that never happens it stays.
 pub fn Ranking.settle(edit self, graph: Adjacency, a: Id, b: Id) -> List<Id> {
   var queue = Heap<Place>(), dropped = List<Id>()
-  if not @is_settled(a) { queue.push(@places[a], is_before) }
-  if not @is_settled(b) { queue.push(@places[b], is_before) }
+  var trial = Trial { round: -@tick(), neighbors_left: Map() }
+  if not @is_settled(a) { @enqueue(a, edit queue) }
+  if not @is_settled(b) { @enqueue(b, edit queue) }
 
   while queue.pop(is_before) is some(now) {
     node = now.node
     if @places[node] != now { continue }  // The node has moved since it was queued.
 
-    if @tallies[node].support < now.core {
+    @is_queued[node] = false
+    tally = @tallies[node]
+    if tally.later > now.core {
+      // It goes ahead of the shell above, and behind the nodes that were lifted before it.
+      trial.neighbors_left[node] = tally.later
+      above = Place { core: now.core + 1, round: trial.round, step: @tick(), node }
+      @move(graph, above, edit queue)
+    } else if tally.support < now.core {
       // It becomes the last of the shell below.
-      @move(graph, Place { core: now.core - 1, round: @tick(), node }, edit queue)
       dropped.push(node)
+      @move(graph, Place { core: now.core - 1, round: @tick(), node }, edit queue)
+    } else {
+      for lifted in trial.peel(graph.rows[node], @places, now.core) {
+        @move(graph, Place { ..now, step: now.step + 1, node: lifted }, edit queue)
+      }
     }
   }
 
-  dropped
+  dropped + trial.neighbors_left.keys()
+}
+
+// The nodes that one edit has lifted, which share a round, and how many of each one's neighbors
+// haven't been peeled yet.
+//
+// Without these counts the answers would be the same, since a node that was lifted in vain is
+// dropped in the end. But it would unsettle the nodes after it, and they the next, across most of a
+// shell.
+type Trial { round: Int, neighbors_left: Map<Id, Int> }
+
+// Notes that a node with these neighbors is peeled at level k, and returns the lifted nodes that
+// can follow it.
+fn Trial.peel(edit self, neighbors: [Id], places: [Place], k: Int) -> List<Id> {
+  var freed = List<Id>()
+  if @neighbors_left.is_empty() { return freed }
+  for neighbor in neighbors {
+    if places[neighbor].round != @round or places[neighbor].core <= k { continue }
+    @neighbors_left[neighbor] -= 1
+    if @neighbors_left[neighbor] <= k {
+      @neighbors_left.swap_remove(neighbor)
+      freed.push(neighbor)
+    }
+  }
+
+  freed
 }
 
 fn Ranking.tick(edit self) -> Int {
@@ -83,7 +143,8 @@ fn Ranking.tick(edit self) -> Int {
   @clock
 }
 
-// Gives a node a new place, keeps the tallies true, and queues the nodes that may now be unsettled.
+// Gives a node a new place, and keeps the tallies true. It queues the node, the neighbors that are
+// unsettled, and those that it has overtaken, whose turns decide its trial.
 fn Ranking.move(edit self, graph: Adjacency, to: Place, edit queue: Heap<Place>) {
   from = @places[to.node]
   var tally = Tally { later: 0, support: 0 }
@@ -92,10 +153,18 @@ fn Ranking.move(edit self, graph: Adjacency, to: Place, edit queue: Heap<Place>)
     tally.add(to, other)
     @tallies[neighbor].remove(other, from)
     @tallies[neighbor].add(other, to)
-    if not @is_settled(neighbor) { queue.push(other, is_before) }
+    is_overtaken = is_before(from, other) and is_before(other, to)
+    if is_overtaken or not @is_settled(neighbor) { @enqueue(neighbor, edit queue) }
   }
 
   @places[to.node] = to
   @tallies[to.node] = tally
+  @is_queued[to.node] = true
   queue.push(to, is_before)
+}
+
+fn Ranking.enqueue(edit self, node: Id, edit queue: Heap<Place>) {
+  if @is_queued[node] { return }
+  @is_queued[node] = true
+  queue.push(@places[node], is_before)
 }

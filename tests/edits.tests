@@ -1,4 +1,5 @@
-import peeler { Graph }
+import peeler { Graph, SelfLoop }
+import random
 import ./cores { expect_same }
 import ./model { Model, clique, random_edges }
 
@@ -26,6 +27,75 @@ test "a graph agrees with the model as it's taken apart" (seed: u64) {
   var graph = Graph<Int>.from_edges(edges), model = Model.of(edges)
   for (a, b) in edges { remove_from_both(edit graph, edit model, a, b) }
   expect graph.edge_count() == 0
+}
+
+test "closing a ring raises all of it, and not its tail" {
+  var graph = Graph<Int>.from_edges([(1, 2), (2, 3), (3, 4), (4, 5)])
+  expect graph.add_edge(4, 1).sorted() == [1, 2, 3, 4]
+  expect graph.core_number(5) == 1
+}
+
+test "a node can be added alone, or by its first edge" {
+  var graph = Graph<Text>.new()
+  expect graph.add_node("a")
+  expect not graph.add_node("a") and graph.core_number("a") == 0
+  expect graph.add_edge("a", "b").sorted() == ["a", "b"]
+  expect graph.add_edge("b", "a").is_empty() and graph.edge_count() == 1
+}
+
+test "a self-loop is refused, and doesn't add its node" {
+  var graph = Graph<Int>.new()
+  expect graph.add_edge(7, 7) fails SelfLoop {}
+  expect graph.node_count() == 0
+}
+
+test "a graph agrees with the model as it's built up" (seed: u64) {
+  var graph = Graph<Int>.new(), model = Model {}
+  for (a, b) in random_edges(seed) { add_to_both(edit graph, edit model, a, b) }
+}
+
+test "a graph agrees with the model as edges come and go" (seed: u64) {
+  var rng = random.new(seed), graph = Graph<Int>.new(), model = Model {}
+  size = 3 + rng.below(8)
+  for _ in 0..60 {
+    a = rng.below(size)
+    b = (a + 1 + rng.below(size - 1)) % size
+    if rng.below(3) == 0 {
+      remove_from_both(edit graph, edit model, a, b)
+    } else {
+      add_to_both(edit graph, edit model, a, b)
+    }
+  }
+}
+
+// This is too large for the model, and long enough for many nodes to share a place's round.
+test "after many edits, the core numbers are those of a fresh run" (seed: u64) {
+  var rng = random.new(seed), graph = Graph<Int>.new(), edges = List<(Int, Int)>()
+  size = 20 + rng.below(100)
+  wanted = size * (1 + rng.below(5))
+  for edit_number in 1..=1500 {
+    a = rng.below(size)
+    b = rng.below(size)
+    if edges.size >= wanted {
+      (first, second) = edges.swap_remove(rng.below(edges.size))
+      graph.remove_edge(first, second)
+    } else if a != b and not graph.has_edge(a, b) {
+      graph.add_edge(a, b)
+      edges.push((a, b))
+    }
+
+    if edit_number % 50 == 0 {
+      fresh = Graph<Int>.from_edges(edges)
+      expect graph.nodes().all(node => graph.core_number(node) == (fresh.core_number(node) else 0))
+    }
+  }
+}
+
+fn add_to_both(edit graph: Graph<Int>, edit model: Model, a: Int, b: Int) {
+  before = model.core_numbers()
+  model.add_edge(a, b)
+  expect graph.add_edge(a, b).sorted() == changed_by(1, before, model.core_numbers())
+  expect_same(graph, model)
 }
 
 fn remove_from_both(edit graph: Graph<Int>, edit model: Model, a: Int, b: Int) {
