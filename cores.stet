@@ -1,6 +1,7 @@
 // A graph together with its nodes' core numbers and a peeling order, which follow its edits.
 
 import ./adjacency { Adjacency, Id }
+import ./nesting { Tree, tree_of }
 import ./peel { Peel }
 import ./ranking { Place, Ranking, is_before }
 
@@ -48,4 +49,13 @@ pub fn Cores.order(self) -> List<Id> {
   var places = copy @ranking.places
   places.sort_with(is_before)
   places.map(place => place.node)
+}
+
+pub fn Cores.tree<Member: Owned>(self, member_of: fn(Id) -> Member) -> Tree<Member> {
+  numbers = @ranking.places.map(place => place.core)
+  tree_of(numbers, (node, edit sets) => {
+    for neighbor in @graph.rows[node] {
+      if numbers[neighbor] >= numbers[node] { _ = sets.union(node, neighbor) }
+    }
+  }, member_of)
 }

@@ -7,6 +7,10 @@ pub module
 
 import ./adjacency { Adjacency, Id }
 import ./cores { Cores }
+import ./nesting
+
+pub type Tree<Member: Owned> = nesting.Tree<Member>
+pub type Group = nesting.Group
 
 // An undirected graph that knows its core numbers. A node can be any value that could be a Map's
 // key, such as an Int or a Text.
@@ -114,6 +118,9 @@ pub fn Graph.core(self, k: Int) -> List<Node> {
 // Returns the nodes from the fringe to the heart. Core numbers never fall along the way, and no
 // node has more neighbors after it than its core number.
 pub fn Graph.peeling_order(self) -> List<Node> { @names_of(@cores.order()) }
+
+// Returns the connected pieces of every k-core, each inside the shallower piece that holds it.
+pub fn Graph.core_tree(self) -> Tree<Node> { @cores.tree(id => copy @names.key_at(id)) }
 
 fn Graph.id_of(self, node: Node) -> Id? { Id(try @names.position(node)) }
 

@@ -47,6 +47,22 @@ pub fn Model.core_numbers(self) -> Map<Int, Int> {
   numbers
 }
 
+// Splits items into the sets that chains of touching items connect, each of them sorted.
+pub fn pieces_of<T: Ordered + Copy + Owned>(items: [T], touch: fn(T, T) -> Bool) -> List<List<T>> {
+  var pieces = List<List<T>>()
+  for item in items {
+    var merged: List<T> = [item], apart = List<List<T>>()
+    for piece in pieces {
+      if piece.any(other => touch(item, other)) { merged.extend(piece) } else { apart.push(piece) }
+    }
+
+    apart.push(merged.sorted())
+    pieces = apart
+  }
+
+  pieces
+}
+
 // Up to three clusters of different densities, and a few edges that may tie them together. Some
 // edges are repeated.
 pub fn random_edges(seed: u64) -> List<(Int, Int)> {
