@@ -1,0 +1,110 @@
+// Numbers a graph's edges, and finds the triangles that they form.
+
+import ./adjacency { Adjacency, Id }
+
+pub type EdgeId = u32
+
+// One direction of an edge.
+pub data Link { neighbor: Id, edge: EdgeId }
+
+pub type Edges {
+  // Each edge's two nodes, the lower id first. The list is sorted.
+  pub readonly ends: List<(Id, Id)>,
+  // Node n's links are from starts[n] to starts[n + 1], sorted by neighbor.
+  starts: List<Size>,
+  links: List<Link>,
+}
+
+pub fn Edges.of(graph: Adjacency) -> Edges {
+  var starts: List<Size> = [0]
+  for node, row in graph.rows { starts.push(starts[node] + row.size) }
+
+  // A node gets its links to lower nodes first, on their turns, so each row comes out sorted.
+  var links = List.filled(2 * graph.edge_count, Link { neighbor: 0, edge: 0 })
+  var ends = List<(Id, Id)>(), next_free = copy starts
+  for low, row in graph.rows {
+    for high in row.filter(neighbor => neighbor > low).sorted() {
+      edge = EdgeId(ends.size)
+      ends.push((Id(low), high))
+      links[next_free[low]] = Link { neighbor: high, edge }
+      links[next_free[high]] = Link { neighbor: Id(low), edge }
+      next_free[low] += 1
+      next_free[high] += 1
+    }
+  }
+
+  Edges { ends, starts, links }
+}
+
+pub fn Edges.node_count(self) -> Size { @starts.size - 1 }
+
+pub fn Edges.links_of(self, node: Id) -> [Link] { @links[@starts[node]..@starts[Int(node) + 1]] }
+
+pub fn Edges.find(self, a: Id, b: Id) -> EdgeId? {
+  row = @links_of(a)
+  link = try row.get(seek(row, 0, b))
+  if link.neighbor == b { link.edge } else { none }
+}
+
+// Returns the position of the first link, at `from` or later, whose neighbor is at least `wanted`.
+// Its stride doubles, so it's quick whether that link is the next one or far along a hub's row.
+inline fn seek(row: [Link], from: Int, wanted: Id) -> Int {
+  var low = from, high = from, stride = 1
+  while high < row.size and row[high].neighbor < wanted {
+    low = high + 1
+    high += stride
+    stride *= 2
+  }
+
+  if low == high { return low }
+  low + row[low..min(high, row.size)].partition_point(link => link.neighbor < wanted)
+}
+
+// Replaces `found` with the other two sides of each of this edge's triangles, leaving out those
+// that have lost a side.
+pub fn Edges.find_triangles(self, edge: EdgeId, is_gone: [Bool], edit found: List<EdgeId>) {
+  (a, b) = @ends[edge]
+  is_a_shorter = @links_of(a).size <= @links_of(b).size
+  shorter = @links_of(if is_a_shorter { a } else { b })
+  longer = @links_of(if is_a_shorter { b } else { a })
+
+  found.clear()
+  var at = 0
+  for link in shorter {
+    if is_gone[link.edge] { continue }
+    at = seek(longer, at, link.neighbor)
+    other = longer.get(at) else break
+    if other.neighbor == link.neighbor and not is_gone[other.edge] {
+      found.push(link.edge)
+      found.push(other.edge)
+    }
+  }
+}
+
+// Returns the number of triangles that each edge is in.
+pub fn Edges.count_triangles(self) -> List<u32> {
+  // Each edge is only followed toward its busier node. That finds each triangle once, and leaves no
+  // node with more than about the square root of the edges to follow.
+  upward = List.filled_by(@node_count(), node => {
+    own = (@links_of(Id(node)).size, Id(node))
+    @links_of(Id(node)).filter(link => own < (@links_of(link.neighbor).size, link.neighbor))
+  })
+
+  var counts = List.filled(@ends.size, u32(0))
+  var edge_to = List<EdgeId?>.filled(upward.size, none)
+  for row in upward {
+    for link in row { edge_to[link.neighbor] = link.edge }
+    for first in row {
+      for second in upward[first.neighbor] {
+        third = edge_to[second.neighbor] else continue
+        counts[first.edge] += 1
+        counts[second.edge] += 1
+        counts[third] += 1
+      }
+    }
+
+    for link in row { edge_to[link.neighbor] = none }
+  }
+
+  counts
+}
