@@ -7,10 +7,13 @@ pub module
 
 import ./adjacency { Adjacency, Id }
 import ./cores { Cores }
+import ./edges { Edges }
 import ./nesting
+import ./trusses
 
 pub type Tree<Member: Owned> = nesting.Tree<Member>
 pub type Group = nesting.Group
+pub type Trusses<Node: Key + Copy + Owned> = trusses.Trusses<Node>
 
 // An undirected graph that knows its core numbers. A node can be any value that could be a Map's
 // key, such as an Int or a Text.
@@ -83,6 +86,11 @@ pub fn Graph.edge_count(self) -> Size { @cores.graph.edge_count }
 // Returns the nodes in the order in which they were first mentioned.
 pub fn Graph.nodes(self) -> List<Node> { @names.keys() }
 
+// Returns each edge once. Its nodes, and the edges themselves, are in the order of `nodes`.
+pub fn Graph.edges(self) -> List<(Node, Node)> {
+  Edges.of(@cores.graph).ends.map(((a, b)) => (copy @names.key_at(a), copy @names.key_at(b)))
+}
+
 pub fn Graph.has_node(self, node: Node) -> Bool { @names.has(node) }
 
 pub fn Graph.has_edge(self, a: Node, b: Node) -> Bool {
@@ -121,6 +129,10 @@ pub fn Graph.peeling_order(self) -> List<Node> { @names_of(@cores.order()) }
 
 // Returns the connected pieces of every k-core, each inside the shallower piece that holds it.
 pub fn Graph.core_tree(self) -> Tree<Node> { @cores.tree(id => copy @names.key_at(id)) }
+
+// Peels the edges by their triangles. This looks at the whole graph, so keep the result if you have
+// several questions for it.
+pub fn Graph.trusses(self) -> Trusses<Node> { trusses.Trusses<Node>.of(@names, @cores.graph) }
 
 fn Graph.id_of(self, node: Node) -> Id? { Id(try @names.position(node)) }
 

@@ -44,7 +44,7 @@ test "a fresh run agrees with the model" (seed: u64) {
 }
 
 pub fn expect_same(graph: Graph<Int>, model: Model) {
-  expect graph.nodes() == model.nodes
+  expect graph.nodes() == model.nodes and graph.edges() == model.ordered_edges()
   expect graph.node_count() == model.nodes.size and graph.edge_count() == model.edges.size
 
   numbers = model.core_numbers()

@@ -47,6 +47,32 @@ pub fn Model.core_numbers(self) -> Map<Int, Int> {
   numbers
 }
 
+// Writes each edge with its earlier node first, and sorts them by the order of the nodes.
+pub fn Model.ordered_edges(self) -> List<(Int, Int)> {
+  var ordered = List<(Int, Int)>()
+  for at, a in @nodes {
+    for b in @nodes[at..] {
+      if joins(@edges, a, b) { ordered.push((a, b)) }
+    }
+  }
+
+  ordered
+}
+
+pub fn Model.triangles_among(self, edge: (Int, Int), group: [(Int, Int)]) -> Int {
+  @nodes.count(node => joins(group, edge.0, node) and joins(group, edge.1, node))
+}
+
+// Drops the edges in fewer than k - 2 triangles until there are no more of those.
+pub fn Model.truss(self, k: Int) -> List<(Int, Int)> {
+  var group = @ordered_edges()
+  loop {
+    kept = group.filter(edge => @triangles_among(edge, group) >= k - 2)
+    if kept.size == group.size { return kept }
+    group = kept
+  }
+}
+
 // Splits items into the sets that chains of touching items connect, each of them sorted.
 pub fn pieces_of<T: Ordered + Copy + Owned>(items: [T], touch: fn(T, T) -> Bool) -> List<List<T>> {
   var pieces = List<List<T>>()

@@ -1,0 +1,84 @@
+// Ranks edges by the triangles that support them.
+
+import ./adjacency { Adjacency, Id }
+import ./edges { EdgeId, Edges }
+import ./nesting { Tree, tree_of }
+import ./peel { Peel }
+
+// The trusses of a graph as it was when they were worked out. Later edits don't change them.
+//
+// The k-truss is the largest set of edges in which each is in at least k - 2 triangles, so a clique
+// of k nodes is a k-truss. An edge is given as its two nodes, the one that was added earlier first.
+pub type Trusses<Node: Key + Copy + Owned> {
+  names: Set<Node>,
+  edges: Edges,
+  numbers: List<u32>,
+  order: List<EdgeId>,
+}
+
+// A node's position in `names` is its id in the graph.
+internal fn Trusses.of(take names: Set<Node>, graph: Adjacency) -> Trusses<Node> {
+  edges = Edges.of(graph)
+  peel = peel_edges(edges)
+  Trusses { names, edges, numbers: peel.strengths.map(level => level + 2), order: peel.order }
+}
+
+fn peel_edges(edges: Edges) -> Peel {
+  var peel = Peel.new(edges.count_triangles()), sides = List<EdgeId>()
+  while peel.next() is some(edge) {
+    // At level 0 it has no triangles. If every edge is due to go, there's none left to weaken.
+    if peel.level == 0 or peel.order.size == edges.ends.size { continue }
+    edges.find_triangles(edge, peel.is_peeled, edit sides)
+    for side in sides { peel.weaken(side) }
+  }
+
+  peel
+}
+
+// Returns the largest k whose k-truss has this edge, which is at least 2, or none if there's no
+// such edge.
+pub fn Trusses.truss_number(self, a: Node, b: Node) -> Int? {
+  @numbers[try @edges.find(Id(try @names.position(a)), Id(try @names.position(b)))]
+}
+
+// Returns the largest truss number, or none if there are no edges.
+pub fn Trusses.max_truss_number(self) -> Int? { @numbers[try @order.last()] }
+
+// Returns the edges of the k-truss, in the same order as the graph's `edges`.
+pub fn Trusses.truss(self, k: Int) -> List<(Node, Node)> {
+  var members = List<(Node, Node)>()
+  for edge, number in @numbers {
+    if number >= k { members.push(@named(EdgeId(edge))) }
+  }
+
+  members
+}
+
+// Returns the edges from the fringe to the heart. Truss numbers never fall along the way, and an
+// edge whose number is k forms at most k - 2 triangles with the edges after it.
+pub fn Trusses.peeling_order(self) -> List<(Node, Node)> { @order.map(edge => @named(edge)) }
+
+// Returns the connected pieces of every k-truss, each inside the shallower piece that holds it.
+// Edges are connected if they share a node.
+pub fn Trusses.tree(self) -> Tree<(Node, Node)> {
+  // At any depth, the edges that are left at a node are all connected through its deepest one.
+  deepest = List.filled_by(@edges.node_count(), node => {
+    @edges.links_of(Id(node)).max_by(link => @numbers[link.edge])?.edge
+  })
+
+  tree_of(
+    @numbers,
+    (edge, edit sets) => {
+      (a, b) = @edges.ends[edge]
+      for node in [a, b] {
+        _ = sets.union(edge, deepest[node] else panic("this node has an edge"))
+      }
+    },
+    edge => @named(edge),
+  )
+}
+
+fn Trusses.named(self, edge: EdgeId) -> (Node, Node) {
+  (a, b) = @edges.ends[edge]
+  (@names.key_at(a), @names.key_at(b))
+}
