@@ -1,0 +1,115 @@
+// Runs every part of the package on large graphs of several shapes, times it, and checks what can
+// be checked without a slow model. Its argument, if it has one, is the number of nodes.
+
+import peeler { Graph }
+import random
+
+type Shape = uniform | scale_free | grid | path | star | clique
+
+type Edges = List<(Int, Int)>
+
+fn edges_of(shape: Shape, size: Int, edit rng: random.Rng) -> Edges {
+  var edges = Edges()
+  side = size.isqrt()
+  match shape {
+    :uniform => for _ in 0..8 * size { edges.push((rng.below(size), rng.below(size))) }
+    // Each node links to eight earlier ones, and prefers those that already have many links.
+    :scale_free => {
+      edges.push((0, 1))
+      for node in 2..size {
+        for _ in 0..8 {
+          (a, b) = edges[rng.below(edges.size)]
+          edges.push((node, if rng.below(2) == 0 { a } else { b }))
+        }
+      }
+    }
+    :grid => for node in 0..side * side {
+      if node % side > 0 { edges.push((node - 1, node)) }
+      if node >= side { edges.push((node - side, node)) }
+    }
+    :path => for node in 1..size { edges.push((node - 1, node)) }
+    :star => for node in 1..size { edges.push((0, node)) }
+    :clique => for a in 0..side {
+      for b in 0..a { edges.push((a, b)) }
+    }
+  }
+
+  edges.retain(((a, b)) => a != b)
+  rng.shuffle(edit edges)
+  edges
+}
+
+data Wrong { what: Text }
+
+fn check(is_right: Bool, what: Str) {
+  if not is_right { fail Wrong { what } }
+}
+
+fn timed<T: Owned, E>(label: Str, work: fn() -> T fails E) -> T fails E {
+  start = Clock.monotonic()
+  answer = work()
+  Console.print("  {label.pad_end(24)}{(Clock.monotonic() - start).ms()} ms")
+  answer
+}
+
+fn try_edits(edit graph: Graph<Int>, edges: Edges, sample_size: Int) {
+  sample = edges.first_items(sample_size)
+  before = graph.nodes().map(node => graph.core_number(node))
+
+  timed("{sample.size} removals", () => {
+    for (a, b) in sample { graph.remove_edge(a, b) }
+  })
+
+  fresh = Graph<Int>.from_edges(graph.edges())
+  for node in graph.nodes() {
+    check(graph.core_number(node) == (fresh.core_number(node) else 0), "cores after removals")
+  }
+
+  timed("{sample.size} additions", () => {
+    for (a, b) in sample { graph.add_edge(a, b) }
+  })
+
+  check(graph.nodes().map(node => graph.core_number(node)) == before, "cores after additions")
+}
+
+fn try_cores(graph: Graph<Int>) {
+  order = timed("peeling order", () => graph.peeling_order())
+  check(order.size == graph.node_count(), "the length of the peeling order")
+
+  tree = timed("core tree", () => graph.core_tree())
+  check(tree.roots.sum(root => tree.members(root).size) == graph.node_count(), "the core roots")
+  for at, group in tree.groups {
+    check(tree.shell(at).all(node => graph.core_number(node) == group.k), "a core's shell")
+  }
+}
+
+fn try_trusses(graph: Graph<Int>) {
+  trusses = timed("trusses", () => graph.trusses())
+  tree = timed("truss tree", () => trusses.tree())
+  check(tree.roots.sum(root => tree.members(root).size) == graph.edge_count(), "the truss roots")
+  for at, group in tree.groups {
+    for (a, b) in tree.shell(at) {
+      check(trusses.truss_number(a, b) == group.k, "a truss's shell")
+      check(graph.core_number(a) is some(core) and core >= group.k - 1, "a truss outside its core")
+    }
+  }
+}
+
+fn main() {
+  size = match Env.args() {
+    [] => 20_000
+    [count] => count.to_int() else fail Wrong { what: "the number of nodes" }
+    else => fail Wrong { what: "the number of arguments" }
+  }
+
+  for shape in Shape.all {
+    var rng = random.new(1)
+    var edges = edges_of(shape, size, edit rng)
+    Console.print("{shape.name}, {edges.size} edges")
+    var graph = timed("fresh run", () => Graph<Int>.from_edges(edges))
+    rng.shuffle(edit edges)
+    try_edits(edit graph, edges, size / 100)
+    try_cores(graph)
+    try_trusses(graph)
+  }
+}
