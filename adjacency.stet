@@ -9,6 +9,20 @@ pub fn Adjacency.new(node_count: Size) -> Adjacency {
   Adjacency { rows: List.filled(node_count, List<Id>()) }
 }
 
+pub fn Adjacency.of(node_count: Size, edges: [(Id, Id)]) -> Adjacency {
+  // Each row is allocated once, at its full size.
+  var degrees = List.filled(node_count, 0)
+  for (a, b) in edges {
+    degrees[a] += 1
+    degrees[b] += 1
+  }
+
+  var graph = Adjacency.new(node_count)
+  for node, degree in degrees { graph.rows[node].reserve(degree) }
+  for (a, b) in edges { graph.add_edge(a, b) }
+  graph
+}
+
 pub fn Adjacency.add_node(edit self) { @rows.push([]) }
 
 // Searches the shorter of the two rows, so that a hub's many neighbors cost nothing.

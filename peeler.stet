@@ -35,16 +35,11 @@ pub fn Graph.new() -> Graph<Node> { Graph { names: Set(), cores: Cores.of(Adjace
 
 // Builds a graph and peels it once. An edge that's repeated, in either direction, counts once.
 pub fn Graph.from_edges(edges: [(Node, Node)]) -> Graph<Node> fails SelfLoop {
-  var names = Set<Node>(), graph = Adjacency.new(0)
-  for (a, b) in edges {
-    if a == b { fail SelfLoop {} }
-    a_id = intern(edit names, a)
-    b_id = intern(edit names, b)
-    while graph.rows.size < names.size { graph.add_node() }
-    graph.add_edge(a_id, b_id)
-  }
-
-  Graph { names, cores: Cores.of(graph) }
+  if edges.any(((a, b)) => a == b) { fail SelfLoop {} }
+  var names = Set<Node>(), pairs = List<(Id, Id)>()
+  for (a, b) in edges { pairs.push((intern(edit names, a), intern(edit names, b))) }
+  cores = Cores.of(Adjacency.of(names.size, pairs))
+  Graph { names, cores }
 }
 
 fn intern<Node: Key + Copy + Owned>(edit names: Set<Node>, node: Node) -> Id {
