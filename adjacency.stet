@@ -4,12 +4,36 @@ pub type Id = u32
 
 // Row n lists the neighbors of node n, in no particular order.
 pub type Adjacency { pub readonly rows: List<List<Id>> = [], pub readonly edge_count: Size = 0 }
+  claim is_undirected(@rows)
+
+pub spec fn has_no_repeats(ids: [Id]) -> Bool {
+  every j in 0..ids.size {
+    every i in 0..j { ids[i] != ids[j] }
+  }
+}
+
+pub spec fn is_undirected(rows: [List<Id>]) -> Bool {
+  every a, row in rows {
+    has_no_repeats(row) and every b in row {
+      b < rows.size and b != a and any c in rows[b] { c == a }
+    }
+  }
+}
+
+pub spec fn Adjacency.joins(self, a: Id, b: Id) -> Bool { a < @rows.size and @rows[a].has(b) }
 
 pub fn Adjacency.new(node_count: Size) -> Adjacency {
+  claim result.rows.size == node_count and every row in result.rows { row.is_empty() }
+
   Adjacency { rows: List.filled(node_count, List<Id>()) }
 }
 
 pub fn Adjacency.of(node_count: Size, edges: [(Id, Id)]) -> Adjacency {
+  claim result.rows.size == node_count
+  claim every a: Id, b: Id {
+    result.joins(a, b) == (edges.has((a, b)) or edges.has((b, a)))
+  }
+
   // Each row is allocated once, at its full size.
   var degrees = List.filled(node_count, 0)
   for (a, b) in edges {
@@ -18,21 +42,51 @@ pub fn Adjacency.of(node_count: Size, edges: [(Id, Id)]) -> Adjacency {
   }
 
   var graph = Adjacency.new(node_count)
-  for node, degree in degrees { graph.rows[node].reserve(degree) }
-  for (a, b) in edges { graph.add_edge(a, b) }
+  for node, degree in degrees {
+    invariant graph.rows.size == node_count and every row in graph.rows { row.is_empty() }
+
+    graph.rows[node].reserve(degree)
+  }
+
+  for at, (a, b) in edges {
+    invariant graph.rows.size == node_count and is_undirected(graph.rows)
+    invariant every x: Id, y: Id {
+      graph.joins(x, y) == (edges[..at].has((x, y)) or edges[..at].has((y, x)))
+    }
+
+    graph.add_edge(a, b)
+  }
+
   graph
 }
 
-pub fn Adjacency.add_node(edit self) { @rows.push([]) }
+pub fn Adjacency.add_node(edit self) {
+  claim @rows == old @rows + [[]]
+
+  @rows.push([])
+}
 
 // Searches the shorter of the two rows, so that a hub's many neighbors cost nothing.
 pub fn Adjacency.has_edge(self, a: Id, b: Id) -> Bool {
+  claim result == @joins(a, b) and result == @joins(b, a)
+
   if @rows[a].size <= @rows[b].size { @rows[a].has(b) } else { @rows[b].has(a) }
 }
 
 // Returns false if the edge was already there.
 pub fn Adjacency.add_edge(edit self, a: Id, b: Id) -> ignorable Bool {
   require a < @rows.size, b < @rows.size, a != b
+  claim result == not (old self).joins(a, b)
+  claim @rows
+    == if result {
+      (old @rows).with_item_at(a, (old @rows)[a] + [b]).with_item_at(b, (old @rows)[b] + [a])
+    } else {
+      old @rows
+    }
+
+  claim every x: Id, y: Id {
+    @joins(x, y) == ((old self).joins(x, y) or (x, y) == (a, b) or (x, y) == (b, a))
+  }
 
   if @has_edge(a, b) { return false }
   @rows[a].push(b)
@@ -44,6 +98,20 @@ pub fn Adjacency.add_edge(edit self, a: Id, b: Id) -> ignorable Bool {
 // Returns false if there was no such edge.
 pub fn Adjacency.remove_edge(edit self, a: Id, b: Id) -> ignorable Bool {
   require a < @rows.size, b < @rows.size
+  claim result == (old self).joins(a, b)
+  claim @rows.size == old @rows.size
+  claim every node, row in @rows {
+    if not result or (node != a and node != b) { row == (old @rows)[node] }
+  }
+
+  claim if result {
+    is_permutation(@rows[a] + [b], (old @rows)[a])
+      and is_permutation(@rows[b] + [a], (old @rows)[b])
+  }
+
+  claim every x: Id, y: Id {
+    @joins(x, y) == ((old self).joins(x, y) and (x, y) != (a, b) and (x, y) != (b, a))
+  }
 
   if not @has_edge(a, b) { return false }
   drop_neighbor(edit @rows[a], b)
@@ -53,6 +121,10 @@ pub fn Adjacency.remove_edge(edit self, a: Id, b: Id) -> ignorable Bool {
 }
 
 fn drop_neighbor(edit row: List<Id>, neighbor: Id) {
+  proved require has_no_repeats(row)
+  claim has_no_repeats(row) and is_permutation(row + [neighbor], old row)
+  claim every id: Id { row.has(id) == ((old row).has(id) and id != neighbor) }
+
   at = row.find(neighbor) else panic("an edge is in the rows of both its ends")
   row.swap_remove(at)
 }

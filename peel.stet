@@ -4,6 +4,8 @@
 // The caller takes the next item, and weakens the items that leaned on it. No strength falls below
 // the level that's being peeled, so an item's last strength is the level at which it went.
 
+import ./adjacency { has_no_repeats }
+
 pub type Peel {
   pub readonly strengths: List<u32>,
   pub readonly is_peeled: List<Bool>,
@@ -14,8 +16,27 @@ pub type Peel {
   // The items that were stronger than the level when it began.
   standing: List<u32>,
 }
+  claim @is_peeled.size == @strengths.size and @peeled_count <= @order.size and @level >= -1
+  claim has_no_repeats(@order) and has_no_repeats(@standing)
+  claim every item in @standing { item < @strengths.size }
+  claim every turn, item in @order {
+    item < @strengths.size
+      and @strengths[item] <= @level
+      and @is_peeled[item] == (turn < @peeled_count)
+  }
+  claim every item, strength in @strengths {
+    if strength <= @level {
+      any other in @order { other == item }
+    } else {
+      not @is_peeled[item] and any other in @standing { other == item }
+    }
+  }
+  claim every item, strength in @strengths { @is_peeled[item] or strength >= @level }
 
 pub fn Peel.new(take strengths: List<u32>) -> Peel {
+  claim result.strengths == old strengths and result.peeled_count == 0 and result.level == -1
+  claim every is_peeled in result.is_peeled { not is_peeled }
+
   count = strengths.size
   Peel {
     strengths,
@@ -29,6 +50,17 @@ pub fn Peel.new(take strengths: List<u32>) -> Peel {
 
 // Peels one of the weakest items, or returns none when they have all gone.
 pub fn Peel.next(edit self) -> u32? {
+  claim @strengths == old @strengths and @level >= old @level
+  claim if result is some(item) {
+    item < @strengths.size
+      and @strengths[item] == @level
+      and not (old @is_peeled)[item]
+      and @is_peeled == (old @is_peeled).with_item_at(item, true)
+      and @peeled_count == old @peeled_count + 1
+  } else {
+    @is_peeled == old @is_peeled and every is_peeled in @is_peeled { is_peeled }
+  }
+
   while @peeled_count == @order.size {
     if @standing.is_empty() { return none }
     @begin_next_level()
@@ -43,9 +75,33 @@ pub fn Peel.next(edit self) -> u32? {
 // An item is looked at once for each level that it survives, so all these scans together take no
 // longer than adding up the strengths by ones.
 fn Peel.begin_next_level(edit self) {
+  proved require @peeled_count == @order.size
+  claim @strengths == old @strengths and @is_peeled == old @is_peeled
+  claim @level == old @level + 1 and @peeled_count == old @peeled_count
+
   @level += 1
   var stronger = List<u32>()
-  for item in @standing {
+  for at, item in @standing {
+    invariant has_no_repeats(stronger) and has_no_repeats(@order) and @order.size >= @peeled_count
+    invariant every kept in stronger { @standing[..at].has(kept) }
+    invariant every turn, due in @order {
+      if turn < @peeled_count {
+        due == (old @order)[turn]
+      } else {
+        @standing[..at].has(due) and @strengths[due] == @level
+      }
+    }
+
+    invariant every seen in @standing[..at] {
+      if @strengths[seen] > @level {
+        stronger.has(seen)
+      } else if @strengths[seen] == @level {
+        @order.has(seen)
+      } else {
+        true
+      }
+    }
+
     if @strengths[item] > @level {
       stronger.push(item)
     } else if @strengths[item] == @level {
@@ -58,6 +114,12 @@ fn Peel.begin_next_level(edit self) {
 
 // Takes one from an item's strength, unless it's already due to go.
 pub fn Peel.weaken(edit self, item: u32) {
+  claim @level == old @level and @is_peeled == old @is_peeled and @peeled_count == old @peeled_count
+  claim @strengths.size == old @strengths.size
+  claim every other, strength in old @strengths {
+    @strengths[other] == strength - Int(other == item and strength > @level)
+  }
+
   if @strengths[item] <= @level { return }
   @strengths[item] -= 1
   if @strengths[item] == @level { @order.push(item) }
