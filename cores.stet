@@ -1,24 +1,40 @@
 // A graph together with its nodes' core numbers and a peeling order, which follow its edits.
 
-import ./adjacency { Adjacency, Id }
+part proofs/cores
+
+import ./adjacency { Adjacency, Id, has_no_repeats }
 import ./nesting { Tree, tree_of }
 import ./peel { Peel }
-import ./ranking { Place, Ranking, is_before }
+import ./ranking { Place, Ranking, count_as_deep, count_later, is_before, is_peeling }
 
 pub type Cores { pub readonly graph: Adjacency, pub readonly ranking: Ranking }
+  claim @ranking.fits(@graph) and @ranking.is_settled_but(none, none)
 
 // Peels the graph from scratch, in linear time.
 pub fn Cores.of(take graph: Adjacency) -> Cores {
+  claim result.graph == old graph
+
   ranking = Ranking.of(graph, peel_nodes(graph))
   Cores { graph, ranking }
 }
 
 fn peel_nodes(graph: Adjacency) -> List<Place> {
+  claim is_peeling(graph, result)
+
   var peel = Peel.new(graph.rows.map(row => u32(row.size)))
   var places = List.filled(graph.rows.size, Place { core: 0, round: 0, node: 0 })
-  while peel.next() is some(node) {
+  loop {
+    invariant places.size == graph.rows.size and peel.strengths.size == places.size
+    invariant every id, row in graph.rows { is_on_course(id, row, peel, places) }
+
+    spec before = peel
+    spec places_before = places
+    node = peel.next() else break
     places[node] = Place { core: u32(peel.level), round: peel.peeled_count, node }
-    for neighbor in graph.rows[node] { peel.weaken(neighbor) }
+    peel.weaken_all(graph.rows[node])
+    prove every id, row in graph.rows { is_on_course(id, row, peel, places) } by {
+      stays_on_course(graph, id, node, before, places_before, peel, places)
+    }
   }
 
   places
@@ -33,6 +49,7 @@ pub fn Cores.add_node(edit self) {
 pub fn Cores.add_edge(edit self, a: Id, b: Id) -> List<Id> {
   if not @graph.add_edge(a, b) { return [] }
   @ranking.note_edge(a, b)
+  prove @ranking.fits(@graph)
   @ranking.settle(@graph, a, b)
 }
 
@@ -40,6 +57,21 @@ pub fn Cores.add_edge(edit self, a: Id, b: Id) -> List<Id> {
 pub fn Cores.remove_edge(edit self, a: Id, b: Id) -> List<Id> {
   if not @graph.remove_edge(a, b) { return [] }
   @ranking.forget_edge(a, b)
+  proof counts_after_removal(
+    @graph.rows[a],
+    b,
+    (old @graph.rows)[a],
+    @ranking.places,
+    @ranking.places[a],
+  )
+  proof counts_after_removal(
+    @graph.rows[b],
+    a,
+    (old @graph.rows)[b],
+    @ranking.places,
+    @ranking.places[b],
+  )
+  prove @ranking.fits(@graph)
   @ranking.settle(@graph, a, b)
 }
 

@@ -124,3 +124,28 @@ pub fn Peel.weaken(edit self, item: u32) {
   @strengths[item] -= 1
   if @strengths[item] == @level { @order.push(item) }
 }
+
+pub fn Peel.weaken_all(edit self, items: [u32]) {
+  claim @level == old @level and @is_peeled == old @is_peeled and @peeled_count == old @peeled_count
+  claim @strengths.size == old @strengths.size
+  claim if has_no_repeats(items) {
+    every other, strength in old @strengths {
+      @strengths[other] == strength - Int(strength > @level and any item in items { item == other })
+    }
+  }
+
+  for at, item in items {
+    invariant @level == old @level
+      and @is_peeled == old @is_peeled
+      and @peeled_count == old @peeled_count
+    invariant @strengths.size == old @strengths.size
+    invariant if has_no_repeats(items) {
+      every other, strength in old @strengths {
+        @strengths[other]
+          == strength - Int(strength > @level and any done in items[..at] { done == other })
+      }
+    }
+
+    @weaken(item)
+  }
+}

@@ -7,7 +7,9 @@
 // An edit can only unsettle the edge's two ends, and moving a node can only unsettle its neighbors,
 // so the repair spreads no further than it has to.
 
-import ./adjacency { Adjacency, Id }
+part proofs/ranking
+
+import ./adjacency { Adjacency, Id, has_no_repeats }
 
 // A node's place in the order. Places are compared field by field, so a node can be moved without
 // renumbering any other: a new round puts it at either end of a shell, which is the nodes with one
@@ -32,17 +34,30 @@ pub type Ranking {
   // Every place has a round between -clock and clock.
   clock: Int,
 }
+  claim @tallies.size == @places.size and @is_queued.size == @places.size
+  claim every node, place in @places { place.node == node }
 
 // Takes the places from a fresh run, whose rounds are no higher than the number of nodes.
 pub fn Ranking.of(graph: Adjacency, take places: List<Place>) -> Ranking {
+  proved require is_peeling(graph, places)
+  claim result.places == old places
+  claim result.fits(graph) and result.is_settled_but(none, none)
+
   tallies = List.filled_by(places.size, node => tally_of(graph.rows[node], places, places[node]))
   node_count = places.size
   Ranking { places, tallies, is_queued: List.filled(node_count, false), clock: node_count }
 }
 
 fn tally_of(row: [Id], places: [Place], place: Place) -> Tally {
+  claim result.is_of(row, places, place)
+
   var tally = Tally { later: 0, support: 0 }
-  for neighbor in row { tally.add(place, places[neighbor]) }
+  for at, neighbor in row {
+    invariant tally.is_of(row[..at], places, place)
+
+    tally.add(place, places[neighbor])
+  }
+
   tally
 }
 
@@ -83,12 +98,17 @@ fn Ranking.is_settled(self, node: Id) -> Bool {
 // too many neighbors left at its turn is lifted into the shell above, on trial. It's put back as
 // soon as enough of them have been peeled, and if that never happens it stays.
 pub fn Ranking.settle(edit self, graph: Adjacency, a: Id, b: Id) -> List<Id> {
+  proved require @fits(graph) and @is_settled_but(a, b)
+  claim @fits(graph) and @is_settled_but(none, none)
+
   var queue = Heap<Place>(), dropped = List<Id>()
   var trial = Trial { round: -@tick(), neighbors_left: Map() }
   if not @is_settled(a) { @enqueue(a, edit queue) }
   if not @is_settled(b) { @enqueue(b, edit queue) }
 
   while queue.pop(is_before) is some(now) {
+    invariant @fits(graph) and @is_waiting_but(none, queue)
+
     node = now.node
     if @places[node] != now { continue }  // The node has moved since it was queued.
 
@@ -105,6 +125,8 @@ pub fn Ranking.settle(edit self, graph: Adjacency, a: Id, b: Id) -> List<Id> {
       @move(graph, Place { core: now.core - 1, round: @tick(), node }, edit queue)
     } else {
       for lifted in trial.peel(graph.rows[node], @places, now.core) {
+        invariant @fits(graph) and @is_waiting_but(none, queue)
+
         @move(graph, Place { ..now, step: now.step + 1, node: lifted }, edit queue)
       }
     }
@@ -146,9 +168,23 @@ fn Ranking.tick(edit self) -> Int {
 // Gives a node a new place, and keeps the tallies true. It queues the node, the neighbors that are
 // unsettled, and those that it has overtaken, whose turns decide its trial.
 fn Ranking.move(edit self, graph: Adjacency, to: Place, edit queue: Heap<Place>) {
+  proved require @fits(graph) and @is_waiting_but(to.node, queue)
+  claim @fits(graph) and @is_waiting_but(none, queue)
+
   from = @places[to.node]
+  row = graph.rows[to.node]
   var tally = Tally { later: 0, support: 0 }
-  for neighbor in graph.rows[to.node] {
+  for at, neighbor in row {
+    invariant @places == old @places and @is_waiting_but(to.node, queue)
+    invariant tally.is_of(row[..at], @places, to)
+    invariant every node, place in @places {
+      if any done in row[..at] { done == node } {
+        @tallies[node].is_after_move((old @tallies)[node], place, from, to)
+      } else {
+        @tallies[node] == (old @tallies)[node]
+      }
+    }
+
     other = @places[neighbor]
     tally.add(to, other)
     @tallies[neighbor].remove(other, from)
@@ -161,10 +197,56 @@ fn Ranking.move(edit self, graph: Adjacency, to: Place, edit queue: Heap<Place>)
   @tallies[to.node] = tally
   @is_queued[to.node] = true
   queue.push(to, is_before)
+  prove every node, place in @places { @tallies[node].is_of(graph.rows[node], @places, place) } by {
+    counts_after_move(graph.rows[node], old @places, to, place)
+  }
 }
 
 fn Ranking.enqueue(edit self, node: Id, edit queue: Heap<Place>) {
+  claim @places == old @places and @tallies == old @tallies
+  claim @is_queued == (old @is_queued).with_item_at(node, true)
+  claim every place in (old queue).items() { queue.items().has(place) }
+  claim (old @is_queued)[node] or queue.items().has(@places[node])
+
   if @is_queued[node] { return }
   @is_queued[node] = true
   queue.push(@places[node], is_before)
+}
+
+// The claims are written in terms of these definitions, which are never compiled.
+
+// How many of these nodes come after a place.
+pub spec fn count_later(nodes: [Id], places: [Place], own: Place) -> Int {
+  nodes.count(node => node < places.size and is_before(own, places[node]))
+}
+
+// How many of these nodes have a core number of at least k.
+pub spec fn count_as_deep(nodes: [Id], places: [Place], k: Int) -> Int {
+  nodes.count(node => node < places.size and places[node].core >= k)
+}
+
+// Whether every node has a place of its own, and is settled there.
+pub spec fn is_peeling(graph: Adjacency, places: [Place]) -> Bool {
+  places.size == graph.rows.size and every node, place in places {
+    place.node == node
+      and count_later(graph.rows[node], places, place) <= place.core
+      and count_as_deep(graph.rows[node], places, place.core) >= place.core
+  }
+}
+
+spec fn Tally.is_of(self, row: [Id], places: [Place], own: Place) -> Bool {
+  @later == count_later(row, places, own) and @support == count_as_deep(row, places, own.core)
+}
+
+// Whether the tallies are true of this graph.
+pub spec fn Ranking.fits(self, graph: Adjacency) -> Bool {
+  @places.size == graph.rows.size
+    and every node, place in @places { @tallies[node].is_of(graph.rows[node], @places, place) }
+}
+
+// Whether no node is queued, and every node but a and b is settled.
+pub spec fn Ranking.is_settled_but(self, a: Id?, b: Id?) -> Bool {
+  every place in @places {
+    not @is_queued[place.node] and (place.node == a or place.node == b or @is_settled(place.node))
+  }
 }

@@ -29,7 +29,7 @@ fn peel_edges(edges: Edges) -> Peel {
     // At level 0 it has no triangles. If every edge is due to go, there's none left to weaken.
     if peel.level == 0 or peel.order.size == edges.ends.size { continue }
     edges.find_triangles(edge, peel.is_peeled, edit sides)
-    for side in sides { peel.weaken(side) }
+    peel.weaken_all(sides)
   }
 
   peel

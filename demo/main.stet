@@ -26,6 +26,8 @@ fn print_groups(tree: Tree<Text>, groups: [Size], indent: Str) {
   for at in groups {
     group = tree.groups[at]
     Console.print("{indent}{group.k}-core of {tree.members(at).size}: {tree.shell(at).join(" ")}")
+
+    // allow(may-not-terminate): each child is deeper than its parent.
     print_groups(tree, group.children, "{indent}  ")
   }
 }
