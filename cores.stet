@@ -41,12 +41,19 @@ fn peel_nodes(graph: Adjacency) -> List<Place> {
 }
 
 pub fn Cores.add_node(edit self) {
+  claim @graph.rows == old @graph.rows + [[]]
+
   @graph.add_node()
   @ranking.add_node()
 }
 
 // Returns the nodes whose core numbers rose.
 pub fn Cores.add_edge(edit self, a: Id, b: Id) -> List<Id> {
+  claim @graph.rows.size == old @graph.rows.size
+  claim every x: Id, y: Id {
+    @graph.joins(x, y) == ((old @graph).joins(x, y) or (x, y) == (a, b) or (x, y) == (b, a))
+  }
+
   if not @graph.add_edge(a, b) { return [] }
   @ranking.note_edge(a, b)
   prove @ranking.fits(@graph)
@@ -55,6 +62,11 @@ pub fn Cores.add_edge(edit self, a: Id, b: Id) -> List<Id> {
 
 // Returns the nodes whose core numbers fell.
 pub fn Cores.remove_edge(edit self, a: Id, b: Id) -> List<Id> {
+  claim @graph.rows.size == old @graph.rows.size
+  claim every x: Id, y: Id {
+    @graph.joins(x, y) == ((old @graph).joins(x, y) and (x, y) != (a, b) and (x, y) != (b, a))
+  }
+
   if not @graph.remove_edge(a, b) { return [] }
   @ranking.forget_edge(a, b)
   proof counts_after_removal(

@@ -22,6 +22,7 @@ pub type Graph<Node: Key + Copy + Owned> {
   names: Set<Node>,
   cores: Cores,
 }
+  claim @names.size == @cores.graph.rows.size and @names.size <= 1 << 32
 
 // An edge from a node to itself is refused, since tools disagree on whether it counts as no
 // neighbor, one or two, and the choice changes core numbers.
@@ -31,18 +32,48 @@ SelfLoop is Shown {
   fn text(self) -> Text { "an edge can't join a node to itself" }
 }
 
-pub fn Graph.new() -> Graph<Node> { Graph { names: Set(), cores: Cores.of(Adjacency.new(0)) } }
+pub fn Graph.new() -> Graph<Node> {
+  claim every node: Node { not result.has_node(node) }
+
+  Graph { names: Set(), cores: Cores.of(Adjacency.new(0)) }
+}
 
 // Builds a graph and peels it once. An edge that's repeated, in either direction, counts once.
 pub fn Graph.from_edges(edges: [(Node, Node)]) -> Graph<Node> fails SelfLoop {
+  claim fails == edges.any(((a, b)) => a == b)
+  claim if succeeds {
+    every a: Node, b: Node {
+      result.has_edge(a, b) == (edges.has((a, b)) or edges.has((b, a)))
+    }
+  }
+
   if edges.any(((a, b)) => a == b) { fail SelfLoop {} }
   var names = Set<Node>(), pairs = List<(Id, Id)>()
-  for (a, b) in edges { pairs.push((intern(edit names, a), intern(edit names, b))) }
+  for at, (a, b) in edges {
+    invariant pairs.size == at and names.size <= 1 << 32
+    invariant every i, pair in pairs {
+      names.position(edges[i].0) == Int(pair.0) and names.position(edges[i].1) == Int(pair.1)
+    }
+
+    pairs.push((intern(edit names, a), intern(edit names, b)))
+  }
+
   cores = Cores.of(Adjacency.of(names.size, pairs))
   Graph { names, cores }
 }
 
 fn intern<Node: Key + Copy + Owned>(edit names: Set<Node>, node: Node) -> Id {
+  claim names.position(node) == Int(result)
+  claim if (old names).has(node) {
+    identical(names, old names)
+  } else {
+    result == old names.size and names.size == old names.size + 1
+  }
+
+  claim every other: Node {
+    other == node or names.position(other) == (old names).position(other)
+  }
+
   if names.position(node) is some(id) { return Id(id) }
   names.add(node)
   Id(names.size - 1)
@@ -50,6 +81,10 @@ fn intern<Node: Key + Copy + Owned>(edit names: Set<Node>, node: Node) -> Id {
 
 // Adds a node with no edges, and returns false if it was already there.
 pub fn Graph.add_node(edit self, node: Node) -> ignorable Bool {
+  claim result == not (old self).has_node(node)
+  claim every x: Node { @has_node(x) == ((old self).has_node(x) or x == node) }
+  claim every x: Node, y: Node { @has_edge(x, y) == (old self).has_edge(x, y) }
+
   is_new = not @names.has(node)
   _ = @id_or_add(node)
   is_new
@@ -58,6 +93,14 @@ pub fn Graph.add_node(edit self, node: Node) -> ignorable Bool {
 // Adds an edge, unless it's already there, and either of its nodes that's new. Returns the nodes
 // whose core numbers rose, each by one, in no particular order. A new node rises from 0.
 pub fn Graph.add_edge(edit self, a: Node, b: Node) -> ignorable List<Node> fails SelfLoop {
+  claim fails == (a == b)
+  claim if fails { identical(self, old self) }
+  claim if succeeds {
+    every x: Node, y: Node {
+      @has_edge(x, y) == ((old self).has_edge(x, y) or (x, y) == (a, b) or (x, y) == (b, a))
+    }
+  }
+
   if a == b { fail SelfLoop {} }
   a_id = @id_or_add(a)
   b_id = @id_or_add(b)
@@ -68,6 +111,11 @@ pub fn Graph.add_edge(edit self, a: Node, b: Node) -> ignorable List<Node> fails
 // Removes an edge, if it's there, and keeps its two nodes. Returns the nodes whose core numbers
 // fell, each by one, in no particular order.
 pub fn Graph.remove_edge(edit self, a: Node, b: Node) -> ignorable List<Node> {
+  claim every x: Node { @has_node(x) == (old self).has_node(x) }
+  claim every x: Node, y: Node {
+    @has_edge(x, y) == ((old self).has_edge(x, y) and (x, y) != (a, b) and (x, y) != (b, a))
+  }
+
   a_id = @id_of(a) else return []
   b_id = @id_of(b) else return []
   fallen = @cores.remove_edge(a_id, b_id)
@@ -94,6 +142,9 @@ pub fn Graph.has_edge(self, a: Node, b: Node) -> Bool {
 
 // Returns a node's neighbors, in no particular order. A node that isn't in the graph has none.
 pub fn Graph.neighbors(self, node: Node) -> List<Node> {
+  claim result.all_distinct(other => other) and not result.has(node)
+  claim every other: Node { result.has(other) == @has_edge(node, other) }
+
   id = @id_of(node) else return []
   @names_of(@cores.graph.rows[id])
 }
@@ -110,8 +161,17 @@ pub fn Graph.max_core_number(self) -> Int {
 
 // Returns the members of the k-core, in the same order as `nodes`.
 pub fn Graph.core(self, k: Int) -> List<Node> {
+  claim every node: Node {
+    result.has(node) == (@core_number(node) is some(number) and number >= k)
+  }
+
   var members = List<Node>()
   for id, place in @cores.ranking.places {
+    invariant every node: Node {
+      members.has(node)
+        == (@names.position(node) is some(at) and at < id and @cores.ranking.places[at].core >= k)
+    }
+
     if place.core >= k { members.push(@names.key_at(id)) }
   }
 
@@ -132,6 +192,15 @@ pub fn Graph.trusses(self) -> Trusses<Node> { trusses.Trusses<Node>.of(@names, @
 fn Graph.id_of(self, node: Node) -> Id? { Id(try @names.position(node)) }
 
 fn Graph.id_or_add(edit self, node: Node) -> Id {
+  claim @names.position(node) == Int(result)
+  claim every other: Node {
+    (other == node and not (old self).has_node(node))
+      or @names.position(other) == (old @names).position(other)
+  }
+
+  claim (old self).has_node(node) or result == old @names.size
+  claim every x: Id, y: Id { @cores.graph.joins(x, y) == (old @cores.graph).joins(x, y) }
+
   id = intern(edit @names, node)
   if id == @cores.graph.rows.size { @cores.add_node() }
   id
