@@ -5,10 +5,13 @@
 
 pub module
 
+part laws, proofs/peeler
+
 import ./adjacency { Adjacency, Id }
 import ./cores { Cores }
 import ./edges { Edges }
 import ./nesting
+import ./ranking { Place, count_as_deep, count_later, is_before }
 import ./trusses
 
 pub type Tree<Member: Owned> = nesting.Tree<Member>
@@ -144,6 +147,8 @@ pub fn Graph.has_edge(self, a: Node, b: Node) -> Bool {
 pub fn Graph.neighbors(self, node: Node) -> List<Node> {
   claim result.all_distinct(other => other) and not result.has(node)
   claim every other: Node { result.has(other) == @has_edge(node, other) }
+
+  claim if @id_of(node) is some(id) { @are_names_of(result, @cores.graph.rows[id]) }
 
   id = @id_of(node) else return []
   @names_of(@cores.graph.rows[id])

@@ -1,0 +1,84 @@
+part of peeler
+
+spec fn Graph.place_of(self, node: Node) -> Place {
+  if @names.position(node) is some(id) {
+    @cores.ranking.places[id]
+  } else {
+    Place { core: 0, round: 0, node: 0 }
+  }
+}
+
+// The position in a group of the member that's peeled first.
+spec fn earliest<Node: Key + Copy + Owned>(graph: Graph<Node>, group: [Node]) -> Int {
+  require group.size > 0
+  claim 0 <= result < group.size
+  claim every node in group {
+    not is_before(graph.place_of(node), graph.place_of(group[result]))
+  }
+
+  last = group.size - 1
+  if last == 0 { return 0 }
+  best = earliest(graph, group[..last])
+  if is_before(graph.place_of(group[last]), graph.place_of(group[best])) { last } else { best }
+}
+
+spec fn Graph.are_names_of(self, nodes: [Node], ids: [Id]) -> Bool {
+  nodes.size == ids.size and every i, id in ids { @names.position(nodes[i]) == Int(id) }
+}
+
+proof fn has_support<Node: Key + Copy + Owned>(
+  graph: Graph<Node>,
+  id: Id,
+  neighbors: [Node],
+  core: [Node],
+  k: Int,
+) {
+  require id < graph.names.size, graph.cores.ranking.places[id].core >= k
+  require graph.are_names_of(neighbors, graph.cores.graph.rows[id])
+  require every node: Node {
+    if graph.has_node(node) and graph.place_of(node).core >= k { core.has(node) }
+  }
+
+  claim neighbors.count(neighbor => core.has(neighbor)) >= k
+
+  spec places = graph.cores.ranking.places
+  spec own = places[id]
+  counts_no_more(
+    graph.cores.graph.rows[id],
+    neighbors,
+    other => other < places.size and places[other].core >= own.core,
+    neighbor => core.has(neighbor),
+  )
+}
+
+proof fn earliest_is_deep<Node: Key + Copy + Owned>(
+  graph: Graph<Node>,
+  id: Id,
+  neighbors: [Node],
+  group: [Node],
+) {
+  require id < graph.names.size
+  require graph.are_names_of(neighbors, graph.cores.graph.rows[id])
+  require every node in group {
+    not is_before(graph.place_of(node), graph.cores.ranking.places[id])
+  }
+
+  claim neighbors.count(neighbor => group.has(neighbor)) <= graph.cores.ranking.places[id].core
+
+  spec places = graph.cores.ranking.places
+  spec own = places[id]
+  counts_no_more(
+    neighbors,
+    graph.cores.graph.rows[id],
+    neighbor => group.has(neighbor),
+    other => other < places.size and is_before(own, places[other]),
+  )
+}
+
+// Compares counts over two lists whose items correspond, such as names and their ids.
+proof fn counts_no_more<A: Exact, B: Exact>(xs: [A], ys: [B], f: fn(A) -> Bool, g: fn(B) -> Bool) {
+  require xs.size == ys.size, every i, x in xs { not f(x) or g(ys[i]) }
+  claim xs.count(f) <= ys.count(g)
+
+  if xs.size > 0 { counts_no_more(xs[..xs.size - 1], ys[..ys.size - 1], f, g) }
+}
