@@ -41,3 +41,48 @@ pub proof fn cores_nest<Node: Key + Copy + Owned>(graph: Graph<Node>, shallow: I
   require shallow <= deep
   claim every node in graph.core(deep) { graph.core(shallow).has(node) }
 }
+
+// Core numbers after any edits equal those from a fresh run on the same edges. A node that has no
+// edges isn't in the fresh graph, and its core number is 0.
+pub proof fn edits_match_a_fresh_run<Node: Key + Copy + Owned>(
+  edited: Graph<Node>,
+  edges: [(Node, Node)],
+  node: Node,
+) {
+  require every a: Node, b: Node {
+    edited.has_edge(a, b) == (edges.has((a, b)) or edges.has((b, a)))
+  }
+
+  claim if Graph<Node>.from_edges(edges) returns fresh {
+    (edited.core_number(node) else 0) == (fresh.core_number(node) else 0)
+  }
+
+  if Graph<Node>.from_edges(edges) returns fresh {
+    more_edges_never_lower(edited, fresh, node)
+    more_edges_never_lower(fresh, edited, node)
+  }
+}
+
+// Nobody is pushed toward the fringe because others have gained edges.
+pub proof fn more_edges_never_lower<Node: Key + Copy + Owned>(
+  sparse: Graph<Node>,
+  dense: Graph<Node>,
+  node: Node,
+) {
+  require every a: Node, b: Node { not sparse.has_edge(a, b) or dense.has_edge(a, b) }
+  claim (sparse.core_number(node) else 0) <= (dense.core_number(node) else 0)
+
+  spec k = sparse.core_number(node) else 0
+  spec group = sparse.core(k)
+  if k > 0 {
+    prove every member in group {
+      dense.has_node(member) and dense.neighbors(member).count(neighbor => group.has(neighbor)) >= k
+    } by {
+      members_have_k_neighbors(sparse, k, member)
+      subset_counts_no_more(sparse.neighbors(member), dense.neighbors(member), group)
+    }
+
+    nobody_is_left_out(dense, k, group)
+    prove dense.core(k).has(node)
+  }
+}

@@ -82,3 +82,12 @@ proof fn counts_no_more<A: Exact, B: Exact>(xs: [A], ys: [B], f: fn(A) -> Bool, 
 
   if xs.size > 0 { counts_no_more(xs[..xs.size - 1], ys[..ys.size - 1], f, g) }
 }
+
+proof fn subset_counts_no_more<T: Exact + Equal>(few: [T], many: [T], group: [T]) {
+  require few.all_distinct(x => x), every x in few { many.has(x) }
+  claim few.count(x => group.has(x)) <= many.count(x => group.has(x))
+
+  filter_is(few, x => group.has(x))
+  filter_is(many, x => group.has(x))
+  pigeonhole(few.filter(x => group.has(x)), x => x, many.filter(x => group.has(x)))
+}
