@@ -90,8 +90,18 @@ pub fn Cores.remove_edge(edit self, a: Id, b: Id) -> List<Id> {
 pub fn Cores.number(self, node: Id) -> Int { @ranking.places[node].core }
 
 pub fn Cores.order(self) -> List<Id> {
+  claim result.size == @ranking.places.size and every node in result { node < result.size }
+  claim every place in @ranking.places { result.has(place.node) }
+  claim every j in 0..result.size {
+    every i in 0..j {
+      not is_before(@ranking.places[result[j]], @ranking.places[result[i]])
+    }
+  }
+
   var places = copy @ranking.places
   places.sort_with(is_before)
+  prove every place in places { @ranking.places.has(place) }
+  prove every place in @ranking.places { places.has(place) }
   places.map(place => place.node)
 }
 

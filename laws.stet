@@ -86,3 +86,18 @@ pub proof fn more_edges_never_lower<Node: Key + Copy + Owned>(
     prove dense.core(k).has(node)
   }
 }
+
+// The peeling order can be followed. At a node's turn, nobody who's left is shallower, and it has
+// no more neighbors left than its core number.
+pub proof fn the_order_can_be_followed<Node: Key + Copy + Owned>(graph: Graph<Node>, turn: Size) {
+  require turn < graph.peeling_order().size
+
+  spec left = graph.peeling_order()[turn..]
+  claim graph.core_number(left[0]) is some(k)
+    and graph.neighbors(left[0]).count(neighbor => left.has(neighbor)) <= k
+    and every node in left { graph.core(k).has(node) }
+
+  if graph.id_of(left[0]) is some(id) {
+    earliest_is_deep(graph, id, graph.neighbors(left[0]), left)
+  }
+}

@@ -185,7 +185,19 @@ pub fn Graph.core(self, k: Int) -> List<Node> {
 
 // Returns the nodes from the fringe to the heart. Core numbers never fall along the way, and no
 // node has more neighbors after it than its core number.
-pub fn Graph.peeling_order(self) -> List<Node> { @names_of(@cores.order()) }
+pub fn Graph.peeling_order(self) -> List<Node> {
+  claim result.size == @node_count() and every node: Node { result.has(node) == @has_node(node) }
+  claim every j in 0..result.size {
+    every i in 0..j { not is_before(@place_of(result[j]), @place_of(result[i])) }
+  }
+
+  ids = @cores.order()
+  prove every node: Node {
+    if @has_node(node) { ids.has(@place_of(node).node) }
+  }
+
+  @names_of(ids)
+}
 
 // Returns the connected pieces of every k-core, each inside the shallower piece that holds it.
 pub fn Graph.core_tree(self) -> Tree<Node> { @cores.tree(id => copy @names.key_at(id)) }
@@ -211,4 +223,11 @@ fn Graph.id_or_add(edit self, node: Node) -> Id {
   id
 }
 
-fn Graph.names_of(self, ids: [Id]) -> List<Node> { ids.map(id => copy @names.key_at(id)) }
+fn Graph.names_of(self, ids: [Id]) -> List<Node> {
+  claim @are_names_of(result, ids)
+  claim every node: Node {
+    result.has(node) == (@id_of(node) is some(id) and ids.has(id))
+  }
+
+  ids.map(id => copy @names.key_at(id))
+}
