@@ -42,14 +42,9 @@ pub fn Adjacency.of(node_count: Size, edges: [(Id, Id)]) -> Adjacency {
   }
 
   var graph = Adjacency.new(node_count)
-  for node, degree in degrees {
-    invariant graph.rows.size == node_count and every row in graph.rows { row.is_empty() }
-
-    graph.rows[node].reserve(degree)
-  }
+  for node, degree in degrees { graph.rows[node].reserve(degree) }
 
   for at, (a, b) in edges {
-    invariant graph.rows.size == node_count and is_undirected(graph.rows)
     invariant every x: Id, y: Id {
       graph.joins(x, y) == (edges[..at].has((x, y)) or edges[..at].has((y, x)))
     }

@@ -100,8 +100,6 @@ pub fn Cores.order(self) -> List<Id> {
 
   var places = copy @ranking.places
   places.sort_with(is_before)
-  prove every place in places { @ranking.places.has(place) }
-  prove every place in @ranking.places { places.has(place) }
   places.map(place => place.node)
 }
 

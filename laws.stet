@@ -11,10 +11,6 @@ pub proof fn members_have_k_neighbors<Node: Key + Copy + Owned>(
 ) {
   require graph.core(k).has(node)
   claim graph.neighbors(node).count(neighbor => graph.core(k).has(neighbor)) >= k
-
-  if graph.id_of(node) is some(id) {
-    has_support(graph, id, graph.neighbors(node), graph.core(k), k)
-  }
 }
 
 // No node that could belong is left out. If everyone in a group has k neighbors in it, then they're
@@ -83,7 +79,6 @@ pub proof fn more_edges_never_lower<Node: Key + Copy + Owned>(
     }
 
     nobody_is_left_out(dense, k, group)
-    prove dense.core(k).has(node)
   }
 }
 

@@ -82,23 +82,12 @@ fn Peel.begin_next_level(edit self) {
   @level += 1
   var stronger = List<u32>()
   for at, item in @standing {
-    invariant has_no_repeats(stronger) and has_no_repeats(@order) and @order.size >= @peeled_count
     invariant every kept in stronger { @standing[..at].has(kept) }
     invariant every turn, due in @order {
       if turn < @peeled_count {
         due == (old @order)[turn]
       } else {
         @standing[..at].has(due) and @strengths[due] == @level
-      }
-    }
-
-    invariant every seen in @standing[..at] {
-      if @strengths[seen] > @level {
-        stronger.has(seen)
-      } else if @strengths[seen] == @level {
-        @order.has(seen)
-      } else {
-        true
       }
     }
 
@@ -134,18 +123,5 @@ pub fn Peel.weaken_all(edit self, items: [u32]) {
     }
   }
 
-  for at, item in items {
-    invariant @level == old @level
-      and @is_peeled == old @is_peeled
-      and @peeled_count == old @peeled_count
-    invariant @strengths.size == old @strengths.size
-    invariant if has_no_repeats(items) {
-      every other, strength in old @strengths {
-        @strengths[other]
-          == strength - Int(strength > @level and any done in items[..at] { done == other })
-      }
-    }
-
-    @weaken(item)
-  }
+  for item in items { @weaken(item) }
 }

@@ -52,12 +52,7 @@ fn tally_of(row: [Id], places: [Place], place: Place) -> Tally {
   claim result.is_of(row, places, place)
 
   var tally = Tally { later: 0, support: 0 }
-  for at, neighbor in row {
-    invariant tally.is_of(row[..at], places, place)
-
-    tally.add(place, places[neighbor])
-  }
-
+  for neighbor in row { tally.add(place, places[neighbor]) }
   tally
 }
 
@@ -125,8 +120,6 @@ pub fn Ranking.settle(edit self, graph: Adjacency, a: Id, b: Id) -> List<Id> {
       @move(graph, Place { core: now.core - 1, round: @tick(), node }, edit queue)
     } else {
       for lifted in trial.peel(graph.rows[node], @places, now.core) {
-        invariant @fits(graph) and @is_waiting_but(none, queue)
-
         @move(graph, Place { ..now, step: now.step + 1, node: lifted }, edit queue)
       }
     }

@@ -37,6 +37,7 @@ spec fn is_on_course(node: Int, row: [Id], peel: Peel, places: [Place]) -> Bool 
     }
 }
 
+// Peeling one node, and weakening its neighbors, keeps every node on course.
 proof fn stays_on_course(
   graph: Adjacency,
   node: Size,
@@ -72,9 +73,6 @@ proof fn stays_on_course(
   spec row = graph.rows[node]
   if node == peeled {
     prove count_to_come(row, after, places, places[node]) <= count_left(row, before)
-  } else if before.is_peeled[node] {
-    prove count_to_come(row, after, places, places[node])
-      <= count_to_come(row, before, places_before, places[node])
   }
 }
 

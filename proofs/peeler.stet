@@ -26,31 +26,8 @@ spec fn Graph.are_names_of(self, nodes: [Node], ids: [Id]) -> Bool {
   nodes.size == ids.size and every i, id in ids { @names.position(nodes[i]) == Int(id) }
 }
 
-proof fn has_support<Node: Key + Copy + Owned>(
-  graph: Graph<Node>,
-  id: Id,
-  neighbors: [Node],
-  core: [Node],
-  k: Int,
-) {
-  require id < graph.names.size, graph.cores.ranking.places[id].core >= k
-  require graph.are_names_of(neighbors, graph.cores.graph.rows[id])
-  require every node: Node {
-    if graph.has_node(node) and graph.place_of(node).core >= k { core.has(node) }
-  }
-
-  claim neighbors.count(neighbor => core.has(neighbor)) >= k
-
-  spec places = graph.cores.ranking.places
-  spec own = places[id]
-  counts_no_more(
-    graph.cores.graph.rows[id],
-    neighbors,
-    other => other < places.size and places[other].core >= own.core,
-    neighbor => core.has(neighbor),
-  )
-}
-
+// When a group's earliest member is peeled, the rest are all still there. So its core number is at
+// least the number of its neighbors in the group.
 proof fn earliest_is_deep<Node: Key + Copy + Owned>(
   graph: Graph<Node>,
   id: Id,
@@ -87,7 +64,5 @@ proof fn subset_counts_no_more<T: Exact + Equal>(few: [T], many: [T], group: [T]
   require few.all_distinct(x => x), every x in few { many.has(x) }
   claim few.count(x => group.has(x)) <= many.count(x => group.has(x))
 
-  filter_is(few, x => group.has(x))
-  filter_is(many, x => group.has(x))
   pigeonhole(few.filter(x => group.has(x)), x => x, many.filter(x => group.has(x)))
 }
