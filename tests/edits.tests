@@ -47,6 +47,7 @@ test "a self-loop is refused, and doesn't add its node" {
   var graph = Graph<Int>.new()
   expect graph.add_edge(7, 7) fails SelfLoop {}
   expect graph.node_count() == 0
+  expect "{SelfLoop {}}" == "an edge can't join a node to itself"
 }
 
 test "a graph agrees with the model as it's built up" (seed: u64) {
@@ -68,6 +69,31 @@ test "a graph agrees with the model as edges come and go" (seed: u64) {
   }
 }
 
+// Nothing proves that an edit ends without a panic, so this tries every small one. The graphs
+// follow a Gray code, in which each is one edit from the last, so their orders have a long history.
+test "every edit of every graph on five nodes gives a fresh run's numbers" {
+  pairs = clique(0, 5)
+  var graph = Graph<Int>.new()
+  for count in 1..1 << pairs.size {
+    toggle(edit graph, pairs[u32(count).trailing_zeros()])
+    for pair in pairs {
+      var edited = copy graph
+      toggle(edit edited, pair)
+      expect_fresh_numbers(edited, edited.edges())
+    }
+  }
+}
+
+fn toggle(edit graph: Graph<Int>, pair: (Int, Int)) {
+  (a, b) = pair
+  if graph.has_edge(a, b) { graph.remove_edge(a, b) } else { graph.add_edge(a, b) }
+}
+
+fn expect_fresh_numbers(graph: Graph<Int>, edges: [(Int, Int)]) {
+  fresh = Graph<Int>.from_edges(edges)
+  expect graph.nodes().all(node => graph.core_number(node) == (fresh.core_number(node) else 0))
+}
+
 // This is too large for the model, and long enough for many nodes to share a place's round.
 test "after many edits, the core numbers are those of a fresh run" (seed: u64) {
   var rng = random.new(seed), graph = Graph<Int>.new(), edges = List<(Int, Int)>()
@@ -84,10 +110,7 @@ test "after many edits, the core numbers are those of a fresh run" (seed: u64) {
       edges.push((a, b))
     }
 
-    if edit_number % 50 == 0 {
-      fresh = Graph<Int>.from_edges(edges)
-      expect graph.nodes().all(node => graph.core_number(node) == (fresh.core_number(node) else 0))
-    }
+    if edit_number % 50 == 0 { expect_fresh_numbers(graph, edges) }
   }
 }
 
