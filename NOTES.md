@@ -4,6 +4,7 @@
 - **What holds a truss group together?** The spec doesn't say. Here two edges are in one group if a path of that truss's edges joins them, so two cliques that share one node are one group. Some papers ask for a chain of triangles instead, which would part them.
 - **Is there one tree?** A graph in several pieces gets one root for each piece, with no made-up root above them.
 - **Do edits update edge ranks?** The spec only asks that of node ranks, so trusses and trees are worked out afresh when they're asked for.
+- **Which programs import it?** Stet programs. The graph is generic in its nodes, so other languages would need a wrapper for one type of node.
 
 ## Rules that must always hold
 1. Every member of a k-core has at least k neighbors inside it.
@@ -13,3 +14,12 @@
 5. Every edge of a k-truss is in at least k - 2 triangles inside it, and no edge that could belong is left out.
 6. The peeling order can be followed: it has every node once, goes from shallow to deep, and no node has more neighbors left at its turn than its core number.
 7. An edit works outward from its edge, and doesn't peel the whole graph again.
+
+## Other rules
+- A graph has many valid peeling orders. The one after some edits can differ from a fresh run's, though the core numbers can't.
+- `nodes` and `core(k)` list nodes in the order in which they were first mentioned. An edge is returned with its earlier node first, and can be asked about in either direction.
+- Adding an edge that's there, or removing one that isn't, changes nothing and isn't an error. A refused self-loop doesn't add its node.
+- A node with no edges has core number 0, and is a root of the core tree. It isn't in the truss tree.
+- Any k may be asked for. Up to 0 a core is all the nodes, and up to 2 a truss is all the edges.
+- A tree, like a truss snapshot, shows the graph as it was when it was made. Asking it for a position that isn't one of its groups is a panic.
+- Ids have 32 bits, so more than 2^32 nodes is a panic, as is listing or ranking more than 2^32 edges.
