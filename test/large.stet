@@ -3,41 +3,7 @@
 
 import peeler { Graph }
 import random
-
-type Shape = uniform | scale_free | grid | path | star | clique
-
-type Edges = List<(Int, Int)>
-
-fn edges_of(shape: Shape, size: Int, edit rng: random.Rng) -> Edges {
-  var edges = Edges()
-  side = size.isqrt()
-  match shape {
-    :uniform => for _ in 0..8 * size { edges.push((rng.below(size), rng.below(size))) }
-    // Each node links to eight earlier ones, and prefers those that already have many links.
-    :scale_free => {
-      edges.push((0, 1))
-      for node in 2..size {
-        for _ in 0..8 {
-          (a, b) = edges[rng.below(edges.size)]
-          edges.push((node, if rng.below(2) == 0 { a } else { b }))
-        }
-      }
-    }
-    :grid => for node in 0..side * side {
-      if node % side > 0 { edges.push((node - 1, node)) }
-      if node >= side { edges.push((node - side, node)) }
-    }
-    :path => for node in 1..size { edges.push((node - 1, node)) }
-    :star => for node in 1..size { edges.push((0, node)) }
-    :clique => for a in 0..side {
-      for b in 0..a { edges.push((a, b)) }
-    }
-  }
-
-  edges.retain(((a, b)) => a != b)
-  rng.shuffle(edit edges)
-  edges
-}
+import ./shapes { Edges, Shape, edges_of }
 
 data Wrong { what: Text }
 
