@@ -1,15 +1,10 @@
-// Runs every part of the package on large graphs of several shapes, times it, and checks what can
-// be checked without a slow model. Its argument, if it has one, is the number of nodes.
+// Runs every part of the package on large graphs of several shapes, times it, and checks its
+// answers. Its argument, if it has one, is the number of nodes.
 
 import peeler { Graph }
 import random
+import ./checks { Wrong, check, check_core_tree, check_truss_tree, check_trusses }
 import ./shapes { Edges, Shape, edges_of }
-
-data Wrong { what: Text }
-
-fn check(is_right: Bool, what: Str) {
-  if not is_right { fail Wrong { what } }
-}
 
 fn timed<T: Owned, E>(label: Str, work: fn() -> T fails E) -> T fails E {
   start = Clock.monotonic()
@@ -44,6 +39,7 @@ fn try_cores(graph: Graph<Int>) {
 
   tree = timed("core tree", () => graph.core_tree())
   check(tree.roots.sum(root => tree.members(root).size) == graph.node_count(), "the core roots")
+  check_core_tree(graph, tree)
   for at, group in tree.groups {
     check(tree.shell(at).all(node => graph.core_number(node) == group.k), "a core's shell")
   }
@@ -53,12 +49,22 @@ fn try_trusses(graph: Graph<Int>) {
   trusses = timed("trusses", () => graph.trusses())
   tree = timed("truss tree", () => trusses.tree())
   check(tree.roots.sum(root => tree.members(root).size) == graph.edge_count(), "the truss roots")
+  check_trusses(graph, trusses)
+  check_truss_tree(graph, trusses, tree)
   for at, group in tree.groups {
     for (a, b) in tree.shell(at) {
       check(trusses.truss_number(a, b) == group.k, "a truss's shell")
       check(graph.core_number(a) is some(core) and core >= group.k - 1, "a truss outside its core")
     }
   }
+}
+
+fn try_hubs(shared_count: Int) {
+  var rng = random.new(1)
+  graph = Graph<Int>.from_edges(edges_of(:book, shared_count + 2, edit rng))
+  Console.print("two hubs that share {shared_count} neighbors")
+  trusses = timed("trusses", () => graph.trusses())
+  check(trusses.truss(3) == graph.edges() and trusses.max_truss_number() == 3, "the hubs' trusses")
 }
 
 fn main() {
@@ -78,4 +84,6 @@ fn main() {
     try_cores(graph)
     try_trusses(graph)
   }
+
+  try_hubs(200_000)
 }

@@ -2,7 +2,7 @@
 
 import random
 
-pub type Shape = uniform | scale_free | grid | path | star | clique | book
+pub type Shape = uniform | scale_free | clusters | grid | path | star | clique | book
 
 pub type Edges = List<(Int, Int)>
 
@@ -19,6 +19,15 @@ pub fn edges_of(shape: Shape, size: Int, edit rng: random.Rng) -> Edges {
           (a, b) = edges[rng.below(edges.size)]
           edges.push((node, if rng.below(2) == 0 { a } else { b }))
         }
+      }
+    }
+    // Short runs of nodes are linked within themselves, some thinly and some densely. The runs
+    // overlap, so both trees are deep and have many branches.
+    :clusters => for _ in 0..size / 12 {
+      width = 2 + rng.below(20)
+      first = rng.below(size)
+      for _ in 0..rng.below(width * width) {
+        edges.push((first + rng.below(width), first + rng.below(width)))
       }
     }
     :grid => for node in 0..side * side {

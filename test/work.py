@@ -9,7 +9,7 @@ import subprocess
 import sys
 
 NODES = 16_000
-SHAPES = ["uniform", "scale_free", "grid", "path", "star", "book"]
+SHAPES = ["uniform", "scale_free", "clusters", "grid", "path", "star", "book"]
 
 
 def is_within_limit(job, shape, stages, limit, unit):
