@@ -50,6 +50,12 @@ pub fn Graph.from_edges(edges: [(Node, Node)]) -> Graph<Node> fails SelfLoop {
     }
   }
 
+  claim if succeeds {
+    every node: Node {
+      result.has_node(node) == edges.any(((a, b)) => a == node or b == node)
+    }
+  }
+
   if edges.any(((a, b)) => a == b) { fail SelfLoop {} }
   var names = Set<Node>(), pairs = List<(Id, Id)>()
   for at, (a, b) in edges {
@@ -58,10 +64,19 @@ pub fn Graph.from_edges(edges: [(Node, Node)]) -> Graph<Node> fails SelfLoop {
       names.position(edges[i].0) == Int(pair.0) and names.position(edges[i].1) == Int(pair.1)
     }
 
+    invariant every node: Node {
+      names.has(node) == edges[..at].any(((x, y)) => x == node or y == node)
+    }
+
     pairs.push((intern(edit names, a), intern(edit names, b)))
   }
 
   cores = Cores.of(Adjacency.of(names.size, pairs))
+  prove every x: Node, y: Node {
+    (names.position(x) is some(i) and names.position(y) is some(j) and pairs.has((Id(i), Id(j))))
+      == edges.has((x, y))
+  }
+
   Graph { names, cores }
 }
 
@@ -86,6 +101,11 @@ fn intern<Node: Key + Copy + Owned>(edit names: Set<Node>, node: Node) -> Id {
 pub fn Graph.add_node(edit self, node: Node) -> ignorable Bool {
   claim result == not (old self).has_node(node)
   claim every x: Node { @has_node(x) == ((old self).has_node(x) or x == node) }
+  claim @nodes() == (old self).nodes() + if result { [node] } else { [] }
+  claim every x: Node {
+    (@core_number(x) else 0) == ((old self).core_number(x) else 0)
+  }
+
   claim every x: Node, y: Node { @has_edge(x, y) == (old self).has_edge(x, y) }
 
   is_new = not @names.has(node)
@@ -98,6 +118,14 @@ pub fn Graph.add_node(edit self, node: Node) -> ignorable Bool {
 pub fn Graph.add_edge(edit self, a: Node, b: Node) -> ignorable List<Node> fails SelfLoop {
   claim fails == (a == b)
   claim if fails { identical(self, old self) }
+  claim if succeeds {
+    every x: Node { @has_node(x) == ((old self).has_node(x) or x == a or x == b) }
+  }
+
+  claim if succeeds {
+    @nodes() == (old self).nodes() + [a, b].filter(x => not (old self).has_node(x))
+  }
+
   claim if succeeds {
     every x: Node, y: Node {
       @has_edge(x, y) == ((old self).has_edge(x, y) or (x, y) == (a, b) or (x, y) == (b, a))
@@ -130,7 +158,12 @@ pub fn Graph.node_count(self) -> Size { @names.size }
 pub fn Graph.edge_count(self) -> Size { @cores.graph.edge_count }
 
 // Returns the nodes in the order in which they were first mentioned.
-pub fn Graph.nodes(self) -> List<Node> { @names.keys() }
+pub fn Graph.nodes(self) -> List<Node> {
+  claim result.size == @node_count() and result.all_distinct(node => node)
+  claim every node: Node { result.has(node) == @has_node(node) }
+
+  @names.keys()
+}
 
 // Returns each edge once. Its nodes, and the edges themselves, are in the order of `nodes`.
 pub fn Graph.edges(self) -> List<(Node, Node)> {
@@ -159,8 +192,16 @@ pub fn Graph.core_number(self, node: Node) -> Int? { @cores.number(try @id_of(no
 
 // Returns the largest core number, which is also called the degeneracy. It's 0 with no edges.
 pub fn Graph.max_core_number(self) -> Int {
+  claim every node: Node { (@core_number(node) else 0) <= result }
+  claim result == 0 or any node in @nodes() { @core_number(node) == result }
+
   var deepest = 0
-  for place in @cores.ranking.places { deepest = max(deepest, place.core) }
+  for id, place in @cores.ranking.places {
+    invariant every other in 0..id { @cores.number(Id(other)) <= deepest }
+
+    deepest = max(deepest, place.core)
+  }
+
   deepest
 }
 
@@ -217,6 +258,10 @@ fn Graph.id_or_add(edit self, node: Node) -> Id {
 
   claim (old self).has_node(node) or result == old @names.size
   claim every x: Id, y: Id { @cores.graph.joins(x, y) == (old @cores.graph).joins(x, y) }
+  claim @nodes() == (old self).nodes() + if (old self).has_node(node) { [] } else { [node] }
+  claim every x: Node {
+    (@core_number(x) else 0) == ((old self).core_number(x) else 0)
+  }
 
   id = intern(edit @names, node)
   if id == @cores.graph.rows.size { @cores.add_node() }
