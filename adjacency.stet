@@ -5,6 +5,7 @@ pub type Id = u32
 // Row n lists the neighbors of node n, in no particular order.
 pub type Adjacency { pub readonly rows: List<List<Id>> = [], pub readonly edge_count: Size = 0 }
   claim is_undirected(@rows)
+  claim 2 * @edge_count == @rows.sum(row => row.size)
 
 pub spec fn has_no_repeats(ids: [Id]) -> Bool {
   every j in 0..ids.size {

@@ -1,6 +1,8 @@
 // Numbers a graph's edges, and finds the triangles that they form.
 
-import ./adjacency { Adjacency, Id }
+part proofs/edges
+
+import ./adjacency { Adjacency, Id, has_no_repeats }
 
 pub type EdgeId = u32
 
@@ -14,25 +16,73 @@ pub type Edges {
   starts: List<Size>,
   links: List<Link>,
 }
+  claim @starts.size > 0 and are_edges(@ends, @starts.size - 1)
+  claim every node in 0..@starts.size - 1 {
+    is_row_at(@links, @starts[node], @starts[node + 1], node, @ends)
+  }
 
 pub fn Edges.of(graph: Adjacency) -> Edges {
+  claim result.node_count() == graph.rows.size and result.ends.size == graph.edge_count
+  claim every a: Id, b: Id { result.ends.has((a, b)) == (a < b and graph.joins(a, b)) }
+
   var starts: List<Size> = [0]
-  for node, row in graph.rows { starts.push(starts[node] + row.size) }
+  for node, row in graph.rows {
+    invariant has_room(starts, graph.rows[..node])
+
+    starts.push(starts[node] + row.size)
+  }
 
   // A node gets its links to lower nodes first, on their turns, so each row comes out sorted.
   var links = List.filled(2 * graph.edge_count, Link { neighbor: 0, edge: 0 })
   var ends = List<(Id, Id)>(), next_free = copy starts
   for low, row in graph.rows {
-    for high in row.filter(neighbor => neighbor > low).sorted() {
+    invariant are_edges(ends, graph.rows.size) and is_listed_before(ends, graph, low, 0)
+    invariant is_laid_out(links, starts, next_free, ends)
+    invariant next_free.sum() == starts.sum() + 2 * ends.size and next_free.last() == starts.last()
+
+    higher = row.filter(neighbor => neighbor > low).sorted()
+    prove every j in 0..higher.size {
+      every i in 0..j { higher[i] < higher[j] }
+    }
+
+    prove every id: Id { higher.has(id) == (id > low and row.has(id)) }
+    for at, high in higher {
+      invariant are_edges(ends, graph.rows.size)
+      invariant is_listed_before(
+        ends,
+        graph,
+        low,
+        if at < higher.size { Int(higher[at]) } else { 1 << 32 },
+      )
+      invariant is_laid_out(links, starts, next_free, ends)
+      invariant next_free.sum() == starts.sum() + 2 * ends.size
+        and next_free.last() == starts.last()
+
+      spec ends_before = ends
+      spec links_before = links
+      spec free_before = next_free
+      proof row_has_room(graph, links[starts[low]..next_free[low]], Id(low), high, ends)
+      proof row_has_room(graph, links[starts[high]..next_free[high]], high, Id(low), ends)
       edge = EdgeId(ends.size)
       ends.push((Id(low), high))
       links[next_free[low]] = Link { neighbor: high, edge }
       links[next_free[high]] = Link { neighbor: Id(low), edge }
       next_free[low] += 1
       next_free[high] += 1
+      prove every node in 0..graph.rows.size {
+        is_row_at(links, starts[node], next_free[node], node, ends)
+      } by {
+        stays_laid_out(links_before, starts, free_before, ends_before, Id(low), high, node)
+      }
     }
   }
 
+  prove every node in 0..graph.rows.size { next_free[node] == starts[node + 1] } by {
+    row_is_full(graph, links[starts[node]..next_free[node]], node, ends)
+  }
+
+  prove next_free == starts[1..] + [starts[graph.rows.size]]
+  prove starts == [0] + starts[1..]
   Edges { ends, starts, links }
 }
 

@@ -59,6 +59,17 @@ pub proof fn edits_match_a_fresh_run<Node: Key + Copy + Owned>(
   }
 }
 
+// A fresh run on a graph's own edges isn't refused, and gives the same core numbers.
+pub proof fn a_rebuilt_graph_matches<Node: Key + Copy + Owned>(graph: Graph<Node>, node: Node) {
+  spec edges = graph.edges()
+  claim every (a, b) in edges { a != b }
+  claim if Graph<Node>.from_edges(edges) returns fresh {
+    (fresh.core_number(node) else 0) == (graph.core_number(node) else 0)
+  }
+
+  edits_match_a_fresh_run(graph, edges, node)
+}
+
 // Nobody is pushed toward the fringe because others have gained edges.
 pub proof fn more_edges_never_lower<Node: Key + Copy + Owned>(
   sparse: Graph<Node>,

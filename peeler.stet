@@ -167,7 +167,21 @@ pub fn Graph.nodes(self) -> List<Node> {
 
 // Returns each edge once. Its nodes, and the edges themselves, are in the order of `nodes`.
 pub fn Graph.edges(self) -> List<(Node, Node)> {
-  Edges.of(@cores.graph).ends.map(((a, b)) => (copy @names.key_at(a), copy @names.key_at(b)))
+  claim every a: Node, b: Node {
+    @has_edge(a, b) == (result.has((a, b)) or result.has((b, a)))
+  }
+
+  claim result.size == @edge_count() and result.all_distinct(edge => edge)
+  claim every (a, b) in result { not result.has((b, a)) }
+
+  ends = Edges.of(@cores.graph).ends
+  named = ends.map(((a, b)) => (copy @names.key_at(a), copy @names.key_at(b)))
+  prove every i, (a, b) in named { @id_of(a) == ends[i].0 and @id_of(b) == ends[i].1 }
+  prove every a: Node, b: Node {
+    named.has((a, b)) == (@id_of(a) is some(x) and @id_of(b) is some(y) and ends.has((x, y)))
+  }
+
+  named
 }
 
 pub fn Graph.has_node(self, node: Node) -> Bool { @names.has(node) }
