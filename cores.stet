@@ -20,17 +20,20 @@ pub fn Cores.of(take graph: Adjacency) -> Cores {
 
 fn peel_nodes(graph: Adjacency) -> List<Place> {
   claim is_peeling(graph, result)
+  claim every place in result { 0 <= place.round <= result.size }
 
   var peel = Peel.new(graph.rows.map(row => u32(row.size)))
   var places = List.filled(graph.rows.size, Place { core: 0, round: 0, node: 0 })
   loop {
     invariant places.size == graph.rows.size and peel.strengths.size == places.size
     invariant every id, row in graph.rows { is_on_course(id, row, peel, places) }
+    invariant every place in places { 0 <= place.round <= places.size }
 
     spec before = peel
     spec places_before = places
     node = peel.next() else break
     places[node] = Place { core: u32(peel.level), round: peel.peeled_count, node }
+    proof pigeonhole_in_range(peel.order, item => item, 0, places.size)
     peel.weaken_all(graph.rows[node])
     prove every id, row in graph.rows { is_on_course(id, row, peel, places) } by {
       stays_on_course(graph, id, node, before, places_before, peel, places)

@@ -36,10 +36,12 @@ pub type Ranking {
 }
   claim @tallies.size == @places.size and @is_queued.size == @places.size
   claim every node, place in @places { place.node == node }
+  claim @clock >= 0 and every place in @places { -@clock <= place.round <= @clock }
 
 // Takes the places from a fresh run, whose rounds are no higher than the number of nodes.
 pub fn Ranking.of(graph: Adjacency, take places: List<Place>) -> Ranking {
   proved require is_peeling(graph, places)
+  proved require every place in places { 0 <= place.round <= places.size }
   claim result.places == old places
   claim result.fits(graph) and result.is_settled_but(none, none)
 
@@ -93,7 +95,7 @@ fn Ranking.is_settled(self, node: Id) -> Bool {
 // too many neighbors left at its turn is lifted into the shell above, on trial. It's put back as
 // soon as enough of them have been peeled, and if that never happens it stays.
 pub fn Ranking.settle(edit self, graph: Adjacency, a: Id, b: Id) -> List<Id> {
-  proved require @fits(graph) and @is_settled_but(a, b)
+  proved require @fits(graph) and @is_settled_but(a, b) and a < @places.size and b < @places.size
   claim @fits(graph) and @is_settled_but(none, none)
 
   var queue = Heap<Place>(), dropped = List<Id>()
@@ -101,13 +103,12 @@ pub fn Ranking.settle(edit self, graph: Adjacency, a: Id, b: Id) -> List<Id> {
   if not @is_settled(a) { @enqueue(a, edit queue) }
   if not @is_settled(b) { @enqueue(b, edit queue) }
 
-  while queue.pop(is_before) is some(now) {
+  loop {
     invariant @fits(graph) and @is_waiting_but(none, queue)
+    invariant -@clock <= trial.round < 0
 
+    now = @next_turn(edit queue) else break
     node = now.node
-    if @places[node] != now { continue }  // The node has moved since it was queued.
-
-    @is_queued[node] = false
     tally = @tallies[node]
     if tally.later > now.core {
       // It goes ahead of the shell above, and behind the nodes that were lifted before it.
@@ -126,6 +127,31 @@ pub fn Ranking.settle(edit self, graph: Adjacency, a: Id, b: Id) -> List<Id> {
   }
 
   dropped + trial.neighbors_left.keys()
+}
+
+// Takes the earliest of the waiting nodes off the queue, and returns its place.
+fn Ranking.next_turn(edit self, edit queue: Heap<Place>) -> Place? {
+  proved require @is_waiting_but(none, queue)
+  claim @places == old @places and @tallies == old @tallies and @clock == old @clock
+  claim if result is some(now) {
+    @is_waiting_but(now.node, queue)
+      and is_next(now, @places, old @is_queued)
+      and @is_queued == (old @is_queued).with_item_at(now.node, false)
+  } else {
+    @is_queued == old @is_queued and @is_settled_but(none, none)
+  }
+
+  while queue.pop(is_before) is some(now) {
+    invariant identical(self, old self) and @is_waiting_but(none, queue)
+
+    // An entry is left behind if its node moves after it was queued.
+    if @places[now.node] == now and @is_queued[now.node] {
+      @is_queued[now.node] = false
+      return now
+    }
+  }
+
+  none
 }
 
 // The nodes that one edit has lifted, which share a round, and how many of each one's neighbors
@@ -162,14 +188,29 @@ fn Ranking.tick(edit self) -> Int {
 // unsettled, and those that it has overtaken, whose turns decide its trial.
 fn Ranking.move(edit self, graph: Adjacency, to: Place, edit queue: Heap<Place>) {
   proved require @fits(graph) and @is_waiting_but(to.node, queue)
+  proved require to.node < @places.size and -@clock <= to.round <= @clock
   claim @fits(graph) and @is_waiting_but(none, queue)
+  claim @places == (old @places).with_item_at(to.node, to) and @clock == old @clock
+  claim is_queued_by_move(graph.rows[to.node], old @places, to, old @is_queued, @is_queued)
 
   from = @places[to.node]
   row = graph.rows[to.node]
   var tally = Tally { later: 0, support: 0 }
   for at, neighbor in row {
     invariant @places == old @places and @is_waiting_but(to.node, queue)
-    invariant tally.is_of(row[..at], @places, to)
+    invariant tally.is_of(row[..at], @places, to) and @clock == old @clock
+    invariant every node, place in @places {
+      if (old @is_queued)[node] {
+        @is_queued[node]
+      } else {
+        node == to.node or not @is_queued[node] or is_before(from, place) or is_before(to, place)
+      }
+    }
+
+    invariant every node in row[..at] {
+      @is_queued[node] or not (is_before(from, @places[node]) and is_before(@places[node], to))
+    }
+
     invariant every node, place in @places {
       if any done in row[..at] { done == node } {
         @tallies[node].is_after_move((old @tallies)[node], place, from, to)
@@ -196,7 +237,9 @@ fn Ranking.move(edit self, graph: Adjacency, to: Place, edit queue: Heap<Place>)
 }
 
 fn Ranking.enqueue(edit self, node: Id, edit queue: Heap<Place>) {
-  claim @places == old @places and @tallies == old @tallies
+  proved require node < @places.size and is_queue(queue.items(), @places.size)
+  claim is_queue(queue.items(), @places.size)
+  claim @places == old @places and @tallies == old @tallies and @clock == old @clock
   claim @is_queued == (old @is_queued).with_item_at(node, true)
   claim every place in (old queue).items() { queue.items().has(place) }
   claim (old @is_queued)[node] or queue.items().has(@places[node])

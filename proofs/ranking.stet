@@ -1,8 +1,51 @@
 part of ranking
 
+spec fn is_queue(entries: [Place], node_count: Int) -> Bool {
+  is_heap(entries, is_before) and every entry in entries { entry.node < node_count }
+}
+
+// Whether this is the place of the earliest node that's waiting.
+spec fn is_next(now: Place, places: [Place], is_queued: [Bool]) -> Bool {
+  now.node < places.size
+    and is_queued.size == places.size
+    and places[now.node] == now
+    and is_queued[now.node]
+    and every node, place in places { not (is_queued[node] and is_before(place, now)) }
+}
+
+// A move queues its node and the neighbors that it overtakes, and no node that's ahead of it both
+// before and after.
+spec fn is_queued_by_move(
+  row: [Id],
+  places: [Place],
+  to: Place,
+  before: [Bool],
+  after: [Bool],
+) -> Bool {
+  to.node < places.size
+    and before.size == places.size
+    and after.size == places.size
+    and after[to.node]
+    and (every node in row {
+      node < places.size
+        and (after[node]
+          or not (is_before(places[to.node], places[node]) and is_before(places[node], to)))
+    })
+    and every node, place in places {
+      if before[node] {
+        after[node]
+      } else {
+        node == to.node
+          or not after[node]
+          or is_before(places[to.node], place)
+          or is_before(to, place)
+      }
+    }
+}
+
 // Whether the queue has the place of each node that's unsettled, apart from one that's being moved.
 spec fn Ranking.is_waiting_but(self, moving: Id?, queue: Heap<Place>) -> Bool {
-  every node, place in @places {
+  is_queue(queue.items(), @places.size) and every node, place in @places {
     place.node == moving
       or if @is_queued[node] { queue.items().has(place) } else { @is_settled(place.node) }
   }
