@@ -5,7 +5,10 @@ part proofs/cores
 import ./adjacency { Adjacency, Id, has_no_repeats }
 import ./nesting { Tree, tree_of }
 import ./peel { Peel }
-import ./ranking { Place, Ranking, count_as_deep, count_later, is_before, is_peeling }
+import ./ranking {
+  Place, Ranking, are_changes, count_as_deep, count_later, is_before, is_peeling, may_fall,
+  may_rise,
+}
 
 pub type Cores { pub readonly graph: Adjacency, pub readonly ranking: Ranking }
   claim @ranking.fits(@graph) and @ranking.is_settled_but(none, none)
@@ -57,9 +60,13 @@ pub fn Cores.add_edge(edit self, a: Id, b: Id) -> List<Id> {
     @graph.joins(x, y) == ((old @graph).joins(x, y) or (x, y) == (a, b) or (x, y) == (b, a))
   }
 
+  claim are_changes(result, 1, old @ranking.places, @ranking.places)
+  claim terminates
+
   if not @graph.add_edge(a, b) { return [] }
   @ranking.note_edge(a, b)
   prove @ranking.fits(@graph)
+  prove may_rise(@graph, @ranking.places, min(@ranking.places[a].core, @ranking.places[b].core))
   @ranking.settle(@graph, a, b)
 }
 
@@ -69,6 +76,9 @@ pub fn Cores.remove_edge(edit self, a: Id, b: Id) -> List<Id> {
   claim every x: Id, y: Id {
     @graph.joins(x, y) == ((old @graph).joins(x, y) and (x, y) != (a, b) and (x, y) != (b, a))
   }
+
+  claim are_changes(result, -1, old @ranking.places, @ranking.places)
+  claim terminates
 
   if not @graph.remove_edge(a, b) { return [] }
   @ranking.forget_edge(a, b)
@@ -87,6 +97,7 @@ pub fn Cores.remove_edge(edit self, a: Id, b: Id) -> List<Id> {
     @ranking.places[b],
   )
   prove @ranking.fits(@graph)
+  prove may_fall(@graph, @ranking.places)
   @ranking.settle(@graph, a, b)
 }
 

@@ -132,6 +132,15 @@ pub fn Graph.add_edge(edit self, a: Node, b: Node) -> ignorable List<Node> fails
     }
   }
 
+  claim if succeeds { result.all_distinct(x => x) }
+  claim if succeeds {
+    every x: Node {
+      (@core_number(x) else 0) == ((old self).core_number(x) else 0) + Int(result.has(x))
+    }
+  }
+
+  claim terminates
+
   if a == b { fail SelfLoop {} }
   a_id = @id_or_add(a)
   b_id = @id_or_add(b)
@@ -146,6 +155,14 @@ pub fn Graph.remove_edge(edit self, a: Node, b: Node) -> ignorable List<Node> {
   claim every x: Node, y: Node {
     @has_edge(x, y) == ((old self).has_edge(x, y) and (x, y) != (a, b) and (x, y) != (b, a))
   }
+
+  claim @nodes() == (old self).nodes()
+  claim result.all_distinct(x => x)
+  claim every x: Node {
+    (@core_number(x) else 0) == ((old self).core_number(x) else 0) - Int(result.has(x))
+  }
+
+  claim terminates
 
   a_id = @id_of(a) else return []
   b_id = @id_of(b) else return []

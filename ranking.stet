@@ -7,7 +7,7 @@
 // An edit can only unsettle the edge's two ends, and moving a node can only unsettle its neighbors,
 // so the repair spreads no further than it has to.
 
-part proofs/ranking
+part proofs/ranking, proofs/rising, proofs/falling
 
 import ./adjacency { Adjacency, Id, has_no_repeats }
 
@@ -96,18 +96,45 @@ fn Ranking.is_settled(self, node: Id) -> Bool {
 // soon as enough of them have been peeled, and if that never happens it stays.
 pub fn Ranking.settle(edit self, graph: Adjacency, a: Id, b: Id) -> List<Id> {
   proved require @fits(graph) and @is_settled_but(a, b) and a < @places.size and b < @places.size
+  proved require may_rise(graph, @places, min(@places[a].core, @places[b].core))
+    or may_fall(graph, @places)
+
+  spec start = old @places
+  spec level = min(start[a].core, start[b].core)
+  spec is_rise = may_rise(graph, start, level)
+  spec is_fall = may_fall(graph, start)
   claim @fits(graph) and @is_settled_but(none, none)
+  claim if is_rise { are_changes(result, 1, start, @places) }
+  claim if is_fall { are_changes(result, -1, start, @places) }
+  claim terminates
 
   var queue = Heap<Place>(), dropped = List<Id>()
   var trial = Trial { round: -@tick(), neighbors_left: Map() }
   if not @is_settled(a) { @enqueue(a, edit queue) }
   if not @is_settled(b) { @enqueue(b, edit queue) }
 
+  // The last place that the replay has passed in the shell from which nodes are lifted.
+  spec var cursor = Place { core: level, round: trial.round, node: 0 }
+  proof rise_begins(graph, start, self, trial, cursor)
   loop {
     invariant @fits(graph) and @is_waiting_but(none, queue)
-    invariant -@clock <= trial.round < 0
+    invariant -@clock <= trial.round < 0 and trial.round == -(old @clock) - 1
+    invariant if is_rise {
+      dropped.is_empty()
+        and cursor.core == level
+        and is_rising(graph, start, self, trial, [], cursor)
+    }
 
+    invariant if is_fall {
+      trial.neighbors_left.is_empty() and is_falling(graph, start, self, dropped, trial.round)
+    }
+
+    decreases (moves_left(start, @places, trial.round), @is_queued.count(is_queued => is_queued))
+
+    spec before = self
+    spec trial_before = trial
     now = @next_turn(edit queue) else break
+    proof if is_rise { turn_in_a_rise(graph, start, before, trial, cursor, now) }
     node = now.node
     tally = @tallies[node]
     if tally.later > now.core {
@@ -115,17 +142,39 @@ pub fn Ranking.settle(edit self, graph: Adjacency, a: Id, b: Id) -> List<Id> {
       trial.neighbors_left[node] = tally.later
       above = Place { core: now.core + 1, round: trial.round, step: @tick(), node }
       @move(graph, above, edit queue)
+      proof lift_keeps_rising(graph, start, before, trial_before, cursor, now, self, trial)
+      spec cursor = now
     } else if tally.support < now.core {
       // It becomes the last of the shell below.
+      spec dropped_before = dropped
       dropped.push(node)
       @move(graph, Place { core: now.core - 1, round: @tick(), node }, edit queue)
+      proof drop_keeps_falling(graph, start, before, dropped_before, trial.round, now, self)
     } else {
-      for lifted in trial.peel(graph.rows[node], @places, now.core) {
+      freed = trial.peel(graph.rows[node], @places, now.core)
+      proof if is_rise {
+        peel_keeps_rising(graph, start, before, trial_before, cursor, now, self, trial, freed)
+      }
+
+      spec cursor = if now.core == level { now } else { cursor }
+      spec peeled = self
+      for at, lifted in freed {
+        invariant @fits(graph) and @is_waiting_but(none, queue) and @clock == peeled.clock
+        invariant is_rising(graph, start, self, trial, freed[at..], now) or freed.is_empty()
+        invariant if at == 0 {
+          identical(self, peeled)
+        } else {
+          moves_left(start, @places, trial.round) < moves_left(start, peeled.places, trial.round)
+        }
+
+        spec on_trial = self
         @move(graph, Place { ..now, step: now.step + 1, node: lifted }, edit queue)
+        proof return_keeps_rising(graph, start, on_trial, trial, freed[at..], now, self)
       }
     }
   }
 
+  proof if is_rise { rise_ends(graph, start, self, trial, cursor) }
   dropped + trial.neighbors_left.keys()
 }
 
@@ -165,9 +214,14 @@ type Trial { round: Int, neighbors_left: Map<Id, Int> }
 // Notes that a node with these neighbors is peeled at level k, and returns the lifted nodes that
 // can follow it.
 fn Trial.peel(edit self, neighbors: [Id], places: [Place], k: Int) -> List<Id> {
+  proved require has_no_repeats(neighbors) and @can_peel(neighbors, places, k)
+  claim is_peeled(old self, neighbors, places, k, self, result)
+
   var freed = List<Id>()
   if @neighbors_left.is_empty() { return freed }
-  for neighbor in neighbors {
+  for at, neighbor in neighbors {
+    invariant is_peeled(old self, neighbors[..at], places, k, self, freed)
+
     if places[neighbor].round != @round or places[neighbor].core <= k { continue }
     @neighbors_left[neighbor] -= 1
     if @neighbors_left[neighbor] <= k {
@@ -259,6 +313,36 @@ pub spec fn count_later(nodes: [Id], places: [Place], own: Place) -> Int {
 // How many of these nodes have a core number of at least k.
 pub spec fn count_as_deep(nodes: [Id], places: [Place], k: Int) -> Int {
   nodes.count(node => node < places.size and places[node].core >= k)
+}
+
+// Whether every node is settled, except that those at one level may have a neighbor too many after
+// them. That's how adding an edge leaves them.
+pub spec fn may_rise(graph: Adjacency, places: [Place], level: Int) -> Bool {
+  places.size == graph.rows.size and every node, place in places {
+    place.node == node
+      and count_later(graph.rows[node], places, place) <= place.core + Int(place.core == level)
+      and count_as_deep(graph.rows[node], places, place.core) >= place.core
+  }
+}
+
+// Whether every node is settled, except that it may lack one neighbor's support. That's how
+// removing an edge leaves them.
+pub spec fn may_fall(graph: Adjacency, places: [Place]) -> Bool {
+  places.size == graph.rows.size and every node, place in places {
+    place.node == node
+      and count_later(graph.rows[node], places, place) <= place.core
+      and count_as_deep(graph.rows[node], places, place.core) >= place.core - 1
+  }
+}
+
+// Whether these are just the nodes whose core numbers differ, each once, and all by this much.
+pub spec fn are_changes(nodes: [Id], change: Int, before: [Place], after: [Place]) -> Bool {
+  has_no_repeats(nodes)
+    and after.size == before.size
+    and (every node in nodes { node < before.size })
+    and every node, place in after {
+      place.core == before[node].core + if nodes.has(place.node) { change } else { 0 }
+    }
 }
 
 // Whether every node has a place of its own, and is settled there.

@@ -71,3 +71,19 @@ proof fn counts_after_move(row: [Id], places: [Place], to: Place, own: Place) {
 
   if row.size > 0 { counts_after_move(row[..row.size - 1], places, to, own) }
 }
+
+// A node can leave its first place once, and if that puts it on trial, it can be put back once.
+spec fn moves_left(start: [Place], places: [Place], trial_round: Int) -> Int {
+  claim result >= 0
+
+  places.sum(place => if start.get(place.node) == place {
+    2
+  } else {
+    Int(place.round == trial_round)
+  })
+}
+
+// Whether one node has been moved, and nothing else has.
+spec fn is_moved(before: Ranking, to: Place, after: Ranking) -> Bool {
+  to.node < before.places.size and after.places == before.places.with_item_at(to.node, to)
+}
