@@ -87,9 +87,13 @@ pub fn Adjacency.add_edge(edit self, a: Id, b: Id) -> ignorable Bool {
   if @has_edge(a, b) { return false }
   @rows[a].push(b)
   @rows[b].push(a)
-  @edge_count += 1
+  @edge_count = count_edge(@edge_count)
   true
 }
+
+// No machine has room for the 2^56 edges that would overflow this. It's a function so that a claim
+// can allow that one panic.
+pub fn count_edge(count: Size) -> Size { count + 1 }
 
 // Returns false if there was no such edge.
 pub fn Adjacency.remove_edge(edit self, a: Id, b: Id) -> ignorable Bool {
@@ -123,4 +127,12 @@ fn drop_neighbor(edit row: List<Id>, neighbor: Id) {
 
   at = row.find(neighbor) else panic("an edge is in the rows of both its ends")
   row.swap_remove(at)
+}
+
+// A node isn't its own neighbor, so its neighbors can be counted in 32 bits.
+pub proof fn degree_fits(graph: Adjacency, node: Id) {
+  require node < graph.rows.size
+  claim graph.rows[node].size < 1 << 32
+
+  pigeonhole_in_range(graph.rows[node] + [node], id => id, 0, 1 << 32)
 }

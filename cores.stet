@@ -2,12 +2,12 @@
 
 part proofs/cores
 
-import ./adjacency { Adjacency, Id, has_no_repeats }
+import ./adjacency { Adjacency, Id, count_edge, degree_fits, has_no_repeats }
 import ./nesting { Tree, tree_of }
 import ./peel { Peel }
 import ./ranking {
-  Place, Ranking, are_changes, count_as_deep, count_later, is_before, is_peeling, may_fall,
-  may_rise,
+  Place, Ranking, are_changes, count_as_deep, count_later, count_on, is_before, is_peeling,
+  may_fall, may_rise,
 }
 
 pub type Cores { pub readonly graph: Adjacency, pub readonly ranking: Ranking }
@@ -47,7 +47,9 @@ fn peel_nodes(graph: Adjacency) -> List<Place> {
 }
 
 pub fn Cores.add_node(edit self) {
+  proved require @graph.rows.size < 1 << 32
   claim @graph.rows == old @graph.rows + [[]]
+  claim never panics except [count_on]
 
   @graph.add_node()
   @ranking.add_node()
@@ -55,6 +57,7 @@ pub fn Cores.add_node(edit self) {
 
 // Returns the nodes whose core numbers rose.
 pub fn Cores.add_edge(edit self, a: Id, b: Id) -> List<Id> {
+  proved require a < @graph.rows.size, b < @graph.rows.size, a != b
   claim @graph.rows.size == old @graph.rows.size
   claim every x: Id, y: Id {
     @graph.joins(x, y) == ((old @graph).joins(x, y) or (x, y) == (a, b) or (x, y) == (b, a))
@@ -62,8 +65,11 @@ pub fn Cores.add_edge(edit self, a: Id, b: Id) -> List<Id> {
 
   claim are_changes(result, 1, old @ranking.places, @ranking.places)
   claim terminates
+  claim never panics except [count_edge, count_on]
 
   if not @graph.add_edge(a, b) { return [] }
+  proof degree_fits(@graph, a)
+  proof degree_fits(@graph, b)
   @ranking.note_edge(a, b)
   prove @ranking.fits(@graph)
   prove may_rise(@graph, @ranking.places, min(@ranking.places[a].core, @ranking.places[b].core))
@@ -72,6 +78,7 @@ pub fn Cores.add_edge(edit self, a: Id, b: Id) -> List<Id> {
 
 // Returns the nodes whose core numbers fell.
 pub fn Cores.remove_edge(edit self, a: Id, b: Id) -> List<Id> {
+  proved require a < @graph.rows.size, b < @graph.rows.size
   claim @graph.rows.size == old @graph.rows.size
   claim every x: Id, y: Id {
     @graph.joins(x, y) == ((old @graph).joins(x, y) and (x, y) != (a, b) and (x, y) != (b, a))
@@ -79,9 +86,9 @@ pub fn Cores.remove_edge(edit self, a: Id, b: Id) -> List<Id> {
 
   claim are_changes(result, -1, old @ranking.places, @ranking.places)
   claim terminates
+  claim never panics except [count_on]
 
   if not @graph.remove_edge(a, b) { return [] }
-  @ranking.forget_edge(a, b)
   proof counts_after_removal(
     @graph.rows[a],
     b,
@@ -96,6 +103,7 @@ pub fn Cores.remove_edge(edit self, a: Id, b: Id) -> List<Id> {
     @ranking.places,
     @ranking.places[b],
   )
+  @ranking.forget_edge(a, b)
   prove @ranking.fits(@graph)
   prove may_fall(@graph, @ranking.places)
   @ranking.settle(@graph, a, b)

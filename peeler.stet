@@ -7,11 +7,11 @@ pub module
 
 part laws, proofs/peeler
 
-import ./adjacency { Adjacency, Id }
+import ./adjacency { Adjacency, Id, count_edge }
 import ./cores { Cores }
 import ./edges { Edges }
 import ./nesting
-import ./ranking { Place, count_as_deep, count_later, is_before }
+import ./ranking { Place, count_as_deep, count_later, count_on, is_before }
 import ./trusses
 
 pub type Tree<Member: Owned> = nesting.Tree<Member>
@@ -140,6 +140,7 @@ pub fn Graph.add_edge(edit self, a: Node, b: Node) -> ignorable List<Node> fails
   }
 
   claim terminates
+  claim never panics except [count_edge, count_on]
 
   if a == b { fail SelfLoop {} }
   a_id = @id_or_add(a)
@@ -163,6 +164,7 @@ pub fn Graph.remove_edge(edit self, a: Node, b: Node) -> ignorable List<Node> {
   }
 
   claim terminates
+  claim never panics except [count_on]
 
   a_id = @id_of(a) else return []
   b_id = @id_of(b) else return []
@@ -300,6 +302,8 @@ fn Graph.id_or_add(edit self, node: Node) -> Id {
 }
 
 fn Graph.names_of(self, ids: [Id]) -> List<Node> {
+  proved require every id in ids { id < @names.size }
+  claim never panics
   claim @are_names_of(result, ids)
   claim every node: Node {
     result.has(node) == (@id_of(node) is some(id) and ids.has(id))

@@ -9,7 +9,7 @@
 
 part proofs/ranking, proofs/rising, proofs/falling
 
-import ./adjacency { Adjacency, Id, has_no_repeats }
+import ./adjacency { Adjacency, Id, degree_fits, has_no_repeats }
 
 // A node's place in the order. Places are compared field by field, so a node can be moved without
 // renumbering any other: a new round puts it at either end of a shell, which is the nodes with one
@@ -75,11 +75,17 @@ pub fn Ranking.add_node(edit self) {
 }
 
 pub fn Ranking.note_edge(edit self, a: Id, b: Id) {
+  proved require a != b and @has_room(a) and @has_room(b)
+  claim never panics
+
   @tallies[a].add(@places[a], @places[b])
   @tallies[b].add(@places[b], @places[a])
 }
 
 pub fn Ranking.forget_edge(edit self, a: Id, b: Id) {
+  proved require a != b and @has_counted(a, b) and @has_counted(b, a)
+  claim never panics
+
   @tallies[a].remove(@places[a], @places[b])
   @tallies[b].remove(@places[b], @places[a])
 }
@@ -107,6 +113,7 @@ pub fn Ranking.settle(edit self, graph: Adjacency, a: Id, b: Id) -> List<Id> {
   claim if is_rise { are_changes(result, 1, start, @places) }
   claim if is_fall { are_changes(result, -1, start, @places) }
   claim terminates
+  claim never panics except [count_on]
 
   var queue = Heap<Place>(), dropped = List<Id>()
   var trial = Trial { round: -@tick(), neighbors_left: Map() }
@@ -168,7 +175,7 @@ pub fn Ranking.settle(edit self, graph: Adjacency, a: Id, b: Id) -> List<Id> {
         }
 
         spec on_trial = self
-        @move(graph, Place { ..now, step: now.step + 1, node: lifted }, edit queue)
+        @move(graph, Place { ..now, step: count_on(now.step), node: lifted }, edit queue)
         proof return_keeps_rising(graph, start, on_trial, trial, freed[at..], now, self)
       }
     }
@@ -216,6 +223,7 @@ type Trial { round: Int, neighbors_left: Map<Id, Int> }
 fn Trial.peel(edit self, neighbors: [Id], places: [Place], k: Int) -> List<Id> {
   proved require has_no_repeats(neighbors) and @can_peel(neighbors, places, k)
   claim is_peeled(old self, neighbors, places, k, self, result)
+  claim never panics
 
   var freed = List<Id>()
   if @neighbors_left.is_empty() { return freed }
@@ -234,9 +242,13 @@ fn Trial.peel(edit self, neighbors: [Id], places: [Place], k: Int) -> List<Id> {
 }
 
 fn Ranking.tick(edit self) -> Int {
-  @clock += 1
+  @clock = count_on(@clock)
   @clock
 }
+
+// The clock and the steps only count up. At a billion a second, they'd overflow in 292 years, and
+// that's the one panic that the proofs about a repair allow.
+pub fn count_on(count: Int) -> Int { count + 1 }
 
 // Gives a node a new place, and keeps the tallies true. It queues the node, the neighbors that are
 // unsettled, and those that it has overtaken, whose turns decide its trial.
@@ -246,6 +258,7 @@ fn Ranking.move(edit self, graph: Adjacency, to: Place, edit queue: Heap<Place>)
   claim @fits(graph) and @is_waiting_but(none, queue)
   claim @places == (old @places).with_item_at(to.node, to) and @clock == old @clock
   claim is_queued_by_move(graph.rows[to.node], old @places, to, old @is_queued, @is_queued)
+  claim never panics
 
   from = @places[to.node]
   row = graph.rows[to.node]
@@ -274,6 +287,11 @@ fn Ranking.move(edit self, graph: Adjacency, to: Place, edit queue: Heap<Place>)
     }
 
     other = @places[neighbor]
+    proof degree_fits(graph, to.node)
+    proof degree_fits(graph, neighbor)
+    proof counts_after_move(graph.rows[neighbor], @places, to, other)
+    prove is_before(other, from) == false or count_later(graph.rows[neighbor], @places, other) > 0
+    prove from.core < other.core or count_as_deep(graph.rows[neighbor], @places, other.core) > 0
     tally.add(to, other)
     @tallies[neighbor].remove(other, from)
     @tallies[neighbor].add(other, to)
@@ -356,6 +374,19 @@ pub spec fn is_peeling(graph: Adjacency, places: [Place]) -> Bool {
 
 spec fn Tally.is_of(self, row: [Id], places: [Place], own: Place) -> Bool {
   @later == count_later(row, places, own) and @support == count_as_deep(row, places, own.core)
+}
+
+// Whether a node's tally can take one more neighbor.
+pub spec fn Ranking.has_room(self, node: Id) -> Bool {
+  node < @places.size and max(@tallies[node].later, @tallies[node].support) < u32.max_value()
+}
+
+// Whether a node's tally is large enough to lose this neighbor.
+pub spec fn Ranking.has_counted(self, node: Id, neighbor: Id) -> Bool {
+  node < @places.size
+    and neighbor < @places.size
+    and @tallies[node].later >= Int(is_before(@places[node], @places[neighbor]))
+    and @tallies[node].support >= Int(@places[neighbor].core >= @places[node].core)
 }
 
 // Whether the tallies are true of this graph.
