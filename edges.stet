@@ -1,6 +1,6 @@
 // Numbers a graph's edges, and finds the triangles that they form.
 
-part proofs/edges
+part proofs/edges, proofs/triangles
 
 import ./adjacency { Adjacency, Id, has_no_repeats }
 
@@ -88,9 +88,15 @@ pub fn Edges.of(graph: Adjacency) -> Edges {
 
 pub fn Edges.node_count(self) -> Size { @starts.size - 1 }
 
-pub fn Edges.links_of(self, node: Id) -> [Link] { @links[@starts[node]..@starts[Int(node) + 1]] }
+pub fn Edges.links_of(self, node: Id) -> [Link] {
+  claim is_ascending(result) and @are_links_of(result, node)
+
+  @links[@starts[node]..@starts[Int(node) + 1]]
+}
 
 pub fn Edges.find(self, a: Id, b: Id) -> EdgeId? {
+  claim if result is some(edge) { edge == @between(a, b) } else { @between(a, b) < 0 }
+
   row = @links_of(a)
   link = try row.get(seek(row, 0, b))
   if link.neighbor == b { link.edge } else { none }
@@ -99,8 +105,15 @@ pub fn Edges.find(self, a: Id, b: Id) -> EdgeId? {
 // Returns the position of the first link, at `from` or later, whose neighbor is at least `wanted`.
 // Its stride doubles, so it's quick whether that link is the next one or far along a hub's row.
 inline fn seek(row: [Link], from: Int, wanted: Id) -> Int {
+  proved require is_ascending(row) and 0 <= from <= row.size
+  claim from <= result <= row.size
+  claim every at in from..row.size { (row[at].neighbor < wanted) == (at < result) }
+
   var low = from, high = from, stride = 1
   while high < row.size and row[high].neighbor < wanted {
+    invariant from <= low <= high and low <= row.size and stride >= 1
+    invariant every at in from..low { row[at].neighbor < wanted }
+
     low = high + 1
     high += stride
     stride *= 2
@@ -113,6 +126,10 @@ inline fn seek(row: [Link], from: Int, wanted: Id) -> Int {
 // Replaces `found` with the other two sides of each of this edge's triangles, leaving out those
 // that have lost a side.
 pub fn Edges.find_triangles(self, edge: EdgeId, is_gone: [Bool], edit found: List<EdgeId>) {
+  proved require edge < @ends.size and is_gone.size == @ends.size
+  claim has_no_repeats(found)
+  claim every side: EdgeId { found.has(side) == @share_a_triangle(edge, side, is_gone) }
+
   (a, b) = @ends[edge]
   is_a_shorter = @links_of(a).size <= @links_of(b).size
   shorter = @links_of(if is_a_shorter { a } else { b })
@@ -120,7 +137,25 @@ pub fn Edges.find_triangles(self, edge: EdgeId, is_gone: [Bool], edit found: Lis
 
   found.clear()
   var at = 0
-  for link in shorter {
+  for done, link in shorter {
+    invariant 0 <= at <= longer.size
+    invariant every passed in longer[..at] { passed.neighbor < next_neighbor(shorter, done) }
+    invariant has_no_repeats(found)
+    invariant every side: EdgeId {
+      found.has(side)
+        == (@share_a_triangle(edge, side, is_gone)
+          and @far_end(edge, side) < next_neighbor(shorter, done))
+    }
+
+    proof sides_at_a_link(
+      self,
+      edge,
+      is_gone,
+      if is_a_shorter { a } else { b },
+      if is_a_shorter { b } else { a },
+      shorter,
+      done,
+    )
     if is_gone[link.edge] { continue }
     at = seek(longer, at, link.neighbor)
     other = longer.get(at) else break
@@ -157,4 +192,34 @@ pub fn Edges.count_triangles(self) -> List<u32> {
   }
 
   counts
+}
+
+// The claims are written in terms of these definitions, which are never compiled.
+
+// The number of the edge between two nodes, or -1 if there's none.
+pub spec fn Edges.between(self, a: Int, b: Int) -> Int {
+  opaque
+
+  claim -1 <= result < @ends.size
+  claim result < 0 or is_between(@ends[result], a, b)
+  claim every edge, pair in @ends { edge == result or not is_between(pair, a, b) }
+
+  @ends.find_where(pair => is_between(pair, a, b)) else -1
+}
+
+// The edge that makes a triangle with these two, or -1 if there's none.
+pub spec fn Edges.third_side(self, first: Int, second: Int) -> Int {
+  if not (0 <= first < @ends.size and 0 <= second < @ends.size) { return -1 }
+  (a, b) = @ends[first]
+  (c, d) = @ends[second]
+  if a == c { return @between(b, d) }
+  if a == d { return @between(b, c) }
+  if b == c { return @between(a, d) }
+  if b == d { @between(a, c) } else { -1 }
+}
+
+// Whether an edge is in a triangle with this side and another, neither of which is gone.
+pub spec fn Edges.share_a_triangle(self, edge: Int, side: Int, is_gone: [Bool]) -> Bool {
+  third = @third_side(edge, side)
+  is_gone.size == @ends.size and third >= 0 and not is_gone[side] and not is_gone[third]
 }
