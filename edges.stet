@@ -1,6 +1,6 @@
 // Numbers a graph's edges, and finds the triangles that they form.
 
-part proofs/edges, proofs/triangles
+part proofs/edges, proofs/triangles, proofs/counting
 
 import ./adjacency { Adjacency, Id, has_no_repeats }
 
@@ -89,7 +89,7 @@ pub fn Edges.of(graph: Adjacency) -> Edges {
 pub fn Edges.node_count(self) -> Size { @starts.size - 1 }
 
 pub fn Edges.links_of(self, node: Id) -> [Link] {
-  claim is_ascending(result) and @are_links_of(result, node)
+  claim is_ascending(result) and @are_links_of(result, node) and result.size == @degree(node)
 
   @links[@starts[node]..@starts[Int(node) + 1]]
 }
@@ -168,30 +168,67 @@ pub fn Edges.find_triangles(self, edge: EdgeId, is_gone: [Bool], edit found: Lis
 
 // Returns the number of triangles that each edge is in.
 pub fn Edges.count_triangles(self) -> List<u32> {
-  // Each edge is only followed toward its busier node. That finds each triangle once, and leaves no
-  // node with more than about the square root of the edges to follow.
-  upward = List.filled_by(@node_count(), node => {
-    own = (@links_of(Id(node)).size, Id(node))
-    @links_of(Id(node)).filter(link => own < (@links_of(link.neighbor).size, link.neighbor))
-  })
+  claim result.size == @ends.size
+  claim every edge, count in result { count == @triangles(edge, _ => true) }
 
+  upward = List.filled_by(@node_count(), node => @upward_links(Id(node)))
+  prove @is_oriented(upward)
   var counts = List.filled(@ends.size, u32(0))
   var edge_to = List<EdgeId?>.filled(upward.size, none)
-  for row in upward {
-    for link in row { edge_to[link.neighbor] = link.edge }
-    for first in row {
-      for second in upward[first.neighbor] {
+  for low, row in upward {
+    invariant @is_counted_to(counts, upward, low, 0, 0)
+    invariant edge_to.size == upward.size and every edge in edge_to { edge is none }
+
+    for at, link in row {
+      invariant is_marked(edge_to, row[..at]) and edge_to.size == upward.size
+
+      edge_to[link.neighbor] = link.edge
+    }
+
+    for i, first in row {
+      invariant @is_counted_to(counts, upward, low, i, 0)
+
+      for j, second in upward[first.neighbor] {
+        invariant @is_counted_to(counts, upward, low, i, j)
+
+        prove every edge in 0..@ends.size { @is_step(edge, upward, edge_to, low, i, j) } by {
+          counts_one_more(self, edge, upward, edge_to, low, i, j)
+        }
+
         third = edge_to[second.neighbor] else continue
         counts[first.edge] += 1
         counts[second.edge] += 1
         counts[third] += 1
       }
+
+      proof ends_a_link(self, counts, upward, low, i)
     }
 
-    for link in row { edge_to[link.neighbor] = none }
+    proof ends_a_row(self, counts, upward, low)
+    for at, link in row {
+      invariant edge_to.size == upward.size
+      invariant every node, edge in edge_to {
+        edge is none or any left in row[at..] { left.neighbor == node }
+      }
+
+      edge_to[link.neighbor] = none
+    }
+  }
+
+  prove every edge, count in counts { count == @triangles(edge, _ => true) } by {
+    all_are_counted(self, edge, upward)
   }
 
   counts
+}
+
+// Each edge is only followed toward its busier node. That finds each triangle once, and leaves no
+// node with more than about the square root of the edges to follow.
+fn Edges.upward_links(self, node: Id) -> List<Link> {
+  claim @are_upward_links(result, node)
+
+  own = (@links_of(node).size, node)
+  @links_of(node).filter(link => own < (@links_of(link.neighbor).size, link.neighbor))
 }
 
 // The claims are written in terms of these definitions, which are never compiled.
@@ -222,4 +259,17 @@ pub spec fn Edges.third_side(self, first: Int, second: Int) -> Int {
 pub spec fn Edges.share_a_triangle(self, edge: Int, side: Int, is_gone: [Bool]) -> Bool {
   third = @third_side(edge, side)
   is_gone.size == @ends.size and third >= 0 and not is_gone[side] and not is_gone[third]
+}
+
+// Whether this node makes a triangle with an edge, by two sides that are both kept.
+pub spec fn Edges.is_corner(self, edge: Int, node: Int, is_kept: fn(Int) -> Bool) -> Bool {
+  if not (0 <= edge < @ends.size) { return false }
+  one_side = @between(@ends[edge].0, node)
+  other_side = @between(@ends[edge].1, node)
+  one_side >= 0 and other_side >= 0 and is_kept(one_side) and is_kept(other_side)
+}
+
+// How many triangles an edge makes with the edges that are kept.
+pub spec fn Edges.triangles(self, edge: Int, is_kept: fn(Int) -> Bool) -> Int {
+  range_list(0, @starts.size - 1).count(node => @is_corner(edge, node, is_kept))
 }

@@ -1,0 +1,258 @@
+// `count_triangles` meets each triangle once, on the path from its quietest node to its busiest.
+// Its three loops are at (low, i, j), which are that first node and the positions of two links.
+
+part of edges
+
+spec fn Edges.degree(self, node: Int) -> Int {
+  if 0 <= node < @starts.size - 1 { @starts[node + 1] - @starts[node] } else { 0 }
+}
+
+spec fn Edges.is_quieter(self, a: Int, b: Int) -> Bool {
+  @degree(a) < @degree(b) or (@degree(a) == @degree(b) and a < b)
+}
+
+spec fn Edges.are_upward_links(self, row: [Link], node: Int) -> Bool {
+  is_ascending(row)
+    and (every link in row {
+      link.neighbor < @starts.size - 1
+        and link.edge == @between(node, link.neighbor)
+        and @is_quieter(node, link.neighbor)
+    })
+    and every other in 0..@starts.size - 1 {
+      @between(node, other) < 0
+        or not @is_quieter(node, other)
+        or any link in row { link.neighbor == other }
+    }
+}
+
+spec fn Edges.is_oriented(self, upward: [List<Link>]) -> Bool {
+  upward.size == @starts.size - 1 and every node, row in upward { @are_upward_links(row, node) }
+}
+
+// Whether `edge_to` has the edge of each of these links, and nothing else.
+spec fn is_marked(edge_to: [EdgeId?], row: [Link]) -> Bool {
+  (every link in row {
+    link.neighbor < edge_to.size and edge_to[link.neighbor] == link.edge
+  })
+    and every node, edge in edge_to {
+      edge is none or any link in row { link.neighbor == node }
+    }
+}
+
+// The position of the link from a to b in a's row, or -1 if there's none.
+spec fn link_at(upward: [List<Link>], a: Int, b: Int) -> Int {
+  opaque
+
+  claim result == -1
+    or (0 <= a < upward.size and 0 <= result < upward[a].size and upward[a][result].neighbor == b)
+  claim if 0 <= a < upward.size {
+    result >= 0 or every link in upward[a] { link.neighbor != b }
+  }
+
+  if 0 <= a < upward.size { upward[a].find_where(link => link.neighbor == b) else -1 } else { -1 }
+}
+
+// Whether the path through a, b and c goes round a triangle, and has been followed.
+spec fn is_followed(
+  upward: [List<Link>],
+  a: Int,
+  b: Int,
+  c: Int,
+  low: Int,
+  i: Int,
+  j: Int,
+) -> Bool {
+  first = link_at(upward, a, b)
+  second = link_at(upward, b, c)
+  first >= 0
+    and second >= 0
+    and link_at(upward, a, c) >= 0
+    and (a < low or (a == low and (first < i or (first == i and second < j))))
+}
+
+spec fn Edges.is_met(
+  self,
+  edge: Int,
+  c: Int,
+  upward: [List<Link>],
+  low: Int,
+  i: Int,
+  j: Int,
+) -> Bool {
+  if not (0 <= edge < @ends.size) { return false }
+  (a, b) = @ends[edge]
+  is_followed(upward, a, b, c, low, i, j)
+    or is_followed(upward, a, c, b, low, i, j)
+    or is_followed(upward, b, a, c, low, i, j)
+    or is_followed(upward, b, c, a, low, i, j)
+    or is_followed(upward, c, a, b, low, i, j)
+    or is_followed(upward, c, b, a, low, i, j)
+}
+
+spec fn Edges.count_met(self, edge: Int, upward: [List<Link>], low: Int, i: Int, j: Int) -> Int {
+  range_list(0, upward.size).count(node => @is_met(edge, node, upward, low, i, j))
+}
+
+spec fn Edges.is_counted_to(
+  self,
+  counts: [u32],
+  upward: [List<Link>],
+  low: Int,
+  i: Int,
+  j: Int,
+) -> Bool {
+  counts.size == @ends.size
+    and every edge, count in counts { count == @count_met(edge, upward, low, i, j) }
+}
+
+// Whether an edge's count rises just if the next path goes round a triangle that has it.
+spec fn Edges.is_step(
+  self,
+  edge: Int,
+  upward: [List<Link>],
+  edge_to: [EdgeId?],
+  low: Int,
+  i: Int,
+  j: Int,
+) -> Bool {
+  0 <= low < upward.size
+    and upward[low].get(i) is some(first)
+    and first.neighbor < upward.size
+    and upward[first.neighbor].get(j) is some(second)
+    and second.neighbor < edge_to.size
+    and @count_met(edge, upward, low, i, j + 1) - @count_met(edge, upward, low, i, j)
+      == if edge_to[second.neighbor] is some(third) {
+        Int(edge == first.edge) + Int(edge == second.edge) + Int(edge == third)
+      } else {
+        0
+      }
+}
+
+proof fn counts_one_more(
+  edges: Edges,
+  edge: Size,
+  upward: [List<Link>],
+  edge_to: [EdgeId?],
+  low: Size,
+  i: Size,
+  j: Size,
+) {
+  require edges.is_oriented(upward), edge < edges.ends.size, low < upward.size, i < upward[low].size
+  require upward[low][i].neighbor < upward.size, j < upward[upward[low][i].neighbor].size
+  require edge_to.size == upward.size, is_marked(edge_to, upward[low])
+  claim edges.is_step(edge, upward, edge_to, low, i, j)
+
+  spec middle = upward[low][i].neighbor
+  spec high = upward[middle][j].neighbor
+  spec is_triangle = link_at(upward, low, high) >= 0
+  prove edges.are_upward_links(upward[low], low) and edges.are_upward_links(upward[middle], middle)
+  prove link_at(upward, low, middle) == i and link_at(upward, middle, high) == j
+  prove edges.is_quieter(low, middle) and edges.is_quieter(middle, high)
+  prove if edge_to[high] is some(third) {
+    is_triangle and third == edges.between(low, high)
+  } else {
+    not is_triangle
+  }
+
+  spec pair = edges.ends[edge]
+  spec is_side =
+    is_between(pair, low, middle) or is_between(pair, middle, high) or is_between(pair, low, high)
+  spec corner = if is_side { low + middle + high - pair.0 - pair.1 } else { 0 }
+  prove every node in 0..upward.size {
+    Int(edges.is_met(edge, node, upward, low, i, j + 1))
+      == Int(edges.is_met(edge, node, upward, low, i, j))
+        + Int(is_triangle and is_side and node == corner)
+  } by {
+    spec a = pair.0
+    spec b = pair.1
+    follows_one_more(edges, upward, a, b, node, low, i, j)
+    follows_one_more(edges, upward, a, node, b, low, i, j)
+    follows_one_more(edges, upward, b, a, node, low, i, j)
+    follows_one_more(edges, upward, b, node, a, low, i, j)
+    follows_one_more(edges, upward, node, a, b, low, i, j)
+    follows_one_more(edges, upward, node, b, a, low, i, j)
+  }
+
+  count_differs_at(
+    range_list(0, upward.size),
+    corner,
+    node => edges.is_met(edge, node, upward, low, i, j + 1),
+    node => edges.is_met(edge, node, upward, low, i, j),
+  )
+}
+
+proof fn follows_one_more(
+  edges: Edges,
+  upward: [List<Link>],
+  a: Int,
+  b: Int,
+  c: Int,
+  low: Size,
+  i: Size,
+  j: Size,
+) {
+  require edges.is_oriented(upward), low < upward.size, i < upward[low].size
+  require upward[low][i].neighbor < upward.size, j < upward[upward[low][i].neighbor].size
+
+  spec middle = upward[low][i].neighbor
+  spec is_next =
+    a == low and b == middle and c == upward[middle][j].neighbor and link_at(upward, a, c) >= 0
+  spec was_followed = is_followed(upward, a, b, c, low, i, j)
+  claim Int(is_followed(upward, a, b, c, low, i, j + 1)) == Int(was_followed) + Int(is_next)
+  claim if was_followed { edges.is_quieter(a, b) and edges.is_quieter(b, c) }
+}
+
+proof fn ends_a_link(edges: Edges, counts: [u32], upward: [List<Link>], low: Size, i: Size) {
+  require low < upward.size, i < upward[low].size, upward[low][i].neighbor < upward.size
+
+  spec j = upward[upward[low][i].neighbor].size
+  claim if edges.is_counted_to(counts, upward, low, i, j) {
+    edges.is_counted_to(counts, upward, low, i + 1, 0)
+  }
+
+  prove every edge in 0..counts.size {
+    edges.count_met(edge, upward, low, i, j) == edges.count_met(edge, upward, low, i + 1, 0)
+  } by {
+    prove every node in 0..upward.size {
+      edges.is_met(edge, node, upward, low, i, j) == edges.is_met(edge, node, upward, low, i + 1, 0)
+    }
+  }
+}
+
+proof fn ends_a_row(edges: Edges, counts: [u32], upward: [List<Link>], low: Size) {
+  require low < upward.size
+
+  spec i = upward[low].size
+  claim if edges.is_counted_to(counts, upward, low, i, 0) {
+    edges.is_counted_to(counts, upward, low + 1, 0, 0)
+  }
+
+  prove every edge in 0..counts.size {
+    edges.count_met(edge, upward, low, i, 0) == edges.count_met(edge, upward, low + 1, 0, 0)
+  } by {
+    prove every node in 0..upward.size {
+      edges.is_met(edge, node, upward, low, i, 0) == edges.is_met(edge, node, upward, low + 1, 0, 0)
+    }
+  }
+}
+
+proof fn all_are_counted(edges: Edges, edge: Size, upward: [List<Link>]) {
+  require edges.is_oriented(upward), edge < edges.ends.size
+  claim edges.count_met(edge, upward, upward.size, 0, 0) == edges.triangles(edge, _ => true)
+
+  spec pair = edges.ends[edge]
+  points_one_way(edges, upward, pair.0, pair.1)
+  prove every node in 0..upward.size {
+    edges.is_met(edge, node, upward, upward.size, 0, 0) == edges.is_corner(edge, node, _ => true)
+  } by {
+    points_one_way(edges, upward, pair.0, node)
+    points_one_way(edges, upward, pair.1, node)
+  }
+}
+
+proof fn points_one_way(edges: Edges, upward: [List<Link>], a: Int, b: Int) {
+  require edges.is_oriented(upward), 0 <= a < upward.size, 0 <= b < upward.size
+  claim (link_at(upward, a, b) >= 0) == (edges.between(a, b) >= 0 and edges.is_quieter(a, b))
+  claim (link_at(upward, b, a) >= 0) == (edges.between(a, b) >= 0 and edges.is_quieter(b, a))
+  claim a != b or edges.between(a, b) < 0
+}
