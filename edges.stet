@@ -273,3 +273,7 @@ pub spec fn Edges.is_corner(self, edge: Int, node: Int, is_kept: fn(Int) -> Bool
 pub spec fn Edges.triangles(self, edge: Int, is_kept: fn(Int) -> Bool) -> Int {
   range_list(0, @starts.size - 1).count(node => @is_corner(edge, node, is_kept))
 }
+
+pub spec fn Edges.triangles_standing(self, edge: Int, is_gone: [Bool]) -> Int {
+  @triangles(edge, side => is_gone.get(side) == false)
+}

@@ -51,6 +51,7 @@ pub fn Peel.new(take strengths: List<u32>) -> Peel {
 // Peels one of the weakest items, or returns none when they have all gone.
 pub fn Peel.next(edit self) -> u32? {
   claim @strengths == old @strengths and @level >= old @level
+  claim @peeled() == (old self).peeled() + if result is some(item) { [item] } else { [] }
   claim if result is some(item) {
     item < @strengths.size
       and @strengths[item] == @level
@@ -62,6 +63,8 @@ pub fn Peel.next(edit self) -> u32? {
   }
 
   while @peeled_count == @order.size {
+    invariant @peeled() == (old self).peeled()
+
     if @standing.is_empty() { return none }
     @begin_next_level()
   }
@@ -77,7 +80,7 @@ pub fn Peel.next(edit self) -> u32? {
 fn Peel.begin_next_level(edit self) {
   proved require @peeled_count == @order.size
   claim @strengths == old @strengths and @is_peeled == old @is_peeled
-  claim @level == old @level + 1 and @peeled_count == old @peeled_count
+  claim @level == old @level + 1 and @peeled() == (old self).peeled()
 
   @level += 1
   var stronger = List<u32>()
@@ -103,7 +106,7 @@ fn Peel.begin_next_level(edit self) {
 
 // Takes one from an item's strength, unless it's already due to go.
 pub fn Peel.weaken(edit self, item: u32) {
-  claim @level == old @level and @is_peeled == old @is_peeled and @peeled_count == old @peeled_count
+  claim @level == old @level and @is_peeled == old @is_peeled and @peeled() == (old self).peeled()
   claim @strengths.size == old @strengths.size
   claim every other, strength in old @strengths {
     @strengths[other] == strength - Int(other == item and strength > @level)
@@ -115,7 +118,7 @@ pub fn Peel.weaken(edit self, item: u32) {
 }
 
 pub fn Peel.weaken_all(edit self, items: [u32]) {
-  claim @level == old @level and @is_peeled == old @is_peeled and @peeled_count == old @peeled_count
+  claim @level == old @level and @is_peeled == old @is_peeled and @peeled() == (old self).peeled()
   claim @strengths.size == old @strengths.size
   claim if has_no_repeats(items) {
     every other, strength in old @strengths {
@@ -125,3 +128,6 @@ pub fn Peel.weaken_all(edit self, items: [u32]) {
 
   for item in items { @weaken(item) }
 }
+
+// The items that have been handed out, in order.
+pub spec fn Peel.peeled(self) -> [u32] { @order[..@peeled_count] }

@@ -1,7 +1,9 @@
 // Ranks edges by the triangles that support them.
 
-import ./adjacency { Adjacency, Id }
-import ./edges { EdgeId, Edges }
+part proofs/trusses
+
+import ./adjacency { Adjacency, Id, has_no_repeats }
+import ./edges { EdgeId, Edges, fewer_triangles, has_a_triangle, loses_a_triangle }
 import ./nesting { Tree, tree_of }
 import ./peel { Peel }
 
@@ -15,21 +17,43 @@ pub type Trusses<Node: Key + Copy + Owned> {
   numbers: List<u32>,
   order: List<EdgeId>,
 }
+  claim @names.size == @edges.node_count() and @names.size <= 1 << 32
+  claim is_edge_peeling(@edges, @order, @numbers, 2)
 
 // A node's position in `names` is its id in the graph.
 internal fn Trusses.of(take names: Set<Node>, graph: Adjacency) -> Trusses<Node> {
+  proved require names.size == graph.rows.size and names.size <= 1 << 32
+
   edges = Edges.of(graph)
   peel = peel_edges(edges)
-  Trusses { names, edges, numbers: peel.strengths.map(level => level + 2), order: peel.order }
+  numbers = peel.strengths.map(level => level + 2)
+  proof levels_become_numbers(edges, peel.order, peel.strengths, numbers)
+  Trusses { names, edges, numbers, order: peel.order }
 }
 
 fn peel_edges(edges: Edges) -> Peel {
+  claim is_edge_peeling(edges, result.order, result.strengths, 0)
+
   var peel = Peel.new(edges.count_triangles()), sides = List<EdgeId>()
-  while peel.next() is some(edge) {
+  proof peeling_begins(edges, peel)
+  loop {
+    invariant is_on_course(edges, peel)
+
+    spec before = peel
+    edge = peel.next() else {
+      proof peeling_ends(edges, before, peel)
+      break
+    }
+
     // At level 0 it has no triangles. If every edge is due to go, there's none left to weaken.
-    if peel.level == 0 or peel.order.size == edges.ends.size { continue }
-    edges.find_triangles(edge, peel.is_peeled, edit sides)
-    peel.weaken_all(sides)
+    if peel.level > 0 and peel.order.size < edges.ends.size {
+      edges.find_triangles(edge, peel.is_peeled, edit sides)
+      peel.weaken_all(sides)
+    } else {
+      proof nothing_to_weaken(edges, before, edge, peel)
+    }
+
+    proof stays_on_course(edges, before, edge, peel)
   }
 
   peel
@@ -81,4 +105,35 @@ pub fn Trusses.tree(self) -> Tree<(Node, Node)> {
 fn Trusses.named(self, edge: EdgeId) -> (Node, Node) {
   (a, b) = @edges.ends[edge]
   (@names.key_at(a), @names.key_at(b))
+}
+
+// Whether every edge has one turn, from shallow to deep, and is settled there. Its rank, less the
+// offset, is no less than the triangles that it has left, and no more than those as deep as itself.
+spec fn is_edge_peeling(edges: Edges, order: [EdgeId], ranks: [u32], offset: Int) -> Bool {
+  ranks.size == edges.ends.size
+    and order.size == ranks.size
+    and has_no_repeats(order)
+    and (every edge in order { edge < ranks.size })
+    and (every edge in 0..ranks.size {
+      any other in order { other == edge }
+    })
+    and (every j in 0..order.size {
+      every i in 0..j { ranks[order[i]] <= ranks[order[j]] }
+    })
+    and (every turn, edge in order {
+      triangles_left(edges, edge, order[..turn]) <= ranks[edge] - offset
+    })
+    and every edge, rank in ranks { triangles_as_deep(edges, edge, ranks, rank) >= rank - offset }
+}
+
+spec fn triangles_left(edges: Edges, edge: Int, gone: [EdgeId]) -> Int {
+  edges.triangles(edge, side => not gone.any(other => other == side))
+}
+
+spec fn triangles_as_deep(edges: Edges, edge: Int, ranks: [u32], k: Int) -> Int {
+  edges.triangles(edge, side => is_as_deep(ranks, side, k))
+}
+
+spec fn is_as_deep(ranks: [u32], edge: Int, k: Int) -> Bool {
+  ranks.get(edge) is some(rank) and rank >= k
 }

@@ -58,3 +58,65 @@ proof fn sides_at_a_link(
         and edges.between(far, edges.far_end(edge, side)) >= 0)
   }
 }
+
+pub proof fn fewer_triangles(edges: Edges, edge: Int, few: fn(Int) -> Bool, many: fn(Int) -> Bool) {
+  require every side in 0..edges.ends.size { not few(side) or many(side) }
+  claim edges.triangles(edge, few) <= edges.triangles(edge, many)
+}
+
+// When an edge goes, each other side of its triangles loses one, and no other edge loses any.
+pub proof fn loses_a_triangle(edges: Edges, edge: Size, was_gone: [Bool], peeled: Size) {
+  require was_gone.size == edges.ends.size, edge < was_gone.size, peeled < was_gone.size
+  require not was_gone[peeled], not was_gone[edge]
+
+  spec is_gone = was_gone.with_item_at(peeled, true)
+  spec is_shared = edges.share_a_triangle(peeled, edge, is_gone)
+  claim edges.triangles_standing(edge, is_gone)
+    == edges.triangles_standing(edge, was_gone) - Int(is_shared)
+
+  spec corner = edges.far_end(edge, peeled)
+  prove every node in 0..edges.starts.size - 1 {
+    Int(edges.is_corner(edge, node, side => is_gone.get(side) == false))
+      == Int(edges.is_corner(edge, node, side => was_gone.get(side) == false))
+        - Int(is_shared and node == corner)
+  }
+
+  corners_differ_at(edges, edge, was_gone, is_gone, corner, is_shared, edges.starts.size - 1)
+}
+
+proof fn corners_differ_at(
+  edges: Edges,
+  edge: Size,
+  was_gone: [Bool],
+  is_gone: [Bool],
+  corner: Int,
+  is_lost: Bool,
+  end: Size,
+) {
+  require every node in 0..end {
+    Int(edges.is_corner(edge, node, side => is_gone.get(side) == false))
+      == Int(edges.is_corner(edge, node, side => was_gone.get(side) == false))
+        - Int(is_lost and node == corner)
+  }
+
+  claim range_list(0, end)
+      .count(node => edges.is_corner(edge, node, side => is_gone.get(side) == false))
+    == range_list(0, end)
+        .count(node => edges.is_corner(edge, node, side => was_gone.get(side) == false))
+      - Int(is_lost and 0 <= corner < end)
+
+  if end > 0 {
+    corners_differ_at(edges, edge, was_gone, is_gone, corner, is_lost, end - 1)
+  }
+}
+
+pub proof fn has_a_triangle(edges: Edges, edge: Size, side: Size, is_gone: [Bool]) {
+  claim not edges.share_a_triangle(edge, side, is_gone)
+    or edges.triangles_standing(edge, is_gone) > 0
+
+  if edges.share_a_triangle(edge, side, is_gone) {
+    spec corner = edges.far_end(edge, side)
+    prove edges.is_corner(edge, corner, other => is_gone.get(other) == false)
+    prove range_list(0, edges.starts.size - 1)[corner] == corner
+  }
+}
