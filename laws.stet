@@ -107,3 +107,75 @@ pub proof fn the_order_can_be_followed<Node: Key + Copy + Owned>(graph: Graph<No
     earliest_is_deep(graph, id, graph.neighbors(left[0]), left)
   }
 }
+
+// Every edge of a k-truss is an edge of the graph, and is in at least k - 2 triangles inside it.
+pub proof fn truss_edges_have_their_triangles<Node: Key + Copy + Owned>(
+  graph: Graph<Node>,
+  k: Int,
+  a: Node,
+  b: Node,
+) {
+  claim if graph.trusses() returns ranks and ranks.truss(k) returns truss and links(truss, a, b) {
+    graph.has_edge(a, b) and triangles_in(truss, graph.nodes(), a, b) >= k - 2
+  }
+
+  if graph.trusses() returns ranks and ranks.truss(k) returns truss and links(truss, a, b) {
+    has_its_triangles(ranks, graph.nodes(), truss, a, b, k)
+  }
+}
+
+// No edge that could belong is left out. If each edge in a group is in k - 2 of its triangles, then
+// they're all in the k-truss.
+pub proof fn no_edge_is_left_out<Node: Key + Copy + Owned>(
+  graph: Graph<Node>,
+  k: Int,
+  group: [(Node, Node)],
+) {
+  require every (a, b) in group {
+    graph.has_edge(a, b) and triangles_in(group, graph.nodes(), a, b) >= k - 2
+  }
+
+  claim if graph.trusses() returns ranks and ranks.truss(k) returns truss {
+    every (a, b) in group { links(truss, a, b) }
+  }
+
+  if graph.trusses() returns ranks { group_is_deep(ranks, graph.nodes(), group, k) }
+}
+
+// Deeper trusses nest within shallower ones.
+pub proof fn trusses_nest<Node: Key + Copy + Owned>(
+  trusses: Trusses<Node>,
+  shallow: Int,
+  deep: Int,
+) {
+  require shallow <= deep
+  claim every (a, b) in trusses.truss(deep) { links(trusses.truss(shallow), a, b) }
+}
+
+// The edges' peeling order has just the graph's edges.
+pub proof fn every_edge_has_a_turn<Node: Key + Copy + Owned>(graph: Graph<Node>, a: Node, b: Node) {
+  claim if graph.trusses() returns ranks {
+    links(ranks.peeling_order(), a, b) == graph.has_edge(a, b)
+  }
+
+  if graph.trusses() returns ranks { order_is_complete(ranks, ranks.peeling_order(), a, b) }
+}
+
+// It can be followed, too. At an edge's turn, it hasn't had one before, no edge that's left is
+// shallower, and it has no more triangles left than its truss number allows.
+pub proof fn the_edge_order_can_be_followed<Node: Key + Copy + Owned>(
+  graph: Graph<Node>,
+  turn: Size,
+) {
+  require turn < graph.trusses().peeling_order().size
+
+  spec ranks = graph.trusses()
+  spec order = ranks.peeling_order()
+  spec edge = order[turn]
+  claim not links(order[..turn], edge.0, edge.1)
+  claim ranks.truss_number(edge.0, edge.1) is some(k)
+    and triangles_in(order[turn..], graph.nodes(), edge.0, edge.1) <= k - 2
+    and every (a, b) in order[turn..] { ranks.truss_number(a, b) is some(number) and number >= k }
+
+  turn_is_valid(ranks, graph.nodes(), order, turn)
+}

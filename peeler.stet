@@ -11,8 +11,11 @@ import ./adjacency { Adjacency, Id, count_edge }
 import ./cores { Cores }
 import ./edges { Edges }
 import ./nesting
+import ./proofs/lists { counts_no_more }
 import ./ranking { Place, count_as_deep, count_later, count_on, is_before }
-import ./trusses
+import ./trusses {
+  group_is_deep, has_its_triangles, links, order_is_complete, triangles_in, turn_is_valid,
+}
 
 pub type Tree<Member: Owned> = nesting.Tree<Member>
 pub type Group = nesting.Group
@@ -278,7 +281,12 @@ pub fn Graph.core_tree(self) -> Tree<Node> { @cores.tree(id => copy @names.key_a
 
 // Peels the edges by their triangles. This looks at the whole graph, so keep the result if you have
 // several questions for it.
-pub fn Graph.trusses(self) -> Trusses<Node> { trusses.Trusses<Node>.of(@names, @cores.graph) }
+pub fn Graph.trusses(self) -> Trusses<Node> {
+  claim every a: Node, b: Node { (result.truss_number(a, b) is not none) == @has_edge(a, b) }
+  claim result.are_nodes(@nodes())
+
+  trusses.Trusses<Node>.of(@names, @cores.graph)
+}
 
 fn Graph.id_of(self, node: Node) -> Id? { Id(try @names.position(node)) }
 

@@ -1,11 +1,12 @@
 // Ranks edges by the triangles that support them.
 
-part proofs/trusses
+part proofs/trusses, proofs/truss_laws
 
 import ./adjacency { Adjacency, Id, has_no_repeats }
 import ./edges { EdgeId, Edges, fewer_triangles, has_a_triangle, loses_a_triangle }
 import ./nesting { Tree, tree_of }
 import ./peel { Peel }
+import ./proofs/lists { counts_no_more }
 
 // The trusses of a graph as it was when they were worked out. Later edits don't change them.
 //
@@ -23,6 +24,8 @@ pub type Trusses<Node: Key + Copy + Owned> {
 // A node's position in `names` is its id in the graph.
 internal fn Trusses.of(take names: Set<Node>, graph: Adjacency) -> Trusses<Node> {
   proved require names.size == graph.rows.size and names.size <= 1 << 32
+  claim identical(result.names, old names)
+  claim every a: Id, b: Id { (result.edges.between(a, b) >= 0) == graph.joins(a, b) }
 
   edges = Edges.of(graph)
   peel = peel_edges(edges)
@@ -62,16 +65,38 @@ fn peel_edges(edges: Edges) -> Peel {
 // Returns the largest k whose k-truss has this edge, which is at least 2, or none if there's no
 // such edge.
 pub fn Trusses.truss_number(self, a: Node, b: Node) -> Int? {
+  claim if result is some(k) {
+    @edge_of(a, b) >= 0 and k == @numbers[@edge_of(a, b)] and k >= 2
+  } else {
+    @edge_of(a, b) < 0
+  }
+
   @numbers[try @edges.find(Id(try @names.position(a)), Id(try @names.position(b)))]
 }
 
 // Returns the largest truss number, or none if there are no edges.
-pub fn Trusses.max_truss_number(self) -> Int? { @numbers[try @order.last()] }
+pub fn Trusses.max_truss_number(self) -> Int? {
+  claim every a: Node, b: Node { (@truss_number(a, b) else 0) <= (result else 0) }
+  claim result is none or any (a, b) in @peeling_order() { @truss_number(a, b) == result }
+
+  @numbers[try @order.last()]
+}
 
 // Returns the edges of the k-truss, in the same order as the graph's `edges`.
 pub fn Trusses.truss(self, k: Int) -> List<(Node, Node)> {
+  claim every a: Node, b: Node {
+    links(result, a, b) == (@truss_number(a, b) is some(number) and number >= k)
+  }
+
+  claim result.all_distinct(((a, b)) => @edge_of(a, b))
+
   var members = List<(Node, Node)>()
   for edge, number in @numbers {
+    invariant members.all_distinct(((a, b)) => @edge_of(a, b))
+    invariant every a: Node, b: Node {
+      links(members, a, b) == (0 <= @edge_of(a, b) < edge and @numbers[@edge_of(a, b)] >= k)
+    }
+
     if number >= k { members.push(@named(EdgeId(edge))) }
   }
 
@@ -80,7 +105,11 @@ pub fn Trusses.truss(self, k: Int) -> List<(Node, Node)> {
 
 // Returns the edges from the fringe to the heart. Truss numbers never fall along the way, and an
 // edge whose number is k forms at most k - 2 triangles with the edges after it.
-pub fn Trusses.peeling_order(self) -> List<(Node, Node)> { @order.map(edge => @named(edge)) }
+pub fn Trusses.peeling_order(self) -> List<(Node, Node)> {
+  claim @is_order(result)
+
+  @order.map(edge => @named(edge))
+}
 
 // Returns the connected pieces of every k-truss, each inside the shallower piece that holds it.
 // Edges are connected if they share a node.
@@ -103,8 +132,47 @@ pub fn Trusses.tree(self) -> Tree<(Node, Node)> {
 }
 
 fn Trusses.named(self, edge: EdgeId) -> (Node, Node) {
+  claim @edge_of(result.0, result.1) == edge
+  claim every a: Node, b: Node {
+    (@edge_of(a, b) == edge) == (result == (a, b) or result == (b, a))
+  }
+
   (a, b) = @edges.ends[edge]
   (@names.key_at(a), @names.key_at(b))
+}
+
+// The claims are written in terms of these definitions, which are never compiled.
+
+// Whether a list has this edge, in either direction.
+internal spec fn links<Node: Exact + Equal>(edges: [(Node, Node)], a: Node, b: Node) -> Bool {
+  edges.has((a, b)) or edges.has((b, a))
+}
+
+// How many of these nodes make a triangle with the edge from a to b, by two of the group's edges.
+internal spec fn triangles_in<Node: Exact + Equal>(
+  group: [(Node, Node)],
+  nodes: [Node],
+  a: Node,
+  b: Node,
+) -> Int {
+  nodes.count(corner => links(group, a, corner) and links(group, b, corner))
+}
+
+// The number of the edge between two nodes, or -1 if there's none.
+spec fn Trusses.edge_of(self, a: Node, b: Node) -> Int {
+  if @names.position(a) is some(a_id) and @names.position(b) is some(b_id) {
+    @edges.between(a_id, b_id)
+  } else {
+    -1
+  }
+}
+
+internal spec fn Trusses.are_nodes(self, nodes: [Node]) -> Bool {
+  nodes.size == @names.size and every id, node in nodes { @names.position(node) == id }
+}
+
+internal spec fn Trusses.is_order(self, edges: [(Node, Node)]) -> Bool {
+  edges.size == @order.size and every turn, (a, b) in edges { @edge_of(a, b) == @order[turn] }
 }
 
 // Whether every edge has one turn, from shallow to deep, and is settled there. Its rank, less the

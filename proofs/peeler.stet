@@ -52,14 +52,6 @@ proof fn earliest_is_deep<Node: Key + Copy + Owned>(
   )
 }
 
-// Compares counts over two lists whose items correspond, such as names and their ids.
-proof fn counts_no_more<A: Exact, B: Exact>(xs: [A], ys: [B], f: fn(A) -> Bool, g: fn(B) -> Bool) {
-  require xs.size == ys.size, every i, x in xs { not f(x) or g(ys[i]) }
-  claim xs.count(f) <= ys.count(g)
-
-  if xs.size > 0 { counts_no_more(xs[..xs.size - 1], ys[..ys.size - 1], f, g) }
-}
-
 proof fn subset_counts_no_more<T: Exact + Equal>(few: [T], many: [T], group: [T]) {
   require few.all_distinct(x => x), every x in few { many.has(x) }
   claim few.count(x => group.has(x)) <= many.count(x => group.has(x))
