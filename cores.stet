@@ -125,11 +125,6 @@ pub fn Cores.order(self) -> List<Id> {
   places.map(place => place.node)
 }
 
-pub fn Cores.tree<Member: Owned>(self, member_of: fn(Id) -> Member) -> Tree<Member> {
-  numbers = @ranking.places.map(place => place.core)
-  tree_of(numbers, (node, edit sets) => {
-    for neighbor in @graph.rows[node] {
-      if numbers[neighbor] >= numbers[node] { _ = sets.union(node, neighbor) }
-    }
-  }, member_of)
+pub fn Cores.tree(self) -> Tree<Id> {
+  tree_of(@ranking.places.map(place => place.core), node => @graph.rows[node])
 }

@@ -1,6 +1,6 @@
 // Arranges ranked items, which are nodes or edges, into a tree of nested groups.
 
-import graph { UnionFind }
+import ./pieces { Piece, find_pieces }
 
 // A connected piece of a k-core or a k-truss. A piece that stays the same for several values of k
 // is one group, with the largest of them. `parent` and `children` are positions in the tree's
@@ -45,70 +45,50 @@ pub fn Tree.shell(self, group: Size) -> [Member] {
   @items[@groups[group].start..@groups[group].deeper]
 }
 
-// Builds the tree of the items that are numbered from 0 and have these ranks. `link` has to unite
-// an item with enough of the others, of its rank or deeper, to connect its piece.
-internal fn tree_of<Member: Owned>(
-  ranks: [u32],
-  link: fn(u32, edit UnionFind),
-  member_of: fn(u32) -> Member,
-) -> Tree<Member> {
-  pieces = find_pieces(ranks, link)
-  var groups = List<Group>(), roots = List<Size>(), ids = List.filled(ranks.size, u32(0))
-
-  // Each group's range is filled from its start, first by its shell and then by its children.
-  var next_free = List<Size>(), next_root = 0
-  for piece in reverse pieces {
-    parent: Size? = piece.parent.map(at => pieces.size - 1 - at)
-    start = if parent is some(at) { next_free[at] } else { next_root }
-    deeper = start + piece.shell.size
-    end = start + piece.size
-    if parent is some(at) {
-      groups[at].children.push(groups.size)
-      next_free[at] = end
-    } else {
-      roots.push(groups.size)
-      next_root = end
-    }
-
-    ids[start..deeper].copy_from(piece.shell)
-    next_free.push(deeper)
-    groups.push(Group { k: piece.k, parent, children: [], start, deeper, end })
-  }
-
-  Tree { groups, roots, items: ids.map(member_of) }
+// Returns the same tree, with a name in place of each member.
+internal fn Tree.named<Member: Owned, Name: Owned>(
+  take self,
+  name_of: fn(Member) -> Name,
+) -> Tree<Name> {
+  Tree { groups: @groups, roots: @roots, items: @items.map(name_of) }
 }
 
-// A group that hasn't been laid out yet. Its size includes its children's.
-type Piece { k: Int, shell: List<u32> = [], size: Size = 0, parent: Size? = none }
-
-// Undoes the peeling, a level at a time, and returns the pieces that form, deepest first.
-fn find_pieces(ranks: [u32], link: fn(u32, edit UnionFind)) -> List<Piece> {
-  var by_depth = List.filled_by(ranks.size, item => u32(item))
-  by_depth.sort_by_int(item => -Int(ranks[item]))
-
-  var sets = UnionFind.new(), pieces = List<Piece>(), orphans = List<Size>()
-  for level in by_depth.chunks_by(item => ranks[item]) {
-    for item in level { link(item, edit sets) }
-
-    // Each set that has gained an item is a new piece.
-    first_new = pieces.size
-    var piece_of_set = Map<Size, Size>()
-    for item in level {
-      at = piece_of_set.get_or_insert(sets.find(item), pieces.size)
-      if at == pieces.size { pieces.push(Piece { k: ranks[item] }) }
-      pieces[at].shell.push(item)
-      pieces[at].size += 1
-    }
-
-    for orphan in orphans {
-      parent = piece_of_set.get(sets.find(pieces[orphan].shell[0])) else continue
-      pieces[orphan].parent = parent
-      pieces[parent].size += pieces[orphan].size
-    }
-
-    orphans.retain(orphan => pieces[orphan].parent is none)
-    for at in first_new..pieces.size { orphans.push(at) }
+// Builds the tree of the items that are numbered from 0 and have these ranks. `links_of` has to
+// give enough of the items that one touches to connect its piece. Those that are shallower are
+// ignored.
+internal fn tree_of(ranks: [u32], links_of: fn(u32) -> [u32]) -> Tree<u32> {
+  pieces = find_pieces(ranks, links_of)
+  var layout = Layout { items: List.filled(ranks.size, u32(0)) }
+  for piece in reverse pieces {
+    layout.add(piece, piece.parent.map(at => pieces.size - 1 - at))
   }
 
-  pieces
+  Tree { groups: layout.groups, roots: layout.roots, items: layout.items }
+}
+
+// A tree that's being built. Each group's range is filled from its start, first by its shell and
+// then by its children.
+type Layout {
+  groups: List<Group> = [],
+  roots: List<Size> = [],
+  items: List<u32>,
+  next_free: List<Size> = [],
+  next_root: Size = 0,
+}
+
+fn Layout.add(edit self, piece: Piece, parent: Size?) {
+  start = if parent is some(at) { @next_free[at] } else { @next_root }
+  deeper = start + piece.shell.size
+  end = start + piece.size
+  if parent is some(at) {
+    @groups[at].children.push(@groups.size)
+    @next_free[at] = end
+  } else {
+    @roots.push(@groups.size)
+    @next_root = end
+  }
+
+  @items[start..deeper].copy_from(piece.shell)
+  @next_free.push(deeper)
+  @groups.push(Group { k: piece.k, parent, children: [], start, deeper, end })
 }

@@ -277,7 +277,7 @@ pub fn Graph.peeling_order(self) -> List<Node> {
 }
 
 // Returns the connected pieces of every k-core, each inside the shallower piece that holds it.
-pub fn Graph.core_tree(self) -> Tree<Node> { @cores.tree(id => copy @names.key_at(id)) }
+pub fn Graph.core_tree(self) -> Tree<Node> { @cores.tree().named(id => copy @names.key_at(id)) }
 
 // Peels the edges by their triangles. This looks at the whole graph, so keep the result if you have
 // several questions for it.

@@ -119,16 +119,11 @@ pub fn Trusses.tree(self) -> Tree<(Node, Node)> {
     @edges.links_of(Id(node)).max_by(link => @numbers[link.edge])?.edge
   })
 
-  tree_of(
-    @numbers,
-    (edge, edit sets) => {
-      (a, b) = @edges.ends[edge]
-      for node in [a, b] {
-        _ = sets.union(edge, deepest[node] else panic("this node has an edge"))
-      }
-    },
-    edge => @named(edge),
-  )
+  anchors = @edges.ends.map(((a, b)) => [
+    deepest[a] else panic("a has an edge"),
+    deepest[b] else panic("b has an edge"),
+  ])
+  tree_of(@numbers, edge => anchors[edge]).named(edge => @named(edge))
 }
 
 fn Trusses.named(self, edge: EdgeId) -> (Node, Node) {
