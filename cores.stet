@@ -5,6 +5,7 @@ part proofs/cores
 import ./adjacency { Adjacency, Id, count_edge, degree_fits, has_no_repeats }
 import ./nesting { Tree, tree_of }
 import ./peel { Peel }
+import ./proofs/web { Web }
 import ./ranking {
   Place, Ranking, are_changes, count_as_deep, count_later, count_on, is_before, is_peeling,
   may_fall, may_rise,
@@ -126,5 +127,8 @@ pub fn Cores.order(self) -> List<Id> {
 }
 
 pub fn Cores.tree(self) -> Tree<Id> {
-  tree_of(@ranking.places.map(place => place.core), node => @graph.rows[node])
+  proved require @graph.rows.size <= 1 << 32
+
+  numbers = @ranking.places.map(place => place.core)
+  tree_of(numbers, node => @graph.rows[node], proof_only(Web { ranks: numbers, rows: @graph.rows }))
 }

@@ -1,6 +1,7 @@
 // Arranges ranked items, which are nodes or edges, into a tree of nested groups.
 
-import ./pieces { Piece, find_pieces }
+import ./pieces { Piece, describes, find_pieces }
+import ./proofs/web { Web }
 
 // A connected piece of a k-core or a k-truss. A piece that stays the same for several values of k
 // is one group, with the largest of them. `parent` and `children` are positions in the tree's
@@ -56,8 +57,10 @@ internal fn Tree.named<Member: Owned, Name: Owned>(
 // Builds the tree of the items that are numbered from 0 and have these ranks. `links_of` has to
 // give enough of the items that one touches to connect its piece. Those that are shallower are
 // ignored.
-internal fn tree_of(ranks: [u32], links_of: fn(u32) -> [u32]) -> Tree<u32> {
-  pieces = find_pieces(ranks, links_of)
+internal fn tree_of(ranks: [u32], links_of: fn(u32) -> [u32], web: ProofOnly<Web>) -> Tree<u32> {
+  proved require describes(web, ranks, links_of)
+
+  pieces = find_pieces(ranks, links_of, web)
   var layout = Layout { items: List.filled(ranks.size, u32(0)) }
   for piece in reverse pieces {
     layout.add(piece, piece.parent.map(at => pieces.size - 1 - at))

@@ -7,6 +7,7 @@ import ./edges { EdgeId, Edges, fewer_triangles, has_a_triangle, loses_a_triangl
 import ./nesting { Tree, tree_of }
 import ./peel { Peel }
 import ./proofs/lists { counts_no_more }
+import ./proofs/web { Web }
 
 // The trusses of a graph as it was when they were worked out. Later edits don't change them.
 //
@@ -123,7 +124,11 @@ pub fn Trusses.tree(self) -> Tree<(Node, Node)> {
     deepest[a] else panic("a has an edge"),
     deepest[b] else panic("b has an edge"),
   ])
-  tree_of(@numbers, edge => anchors[edge]).named(edge => @named(edge))
+  tree_of(
+    @numbers,
+    edge => anchors[edge],
+    proof_only(Web { ranks: @numbers, rows: anchors.map(pair => [pair[0], pair[1]]) }),
+  ).named(edge => @named(edge))
 }
 
 fn Trusses.named(self, edge: EdgeId) -> (Node, Node) {
