@@ -1,6 +1,6 @@
 // Finds the connected pieces that ranked items form at each depth, and which lies inside which.
 
-part proofs/pieces
+part proofs/pieces, proofs/forest
 
 import graph { UnionFind }
 import ./adjacency { has_no_repeats }
@@ -13,6 +13,7 @@ pub data Piece { k: Int, shell: List<u32> = [], size: Size = 0, parent: Size? = 
 // Undoes the peeling, a level at a time, and returns the pieces that form, deepest first.
 pub fn find_pieces(ranks: [u32], links_of: fn(u32) -> [u32], web: ProofOnly<Web>) -> List<Piece> {
   proved require describes(web, ranks, links_of)
+  claim is_forest(web, result, 0)
 
   var by_depth = List.filled_by(ranks.size, item => u32(item))
   by_depth.sort_by_int(item => -Int(ranks[item]))
@@ -23,6 +24,7 @@ pub fn find_pieces(ranks: [u32], links_of: fn(u32) -> [u32], web: ProofOnly<Web>
     invariant start <= by_depth.size
     invariant every at, item in by_depth { (at < start) == (ranks[item] >= depth) }
     invariant is_sound(web, sets, depth) and is_united_from(web, sets, depth)
+    invariant is_forest(web, pieces, depth) and are_orphans(orphans, pieces)
 
     k = ranks[by_depth[start]]
     rest = by_depth[start..]
@@ -33,11 +35,21 @@ pub fn find_pieces(ranks: [u32], links_of: fn(u32) -> [u32], web: ProofOnly<Web>
     prove every rank in ranks { rank <= k or rank >= depth }
     proof stays_sound(web, sets, depth, k)
     unite(items, k, ranks, links_of, edit sets, web)
-    spec depth = k
+    spec linked = sets
     var level = Level.of(items, k, edit sets)
+    spec gathered = level
+    spec deeper = pieces
     level.adopt(orphans, edit pieces, edit sets)
+    proof forest_grows(web, linked, depth, k, items, deeper, gathered, pieces, level.pieces)
+    spec depth = k
     orphans.retain(orphan => pieces[orphan].parent is none)
-    for at in 0..level.pieces.size { orphans.push(pieces.size + at) }
+    prove are_orphans(orphans, pieces)
+    for at in 0..level.pieces.size {
+      invariant are_orphans(orphans, pieces + level.pieces[..at])
+
+      orphans.push(pieces.size + at)
+    }
+
     pieces.append(level.pieces)
   }
 
@@ -80,14 +92,19 @@ type Level { pieces: List<Piece> = [], piece_of_set: Map<Size, Size> = Map() }
 
 // Each set that has gained an item is a new piece.
 fn Level.of(items: [u32], k: Int, edit sets: UnionFind) -> Level {
-  claim has_same_sets(sets, old sets)
+  proved require has_no_repeats(items)
+  claim has_same_sets(sets, old sets) and result.is_of(items, k, old sets)
 
   var level = Level {}
-  for item in items {
+  for done, item in items {
+    invariant has_same_sets(sets, old sets) and level.is_of(items[..done], k, old sets)
+
+    spec before = level
     at = level.piece_of_set.get_or_insert(sets.find(item), level.pieces.size)
     if at == level.pieces.size { level.pieces.push(Piece { k }) }
     level.pieces[at].shell.push(item)
     level.pieces[at].size += 1
+    proof gathers_one_more(before, items[..done], k, old sets, item, at, level)
   }
 
   level
@@ -96,12 +113,32 @@ fn Level.of(items: [u32], k: Int, edit sets: UnionFind) -> Level {
 // Gives a parent to each of these deeper pieces that has become part of a new one. The new pieces
 // are numbered on from the deeper ones.
 fn Level.adopt(edit self, orphans: [Size], edit deeper: List<Piece>, edit sets: UnionFind) {
+  proved require are_orphans(orphans, deeper)
+  proved require every piece in deeper { (piece.parent else -1) < deeper.size }
   claim has_same_sets(sets, old sets)
+    and is_adopted(old self, old deeper, old sets, @pieces, deeper)
 
-  for orphan in orphans {
+  for done, orphan in orphans {
+    invariant has_same_sets(sets, old sets) and identical(@piece_of_set, old @piece_of_set)
+    invariant deeper.size == old deeper.size and every at, piece in old deeper {
+      if orphans[..done].any(other => other == at) {
+        is_adoption(piece, deeper[at], old self, old sets, deeper.size)
+      } else {
+        deeper[at] == piece
+      }
+    }
+
+    invariant have_grown(old @pieces, @pieces, deeper)
+
+    spec before = deeper
     parent = @piece_of_set.get(sets.find(deeper[orphan].shell[0])) else continue
     deeper[orphan].parent = deeper.size + parent
     @pieces[parent].size += deeper[orphan].size
+    prove every at in 0..@pieces.size {
+      size_of_children(deeper, deeper.size + at)
+        == size_of_children(before, deeper.size + at)
+          + if at == parent { before[orphan].size } else { 0 }
+    }
   }
 }
 
@@ -111,4 +148,64 @@ pub spec fn describes(web: Web, ranks: [u32], links_of: fn(u32) -> [u32]) -> Boo
   web.is_valid()
     and web.ranks == ranks
     and every item, row in web.rows { links_of(u32(item)) == row }
+}
+
+// An item that stands for a piece.
+pub spec fn Piece.head(self) -> u32 { @shell.first() else 0 }
+
+// Whether an item belongs to a piece, in its shell or deeper.
+pub spec fn Piece.holds(self, web: Web, item: u32) -> Bool {
+  item < web.ranks.size and web.ranks[item] >= @k and web.label(@k, item) == web.label(@k, @head())
+}
+
+pub spec fn Piece.is_within(self, web: Web, outer: Piece) -> Bool {
+  outer.k < @k and web.label(outer.k, @head()) == web.label(outer.k, outer.head())
+}
+
+pub spec fn Piece.has_its_shell(self, web: Web) -> Bool {
+  @shell.size > 0
+    and has_no_repeats(@shell)
+    and @head() < web.ranks.size
+    and web.ranks[@head()] == @k
+    and every item: u32 {
+      @shell.has(item) == (@holds(web, item) and web.ranks[item] == @k)
+    }
+}
+
+pub spec fn size_of_children(pieces: [Piece], parent: Int) -> Int {
+  claim result >= 0
+
+  pieces.sum(piece => if (piece.parent else -1) == parent { piece.size } else { 0 })
+}
+
+// Whether a piece's parent is the deepest of those that it's within, and it has none if there's
+// none.
+pub spec fn Piece.has_its_parent(self, web: Web, pieces: [Piece]) -> Bool {
+  if @parent is some(at) {
+    at < pieces.size
+      and @is_within(web, pieces[at])
+      and every other in pieces { not @is_within(web, other) or other.k <= pieces[at].k }
+  } else {
+    every other in pieces { not @is_within(web, other) }
+  }
+}
+
+// Whether these are all the pieces down to a depth, each once, and deepest first.
+pub spec fn is_forest(web: Web, pieces: [Piece], depth: Int) -> Bool {
+  (every piece in pieces { piece.k >= depth and piece.has_its_shell(web) })
+    and (every piece in pieces { piece.has_its_parent(web, pieces) })
+    and (every at, piece in pieces {
+      piece.size == piece.shell.size + size_of_children(pieces, at)
+    })
+    and (every item: u32 {
+      item >= web.ranks.size
+        or web.ranks[item] < depth
+        or any piece in pieces { piece.shell.has(item) }
+    })
+    and every j, b in pieces {
+      every i in 0..j {
+        pieces[i].k > b.k
+          or (pieces[i].k == b.k and web.label(b.k, pieces[i].head()) != web.label(b.k, b.head()))
+      }
+    }
 }
