@@ -1,7 +1,10 @@
 // Arranges ranked items, which are nodes or edges, into a tree of nested groups.
 
-import ./pieces { Piece, describes, find_pieces }
-import ./proofs/web { Web }
+part proofs/nesting
+
+import ./adjacency { has_no_repeats }
+import ./pieces { Piece, describes, find_pieces, is_forest, size_of_children }
+import ./proofs/web { Web, stays_connected }
 
 // A connected piece of a k-core or a k-truss. A piece that stays the same for several values of k
 // is one group, with the largest of them. `parent` and `children` are positions in the tree's
@@ -25,6 +28,8 @@ pub type Tree<Member: Owned> {
   pub readonly roots: List<Size>,
   items: List<Member>,
 } where groups.all(group => is_nested(group, groups))
+  claim every group in @groups { group.start < group.deeper <= group.end <= @items.size }
+  claim are_linked(@groups, @roots) and are_stacked(@groups)
 
 fn is_nested(group: Group, groups: [Group]) -> Bool {
   at = group.parent else return true
@@ -51,6 +56,8 @@ internal fn Tree.named<Member: Owned, Name: Owned>(
   take self,
   name_of: fn(Member) -> Name,
 ) -> Tree<Name> {
+  claim result.groups == old @groups and identical(result.all_items(), (old @items).map(name_of))
+
   Tree { groups: @groups, roots: @roots, items: @items.map(name_of) }
 }
 
@@ -59,13 +66,19 @@ internal fn Tree.named<Member: Owned, Name: Owned>(
 // ignored.
 internal fn tree_of(ranks: [u32], links_of: fn(u32) -> [u32], web: ProofOnly<Web>) -> Tree<u32> {
   proved require describes(web, ranks, links_of)
+  claim is_tree_of(web, result.groups, result.all_items())
 
   pieces = find_pieces(ranks, links_of, web)
   var layout = Layout { items: List.filled(ranks.size, u32(0)) }
-  for piece in reverse pieces {
+  for left, piece in reverse pieces {
+    invariant layout.groups.size == pieces.size - left and layout.is_of(web, pieces)
+
+    spec before = layout
     layout.add(piece, piece.parent.map(at => pieces.size - 1 - at))
+    proof stays_laid_out(web, pieces, before, layout)
   }
 
+  proof layout_ends(web, pieces, layout)
   Tree { groups: layout.groups, roots: layout.roots, items: layout.items }
 }
 
@@ -80,6 +93,9 @@ type Layout {
 }
 
 fn Layout.add(edit self, piece: Piece, parent: Size?) {
+  proved require @next_free.size == @groups.size
+  claim is_added(old self, piece, parent else -1, self)
+
   start = if parent is some(at) { @next_free[at] } else { @next_root }
   deeper = start + piece.shell.size
   end = start + piece.size
@@ -94,4 +110,75 @@ fn Layout.add(edit self, piece: Piece, parent: Size?) {
   @items[start..deeper].copy_from(piece.shell)
   @next_free.push(deeper)
   @groups.push(Group { k: piece.k, parent, children: [], start, deeper, end })
+}
+
+// The claims are written in terms of these definitions, which are never compiled.
+
+internal spec fn Tree.all_items(self) -> [Member] { @items }
+
+internal spec fn Group.members_in<T: Exact>(self, items: [T]) -> [T] {
+  if @start <= @end <= items.size { items[@start..@end] } else { [] }
+}
+
+internal spec fn Group.shell_in<T: Exact>(self, items: [T]) -> [T] {
+  if @start <= @deeper <= items.size { items[@start..@deeper] } else { [] }
+}
+
+// Whether the roots and the children are just what the parents imply, in order.
+spec fn are_linked(groups: [Group], roots: [Size]) -> Bool {
+  are_children(roots, -1, groups) and every at, group in groups {
+    (group.parent else -1) < at and are_children(group.children, at, groups)
+  }
+}
+
+spec fn are_children(children: [Size], parent: Int, groups: [Group]) -> Bool {
+  (every j in 0..children.size {
+    every i in 0..j { children[i] < children[j] }
+  })
+    and (every child in children {
+      child < groups.size and (groups[child].parent else -1) == parent
+    })
+    and every at, group in groups {
+      (group.parent else -1) != parent or any child in children { child == at }
+    }
+}
+
+// Whether any two groups lie apart, or else the later one is inside the earlier one's children, and
+// has a parent that's at least as deep as that one.
+spec fn are_stacked(groups: [Group]) -> Bool {
+  every j, inner in groups {
+    every i in 0..j {
+      inner.end <= groups[i].start
+        or groups[i].end <= inner.start
+        or (groups[i].deeper <= inner.start
+          and inner.end <= groups[i].end
+          and groups[i].k < inner.k
+          and inner.parent is some(at)
+          and at < groups.size
+          and groups[i].k <= groups[at].k)
+    }
+  }
+}
+
+// Whether these are all the items of one connected piece at depth k, and no others.
+internal spec fn is_piece(web: Web, members: [u32], k: Int) -> Bool {
+  members.size > 0 and every item: u32 {
+    members.has(item)
+      == (item < web.ranks.size
+        and web.ranks[item] >= k
+        and web.label(k, item) == web.label(k, members[0]))
+  }
+}
+
+// Whether each group is a piece, and each item is in the shell of a group whose depth is its rank.
+internal spec fn is_tree_of(web: Web, groups: [Group], items: [u32]) -> Bool {
+  has_no_repeats(items)
+    and (every item in items { item < web.ranks.size })
+    and (every group in groups { is_piece(web, group.members_in(items), group.k) })
+    and (every group in groups {
+      every item in group.shell_in(items) { item < web.ranks.size and web.ranks[item] == group.k }
+    })
+    and every item: u32 {
+      item >= web.ranks.size or any group in groups { group.shell_in(items).has(item) }
+    }
 }
