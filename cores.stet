@@ -3,7 +3,7 @@
 part proofs/cores
 
 import ./adjacency { Adjacency, Id, count_edge, degree_fits, has_no_repeats }
-import ./nesting { Tree, tree_of }
+import ./nesting { Tree, is_tree_of, tree_of }
 import ./peel { Peel }
 import ./proofs/web { Web }
 import ./ranking {
@@ -128,7 +128,12 @@ pub fn Cores.order(self) -> List<Id> {
 
 pub fn Cores.tree(self) -> Tree<Id> {
   proved require @graph.rows.size <= 1 << 32
+  claim is_tree_of(@web(), result.groups, result.all_items())
 
-  numbers = @ranking.places.map(place => place.core)
-  tree_of(numbers, node => @graph.rows[node], proof_only(Web { ranks: numbers, rows: @graph.rows }))
+  tree_of(@ranking.places.map(place => place.core), node => @graph.rows[node], proof_only(@web()))
+}
+
+// The graph as the claims about trees see it.
+pub spec fn Cores.web(self) -> Web {
+  Web { ranks: @ranking.places.map(place => place.core), rows: @graph.rows }
 }

@@ -179,3 +179,26 @@ pub proof fn the_edge_order_can_be_followed<Node: Key + Copy + Owned>(
 
   turn_is_valid(ranks, graph.nodes(), order, turn)
 }
+
+// Whether these are all the nodes of one connected piece of the k-core, and no others. They're deep
+// enough, no edge leads to another node that is, and an edge crosses any split between them.
+pub spec fn Graph.is_core_piece(self, members: [Node], k: Int) -> Bool {
+  members.size > 0
+    and (every node in members { @core_number(node) is some(number) and number >= k })
+    and (every a: Node, b: Node {
+      not (members.has(a) and @has_edge(a, b) and (@core_number(b) else 0) >= k) or members.has(b)
+    })
+    and every side: List<Node> { @is_crossed(members, side) or not parts(side, members) }
+}
+
+// Whether some of the members are on this side, and some aren't.
+spec fn parts<Node: Exact + Equal>(side: [Node], members: [Node]) -> Bool {
+  members.any(node => side.has(node)) and members.any(node => not side.has(node))
+}
+
+// Whether an edge joins a member on this side to one that isn't.
+spec fn Graph.is_crossed(self, members: [Node], side: [Node]) -> Bool {
+  any a in members {
+    any b in members { side.has(a) and not side.has(b) and @has_edge(a, b) }
+  }
+}

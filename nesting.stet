@@ -4,7 +4,7 @@ part proofs/nesting
 
 import ./adjacency { has_no_repeats }
 import ./pieces { Piece, describes, find_pieces, is_forest, size_of_children }
-import ./proofs/web { Web, stays_connected }
+import ./proofs/web { Web, links_connect, no_cut_parts, stays_connected }
 
 // A connected piece of a k-core or a k-truss. A piece that stays the same for several values of k
 // is one group, with the largest of them. `parent` and `children` are positions in the tree's

@@ -5,12 +5,12 @@
 
 pub module
 
-part laws, proofs/peeler
+part laws, proofs/peeler, proofs/core_tree
 
 import ./adjacency { Adjacency, Id, count_edge }
 import ./cores { Cores }
 import ./edges { Edges }
-import ./nesting
+import ./nesting { is_piece, is_tree_of, piece_is_connected, piece_is_whole }
 import ./proofs/lists { counts_no_more }
 import ./ranking { Place, count_as_deep, count_later, count_on, is_before }
 import ./trusses {
@@ -277,7 +277,22 @@ pub fn Graph.peeling_order(self) -> List<Node> {
 }
 
 // Returns the connected pieces of every k-core, each inside the shallower piece that holds it.
-pub fn Graph.core_tree(self) -> Tree<Node> { @cores.tree().named(id => copy @names.key_at(id)) }
+pub fn Graph.core_tree(self) -> Tree<Node> {
+  claim every at, group in result.groups { @is_core_piece(result.members(at), group.k) }
+  claim every at, group in result.groups {
+    every node in result.shell(at) { @core_number(node) == group.k }
+  }
+
+  claim every node: Node {
+    not @has_node(node) or any at in 0..result.groups.size { result.shell(at).has(node) }
+  }
+
+  by_id = @cores.tree()
+  spec ids = by_id.all_items()
+  tree = by_id.named(id => copy @names.key_at(id))
+  proof names_a_core_tree(self, tree, ids)
+  tree
+}
 
 // Peels the edges by their triangles. This looks at the whole graph, so keep the result if you have
 // several questions for it.

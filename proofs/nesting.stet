@@ -331,3 +331,45 @@ proof fn layout_ends(web: Web, pieces: [Piece], layout: Layout) {
     if item < web.ranks.size { has_every_item(web, pieces, layout, item) }
   }
 }
+
+// No link leaves a piece.
+internal proof fn piece_is_whole(web: Web, members: [u32], k: Int, a: u32, b: u32) {
+  require is_piece(web, members, k)
+  claim not web.is_link(k, a, b) or members.has(a) == members.has(b)
+
+  links_connect(web, k, a, b)
+}
+
+// However a piece's members are put on two sides, a link joins those, or else one side is empty.
+internal proof fn piece_is_connected(web: Web, members: [u32], k: Int, sides: [Bool]) {
+  require web.is_valid(), is_piece(web, members, k), sides.size == members.size
+  require every i, a in members {
+    every j, b in members { not web.is_link(k, a, b) or sides[i] == sides[j] }
+  }
+
+  require every i, a in members {
+    every j, b in members { a != b or sides[i] == sides[j] }
+  }
+
+  claim every side in sides { side == sides[0] }
+
+  spec everyone = range_list(0, web.ranks.size).map(item => side_of(members, sides, item))
+  prove every a in 0..everyone.size {
+    every b in 0..everyone.size { not web.is_link(k, a, b) or everyone[a] == everyone[b] }
+  } by {
+    piece_is_whole(web, members, k, u32(a), u32(b))
+  }
+
+  prove every i, item in members { item < everyone.size and everyone[item] == sides[i] } by {
+    prove members.has(item)
+  }
+
+  prove every i, item in members { sides[i] == sides[0] } by {
+    prove members.has(item)
+    no_cut_parts(web, k, everyone, item, members[0])
+  }
+}
+
+spec fn side_of(members: [u32], sides: [Bool], item: Int) -> Bool {
+  members.find_where(member => member == item) is some(at) and sides.get(at) == true
+}
