@@ -1,10 +1,10 @@
 // Ranks edges by the triangles that support them.
 
-part proofs/trusses, proofs/truss_laws
+part proofs/trusses, proofs/truss_laws, proofs/truss_tree
 
 import ./adjacency { Adjacency, Id, has_no_repeats }
 import ./edges { EdgeId, Edges, fewer_triangles, has_a_triangle, loses_a_triangle }
-import ./nesting { Tree, tree_of }
+import ./nesting { Tree, is_piece, is_tree_of, piece_is_connected, piece_is_whole, tree_of }
 import ./peel { Peel }
 import ./proofs/lists { counts_no_more }
 import ./proofs/web { Web }
@@ -115,20 +115,35 @@ pub fn Trusses.peeling_order(self) -> List<(Node, Node)> {
 // Returns the connected pieces of every k-truss, each inside the shallower piece that holds it.
 // Edges are connected if they share a node.
 pub fn Trusses.tree(self) -> Tree<(Node, Node)> {
-  // At any depth, the edges that are left at a node are all connected through its deepest one.
-  deepest = List.filled_by(@edges.node_count(), node => {
-    @edges.links_of(Id(node)).max_by(link => @numbers[link.edge])?.edge
-  })
+  claim every at, group in result.groups { @is_truss_piece(result.members(at), group.k) }
+  claim every at, group in result.groups {
+    every (a, b) in result.shell(at) { @truss_number(a, b) == group.k }
+  }
 
+  claim every a: Node, b: Node {
+    @truss_number(a, b) is none or any at in 0..result.groups.size { links(result.shell(at), a, b) }
+  }
+
+  // At any depth, the edges that are left at a node are all connected through its deepest one.
+  deepest = List.filled_by(@edges.node_count(), node => @deepest_edge(Id(node)))
   anchors = @edges.ends.map(((a, b)) => [
-    deepest[a] else panic("a has an edge"),
-    deepest[b] else panic("b has an edge"),
+    deepest[a] else panic("this node has an edge"),
+    deepest[b] else panic("this node has an edge"),
   ])
-  tree_of(
-    @numbers,
-    edge => anchors[edge],
-    proof_only(Web { ranks: @numbers, rows: anchors.map(pair => [pair[0], pair[1]]) }),
-  ).named(edge => @named(edge))
+
+  spec web = Web { ranks: @numbers, rows: anchors.map(pair => [pair[0], pair[1]]) }
+  prove @is_anchored(web, deepest)
+  by_id = tree_of(@numbers, edge => anchors[edge], proof_only(web))
+  spec ids = by_id.all_items()
+  tree = by_id.named(edge => @named(edge))
+  proof names_a_truss_tree(self, web, deepest, tree, ids)
+  tree
+}
+
+fn Trusses.deepest_edge(self, node: Id) -> EdgeId? {
+  claim if result is some(edge) { @is_deepest(edge, node) }
+
+  @edges.links_of(node).max_by(link => @numbers[link.edge])?.edge
 }
 
 fn Trusses.named(self, edge: EdgeId) -> (Node, Node) {
@@ -156,6 +171,38 @@ internal spec fn triangles_in<Node: Exact + Equal>(
   b: Node,
 ) -> Int {
   nodes.count(corner => links(group, a, corner) and links(group, b, corner))
+}
+
+// Whether these are all the edges of one connected piece of the k-truss, and no others. They're
+// deep enough, no other edge that is shares a node with them, and one of them crosses any split
+// between their nodes. Each has its earlier node first.
+spec fn Trusses.is_truss_piece(self, members: [(Node, Node)], k: Int) -> Bool {
+  members.size > 0
+    and (every (a, b) in members {
+      @is_in_truss(a, b, k) and (@names.position(a) else 0) < (@names.position(b) else 0)
+    })
+    and (every a: Node, b: Node {
+      not (reaches(members, a) and @is_in_truss(a, b, k)) or links(members, a, b)
+    })
+    and every side: List<Node> { is_crossed(members, side) or not parts(side, members) }
+}
+
+spec fn Trusses.is_in_truss(self, a: Node, b: Node, k: Int) -> Bool {
+  @truss_number(a, b) is some(number) and number >= k
+}
+
+spec fn reaches<Node: Exact + Equal>(edges: [(Node, Node)], node: Node) -> Bool {
+  edges.any(((a, b)) => a == node or b == node)
+}
+
+// Whether some of the edges begin on this side, and some don't.
+spec fn parts<Node: Exact + Equal>(side: [Node], edges: [(Node, Node)]) -> Bool {
+  edges.any(((a, _)) => side.has(a)) and edges.any(((a, _)) => not side.has(a))
+}
+
+// Whether one of the edges has just one end on this side.
+spec fn is_crossed<Node: Exact + Equal>(edges: [(Node, Node)], side: [Node]) -> Bool {
+  edges.any(((a, b)) => side.has(a) != side.has(b))
 }
 
 // The number of the edge between two nodes, or -1 if there's none.
