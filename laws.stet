@@ -202,3 +202,56 @@ spec fn Graph.is_crossed(self, members: [Node], side: [Node]) -> Bool {
     any b in members { side.has(a) and not side.has(b) and @has_edge(a, b) }
   }
 }
+
+// In either tree, two groups only share a member if one lies inside the other, is deeper, and is
+// clear of its shell. So a member is in just one shell, and a group's parent is the deepest group
+// that holds it.
+pub proof fn groups_that_meet_nest<Member: Key + Copy + Owned>(
+  tree: Tree<Member>,
+  outer: Size,
+  inner: Size,
+  member: Member,
+) {
+  require outer < inner < tree.groups.size
+  require tree.members(outer).has(member), tree.members(inner).has(member)
+  claim tree.groups[outer].k < tree.groups[inner].k
+  claim every other in tree.members(inner) {
+    tree.members(outer).has(other) and not tree.shell(outer).has(other)
+  }
+
+  claim tree.groups[inner].parent is some(parent) and tree.groups[parent].k >= tree.groups[outer].k
+}
+
+// Two children of one group share no member, and nor do two roots.
+pub proof fn siblings_share_nothing<Member: Key + Copy + Owned>(
+  tree: Tree<Member>,
+  first: Size,
+  second: Size,
+) {
+  require first < second < tree.groups.size, tree.groups[first].parent == tree.groups[second].parent
+  claim every member in tree.members(first) { not tree.members(second).has(member) }
+
+  prove every member in tree.members(first) { not tree.members(second).has(member) } by {
+    if tree.members(second).has(member) { groups_that_meet_nest(tree, first, second, member) }
+  }
+}
+
+// A group has each member once, and its shell is among them. It's either a root, or is listed by
+// its parent, which is shallower and has all its members.
+pub proof fn a_group_is_in_its_place<Member: Key + Copy + Owned>(tree: Tree<Member>, at: Size) {
+  require at < tree.groups.size
+
+  spec group = tree.groups[at]
+  claim tree.members(at).all_distinct(member => member)
+  claim tree.shell(at).size > 0 and tree.shell(at).is_prefix_of(tree.members(at))
+  claim tree.roots.has(at) == (group.parent is none)
+  claim every other, holder in tree.groups {
+    holder.children.has(at) == ((group.parent else -1) == other)
+  }
+
+  claim if group.parent is some(parent) {
+    parent < at
+      and tree.groups[parent].k < group.k
+      and every member in tree.members(at) { tree.members(parent).has(member) }
+  }
+}

@@ -30,6 +30,7 @@ pub type Tree<Member: Owned> {
 } where groups.all(group => is_nested(group, groups))
   claim every group in @groups { group.start < group.deeper <= group.end <= @items.size }
   claim are_linked(@groups, @roots) and are_stacked(@groups)
+  claim are_all_different(@items)
 
 fn is_nested(group: Group, groups: [Group]) -> Bool {
   at = group.parent else return true
@@ -56,6 +57,7 @@ internal fn Tree.named<Member: Owned, Name: Owned>(
   take self,
   name_of: fn(Member) -> Name,
 ) -> Tree<Name> {
+  proved require are_all_different(@items.map(name_of))
   claim result.groups == old @groups and identical(result.all_items(), (old @items).map(name_of))
 
   Tree { groups: @groups, roots: @roots, items: @items.map(name_of) }
@@ -122,6 +124,12 @@ internal spec fn Group.members_in<T: Exact>(self, items: [T]) -> [T] {
 
 internal spec fn Group.shell_in<T: Exact>(self, items: [T]) -> [T] {
   if @start <= @deeper <= items.size { items[@start..@deeper] } else { [] }
+}
+
+spec fn are_all_different<T: Exact>(items: [T]) -> Bool {
+  every j in 0..items.size {
+    every i in 0..j { not identical(items[i], items[j]) }
+  }
 }
 
 // Whether the roots and the children are just what the parents imply, in order.

@@ -289,6 +289,14 @@ pub fn Graph.core_tree(self) -> Tree<Node> {
 
   by_id = @cores.tree()
   spec ids = by_id.all_items()
+  prove every id in ids {
+    id < @names.size and @names.position(@names.key_at(id)) == Int(id)
+  }
+
+  prove every j in 0..ids.size {
+    every i in 0..j { @names.key_at(ids[i]) != @names.key_at(ids[j]) }
+  }
+
   tree = by_id.named(id => copy @names.key_at(id))
   proof names_a_core_tree(self, tree, ids)
   tree
