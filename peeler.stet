@@ -11,6 +11,7 @@ import ./adjacency { Adjacency, Id, count_edge }
 import ./cores { Cores }
 import ./edges { Edges }
 import ./nesting { is_piece, is_tree_of, piece_is_connected, piece_is_whole }
+import ./peel { Peel }
 import ./proofs/lists { counts_no_more }
 import ./ranking { Place, count_as_deep, count_later, count_on, is_before }
 import ./trusses {
@@ -144,6 +145,7 @@ pub fn Graph.add_edge(edit self, a: Node, b: Node) -> ignorable List<Node> fails
 
   claim terminates
   claim never panics except [count_edge, count_on]
+  claim Peel.new never called
 
   if a == b { fail SelfLoop {} }
   a_id = @id_or_add(a)
@@ -168,6 +170,7 @@ pub fn Graph.remove_edge(edit self, a: Node, b: Node) -> ignorable List<Node> {
 
   claim terminates
   claim never panics except [count_on]
+  claim Peel.new never called
 
   a_id = @id_of(a) else return []
   b_id = @id_of(b) else return []

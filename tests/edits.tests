@@ -69,8 +69,8 @@ test "a graph agrees with the model as edges come and go" (seed: u64) {
   }
 }
 
-// Nothing proves that an edit ends without a panic, so this tries every small one. The graphs
-// follow a Gray code, in which each is one edit from the last, so their orders have a long history.
+// The graphs follow a Gray code, in which each is one edit from the last, so their orders have a
+// long history.
 test "every edit of every graph on five nodes gives a fresh run's numbers" {
   pairs = clique(0, 5)
   var graph = Graph<Int>.new()
