@@ -82,7 +82,6 @@ pub fn Edges.of(graph: Adjacency) -> Edges {
   }
 
   prove next_free == starts[1..] + [starts[graph.rows.size]]
-  prove starts == [0] + starts[1..]
   Edges { ends, starts, links }
 }
 
@@ -111,9 +110,6 @@ inline fn seek(row: [Link], from: Int, wanted: Id) -> Int {
 
   var low = from, high = from, stride = 1
   while high < row.size and row[high].neighbor < wanted {
-    invariant from <= low <= high and low <= row.size and stride >= 1
-    invariant every at in from..low { row[at].neighbor < wanted }
-
     low = high + 1
     high += stride
     stride *= 2
@@ -138,9 +134,7 @@ pub fn Edges.find_triangles(self, edge: EdgeId, is_gone: [Bool], edit found: Lis
   found.clear()
   var at = 0
   for done, link in shorter {
-    invariant 0 <= at <= longer.size
     invariant every passed in longer[..at] { passed.neighbor < next_neighbor(shorter, done) }
-    invariant has_no_repeats(found)
     invariant every side: EdgeId {
       found.has(side)
         == (@share_a_triangle(edge, side, is_gone)
@@ -177,7 +171,6 @@ pub fn Edges.count_triangles(self) -> List<u32> {
   var edge_to = List<EdgeId?>.filled(upward.size, none)
   for low, row in upward {
     invariant @is_counted_to(counts, upward, low, 0, 0)
-    invariant edge_to.size == upward.size and every edge in edge_to { edge is none }
 
     for at, link in row {
       invariant is_marked(edge_to, row[..at]) and edge_to.size == upward.size
@@ -206,7 +199,6 @@ pub fn Edges.count_triangles(self) -> List<u32> {
 
     proof ends_a_row(self, counts, upward, low)
     for at, link in row {
-      invariant edge_to.size == upward.size
       invariant every node, edge in edge_to {
         edge is none or any left in row[at..] { left.neighbor == node }
       }

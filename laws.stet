@@ -230,10 +230,6 @@ pub proof fn siblings_share_nothing<Member: Key + Copy + Owned>(
 ) {
   require first < second < tree.groups.size, tree.groups[first].parent == tree.groups[second].parent
   claim every member in tree.members(first) { not tree.members(second).has(member) }
-
-  prove every member in tree.members(first) { not tree.members(second).has(member) } by {
-    if tree.members(second).has(member) { groups_that_meet_nest(tree, first, second, member) }
-  }
 }
 
 // A group has each member once, and its shell is among them. It's either a root, or is listed by

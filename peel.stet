@@ -63,8 +63,6 @@ pub fn Peel.next(edit self) -> u32? {
   }
 
   while @peeled_count == @order.size {
-    invariant @peeled() == (old self).peeled()
-
     if @standing.is_empty() { return none }
     @begin_next_level()
   }

@@ -201,7 +201,6 @@ pub fn Graph.edges(self) -> List<(Node, Node)> {
 
   ends = Edges.of(@cores.graph).ends
   named = ends.map(((a, b)) => (copy @names.key_at(a), copy @names.key_at(b)))
-  prove every i, (a, b) in named { @id_of(a) == ends[i].0 and @id_of(b) == ends[i].1 }
   prove every a: Node, b: Node {
     named.has((a, b)) == (@id_of(a) is some(x) and @id_of(b) is some(y) and ends.has((x, y)))
   }
@@ -294,10 +293,6 @@ pub fn Graph.core_tree(self) -> Tree<Node> {
   spec ids = by_id.all_items()
   prove every id in ids {
     id < @names.size and @names.position(@names.key_at(id)) == Int(id)
-  }
-
-  prove every j in 0..ids.size {
-    every i in 0..j { @names.key_at(ids[i]) != @names.key_at(ids[j]) }
   }
 
   tree = by_id.named(id => copy @names.key_at(id))

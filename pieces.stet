@@ -21,7 +21,6 @@ pub fn find_pieces(ranks: [u32], links_of: fn(u32) -> [u32], web: ProofOnly<Web>
   var sets = UnionFind.new(), pieces = List<Piece>(), orphans = List<Size>(), start: Size = 0
   spec var depth = 1 << 32
   while start < by_depth.size {
-    invariant start <= by_depth.size
     invariant every at, item in by_depth { (at < start) == (ranks[item] >= depth) }
     invariant is_sound(web, sets, depth) and is_united_from(web, sets, depth)
     invariant is_forest(web, pieces, depth) and are_orphans(orphans, pieces)
@@ -70,9 +69,6 @@ fn unite(
   claim is_exact(web, sets, k) and is_united_from(web, sets, k)
 
   for done, item in items {
-    invariant is_sound(web, sets, k) and is_united_from(web, sets, k + 1)
-    invariant every earlier in items[..done] { is_united(web, sets, earlier, web.rows[earlier]) }
-
     links = links_of(item)
     for at, other in links {
       invariant is_sound(web, sets, k) and is_united_from(web, sets, k + 1)
@@ -128,17 +124,9 @@ fn Level.adopt(edit self, orphans: [Size], edit deeper: List<Piece>, edit sets: 
       }
     }
 
-    invariant have_grown(old @pieces, @pieces, deeper)
-
-    spec before = deeper
     parent = @piece_of_set.get(sets.find(deeper[orphan].shell[0])) else continue
     deeper[orphan].parent = deeper.size + parent
     @pieces[parent].size += deeper[orphan].size
-    prove every at in 0..@pieces.size {
-      size_of_children(deeper, deeper.size + at)
-        == size_of_children(before, deeper.size + at)
-          + if at == parent { before[orphan].size } else { 0 }
-    }
   }
 }
 

@@ -159,6 +159,12 @@ pub fn Ranking.settle(edit self, graph: Adjacency, a: Id, b: Id) -> List<Id> {
       proof drop_keeps_falling(graph, start, before, dropped_before, trial.round, now, self)
     } else {
       freed = trial.peel(graph.rows[node], @places, now.core)
+
+      // After a removal nothing is on trial, so nothing can be freed.
+      proof if is_fall {
+        nothing_to_free(trial_before, graph.rows[node], @places, now.core, trial, freed)
+      }
+
       proof if is_rise {
         peel_keeps_rising(graph, start, before, trial_before, cursor, now, self, trial, freed)
       }

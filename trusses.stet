@@ -39,10 +39,7 @@ fn peel_edges(edges: Edges) -> Peel {
   claim is_edge_peeling(edges, result.order, result.strengths, 0)
 
   var peel = Peel.new(edges.count_triangles()), sides = List<EdgeId>()
-  proof peeling_begins(edges, peel)
   loop {
-    invariant is_on_course(edges, peel)
-
     spec before = peel
     edge = peel.next() else {
       proof peeling_ends(edges, before, peel)
@@ -132,7 +129,6 @@ pub fn Trusses.tree(self) -> Tree<(Node, Node)> {
   ])
 
   spec web = Web { ranks: @numbers, rows: anchors.map(pair => [pair[0], pair[1]]) }
-  prove @is_anchored(web, deepest)
   by_id = tree_of(@numbers, edge => anchors[edge], proof_only(web))
   spec ids = by_id.all_items()
   tree = by_id.named(edge => @named(edge))

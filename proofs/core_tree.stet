@@ -12,10 +12,6 @@ proof fn names_a_core_piece<Node: Key + Copy + Owned>(
   claim graph.is_core_piece(members, k)
 
   spec web = graph.cores.web()
-  prove web.is_valid()
-  prove every node: Node {
-    members.has(node) == (graph.id_of(node) is some(id) and ids.has(id))
-  }
 
   prove every a: Node, b: Node {
     not (members.has(a) and graph.has_edge(a, b) and (graph.core_number(b) else 0) >= k)
@@ -47,20 +43,8 @@ proof fn stays_on_one_side<Node: Key + Copy + Owned>(
 
   spec web = graph.cores.web()
   spec sides = members.map(node => side.has(node))
-  prove every i, a in ids {
-    every j, b in ids { not web.is_link(k, a, b) or sides[i] == sides[j] }
-  } by {
-    if web.is_link(k, a, b) {
-      prove graph.has_edge(members[i], members[j]) and graph.has_edge(members[j], members[i])
-    }
-  }
-
-  prove every i, a in ids {
-    every j, b in ids { a != b or sides[i] == sides[j] }
-  }
 
   piece_is_connected(web, ids, k, sides)
-  prove every node in members { side.has(node) == sides[0] }
 }
 
 proof fn names_a_core_tree<Node: Key + Copy + Owned>(
@@ -82,7 +66,6 @@ proof fn names_a_core_tree<Node: Key + Copy + Owned>(
     names_a_core_piece(graph, tree.members(at), group.members_in(ids), group.k)
   }
 
-  prove every at, group in tree.groups { graph.are_names_of(tree.shell(at), group.shell_in(ids)) }
   prove every node: Node {
     not graph.has_node(node) or any at in 0..tree.groups.size { tree.shell(at).has(node) }
   } by {

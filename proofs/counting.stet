@@ -209,14 +209,6 @@ proof fn ends_a_link(edges: Edges, counts: [u32], upward: [List<Link>], low: Siz
   claim if edges.is_counted_to(counts, upward, low, i, j) {
     edges.is_counted_to(counts, upward, low, i + 1, 0)
   }
-
-  prove every edge in 0..counts.size {
-    edges.count_met(edge, upward, low, i, j) == edges.count_met(edge, upward, low, i + 1, 0)
-  } by {
-    prove every node in 0..upward.size {
-      edges.is_met(edge, node, upward, low, i, j) == edges.is_met(edge, node, upward, low, i + 1, 0)
-    }
-  }
 }
 
 proof fn ends_a_row(edges: Edges, counts: [u32], upward: [List<Link>], low: Size) {
@@ -226,14 +218,6 @@ proof fn ends_a_row(edges: Edges, counts: [u32], upward: [List<Link>], low: Size
   claim if edges.is_counted_to(counts, upward, low, i, 0) {
     edges.is_counted_to(counts, upward, low + 1, 0, 0)
   }
-
-  prove every edge in 0..counts.size {
-    edges.count_met(edge, upward, low, i, 0) == edges.count_met(edge, upward, low + 1, 0, 0)
-  } by {
-    prove every node in 0..upward.size {
-      edges.is_met(edge, node, upward, low, i, 0) == edges.is_met(edge, node, upward, low + 1, 0, 0)
-    }
-  }
 }
 
 proof fn all_are_counted(edges: Edges, edge: Size, upward: [List<Link>]) {
@@ -241,7 +225,6 @@ proof fn all_are_counted(edges: Edges, edge: Size, upward: [List<Link>]) {
   claim edges.count_met(edge, upward, upward.size, 0, 0) == edges.triangles(edge, _ => true)
 
   spec pair = edges.ends[edge]
-  points_one_way(edges, upward, pair.0, pair.1)
   prove every node in 0..upward.size {
     edges.is_met(edge, node, upward, upward.size, 0, 0) == edges.is_corner(edge, node, _ => true)
   } by {

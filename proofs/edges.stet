@@ -77,10 +77,6 @@ proof fn row_is_full(graph: Adjacency, row: [Link], node: Size, ends: [(Id, Id)]
   claim row.size >= graph.rows[node].size
 
   spec neighbors = row.map(link => link.neighbor)
-  prove every id in graph.rows[node] { neighbors.has(id) } by {
-    prove graph.joins(id, Id(node))
-    prove ends.has((min(id, Id(node)), max(id, Id(node))))
-  }
 
   pigeonhole(graph.rows[node], id => id, neighbors)
 }
@@ -111,14 +107,4 @@ proof fn stays_laid_out(
     .with_item_at(next_free[high], Link { neighbor: low, edge })
   spec end = next_free[node] + Int(node == low or node == high)
   claim is_row_at(written, starts[node], end, node, ends + [(low, high)])
-
-  spec row = links[starts[node]..next_free[node]]
-  if node == low or node == high {
-    spec link = Link { neighbor: if node == low { high } else { low }, edge }
-    prove written[starts[node]..end] == row + [link]
-    prove is_row(row + [link], node, ends + [(low, high)])
-  } else {
-    prove written[starts[node]..end] == row
-    prove is_row(row, node, ends + [(low, high)])
-  }
 }

@@ -39,13 +39,23 @@ proof fn drop_keeps_falling(
   spec row = graph.rows[now.node]
   spec old_core = start[now.node].core
   prove count_as_deep(row, before.places, old_core - 1) >= count_as_deep(row, start, old_core)
-  prove not dropped.has(now.node)
 
+  // It goes last in the shell below, so only the neighbors that supported it are still after it.
   prove count_later(row, after.places, after.places[now.node])
     <= count_as_deep(row, before.places, now.core)
-  prove every node, place in before.places {
-    node == now.node
-      or count_later(graph.rows[node], after.places, place)
-        <= count_later(graph.rows[node], before.places, place)
-  }
+}
+
+proof fn nothing_to_free(
+  before: Trial,
+  row: [Id],
+  places: [Place],
+  k: Int,
+  after: Trial,
+  freed: [Id],
+) {
+  require before.neighbors_left.is_empty(), is_peeled(before, row, places, k, after, freed)
+  claim after.neighbors_left.is_empty() and freed.is_empty()
+
+  if after.neighbors_left.keys().first() is some(node) { prove after.neighbors_left.has(node) }
+  if freed.first() is some(node) { prove freed.has(node) }
 }

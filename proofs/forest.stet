@@ -71,16 +71,6 @@ proof fn gathers_one_more(
   }
 
   claim after.is_of(items + [item], k, sets)
-
-  prove every other: u32 {
-    after.position_of(other, sets) == before.position_of(other, sets)
-      or (at == before.pieces.size
-        and before.position_of(other, sets) == -1
-        and after.position_of(other, sets) == at)
-  }
-
-  prove every other, piece in before.pieces { after.pieces[other].head() == piece.head() }
-  prove after.position_of(item, sets) == at and after.position_of(grown.head(), sets) == at
 }
 
 // A deeper piece, with the new piece that has it as its parent, if there is one.
@@ -155,8 +145,6 @@ proof fn forest_grows(
         or (level.position_of(item, sets) == at)
           == (web.label(k, item) == web.label(k, piece.head()))
     }
-  } by {
-    if item < web.ranks.size { position_tells(web, sets, k, items, level, at, item) }
   }
 
   prove every piece in parents { piece.has_its_shell(web) }
@@ -164,61 +152,10 @@ proof fn forest_grows(
     prove before[at].has_its_shell(web)
   }
 
-  prove every piece in parents { piece.has_its_parent(web, all) }
   prove every at, piece in deeper { piece.has_its_parent(web, all) } by {
     spec position = level.position_of(piece.head(), sets)
     prove before[at].has_its_parent(web, before) and position < parents.size
-    prove every other, outer in deeper {
-      piece.is_within(web, outer) == before[at].is_within(web, before[other])
-    }
-
-    prove every other, outer in parents { piece.is_within(web, outer) == (position == other) }
   }
 
-  prove every at, piece in all { piece.size == piece.shell.size + size_of_children(all, at) } by {
-    prove size_of_children(parents, at) == 0
-    prove size_of_children(all, at) == size_of_children(deeper, at)
-    if at < deeper.size { same_children(before, deeper, at) }
-  }
-
-  prove every item: u32 {
-    item >= web.ranks.size or web.ranks[item] < k or any piece in all { piece.shell.has(item) }
-  } by {
-    if items.has(item) {
-      prove all[deeper.size + level.position_of(item, sets)].shell.has(item)
-    } else if before.find_where(piece => piece.shell.has(item)) is some(at) {
-      prove all[at].shell.has(item)
-    }
-  }
-}
-
-proof fn position_tells(
-  web: Web,
-  sets: UnionFind,
-  k: Int,
-  items: [u32],
-  level: Level,
-  at: Size,
-  item: u32,
-) {
-  require is_exact(web, sets, k), is_level(web, items, k), level.is_of(items, k, sets)
-  require at < level.pieces.size, item < web.ranks.size
-  claim (level.position_of(item, sets) == at)
-    == (web.label(k, item) == web.label(k, level.pieces[at].head()))
-
-  prove items.has(level.pieces[at].head())
-}
-
-proof fn same_children(before: [Piece], after: [Piece], parent: Int) {
-  require before.size == after.size
-  require every at, piece in after {
-    piece.size == before[at].size
-      and ((piece.parent else -1) == parent) == ((before[at].parent else -1) == parent)
-  }
-
-  claim size_of_children(after, parent) == size_of_children(before, parent)
-
-  if after.size > 0 {
-    same_children(before[..after.size - 1], after[..after.size - 1], parent)
-  }
+  prove every at, piece in all { piece.size == piece.shell.size + size_of_children(all, at) }
 }

@@ -128,9 +128,7 @@ proof fn within_follows_parents(web: Web, pieces: [Piece], inner: Size, outer: S
   }
 
   spec piece = piece_of(pieces, inner)
-  prove piece.has_its_parent(web, pieces) and piece.has_its_shell(web)
   if piece.parent is some(at) {
-    prove pieces[at].has_its_shell(web)
     stays_connected(web, pieces[at].k, piece_of(pieces, outer).k, piece.head(), pieces[at].head())
   }
 }
@@ -153,16 +151,7 @@ proof fn stays_laid_out(web: Web, pieces: [Piece], before: Layout, after: Layout
     within_follows_parents(web, pieces, count, at)
   }
 
-  prove after.is_nested(web, pieces)
-  spec added = after.groups[count]
-  prove every group in before.groups { added.end <= group.start or group.deeper <= added.start }
-  prove after.has_shells(pieces)
-  prove every position in 0..after.next_root { after.owner(position) >= 0 } by {
-    prove after.owns(
-      if added.start <= position < added.end { count } else { before.owner(position) },
-      position,
-    )
-  }
+  prove every position in 0..after.next_root { after.owner(position) >= 0 }
 }
 
 proof fn keeps_its_ranges(web: Web, pieces: [Piece], before: Layout, after: Layout) {
@@ -175,20 +164,14 @@ proof fn keeps_its_ranges(web: Web, pieces: [Piece], before: Layout, after: Layo
   claim after.has_ranges(pieces)
 
   spec left = pieces.size - 1 - count
-  prove pieces[left..] == [piece] + pieces[left + 1..] and pieces == pieces[..left] + pieces[left..]
   prove every at in left..pieces.size {
     size_of_children(pieces[left..], at)
         == size_of_children(pieces[left + 1..], at)
           + (if (piece.parent else -1) == at { piece.size } else { 0 })
       and size_of_children(pieces[left..], at) <= size_of_children(pieces, at)
-  } by {
-    prove size_of_children(pieces, at)
-      == size_of_children(pieces[..left], at) + size_of_children(pieces[left..], at)
   }
 
   prove every later in pieces[left..] { (later.parent else -1) != left }
-  prove size_of_children(pieces[left..], left) == 0
-  prove piece.has_its_shell(web)
 }
 
 // At the end there's no room left for children, so every position is in a shell.
@@ -208,10 +191,6 @@ proof fn position_tells(web: Web, pieces: [Piece], layout: Layout, position: Siz
   claim (layout.groups[at].start <= position < layout.groups[at].end)
     == piece_of(pieces, at).holds(web, layout.items[position])
 
-  prove 0 <= owner < pieces.size
-    and layout.groups[owner].start <= position < layout.groups[owner].deeper
-  prove layout.items[position]
-    == piece_of(pieces, owner).shell[position - layout.groups[owner].start]
   shell_tells(web, pieces, owner, at, layout.items[position])
 }
 
@@ -226,7 +205,6 @@ proof fn shell_tells(web: Web, pieces: [Piece], owner: Size, at: Size, item: u32
   claim item < web.ranks.size and web.ranks[item] == piece_of(pieces, owner).k
 
   spec piece = piece_of(pieces, owner)
-  prove piece.has_its_shell(web) and piece_of(pieces, at).has_its_shell(web)
   stays_connected(web, piece.k, piece_of(pieces, at).k, item, piece.head())
 }
 
@@ -241,7 +219,6 @@ proof fn has_every_item(web: Web, pieces: [Piece], layout: Layout, item: u32) {
       and pieces[at].shell.find(item) is some(offset) {
     spec group = layout.groups[pieces.size - 1 - at]
     prove group.shell_in(layout.items) == pieces[at].shell
-    prove layout.items[group.start + offset] == item
   }
 }
 
@@ -250,7 +227,6 @@ proof fn fills_its_items(web: Web, pieces: [Piece], layout: Layout) {
   claim layout.next_root == layout.items.size and has_no_repeats(layout.items)
   claim every item in layout.items { item < web.ranks.size }
 
-  if layout.next_root > 0 { position_tells(web, pieces, layout, layout.next_root - 1, 0) }
   spec used = layout.items[..layout.next_root]
   spec all = range_list(0, web.ranks.size)
   spec numbers = used.map(item => Int(item))
@@ -259,8 +235,6 @@ proof fn fills_its_items(web: Web, pieces: [Piece], layout: Layout) {
   }
 
   pigeonhole(all, item => item, numbers)
-  prove numbers.all_distinct(item => item) and every item in numbers { item < web.ranks.size }
-  prove every at, item in layout.items { numbers[at] == item }
 }
 
 proof fn group_is_a_piece(web: Web, pieces: [Piece], layout: Layout, at: Size) {
@@ -282,10 +256,6 @@ proof fn group_is_a_piece(web: Web, pieces: [Piece], layout: Layout, at: Size) {
   } by {
     position_tells(web, pieces, layout, position, at)
   }
-
-  prove every item: u32 { members.has(item) == piece.holds(web, item) } by {
-    if item < web.ranks.size { has_every_item(web, pieces, layout, item) }
-  }
 }
 
 proof fn layout_ends(web: Web, pieces: [Piece], layout: Layout) {
@@ -299,9 +269,6 @@ proof fn layout_ends(web: Web, pieces: [Piece], layout: Layout) {
 
   claim are_stacked(layout.groups) and is_tree_of(web, layout.groups, layout.items)
 
-  prove pieces[pieces.size - layout.groups.size..] == pieces
-  prove layout.is_full(web, pieces)
-
   fills_its_items(web, pieces, layout)
   prove every j in 0..pieces.size {
     every i in 0..j {
@@ -311,11 +278,8 @@ proof fn layout_ends(web: Web, pieces: [Piece], layout: Layout) {
             <= piece_of(pieces, parent_of(pieces, j)).k
             < piece_of(pieces, j).k)
     }
-  } by {
-    within_follows_parents(web, pieces, j, i)
   }
 
-  prove are_stacked(layout.groups)
   prove every at, group in layout.groups {
     is_piece(web, group.members_in(layout.items), group.k)
       and every item in group.shell_in(layout.items) {
@@ -327,8 +291,6 @@ proof fn layout_ends(web: Web, pieces: [Piece], layout: Layout) {
 
   prove every item: u32 {
     item >= web.ranks.size or any group in layout.groups { group.shell_in(layout.items).has(item) }
-  } by {
-    if item < web.ranks.size { has_every_item(web, pieces, layout, item) }
   }
 }
 
@@ -336,8 +298,6 @@ proof fn layout_ends(web: Web, pieces: [Piece], layout: Layout) {
 internal proof fn piece_is_whole(web: Web, members: [u32], k: Int, a: u32, b: u32) {
   require is_piece(web, members, k)
   claim not web.is_link(k, a, b) or members.has(a) == members.has(b)
-
-  links_connect(web, k, a, b)
 }
 
 // However a piece's members are put on two sides, a link joins those, or else one side is empty.
@@ -358,15 +318,6 @@ internal proof fn piece_is_connected(web: Web, members: [u32], k: Int, sides: [B
     every b in 0..everyone.size { not web.is_link(k, a, b) or everyone[a] == everyone[b] }
   } by {
     piece_is_whole(web, members, k, u32(a), u32(b))
-  }
-
-  prove every i, item in members { item < everyone.size and everyone[item] == sides[i] } by {
-    prove members.has(item)
-  }
-
-  prove every i, item in members { sides[i] == sides[0] } by {
-    prove members.has(item)
-    no_cut_parts(web, k, everyone, item, members[0])
   }
 }
 

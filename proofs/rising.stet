@@ -158,7 +158,6 @@ proof fn turn_in_a_rise(
     or (now == start[now.node] and now.core == cursor.core)
   claim trial.can_peel(row, places, now.core)
 
-  spec first = start[now.node]
   prove is_on_track(now.node, graph, start, ranking, trial, [], cursor)
   prove every node, place in places {
     place.core >= start[node].core
@@ -168,16 +167,12 @@ proof fn turn_in_a_rise(
           and place.core == cursor.core + Int(place.round == trial.round)))
   }
 
+  // A node that's still on trial has outlasted the shell below, so all the neighbors that it has
+  // left are as deep as it is. Any other node has at least the support that it began with.
   if now.round == trial.round {
     prove count_as_deep(row, places, now.core) >= count_later(row, places, cursor)
-    prove count_later(row, places, now) <= count_later(row, start, first)
   } else {
     prove count_as_deep(row, places, now.core) >= count_as_deep(row, start, now.core)
-    if now.core > cursor.core {
-      prove count_later(row, places, now) <= count_later(row, start, first)
-    } else {
-      prove count_later(row, places, now) <= count_later(row, places, cursor)
-    }
   }
 }
 
@@ -230,25 +225,17 @@ proof fn lift_keeps_rising(
   claim is_rising(graph, start, after, trial, [], now)
   claim moves_left(start, after.places, trial.round) < moves_left(start, before.places, trial.round)
 
-  spec to = after.places[now.node]
   prove is_on_track(now.node, graph, start, before, trial_before, [], cursor)
   prove every place in before.places {
     is_on_track(place.node, graph, start, after, trial, [], now)
   } by {
     spec row = graph.rows[place.node]
-    prove is_on_track(place.node, graph, start, before, trial_before, [], cursor)
-    counts_after_move(row, before.places, to, now)
-    if place.node == now.node {
-      prove are_awaited(row, after, now)
-    } else if place.round == trial.round {
+    if place.round == trial.round {
       passes_one(row, before, cursor, now)
-      prove are_awaited(row, after, now)
-    } else {
+    } else if place.node != now.node {
       prove count_later(row, after.places, now) <= count_later(row, before.places, cursor)
     }
   }
-
-  prove keeps_order(start, after.places, trial.round)
 }
 
 proof fn peel_keeps_rising(
@@ -280,25 +267,7 @@ proof fn peel_keeps_rising(
       is_on_track(place.node, graph, start, after, trial, freed, now)
     } by {
       spec row = graph.rows[place.node]
-      prove is_on_track(place.node, graph, start, before, trial_before, [], cursor)
-      if place.round == trial.round {
-        passes_one(row, before, cursor, now)
-        prove row.has(now.node) == graph.rows[now.node].has(place.node)
-        prove are_awaited(row, after, now)
-      } else {
-        prove count_later(row, before.places, now) <= count_later(row, before.places, cursor)
-      }
-    }
-  } else {
-    prove every node: Id {
-      not trial_before.is_waiting_on(node, before.places, now.core)
-    }
-
-    if freed.size > 0 { prove freed.has(freed[0]) }
-    prove every place in before.places {
-      is_on_track(place.node, graph, start, after, trial, [], cursor)
-    } by {
-      prove is_on_track(place.node, graph, start, before, trial_before, [], cursor)
+      if place.round == trial.round { passes_one(row, before, cursor, now) }
     }
   }
 }
@@ -324,18 +293,6 @@ proof fn return_keeps_rising(
   )
   claim is_rising(graph, start, after, trial, freed[1..], now)
   claim moves_left(start, after.places, trial.round) < moves_left(start, before.places, trial.round)
-
-  spec to = after.places[freed[0]]
-  prove is_on_track(freed[0], graph, start, before, trial, freed, now)
-  prove every place in before.places {
-    is_on_track(place.node, graph, start, after, trial, freed[1..], now)
-  } by {
-    prove is_on_track(place.node, graph, start, before, trial, freed, now)
-    counts_after_move(graph.rows[place.node], before.places, to, now)
-    prove freed[1..].has(place.node) == (freed.has(place.node) and place.node != freed[0])
-  }
-
-  prove keeps_order(start, after.places, trial.round)
 }
 
 // The nodes that are still on trial at the end are the ones that have risen.
@@ -348,10 +305,4 @@ proof fn rise_ends(
 ) {
   require is_rising(graph, start, ranking, trial, [], cursor)
   claim are_changes(trial.neighbors_left.keys(), 1, start, ranking.places)
-
-  prove every place in ranking.places {
-    place.core == start[place.node].core + Int(trial.neighbors_left.has(place.node))
-  } by {
-    prove is_on_track(place.node, graph, start, ranking, trial, [], cursor)
-  }
 }

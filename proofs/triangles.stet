@@ -75,11 +75,6 @@ pub proof fn loses_a_triangle(edges: Edges, edge: Size, was_gone: [Bool], peeled
     == edges.triangles_standing(edge, was_gone) - Int(is_shared)
 
   spec corner = edges.far_end(edge, peeled)
-  prove every node in 0..edges.starts.size - 1 {
-    Int(edges.is_corner(edge, node, side => is_gone.get(side) == false))
-      == Int(edges.is_corner(edge, node, side => was_gone.get(side) == false))
-        - Int(is_shared and node == corner)
-  }
 
   corners_differ_at(edges, edge, was_gone, is_gone, corner, is_shared, edges.starts.size - 1)
 }
@@ -116,7 +111,6 @@ pub proof fn has_a_triangle(edges: Edges, edge: Size, side: Size, is_gone: [Bool
 
   if edges.share_a_triangle(edge, side, is_gone) {
     spec corner = edges.far_end(edge, side)
-    prove edges.is_corner(edge, corner, other => is_gone.get(other) == false)
     prove range_list(0, edges.starts.size - 1)[corner] == corner
   }
 }

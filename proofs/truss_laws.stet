@@ -32,7 +32,6 @@ internal proof fn has_its_triangles<Node: Key + Copy + Owned>(
   prove range_list(0, nodes.size).count(
     id => trusses.edges.is_corner(edge, id, side => is_as_deep(trusses.numbers, side, rank))
   ) >= k - 2
-  prove every id in 0..nodes.size { range_list(0, nodes.size)[id] == id }
   counts_no_more(
     range_list(0, nodes.size),
     nodes,
@@ -69,13 +68,6 @@ proof fn has_no_more_at_its_turn<Node: Key + Copy + Owned>(
     prove trusses.edge_of(a, corner) == trusses.edge_of(corner, a)
       and trusses.edge_of(b, corner) == trusses.edge_of(corner, b)
   }
-
-  counts_no_more(
-    nodes,
-    range_list(0, nodes.size),
-    corner => links(group, a, corner) and links(group, b, corner),
-    id => trusses.edges.is_corner(edge, id, side => not gone.any(other => other == side)),
-  )
 }
 
 // When a group's earliest edge is peeled, the rest are all still there. So it's deep, and the rest
@@ -93,8 +85,6 @@ internal proof fn group_is_deep<Node: Key + Copy + Owned>(
 
   claim every (a, b) in group { trusses.truss_number(a, b) is some(number) and number >= k }
 
-  prove every (a, b) in group { trusses.edge_of(a, b) >= 0 }
-
   spec ids = group.map(((a, b)) => trusses.edge_of(a, b))
   spec turn = trusses.order.find_where(edge => ids.any(id => id == edge)) else trusses.order.size
   prove every (a, b) in group {
@@ -104,8 +94,6 @@ internal proof fn group_is_deep<Node: Key + Copy + Owned>(
   if turn < trusses.order.size and ids.find_where(id => id == trusses.order[turn]) is some(at) {
     has_no_more_at_its_turn(trusses, nodes, group, group[at].0, group[at].1, turn)
   }
-
-  prove every (a, b) in group { trusses.numbers[trusses.edge_of(a, b)] >= k }
 }
 
 internal proof fn turn_is_valid<Node: Key + Copy + Owned>(
@@ -135,8 +123,4 @@ internal proof fn order_is_complete<Node: Key + Copy + Owned>(
   claim links(order, a, b) == (trusses.truss_number(a, b) is not none)
 
   prove trusses.edge_of(a, b) == trusses.edge_of(b, a)
-
-  if trusses.order.find_where(edge => edge == trusses.edge_of(a, b)) is some(turn) {
-    prove order[turn] == (a, b) or order[turn] == (b, a)
-  }
 }

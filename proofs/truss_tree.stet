@@ -52,15 +52,10 @@ proof fn neighbor_is_a_member<Node: Key + Copy + Owned>(
   claim links(members, a, b)
 
   spec edge = EdgeId(trusses.edge_of(a, b))
-  prove ids.has(ids[at])
   if trusses.names.position(a) is some(node) and deepest[node] is some(anchor) {
-    prove web.is_link(k, ids[at], anchor) and web.is_link(k, edge, anchor)
     piece_is_whole(web, ids, k, ids[at], anchor)
     piece_is_whole(web, ids, k, edge, anchor)
   }
-
-  prove ids.has(edge)
-  if ids.find(edge) is some(found) { prove members[found] == (a, b) or members[found] == (b, a) }
 }
 
 proof fn stays_on_one_side<Node: Key + Copy + Owned>(
@@ -79,14 +74,6 @@ proof fn stays_on_one_side<Node: Key + Copy + Owned>(
   claim every (a, _) in members { side.has(a) == side.has(members[0].0) }
 
   spec sides = members.map(((a, _)) => side.has(a))
-  prove every i, a in ids {
-    every j, b in ids { not (a == b or web.is_link(k, a, b)) or sides[i] == sides[j] }
-  } by {
-    if a == b or web.is_link(k, a, b) {
-      prove touches(trusses.edges.ends[b], trusses.edges.ends[a].0)
-        or touches(trusses.edges.ends[b], trusses.edges.ends[a].1)
-    }
-  }
 
   piece_is_connected(web, ids, k, sides)
 }
@@ -104,7 +91,6 @@ proof fn names_a_truss_piece<Node: Key + Copy + Owned>(
     is_piece(web, ids, k)
   claim trusses.is_truss_piece(members, k)
 
-  prove every at, (a, b) in members { trusses.edge_of(a, b) == ids[at] and ids.has(ids[at]) }
   prove every a: Node, b: Node {
     not (reaches(members, a) and trusses.is_in_truss(a, b, k)) or links(members, a, b)
   } by {
@@ -145,11 +131,6 @@ proof fn names_a_truss_tree<Node: Key + Copy + Owned>(
     names_a_truss_piece(trusses, web, deepest, tree.members(at), group.members_in(ids), group.k)
   }
 
-  prove every at, group in tree.groups { trusses.are_names_of(tree.shell(at), group.shell_in(ids)) }
-  prove every at, group in tree.groups {
-    every i, (a, b) in tree.shell(at) { trusses.edge_of(a, b) == group.shell_in(ids)[i] }
-  }
-
   prove every a: Node, b: Node {
     trusses.edge_of(a, b) < 0 or any at in 0..tree.groups.size { links(tree.shell(at), a, b) }
   } by {
@@ -157,7 +138,6 @@ proof fn names_a_truss_tree<Node: Key + Copy + Owned>(
     if trusses.edge_of(a, b) >= 0
         and tree.groups.find_where(group => group.shell_in(ids).has(edge)) is some(at)
         and tree.groups[at].shell_in(ids).find(edge) is some(i) {
-      prove tree.shell(at)[i] == (a, b) or tree.shell(at)[i] == (b, a)
       prove links(tree.shell(at), a, b)
     }
   }

@@ -47,19 +47,6 @@ spec fn is_weakened(edges: Edges, before: Peel, edge: EdgeId, after: Peel) -> Bo
   }
 }
 
-proof fn peeling_begins(edges: Edges, peel: Peel) {
-  require peel.strengths.size == edges.ends.size, peel.peeled_count == 0
-  require every is_peeled in peel.is_peeled { not is_peeled }
-  require every edge, strength in peel.strengths { strength == edges.triangles(edge, _ => true) }
-  claim is_on_course(edges, peel)
-
-  prove every edge, strength in peel.strengths {
-    edges.triangles_standing(edge, peel.is_peeled)
-      <= strength
-      <= triangles_in_reach(edges, edge, peel, strength)
-  }
-}
-
 proof fn nothing_to_weaken(edges: Edges, before: Peel, edge: EdgeId, after: Peel) {
   require is_on_course(edges, before),
     is_turn(before, edge, after),
@@ -77,7 +64,6 @@ proof fn nothing_to_weaken(edges: Edges, before: Peel, edge: EdgeId, after: Peel
     }
   } else {
     pigeonhole_in_range(after.order, item => item, 0, edges.ends.size)
-    prove every strength in after.strengths { strength <= after.level }
   }
 }
 
@@ -86,16 +72,10 @@ proof fn stays_on_course(edges: Edges, before: Peel, peeled: EdgeId, after: Peel
   require is_weakened(edges, before, peeled, after)
   claim is_on_course(edges, after)
 
-  prove every edge in after.peeled() {
-    after.strengths[edge] == before.strengths[edge] <= after.level
-  }
-
   prove triangles_left(edges, peeled, before.peeled())
     <= edges.triangles_standing(peeled, before.is_peeled)
   prove every turn, edge in after.peeled() {
     triangles_left(edges, edge, after.peeled()[..turn]) <= after.strengths[edge]
-  } by {
-    prove after.peeled()[..turn] == before.peeled()[..turn]
   }
 
   prove every edge, strength in after.strengths {
@@ -123,14 +103,10 @@ proof fn peeling_ends(edges: Edges, before: Peel, peel: Peel) {
     peel.peeled() == before.peeled()
   claim is_edge_peeling(edges, peel.order, peel.strengths, 0)
 
-  if peel.peeled_count < peel.order.size { prove peel.is_peeled[peel.order[peel.peeled_count]] }
   prove peel.order == before.peeled()
+
   pigeonhole_in_range(peel.order, item => item, 0, edges.ends.size)
   pigeonhole(range_list(0, edges.ends.size), edge => edge, peel.order.map(edge => Int(edge)))
-  prove every edge, strength in peel.strengths {
-    triangles_in_reach(edges, edge, before, strength)
-      <= triangles_as_deep(edges, edge, peel.strengths, strength)
-  }
 }
 
 proof fn levels_become_numbers(edges: Edges, order: [EdgeId], levels: [u32], numbers: [u32]) {

@@ -46,36 +46,16 @@ proof fn labels_tell(web: Web, k: Int, a: Int, b: Int) {
   claim (web.label(k, a) == web.label(k, b)) == web.is_connected(k, a, b)
 
   label_is_lowest(web, k, a)
-  label_is_lowest(web, k, b)
-  spec x = web.label(k, a)
-  spec y = web.label(k, b)
-  connects_onward(web, k, a, x, b)
-  connects_onward(web, k, a, b, y)
-  connects_onward(web, k, b, a, x)
 }
 
 proof fn label_is_lowest(web: Web, k: Int, item: Int) {
   require 0 <= item < web.ranks.size
   claim 0 <= web.label(k, item) < web.ranks.size and web.is_connected(k, item, web.label(k, item))
   claim every other in 0..web.label(k, item) { not web.is_connected(k, item, other) }
-
-  prove web.is_connected(k, item, item)
-  prove every other in 0..web.ranks.size { range_list(0, web.ranks.size)[other] == other }
-}
-
-proof fn connects_onward(web: Web, k: Int, a: Int, b: Int, c: Int) {
-  claim web.is_connected(k, a, b) == web.is_connected(k, b, a)
-  claim web.is_connected(k, b, c) == web.is_connected(k, c, b)
-  claim not (web.is_connected(k, a, b) and web.is_connected(k, b, c)) or web.is_connected(k, a, c)
 }
 
 pub proof fn links_connect(web: Web, k: Int, a: Int, b: Int) {
   claim not web.is_link(k, a, b) or web.label(k, a) == web.label(k, b)
-
-  if web.is_link(k, a, b) {
-    prove web.is_connected(k, a, b)
-    labels_tell(web, k, a, b)
-  }
 }
 
 // What's connected deep down is connected at every shallower depth.
@@ -87,9 +67,6 @@ pub proof fn stays_connected(web: Web, deep: Int, shallow: Int, a: Int, b: Int) 
 
   labels_tell(web, deep, a, b)
   labels_tell(web, shallow, a, b)
-  prove every sides: List<Bool> {
-    shallow > deep or not web.is_cut(shallow, sides) or web.is_cut(deep, sides)
-  }
 }
 
 // If no link leaves a set of items, then it has all of a piece or none.
@@ -102,5 +79,4 @@ pub proof fn no_cut_parts(web: Web, k: Int, sides: [Bool], a: Int, b: Int) {
   claim web.label(k, a) != web.label(k, b) or sides[a] == sides[b]
 
   labels_tell(web, k, a, b)
-  prove web.is_cut(k, sides)
 }
