@@ -48,7 +48,7 @@ fn peel_nodes(graph: Adjacency) -> List<Place> {
 }
 
 pub fn Cores.add_node(edit self) {
-  proved require @graph.rows.size < 1 << 32
+  require @graph.rows.size < 1 << 32
   claim @graph.rows == old @graph.rows + [[]]
   claim never panics except [count_on]
 
@@ -58,7 +58,7 @@ pub fn Cores.add_node(edit self) {
 
 // Returns the nodes whose core numbers rose.
 pub fn Cores.add_edge(edit self, a: Id, b: Id) -> List<Id> {
-  proved require a < @graph.rows.size, b < @graph.rows.size, a != b
+  require a < @graph.rows.size, b < @graph.rows.size, a != b
   claim @graph.rows.size == old @graph.rows.size
   claim every x: Id, y: Id {
     @graph.joins(x, y) == ((old @graph).joins(x, y) or (x, y) == (a, b) or (x, y) == (b, a))
@@ -79,7 +79,7 @@ pub fn Cores.add_edge(edit self, a: Id, b: Id) -> List<Id> {
 
 // Returns the nodes whose core numbers fell.
 pub fn Cores.remove_edge(edit self, a: Id, b: Id) -> List<Id> {
-  proved require a < @graph.rows.size, b < @graph.rows.size
+  require a < @graph.rows.size, b < @graph.rows.size
   claim @graph.rows.size == old @graph.rows.size
   claim every x: Id, y: Id {
     @graph.joins(x, y) == ((old @graph).joins(x, y) and (x, y) != (a, b) and (x, y) != (b, a))
@@ -127,7 +127,7 @@ pub fn Cores.order(self) -> List<Id> {
 }
 
 pub fn Cores.tree(self) -> Tree<Id> {
-  proved require @graph.rows.size <= 1 << 32
+  require @graph.rows.size <= 1 << 32
   claim is_tree_of(@web(), result.groups, result.all_items())
 
   tree_of(@ranking.places.map(place => place.core), node => @graph.rows[node], proof_only(@web()))

@@ -212,7 +212,7 @@ pub proof fn groups_that_meet_nest<Member: Key + Copy + Owned>(
   inner: Size,
   member: Member,
 ) {
-  require outer < inner < tree.groups.size
+  require tree.has_each_once(), outer < inner < tree.groups.size
   require tree.members(outer).has(member), tree.members(inner).has(member)
   claim tree.groups[outer].k < tree.groups[inner].k
   claim every other in tree.members(inner) {
@@ -228,14 +228,15 @@ pub proof fn siblings_share_nothing<Member: Key + Copy + Owned>(
   first: Size,
   second: Size,
 ) {
-  require first < second < tree.groups.size, tree.groups[first].parent == tree.groups[second].parent
+  require tree.has_each_once(), first < second < tree.groups.size
+  require tree.groups[first].parent == tree.groups[second].parent
   claim every member in tree.members(first) { not tree.members(second).has(member) }
 }
 
 // A group has each member once, and its shell is among them. It's either a root, or is listed by
 // its parent, which is shallower and has all its members.
 pub proof fn a_group_is_in_its_place<Member: Key + Copy + Owned>(tree: Tree<Member>, at: Size) {
-  require at < tree.groups.size
+  require tree.has_each_once(), at < tree.groups.size
 
   spec group = tree.groups[at]
   claim tree.members(at).all_distinct(member => member)

@@ -30,7 +30,6 @@ pub type Tree<Member: Owned> {
 } where groups.all(group => is_nested(group, groups))
   claim every group in @groups { group.start < group.deeper <= group.end <= @items.size }
   claim are_linked(@groups, @roots) and are_stacked(@groups)
-  claim are_all_different(@items)
 
 fn is_nested(group: Group, groups: [Group]) -> Bool {
   at = group.parent else return true
@@ -57,7 +56,6 @@ internal fn Tree.named<Member: Owned, Name: Owned>(
   take self,
   name_of: fn(Member) -> Name,
 ) -> Tree<Name> {
-  proved require are_all_different(@items.map(name_of))
   claim result.groups == old @groups and identical(result.all_items(), (old @items).map(name_of))
 
   Tree { groups: @groups, roots: @roots, items: @items.map(name_of) }
@@ -126,9 +124,10 @@ internal spec fn Group.shell_in<T: Exact>(self, items: [T]) -> [T] {
   if @start <= @deeper <= items.size { items[@start..@deeper] } else { [] }
 }
 
-spec fn are_all_different<T: Exact>(items: [T]) -> Bool {
-  every j in 0..items.size {
-    every i in 0..j { not identical(items[i], items[j]) }
+// Whether no member is stored twice. Both kinds of tree claim this when they're made.
+pub spec fn Tree.has_each_once(self) -> Bool {
+  every j in 0..@items.size {
+    every i in 0..j { not identical(@items[i], @items[j]) }
   }
 }
 

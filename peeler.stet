@@ -280,6 +280,7 @@ pub fn Graph.peeling_order(self) -> List<Node> {
 
 // Returns the connected pieces of every k-core, each inside the shallower piece that holds it.
 pub fn Graph.core_tree(self) -> Tree<Node> {
+  claim result.has_each_once()
   claim every at, group in result.groups { @is_core_piece(result.members(at), group.k) }
   claim every at, group in result.groups {
     every node in result.shell(at) { @core_number(node) == group.k }
@@ -331,7 +332,7 @@ fn Graph.id_or_add(edit self, node: Node) -> Id {
 }
 
 fn Graph.names_of(self, ids: [Id]) -> List<Node> {
-  proved require every id in ids { id < @names.size }
+  require ids.all(id => id < @names.size)
   claim never panics
   claim @are_names_of(result, ids)
   claim every node: Node {

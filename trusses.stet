@@ -24,7 +24,7 @@ pub type Trusses<Node: Key + Copy + Owned> {
 
 // A node's position in `names` is its id in the graph.
 internal fn Trusses.of(take names: Set<Node>, graph: Adjacency) -> Trusses<Node> {
-  proved require names.size == graph.rows.size and names.size <= 1 << 32
+  require names.size == graph.rows.size and names.size <= 1 << 32
   claim identical(result.names, old names)
   claim every a: Id, b: Id { (result.edges.between(a, b) >= 0) == graph.joins(a, b) }
 
@@ -112,6 +112,7 @@ pub fn Trusses.peeling_order(self) -> List<(Node, Node)> {
 // Returns the connected pieces of every k-truss, each inside the shallower piece that holds it.
 // Edges are connected if they share a node.
 pub fn Trusses.tree(self) -> Tree<(Node, Node)> {
+  claim result.has_each_once()
   claim every at, group in result.groups { @is_truss_piece(result.members(at), group.k) }
   claim every at, group in result.groups {
     every (a, b) in result.shell(at) { @truss_number(a, b) == group.k }
@@ -128,12 +129,22 @@ pub fn Trusses.tree(self) -> Tree<(Node, Node)> {
     deepest[b] else panic("this node has an edge"),
   ])
 
-  spec web = Web { ranks: @numbers, rows: anchors.map(pair => [pair[0], pair[1]]) }
-  by_id = tree_of(@numbers, edge => anchors[edge], proof_only(web))
+  spec web = web_of(@numbers, anchors)
+  by_id = tree_of_anchors(@numbers, anchors)
   spec ids = by_id.all_items()
   tree = by_id.named(edge => @named(edge))
   proof names_a_truss_tree(self, web, deepest, tree, ids)
   tree
+}
+
+// This isn't generic, and tests its input, so that a program with its own type of node has nothing
+// to prove before it can be released.
+fn tree_of_anchors(numbers: [u32], anchors: [[EdgeId; 2]]) -> Tree<EdgeId> {
+  require anchors.size == numbers.size and numbers.size <= 1 << 32
+  require anchors.all(pair => pair[0] < numbers.size and pair[1] < numbers.size)
+  claim is_tree_of(web_of(numbers, anchors), result.groups, result.all_items())
+
+  tree_of(numbers, edge => anchors[edge], proof_only(web_of(numbers, anchors)))
 }
 
 fn Trusses.deepest_edge(self, node: Id) -> EdgeId? {

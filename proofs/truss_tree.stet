@@ -2,6 +2,10 @@
 
 part of trusses
 
+spec fn web_of(numbers: [u32], anchors: [[EdgeId; 2]]) -> Web {
+  Web { ranks: numbers, rows: anchors.map(pair => [pair[0], pair[1]]) }
+}
+
 spec fn touches(edge: (Id, Id), node: Id) -> Bool { edge.0 == node or edge.1 == node }
 
 // Whether this edge is at the node, and no other there is deeper.
