@@ -245,12 +245,14 @@ pub fn Graph.max_core_number(self) -> Int {
 
 // Returns the members of the k-core, in the same order as `nodes`.
 pub fn Graph.core(self, k: Int) -> List<Node> {
+  claim result.all_distinct(node => node)
   claim every node: Node {
     result.has(node) == (@core_number(node) is some(number) and number >= k)
   }
 
   var members = List<Node>()
   for id, place in @cores.ranking.places {
+    invariant members.all_distinct(node => node)
     invariant every node: Node {
       members.has(node)
         == (@names.position(node) is some(at) and at < id and @cores.ranking.places[at].core >= k)
