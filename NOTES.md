@@ -14,6 +14,8 @@
 5. Every edge of a k-truss is in at least k - 2 triangles inside it, and no edge that could belong is left out.
 6. The peeling order can be followed: it has every node once, goes from shallow to deep, and no node has more neighbors left at its turn than its core number.
 7. An edit works outward from its edge, and doesn't peel the whole graph again.
+8. An edit ends without a panic, and returns exactly the nodes whose core numbers changed, each once and each by one.
+9. Each group of a tree is one whole, connected piece of its core or truss. Siblings share no member, and each node or edge is in just one shell.
 
 ## Other rules
 - A graph has many valid peeling orders. The one after some edits can differ from a fresh run's, though the core numbers can't.
@@ -22,4 +24,4 @@
 - A node with no edges has core number 0, and is a root of the core tree. It isn't in the truss tree.
 - Any k may be asked for. Up to 0 a core is all the nodes, and up to 2 a truss is all the edges.
 - A tree, like a truss snapshot, shows the graph as it was when it was made. Asking it for a position that isn't one of its groups is a panic.
-- Ids have 32 bits, so more than 2^32 nodes is a panic, as is listing or ranking more than 2^32 edges.
+- Ids have 32 bits, so adding a 2^32nd node stops the program as running out of memory does, and listing or ranking more than 2^32 edges is a panic.

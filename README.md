@@ -26,7 +26,7 @@ fn main() {
   if graph.trusses().truss_number("a", "d") is some(k) { Console.print("{k}") }  // 3
 }
 ```
-demo/main.stet is a longer example, which `stet run demo/main.stet` builds and runs.
+demo/main.stet is a longer example, which `stet run demo/main.stet` builds and runs. Your program's first release proves some of the package's claims again, which takes about half a minute.
 
 | On a `Graph` | What it does |
 |-|-|
@@ -52,18 +52,38 @@ On one core, for a random graph of a million nodes and eight million edges (test
 An edit reads the neighbors of its two ends and of the nodes that it has to reconsider. Those are usually few, but they can be a large part of the graph, as when one edge closes a long ring, or when a new core is about to form. So load a graph with `from_edges`: growing a random one to 50,000 nodes and 400,000 edges by `add_edge` took about 100 µs an edge.
 
 ## What's proved
-These hold for any graph, however it was built or edited (laws.stet). The proofs are about calls that return, and are checked for Int nodes. Other types of node run the same code.
-- Every member of a k-core has at least k neighbors inside it.
-- No node that could belong to a k-core is left out.
-- Each core lies inside every shallower one.
-- Core numbers after any edits equal those from a fresh run on the same edges, and adding edges never lowers one.
+These hold for any graph, however it was built or edited. They're the claims in laws.stet, and those on the public calls.
+
+**Cores**
+- Every member of a k-core has at least k neighbors inside it, no node that could belong is left out, and each core lies inside every shallower one.
+- Core numbers after any edits equal those from a fresh run on the same edges, such as `from_edges(graph.edges())`. Adding edges never lowers one.
 - The nodes' peeling order has each node once and goes from shallow to deep, and no node has more neighbors after it than its core number.
-- `from_edges`, `add_edge` and `remove_edge` leave exactly the edges that you asked for, as `has_edge` and `neighbors` report them.
 
-**Checked at run time,** whenever a tree is made: each group is deeper than its parent, and its members are among its parent's.
+**Edits**
+- `add_edge` and `remove_edge` return exactly the nodes whose core numbers changed, each once, and each changed by one. `add_node` changes none. So you can keep your own copy of the numbers current from those lists, counting a new node from 0.
+- `add_edge` and `remove_edge` always end, and don't panic unless a counter overflows, which takes 2^56 edges or 2^63 steps of repair. Neither starts a fresh peeling.
+- `from_edges` and the edits leave exactly the nodes and edges that you asked for, and refuse only a self-loop. `nodes`, `edges`, `neighbors` and the two counts agree with `has_node` and `has_edge`, and list nothing twice.
 
-**Only tested,** against a slow model that follows the definitions, or for the karate club's numbers against NetworkX:
-- Truss numbers, the k-trusses and the edges' peeling order.
-- That a tree has the right groups.
-- The lists of changed nodes that edits return, `nodes`, `edges`, `edge_count` and `max_core_number`.
-- That each call ends without a panic, and that edits stay local.
+**Trusses**
+- Every edge of a k-truss is in at least k - 2 triangles inside it, no edge that could belong is left out, and each truss lies inside every shallower one.
+- The edges' peeling order has each edge once and goes from shallow to deep, and no edge has more triangles left at its turn than its truss number less 2.
+- `max_truss_number` and `max_core_number` are the largest of their numbers.
+
+**Both trees**
+- Each group is one connected piece of its core or truss, and all of that piece.
+- Each node or edge is in exactly one shell, of a group whose k is its own number.
+- A group lies inside its parent, which is the deepest other group that holds it. Siblings share no member, and nor do roots. `roots` and `children` agree with `parent`.
+
+**Where the proofs stop**
+- They're checked for Int nodes, or for Text nodes where the demo uses a call with those. Other types of node run the same code.
+- Apart from those that say an edit ends, they're about calls that return. None covers running out of memory, which includes having more nodes than ids.
+- They rely on the claims of Stet's own libraries, such as its Set, Heap and UnionFind.
+
+**Checked at run time,** as well as proved: whenever a tree is made, each group is deeper than its parent, and its members are among its parent's.
+
+**Only tested**
+- That edits stay local. test/work.py counts the work of edits on graphs of 16,000 nodes in seven shapes, and limits its average by the number of neighbors that the edges' ends have. It also limits every whole-graph call's work for each edge, hubs included.
+- That calls other than `add_edge` and `remove_edge` end without a panic.
+- The order in which `edges`, `core` and `truss` list things, as does `nodes` after `from_edges`, and that a tree's deepest groups come last.
+
+The tests compare small graphs with a slow model that follows the definitions, and the karate club's numbers with NetworkX. test/large.stet checks the trusses and both trees of large graphs against the definitions.
