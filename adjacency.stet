@@ -1,5 +1,7 @@
 // An undirected graph whose nodes are numbered from 0, with no self-loops or repeated edges.
 
+import ./counters { count_edge }
+
 pub type Id = u32
 
 // Row n lists the neighbors of node n, in no particular order.
@@ -90,10 +92,6 @@ pub fn Adjacency.add_edge(edit self, a: Id, b: Id) -> ignorable Bool {
   @edge_count = count_edge(@edge_count)
   true
 }
-
-// No machine has room for the 2^56 edges that would overflow this. It's a function so that a claim
-// can allow that one panic.
-pub fn count_edge(count: Size) -> Size { count + 1 }
 
 // Returns false if there was no such edge.
 pub fn Adjacency.remove_edge(edit self, a: Id, b: Id) -> ignorable Bool {

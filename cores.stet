@@ -2,13 +2,14 @@
 
 part proofs/cores
 
-import ./adjacency { Adjacency, Id, count_edge, degree_fits, has_no_repeats }
+import ./adjacency { Adjacency, Id, degree_fits, has_no_repeats }
+import ./counters { counter_is_full }
 import ./nesting { Tree, is_tree_of, tree_of }
 import ./peel { Peel }
 import ./proofs/web { Web }
 import ./ranking {
-  Place, Ranking, are_changes, count_as_deep, count_later, count_on, is_before, is_peeling,
-  may_fall, may_rise,
+  Place, Ranking, are_changes, count_as_deep, count_later, is_before, is_peeling, may_fall,
+  may_rise,
 }
 
 pub type Cores { pub readonly graph: Adjacency, pub readonly ranking: Ranking }
@@ -50,7 +51,7 @@ fn peel_nodes(graph: Adjacency) -> List<Place> {
 pub fn Cores.add_node(edit self) {
   require @graph.rows.size < 1 << 32
   claim @graph.rows == old @graph.rows + [[]]
-  claim never panics except [count_on]
+  claim never panics except [counter_is_full]
 
   @graph.add_node()
   @ranking.add_node()
@@ -66,7 +67,7 @@ pub fn Cores.add_edge(edit self, a: Id, b: Id) -> List<Id> {
 
   claim are_changes(result, 1, old @ranking.places, @ranking.places)
   claim terminates
-  claim never panics except [count_edge, count_on]
+  claim never panics except [counter_is_full]
 
   if not @graph.add_edge(a, b) { return [] }
   proof degree_fits(@graph, a)
@@ -87,7 +88,7 @@ pub fn Cores.remove_edge(edit self, a: Id, b: Id) -> List<Id> {
 
   claim are_changes(result, -1, old @ranking.places, @ranking.places)
   claim terminates
-  claim never panics except [count_on]
+  claim never panics except [counter_is_full]
 
   if not @graph.remove_edge(a, b) { return [] }
   proof counts_after_removal(

@@ -7,13 +7,14 @@ pub module
 
 part laws, proofs/peeler, proofs/core_tree
 
-import ./adjacency { Adjacency, Id, count_edge }
+import ./adjacency { Adjacency, Id }
 import ./cores { Cores }
+import ./counters { counter_is_full }
 import ./edges { Edges }
 import ./nesting { is_piece, is_tree_of, piece_is_connected, piece_is_whole }
 import ./peel { Peel }
 import ./proofs/lists { counts_no_more }
-import ./ranking { Place, count_as_deep, count_later, count_on, is_before }
+import ./ranking { Place, count_as_deep, count_later, is_before }
 import ./trusses {
   group_is_deep, has_its_triangles, links, order_is_complete, triangles_in, turn_is_valid,
 }
@@ -144,7 +145,7 @@ pub fn Graph.add_edge(edit self, a: Node, b: Node) -> ignorable List<Node> fails
   }
 
   claim terminates
-  claim never panics except [count_edge, count_on]
+  claim never panics except [counter_is_full]
   claim Peel.new never called
 
   if a == b { fail SelfLoop {} }
@@ -169,7 +170,7 @@ pub fn Graph.remove_edge(edit self, a: Node, b: Node) -> ignorable List<Node> {
   }
 
   claim terminates
-  claim never panics except [count_on]
+  claim never panics except [counter_is_full]
   claim Peel.new never called
 
   a_id = @id_of(a) else return []

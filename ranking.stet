@@ -10,6 +10,7 @@
 part proofs/ranking, proofs/rising, proofs/falling
 
 import ./adjacency { Adjacency, Id, degree_fits, has_no_repeats }
+import ./counters { count_on, counter_is_full }
 
 // A node's place in the order. Places are compared field by field, so a node can be moved without
 // renumbering any other: a new round puts it at either end of a shell, which is the nodes with one
@@ -113,7 +114,7 @@ pub fn Ranking.settle(edit self, graph: Adjacency, a: Id, b: Id) -> List<Id> {
   claim if is_rise { are_changes(result, 1, start, @places) }
   claim if is_fall { are_changes(result, -1, start, @places) }
   claim terminates
-  claim never panics except [count_on]
+  claim never panics except [counter_is_full]
 
   var queue = Heap<Place>(), dropped = List<Id>()
   var trial = Trial { round: -@tick(), neighbors_left: Map() }
@@ -251,10 +252,6 @@ fn Ranking.tick(edit self) -> Int {
   @clock = count_on(@clock)
   @clock
 }
-
-// The clock and the steps only count up. At a billion a second, they'd overflow in 292 years, and
-// that's the one panic that the proofs about a repair allow.
-pub fn count_on(count: Int) -> Int { count + 1 }
 
 // Gives a node a new place, and keeps the tallies true. It queues the node, the neighbors that are
 // unsettled, and those that it has overtaken, whose turns decide its trial.
