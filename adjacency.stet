@@ -1,6 +1,6 @@
 // An undirected graph whose nodes are numbered from 0, with no self-loops or repeated edges.
 
-import ./counters { count_edge }
+import ./counters { count_edge, counter_is_full }
 
 pub type Id = u32
 
@@ -32,10 +32,13 @@ pub fn Adjacency.new(node_count: Size) -> Adjacency {
 }
 
 pub fn Adjacency.of(node_count: Size, edges: [(Id, Id)]) -> Adjacency {
+  require edges.all(((a, b)) => a < node_count and b < node_count and a != b)
   claim result.rows.size == node_count
   claim every a: Id, b: Id {
     result.joins(a, b) == (edges.has((a, b)) or edges.has((b, a)))
   }
+
+  claim never panics except [counter_is_full]
 
   // Each row is allocated once, at its full size.
   var degrees = List.filled(node_count, 0)
@@ -85,6 +88,8 @@ pub fn Adjacency.add_edge(edit self, a: Id, b: Id) -> ignorable Bool {
   claim every x: Id, y: Id {
     @joins(x, y) == ((old self).joins(x, y) or (x, y) == (a, b) or (x, y) == (b, a))
   }
+
+  claim never panics except [counter_is_full]
 
   if @has_edge(a, b) { return false }
   @rows[a].push(b)

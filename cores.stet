@@ -17,6 +17,7 @@ pub type Cores { pub readonly graph: Adjacency, pub readonly ranking: Ranking }
 
 // Peels the graph from scratch, in linear time.
 pub fn Cores.of(take graph: Adjacency) -> Cores {
+  require graph.rows.size <= 1 << 32
   claim result.graph == old graph
 
   ranking = Ranking.of(graph, peel_nodes(graph))
@@ -24,15 +25,20 @@ pub fn Cores.of(take graph: Adjacency) -> Cores {
 }
 
 fn peel_nodes(graph: Adjacency) -> List<Place> {
+  require graph.rows.size <= 1 << 32
   claim is_peeling(graph, result)
   claim every place in result { 0 <= place.round <= result.size }
+  claim terminates
+  claim never panics
 
+  prove every id, row in graph.rows { row.size < 1 << 32 } by { degree_fits(graph, Id(id)) }
   var peel = Peel.new(graph.rows.map(row => u32(row.size)))
   var places = List.filled(graph.rows.size, Place { core: 0, round: 0, node: 0 })
   loop {
     invariant places.size == graph.rows.size and peel.strengths.size == places.size
     invariant every id, row in graph.rows { is_on_course(id, row, peel, places) }
     invariant every place in places { 0 <= place.round <= places.size }
+    decreases peel.is_peeled.count(is_peeled => not is_peeled)
 
     spec before = peel
     spec places_before = places

@@ -18,7 +18,7 @@ pub type Peel {
 }
   claim @is_peeled.size == @strengths.size and @peeled_count <= @order.size and @level >= -1
   claim has_no_repeats(@order) and has_no_repeats(@standing)
-  claim every item in @standing { item < @strengths.size }
+  claim every item in @standing { item < @strengths.size and @level < u32.max_value() }
   claim every turn, item in @order {
     item < @strengths.size
       and @strengths[item] <= @level
@@ -62,7 +62,12 @@ pub fn Peel.next(edit self) -> u32? {
     @is_peeled == old @is_peeled and every is_peeled in @is_peeled { is_peeled }
   }
 
+  claim terminates
+  claim never panics
+
   while @peeled_count == @order.size {
+    decreases (1 << 32) - @level
+
     if @standing.is_empty() { return none }
     @begin_next_level()
   }
@@ -76,7 +81,7 @@ pub fn Peel.next(edit self) -> u32? {
 // An item is looked at once for each level that it survives, so all these scans together take no
 // longer than adding up the strengths by ones.
 fn Peel.begin_next_level(edit self) {
-  proved require @peeled_count == @order.size
+  proved require @peeled_count == @order.size and not @standing.is_empty()
   claim @strengths == old @strengths and @is_peeled == old @is_peeled
   claim @level == old @level + 1 and @peeled() == (old self).peeled()
 

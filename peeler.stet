@@ -42,6 +42,8 @@ SelfLoop is Shown {
 
 pub fn Graph.new() -> Graph<Node> {
   claim every node: Node { not result.has_node(node) }
+  claim terminates
+  claim never panics
 
   Graph { names: Set(), cores: Cores.of(Adjacency.new(0)) }
 }
@@ -60,6 +62,9 @@ pub fn Graph.from_edges(edges: [(Node, Node)]) -> Graph<Node> fails SelfLoop {
       result.has_node(node) == edges.any(((a, b)) => a == node or b == node)
     }
   }
+
+  claim terminates
+  claim never panics except [counter_is_full]
 
   if edges.any(((a, b)) => a == b) { fail SelfLoop {} }
   var names = Set<Node>(), pairs = List<(Id, Id)>()
@@ -112,6 +117,8 @@ pub fn Graph.add_node(edit self, node: Node) -> ignorable Bool {
   }
 
   claim every x: Node, y: Node { @has_edge(x, y) == (old self).has_edge(x, y) }
+  claim terminates
+  claim never panics except [counter_is_full]
 
   is_new = not @names.has(node)
   _ = @id_or_add(node)
@@ -179,14 +186,26 @@ pub fn Graph.remove_edge(edit self, a: Node, b: Node) -> ignorable List<Node> {
   @names_of(fallen)
 }
 
-pub fn Graph.node_count(self) -> Size { @names.size }
+pub fn Graph.node_count(self) -> Size {
+  claim terminates
+  claim never panics
 
-pub fn Graph.edge_count(self) -> Size { @cores.graph.edge_count }
+  @names.size
+}
+
+pub fn Graph.edge_count(self) -> Size {
+  claim terminates
+  claim never panics
+
+  @cores.graph.edge_count
+}
 
 // Returns the nodes in the order in which they were first mentioned.
 pub fn Graph.nodes(self) -> List<Node> {
   claim result.size == @node_count() and result.all_distinct(node => node)
   claim every node: Node { result.has(node) == @has_node(node) }
+  claim terminates
+  claim never panics
 
   @names.keys()
 }
@@ -209,9 +228,17 @@ pub fn Graph.edges(self) -> List<(Node, Node)> {
   named
 }
 
-pub fn Graph.has_node(self, node: Node) -> Bool { @names.has(node) }
+pub fn Graph.has_node(self, node: Node) -> Bool {
+  claim terminates
+  claim never panics
+
+  @names.has(node)
+}
 
 pub fn Graph.has_edge(self, a: Node, b: Node) -> Bool {
+  claim terminates
+  claim never panics
+
   @id_of(a) is some(a_id) and @id_of(b) is some(b_id) and @cores.graph.has_edge(a_id, b_id)
 }
 
@@ -221,18 +248,27 @@ pub fn Graph.neighbors(self, node: Node) -> List<Node> {
   claim every other: Node { result.has(other) == @has_edge(node, other) }
 
   claim if @id_of(node) is some(id) { @are_names_of(result, @cores.graph.rows[id]) }
+  claim terminates
+  claim never panics
 
   id = @id_of(node) else return []
   @names_of(@cores.graph.rows[id])
 }
 
 // Returns the largest k whose k-core has this node, or none if it isn't in the graph.
-pub fn Graph.core_number(self, node: Node) -> Int? { @cores.number(try @id_of(node)) }
+pub fn Graph.core_number(self, node: Node) -> Int? {
+  claim terminates
+  claim never panics
+
+  @cores.number(try @id_of(node))
+}
 
 // Returns the largest core number, which is also called the degeneracy. It's 0 with no edges.
 pub fn Graph.max_core_number(self) -> Int {
   claim every node: Node { (@core_number(node) else 0) <= result }
   claim result == 0 or any node in @nodes() { @core_number(node) == result }
+  claim terminates
+  claim never panics
 
   var deepest = 0
   for id, place in @cores.ranking.places {
@@ -250,6 +286,9 @@ pub fn Graph.core(self, k: Int) -> List<Node> {
   claim every node: Node {
     result.has(node) == (@core_number(node) is some(number) and number >= k)
   }
+
+  claim terminates
+  claim never panics
 
   var members = List<Node>()
   for id, place in @cores.ranking.places {
@@ -272,6 +311,9 @@ pub fn Graph.peeling_order(self) -> List<Node> {
   claim every j in 0..result.size {
     every i in 0..j { not is_before(@place_of(result[j]), @place_of(result[i])) }
   }
+
+  claim terminates
+  claim never panics
 
   ids = @cores.order()
   prove every node: Node {

@@ -45,6 +45,11 @@ pub fn Ranking.of(graph: Adjacency, take places: List<Place>) -> Ranking {
   proved require every place in places { 0 <= place.round <= places.size }
   claim result.places == old places
   claim result.fits(graph) and result.is_settled_but(none, none)
+  claim never panics
+
+  prove every id, row in graph.rows { row.size < 1 << 32 } by {
+    degree_fits(graph, places[id].node)
+  }
 
   tallies = List.filled_by(places.size, node => tally_of(graph.rows[node], places, places[node]))
   node_count = places.size
@@ -52,7 +57,9 @@ pub fn Ranking.of(graph: Adjacency, take places: List<Place>) -> Ranking {
 }
 
 fn tally_of(row: [Id], places: [Place], place: Place) -> Tally {
+  proved require row.size < 1 << 32 and every neighbor in row { neighbor < places.size }
   claim result.is_of(row, places, place)
+  claim never panics
 
   var tally = Tally { later: 0, support: 0 }
   for neighbor in row { tally.add(place, places[neighbor]) }
