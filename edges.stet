@@ -24,16 +24,18 @@ pub type Edges {
 pub fn Edges.of(graph: Adjacency) -> Edges {
   claim result.node_count() == graph.rows.size and result.ends.size == graph.edge_count
   claim every a: Id, b: Id { result.ends.has((a, b)) == (a < b and graph.joins(a, b)) }
+  claim never panics except [too_many_edges]
 
+  var links = List.filled(2 * graph.edge_count, Link { neighbor: 0, edge: 0 })
   var starts: List<Size> = [0]
   for node, row in graph.rows {
     invariant has_room(starts, graph.rows[..node])
 
+    prove graph.rows[..node + 1].sum(each_row => each_row.size) <= links.size
     starts.push(starts[node] + row.size)
   }
 
   // A node gets its links to lower nodes first, on their turns, so each row comes out sorted.
-  var links = List.filled(2 * graph.edge_count, Link { neighbor: 0, edge: 0 })
   var ends = List<(Id, Id)>(), next_free = copy starts
   for low, row in graph.rows {
     invariant are_edges(ends, graph.rows.size) and is_listed_before(ends, graph, low, 0)
@@ -63,7 +65,7 @@ pub fn Edges.of(graph: Adjacency) -> Edges {
       spec free_before = next_free
       proof row_has_room(graph, links[starts[low]..next_free[low]], Id(low), high, ends)
       proof row_has_room(graph, links[starts[high]..next_free[high]], high, Id(low), ends)
-      edge = EdgeId(ends.size)
+      edge = EdgeId.of(ends.size) else too_many_edges(ends.size)
       ends.push((Id(low), high))
       links[next_free[low]] = Link { neighbor: high, edge }
       links[next_free[high]] = Link { neighbor: Id(low), edge }
@@ -85,6 +87,14 @@ pub fn Edges.of(graph: Adjacency) -> Edges {
   Edges { ends, starts, links }
 }
 
+// This is the one panic that the claims about listing and ranking edges allow, so its caller has to
+// prove that it doesn't give up early.
+pub fn too_many_edges(numbered: Size) -> never {
+  proved require numbered >= 1 << 32
+
+  panic("only {numbered} edges can be listed or ranked")
+}
+
 pub fn Edges.node_count(self) -> Size { @starts.size - 1 }
 
 pub fn Edges.links_of(self, node: Id) -> [Link] {
@@ -94,7 +104,9 @@ pub fn Edges.links_of(self, node: Id) -> [Link] {
 }
 
 pub fn Edges.find(self, a: Id, b: Id) -> EdgeId? {
+  require a < @node_count()
   claim if result is some(edge) { edge == @between(a, b) } else { @between(a, b) < 0 }
+  claim never panics
 
   row = @links_of(a)
   link = try row.get(seek(row, 0, b))
@@ -125,6 +137,7 @@ pub fn Edges.find_triangles(self, edge: EdgeId, is_gone: [Bool], edit found: Lis
   proved require edge < @ends.size and is_gone.size == @ends.size
   claim has_no_repeats(found)
   claim every side: EdgeId { found.has(side) == @share_a_triangle(edge, side, is_gone) }
+  claim never panics
 
   (a, b) = @ends[edge]
   is_a_shorter = @links_of(a).size <= @links_of(b).size
@@ -162,8 +175,10 @@ pub fn Edges.find_triangles(self, edge: EdgeId, is_gone: [Bool], edit found: Lis
 
 // Returns the number of triangles that each edge is in.
 pub fn Edges.count_triangles(self) -> List<u32> {
+  require @node_count() < 1 << 32
   claim result.size == @ends.size
   claim every edge, count in result { count == @triangles(edge, _ => true) }
+  claim never panics
 
   upward = List.filled_by(@node_count(), node => @upward_links(Id(node)))
   prove @is_oriented(upward)
@@ -217,7 +232,9 @@ pub fn Edges.count_triangles(self) -> List<u32> {
 // Each edge is only followed toward its busier node. That finds each triangle once, and leaves no
 // node with more than about the square root of the edges to follow.
 fn Edges.upward_links(self, node: Id) -> List<Link> {
+  require node < @node_count()
   claim @are_upward_links(result, node)
+  claim never panics
 
   own = (@links_of(node).size, node)
   @links_of(node).filter(link => own < (@links_of(link.neighbor).size, link.neighbor))

@@ -34,6 +34,7 @@ pub type Peel {
   claim every item, strength in @strengths { @is_peeled[item] or strength >= @level }
 
 pub fn Peel.new(take strengths: List<u32>) -> Peel {
+  require strengths.size <= 1 << 32
   claim result.strengths == old strengths and result.peeled_count == 0 and result.level == -1
   claim every is_peeled in result.is_peeled { not is_peeled }
 

@@ -10,7 +10,7 @@ part laws, proofs/peeler, proofs/core_tree
 import ./adjacency { Adjacency, Id }
 import ./cores { Cores }
 import ./counters { counter_is_full }
-import ./edges { Edges }
+import ./edges { Edges, too_many_edges }
 import ./nesting { is_piece, is_tree_of, piece_is_connected, piece_is_whole }
 import ./peel { Peel }
 import ./proofs/lists { counts_no_more }
@@ -218,8 +218,11 @@ pub fn Graph.edges(self) -> List<(Node, Node)> {
 
   claim result.size == @edge_count() and result.all_distinct(edge => edge)
   claim every (a, b) in result { not result.has((b, a)) }
+  claim terminates
+  claim never panics except [too_many_edges]
 
   ends = Edges.of(@cores.graph).ends
+  prove every (a, b) in ends { a < b < @names.size }
   named = ends.map(((a, b)) => (copy @names.key_at(a), copy @names.key_at(b)))
   prove every a: Node, b: Node {
     named.has((a, b)) == (@id_of(a) is some(x) and @id_of(b) is some(y) and ends.has((x, y)))
@@ -351,6 +354,8 @@ pub fn Graph.core_tree(self) -> Tree<Node> {
 pub fn Graph.trusses(self) -> Trusses<Node> {
   claim every a: Node, b: Node { (result.truss_number(a, b) is not none) == @has_edge(a, b) }
   claim result.are_nodes(@nodes())
+  claim terminates
+  claim never panics except [too_many_edges]
 
   trusses.Trusses<Node>.of(@names, @cores.graph)
 }

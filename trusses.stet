@@ -3,7 +3,9 @@
 part proofs/trusses, proofs/truss_laws, proofs/truss_tree
 
 import ./adjacency { Adjacency, Id, has_no_repeats }
-import ./edges { EdgeId, Edges, fewer_triangles, has_a_triangle, loses_a_triangle }
+import ./edges {
+  EdgeId, Edges, fewer_triangles, has_a_triangle, loses_a_triangle, too_many_edges, triangles_fit,
+}
 import ./nesting { Tree, is_piece, is_tree_of, piece_is_connected, piece_is_whole, tree_of }
 import ./peel { Peel }
 import ./proofs/lists { counts_no_more }
@@ -24,22 +26,33 @@ pub type Trusses<Node: Key + Copy + Owned> {
 
 // A node's position in `names` is its id in the graph.
 internal fn Trusses.of(take names: Set<Node>, graph: Adjacency) -> Trusses<Node> {
-  require names.size == graph.rows.size and names.size <= 1 << 32
+  require names.size == graph.rows.size and names.size < 1 << 32
   claim identical(result.names, old names)
   claim every a: Id, b: Id { (result.edges.between(a, b) >= 0) == graph.joins(a, b) }
+  claim never panics except [too_many_edges]
 
   edges = Edges.of(graph)
   peel = peel_edges(edges)
+  prove every edge, level in peel.strengths { level + 2 <= edges.node_count() } by {
+    triangles_fit(edges, edge, side => is_as_deep(peel.strengths, side, level))
+  }
+
   numbers = peel.strengths.map(level => level + 2)
   proof levels_become_numbers(edges, peel.order, peel.strengths, numbers)
   Trusses { names, edges, numbers, order: peel.order }
 }
 
 fn peel_edges(edges: Edges) -> Peel {
+  require edges.node_count() < 1 << 32
   claim is_edge_peeling(edges, result.order, result.strengths, 0)
+  claim terminates
+  claim never panics
 
   var peel = Peel.new(edges.count_triangles()), sides = List<EdgeId>()
   loop {
+    invariant is_on_course(edges, peel)
+    decreases peel.is_peeled.count(is_peeled => not is_peeled)
+
     spec before = peel
     edge = peel.next() else {
       proof peeling_ends(edges, before, peel)
@@ -49,6 +62,7 @@ fn peel_edges(edges: Edges) -> Peel {
     // At level 0 it has no triangles. If every edge is due to go, there's none left to weaken.
     if peel.level > 0 and peel.order.size < edges.ends.size {
       edges.find_triangles(edge, peel.is_peeled, edit sides)
+      prove every side in sides { side < edges.ends.size }
       peel.weaken_all(sides)
     } else {
       proof nothing_to_weaken(edges, before, edge, peel)
@@ -69,6 +83,9 @@ pub fn Trusses.truss_number(self, a: Node, b: Node) -> Int? {
     @edge_of(a, b) < 0
   }
 
+  claim terminates
+  claim never panics
+
   @numbers[try @edges.find(Id(try @names.position(a)), Id(try @names.position(b)))]
 }
 
@@ -76,6 +93,8 @@ pub fn Trusses.truss_number(self, a: Node, b: Node) -> Int? {
 pub fn Trusses.max_truss_number(self) -> Int? {
   claim every a: Node, b: Node { (@truss_number(a, b) else 0) <= (result else 0) }
   claim result is none or any (a, b) in @peeling_order() { @truss_number(a, b) == result }
+  claim terminates
+  claim never panics
 
   @numbers[try @order.last()]
 }
@@ -87,6 +106,8 @@ pub fn Trusses.truss(self, k: Int) -> List<(Node, Node)> {
   }
 
   claim result.all_distinct(((a, b)) => @edge_of(a, b))
+  claim terminates
+  claim never panics
 
   var members = List<(Node, Node)>()
   for edge, number in @numbers {
@@ -105,6 +126,8 @@ pub fn Trusses.truss(self, k: Int) -> List<(Node, Node)> {
 // edge whose number is k forms at most k - 2 triangles with the edges after it.
 pub fn Trusses.peeling_order(self) -> List<(Node, Node)> {
   claim @is_order(result)
+  claim terminates
+  claim never panics
 
   @order.map(edge => @named(edge))
 }

@@ -64,6 +64,22 @@ pub proof fn fewer_triangles(edges: Edges, edge: Int, few: fn(Int) -> Bool, many
   claim edges.triangles(edge, few) <= edges.triangles(edge, many)
 }
 
+// Each of an edge's triangles has a corner of its own, which isn't one of the edge's two ends.
+pub proof fn triangles_fit(edges: Edges, edge: Size, is_kept: fn(Int) -> Bool) {
+  require edge < edges.ends.size
+  claim edges.triangles(edge, is_kept) + 2 <= edges.starts.size - 1
+
+  corners_fit(edges, edge, is_kept, edges.starts.size - 1)
+}
+
+proof fn corners_fit(edges: Edges, edge: Size, is_kept: fn(Int) -> Bool, end: Size) {
+  require edge < edges.ends.size
+  claim range_list(0, end).count(node => edges.is_corner(edge, node, is_kept))
+    <= end - Int(edges.ends[edge].0 < end) - Int(edges.ends[edge].1 < end)
+
+  if end > 0 { corners_fit(edges, edge, is_kept, end - 1) }
+}
+
 // When an edge goes, each other side of its triangles loses one, and no other edge loses any.
 pub proof fn loses_a_triangle(edges: Edges, edge: Size, was_gone: [Bool], peeled: Size) {
   require was_gone.size == edges.ends.size, edge < was_gone.size, peeled < was_gone.size
