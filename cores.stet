@@ -136,6 +136,8 @@ pub fn Cores.order(self) -> List<Id> {
 pub fn Cores.tree(self) -> Tree<Id> {
   require @graph.rows.size <= 1 << 32
   claim is_tree_of(@web(), result.groups, result.all_items())
+  claim terminates
+  claim never panics
 
   tree_of(@ranking.places.map(place => place.core), node => @graph.rows[node], proof_only(@web()))
 }

@@ -3,7 +3,7 @@
 part proofs/nesting
 
 import ./adjacency { has_no_repeats }
-import ./pieces { Piece, describes, find_pieces, is_forest, size_of_children }
+import ./pieces { Piece, describes, find_pieces, is_forest, size_of_children, size_of_roots }
 import ./proofs/web { Web, links_connect, no_cut_parts, stays_connected }
 
 // A connected piece of a k-core or a k-truss. A piece that stays the same for several values of k
@@ -40,6 +40,8 @@ fn is_nested(group: Group, groups: [Group]) -> Bool {
 // Returns all the members of the group at this position, including those of its children.
 pub fn Tree.members(self, group: Size) -> [Member] {
   require group < @groups.size
+  claim terminates
+  claim never panics
 
   @items[@groups[group].start..@groups[group].end]
 }
@@ -47,6 +49,8 @@ pub fn Tree.members(self, group: Size) -> [Member] {
 // Returns the members of the group at this position that go no deeper. There's at least one.
 pub fn Tree.shell(self, group: Size) -> [Member] {
   require group < @groups.size
+  claim terminates
+  claim never panics
 
   @items[@groups[group].start..@groups[group].deeper]
 }
@@ -64,7 +68,14 @@ internal fn Tree.named<Member: Owned, Name: Owned>(
 // Builds the tree of the items that are numbered from 0 and have these ranks. `links_of` has to
 // give enough of the items that one touches to connect its piece. Those that are shallower are
 // ignored.
-internal fn tree_of(ranks: [u32], links_of: fn(u32) -> [u32], web: ProofOnly<Web>) -> Tree<u32> {
+//
+// This and the functions that it hands `links_of` to are inline, so that a caller can prove that
+// its closure doesn't panic.
+internal inline fn tree_of(
+  ranks: [u32],
+  links_of: fn(u32) -> [u32],
+  web: ProofOnly<Web>,
+) -> Tree<u32> {
   proved require describes(web, ranks, links_of)
   claim is_tree_of(web, result.groups, result.all_items())
 
@@ -72,7 +83,9 @@ internal fn tree_of(ranks: [u32], links_of: fn(u32) -> [u32], web: ProofOnly<Web
   var layout = Layout { items: List.filled(ranks.size, u32(0)) }
   for left, piece in reverse pieces {
     invariant layout.groups.size == pieces.size - left and layout.is_of(web, pieces)
+    invariant layout.next_root == size_of_roots(pieces[left..])
 
+    proof next_piece_fits(web, pieces, layout)
     spec before = layout
     layout.add(piece, piece.parent.map(at => pieces.size - 1 - at))
     proof stays_laid_out(web, pieces, before, layout)
@@ -93,8 +106,9 @@ type Layout {
 }
 
 fn Layout.add(edit self, piece: Piece, parent: Size?) {
-  proved require @next_free.size == @groups.size
+  proved require @has_room(piece, parent else -1)
   claim is_added(old self, piece, parent else -1, self)
+  claim never panics
 
   start = if parent is some(at) { @next_free[at] } else { @next_root }
   deeper = start + piece.shell.size

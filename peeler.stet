@@ -338,6 +338,9 @@ pub fn Graph.core_tree(self) -> Tree<Node> {
     not @has_node(node) or any at in 0..result.groups.size { result.shell(at).has(node) }
   }
 
+  claim terminates
+  claim never panics
+
   by_id = @cores.tree()
   spec ids = by_id.all_items()
   prove every id in ids {

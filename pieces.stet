@@ -11,9 +11,14 @@ import ./proofs/web { Web, links_connect, no_cut_parts, stays_connected }
 pub data Piece { k: Int, shell: List<u32> = [], size: Size = 0, parent: Size? = none }
 
 // Undoes the peeling, a level at a time, and returns the pieces that form, deepest first.
-pub fn find_pieces(ranks: [u32], links_of: fn(u32) -> [u32], web: ProofOnly<Web>) -> List<Piece> {
+pub inline fn find_pieces(
+  ranks: [u32],
+  links_of: fn(u32) -> [u32],
+  web: ProofOnly<Web>,
+) -> List<Piece> {
   proved require describes(web, ranks, links_of)
-  claim is_forest(web, result, 0)
+  claim is_forest(web, result, 0) and size_of_roots(result) == ranks.size
+  claim terminates
 
   var by_depth = List.filled_by(ranks.size, item => u32(item))
   by_depth.sort_by_int(item => -Int(ranks[item]))
@@ -24,6 +29,8 @@ pub fn find_pieces(ranks: [u32], links_of: fn(u32) -> [u32], web: ProofOnly<Web>
     invariant every at, item in by_depth { (at < start) == (ranks[item] >= depth) }
     invariant is_sound(web, sets, depth) and is_united_from(web, sets, depth)
     invariant is_forest(web, pieces, depth) and are_orphans(orphans, pieces)
+    invariant size_of_roots(pieces) == start <= by_depth.size
+    decreases by_depth.size - start
 
     k = ranks[by_depth[start]]
     rest = by_depth[start..]
@@ -41,7 +48,8 @@ pub fn find_pieces(ranks: [u32], links_of: fn(u32) -> [u32], web: ProofOnly<Web>
     level.adopt(orphans, edit pieces, edit sets)
     proof forest_grows(web, linked, depth, k, items, deeper, gathered, pieces, level.pieces)
     spec depth = k
-    orphans.retain(orphan => pieces[orphan].parent is none)
+    prove every orphan in orphans { orphan < pieces.size }
+    orphans = orphans.filter(orphan => pieces[orphan].parent is none)
     prove are_orphans(orphans, pieces)
     for at in 0..level.pieces.size {
       invariant are_orphans(orphans, pieces + level.pieces[..at])
@@ -56,7 +64,7 @@ pub fn find_pieces(ranks: [u32], links_of: fn(u32) -> [u32], web: ProofOnly<Web>
 }
 
 // Brings the sets down to depth k, given the items of that rank.
-fn unite(
+inline fn unite(
   items: [u32],
   k: Int,
   ranks: [u32],
@@ -90,10 +98,13 @@ type Level { pieces: List<Piece> = [], piece_of_set: Map<Size, Size> = Map() }
 fn Level.of(items: [u32], k: Int, edit sets: UnionFind) -> Level {
   proved require has_no_repeats(items)
   claim has_same_sets(sets, old sets) and result.is_of(items, k, old sets)
+  claim size_of_roots(result.pieces) == items.size
+  claim never panics
 
   var level = Level {}
   for done, item in items {
     invariant has_same_sets(sets, old sets) and level.is_of(items[..done], k, old sets)
+    invariant size_of_roots(level.pieces) == done
 
     spec before = level
     at = level.piece_of_set.get_or_insert(sets.find(item), level.pieces.size)
@@ -111,11 +122,17 @@ fn Level.of(items: [u32], k: Int, edit sets: UnionFind) -> Level {
 fn Level.adopt(edit self, orphans: [Size], edit deeper: List<Piece>, edit sets: UnionFind) {
   proved require are_orphans(orphans, deeper)
   proved require every piece in deeper { (piece.parent else -1) < deeper.size }
+  proved require @can_adopt(deeper)
+
+  spec total = size_of_roots(old deeper) + size_of_roots(old @pieces)
+  claim size_of_roots(deeper) + size_of_roots(@pieces) == total
   claim has_same_sets(sets, old sets)
     and is_adopted(old self, old deeper, old sets, @pieces, deeper)
+  claim never panics
 
   for done, orphan in orphans {
     invariant has_same_sets(sets, old sets) and identical(@piece_of_set, old @piece_of_set)
+    invariant @can_adopt(deeper) and size_of_roots(deeper) + size_of_roots(@pieces) == total
     invariant deeper.size == old deeper.size and every at, piece in old deeper {
       if orphans[..done].any(other => other == at) {
         is_adoption(piece, deeper[at], old self, old sets, deeper.size)
@@ -165,6 +182,8 @@ pub spec fn size_of_children(pieces: [Piece], parent: Int) -> Int {
 
   pieces.sum(piece => if (piece.parent else -1) == parent { piece.size } else { 0 })
 }
+
+pub spec fn size_of_roots(pieces: [Piece]) -> Int { size_of_children(pieces, -1) }
 
 // Whether a piece's parent is the deepest of those that it's within, and it has none if there's
 // none.

@@ -145,14 +145,24 @@ pub fn Trusses.tree(self) -> Tree<(Node, Node)> {
     @truss_number(a, b) is none or any at in 0..result.groups.size { links(result.shell(at), a, b) }
   }
 
+  claim terminates
+  claim never panics
+
   // At any depth, the edges that are left at a node are all connected through its deepest one.
-  deepest = List.filled_by(@edges.node_count(), node => @deepest_edge(Id(node)))
+  var deepest = List<EdgeId?>()
+  for node in 0..@edges.node_count() {
+    invariant deepest.size == node and every id, edge in deepest { @is_anchor(edge, Id(id)) }
+
+    deepest.push(@deepest_edge(Id(node)))
+  }
+
   anchors = @edges.ends.map(((a, b)) => [
     deepest[a] else panic("this node has an edge"),
     deepest[b] else panic("this node has an edge"),
   ])
 
   spec web = web_of(@numbers, anchors)
+  prove anchors.all(pair => pair[0] < @numbers.size and pair[1] < @numbers.size)
   by_id = tree_of_anchors(@numbers, anchors)
   spec ids = by_id.all_items()
   tree = by_id.named(edge => @named(edge))
@@ -166,12 +176,16 @@ fn tree_of_anchors(numbers: [u32], anchors: [[EdgeId; 2]]) -> Tree<EdgeId> {
   require anchors.size == numbers.size and numbers.size <= 1 << 32
   require anchors.all(pair => pair[0] < numbers.size and pair[1] < numbers.size)
   claim is_tree_of(web_of(numbers, anchors), result.groups, result.all_items())
+  claim terminates
+  claim never panics
 
   tree_of(numbers, edge => anchors[edge], proof_only(web_of(numbers, anchors)))
 }
 
 fn Trusses.deepest_edge(self, node: Id) -> EdgeId? {
-  claim if result is some(edge) { @is_deepest(edge, node) }
+  require node < @edges.node_count()
+  claim @is_anchor(result, node)
+  claim never panics
 
   @edges.links_of(node).max_by(link => @numbers[link.edge])?.edge
 }

@@ -73,6 +73,14 @@ proof fn gathers_one_more(
   claim after.is_of(items + [item], k, sets)
 }
 
+// Whether each deeper piece can be looked up among the new ones, and no size could overflow.
+spec fn Level.can_adopt(self, deeper: [Piece]) -> Bool {
+  (every piece in deeper { piece.shell.size > 0 })
+    and (every piece in @pieces { piece.parent is none })
+    and (every root: Size { (@piece_of_set.get(root) else -1) < @pieces.size })
+    and size_of_roots(deeper) + size_of_roots(@pieces) <= 1 << 32
+}
+
 // A deeper piece, with the new piece that has it as its parent, if there is one.
 spec fn is_adoption(
   before: Piece,

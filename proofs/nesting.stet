@@ -17,6 +17,12 @@ spec fn is_within(web: Web, pieces: [Piece], inner: Int, outer: Int) -> Bool {
   piece_of(pieces, inner).is_within(web, piece_of(pieces, outer))
 }
 
+spec fn Layout.has_room(self, piece: Piece, parent: Int) -> Bool {
+  -1 <= parent < @next_free.size == @groups.size
+    and piece.shell.size <= piece.size
+    and (if parent >= 0 { @next_free[parent] } else { @next_root }) + piece.size <= @items.size
+}
+
 // What `Layout.add` does.
 spec fn is_added(before: Layout, piece: Piece, parent: Int, after: Layout) -> Bool {
   count = before.groups.size
@@ -131,6 +137,26 @@ proof fn within_follows_parents(web: Web, pieces: [Piece], inner: Size, outer: S
   if piece.parent is some(at) {
     stays_connected(web, pieces[at].k, piece_of(pieces, outer).k, piece.head(), pieces[at].head())
   }
+}
+
+// A piece and the siblings before it take no more room than all of them together.
+proof fn next_piece_fits(web: Web, pieces: [Piece], layout: Layout) {
+  spec count = layout.groups.size
+  spec piece = piece_of(pieces, count)
+
+  require is_forest(web, pieces, 0), layout.has_ranges(pieces), count < pieces.size
+  require layout.next_root == size_of_roots(pieces[pieces.size - count..])
+  require layout.items.size == size_of_roots(pieces)
+
+  claim layout.has_room(piece, parent_of(pieces, count))
+
+  within_follows_parents(web, pieces, count, count)
+  spec left = pieces.size - 1 - count
+  spec parent = piece.parent else -1
+  prove layout.next_root <= layout.items.size
+  prove size_of_children(pieces[left..], parent)
+    == size_of_children(pieces[left + 1..], parent) + piece.size
+  prove size_of_children(pieces[left..], parent) <= size_of_children(pieces, parent)
 }
 
 proof fn stays_laid_out(web: Web, pieces: [Piece], before: Layout, after: Layout) {

@@ -15,6 +15,12 @@ spec fn Trusses.is_deepest(self, edge: EdgeId, node: Id) -> Bool {
   }
 }
 
+// Whether this is a node's deepest edge, or is none because the node has no edges.
+spec fn Trusses.is_anchor(self, anchor: EdgeId?, node: Id) -> Bool {
+  if anchor is some(edge) { return @is_deepest(edge, node) }
+  every pair in @edges.ends { not touches(pair, node) }
+}
+
 // Whether each edge links to the deepest edge at each of its ends, and to nothing else.
 spec fn Trusses.is_anchored(self, web: Web, deepest: [EdgeId?]) -> Bool {
   web.ranks == @numbers
