@@ -180,6 +180,16 @@ pub proof fn the_edge_order_can_be_followed<Node: Key + Copy + Owned>(
   turn_is_valid(ranks, graph.nodes(), order, turn)
 }
 
+// The ends of these edges, in the order in which they're first mentioned.
+spec fn first_mentions<Node: Exact + Equal>(edges: [(Node, Node)]) -> [Node] {
+  (a, b) = edges.last() else return []
+  with_mention(with_mention(first_mentions(edges[..edges.size - 1]), a), b)
+}
+
+spec fn with_mention<Node: Exact + Equal>(nodes: [Node], node: Node) -> [Node] {
+  if nodes.has(node) { nodes } else { nodes + [node] }
+}
+
 // Whether these are all the nodes of one connected piece of the k-core, and no others. They're deep
 // enough, no edge leads to another node that is, and an edge crosses any split between them.
 pub spec fn Graph.is_core_piece(self, members: [Node], k: Int) -> Bool {

@@ -29,7 +29,7 @@ pub type Tree<Member: Owned> {
   items: List<Member>,
 } where groups.all(group => is_nested(group, groups))
   claim every group in @groups { group.start < group.deeper <= group.end <= @items.size }
-  claim are_linked(@groups, @roots) and are_stacked(@groups)
+  claim are_linked(@groups, @roots) and are_stacked(@groups) and go_deeper(@groups)
 
 fn is_nested(group: Group, groups: [Group]) -> Bool {
   at = group.parent else return true
@@ -162,6 +162,12 @@ spec fn are_children(children: [Size], parent: Int, groups: [Group]) -> Bool {
     and every at, group in groups {
       (group.parent else -1) != parent or any child in children { child == at }
     }
+}
+
+spec fn go_deeper(groups: [Group]) -> Bool {
+  every j, group in groups {
+    every i in 0..j { groups[i].k <= group.k }
+  }
 }
 
 // Whether any two groups lie apart, or else the later one is inside the earlier one's children, and

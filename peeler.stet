@@ -16,7 +16,8 @@ import ./peel { Peel }
 import ./proofs/lists { counts_no_more }
 import ./ranking { Place, count_as_deep, count_later, is_before }
 import ./trusses {
-  group_is_deep, has_its_triangles, links, order_is_complete, triangles_in, turn_is_valid,
+  are_sorted, face_forward, group_is_deep, has_its_triangles, links, order_is_complete,
+  triangles_in, turn_is_valid,
 }
 
 pub type Tree<Member: Owned> = nesting.Tree<Member>
@@ -51,6 +52,7 @@ pub fn Graph.new() -> Graph<Node> {
 // Builds a graph and peels it once. An edge that's repeated, in either direction, counts once.
 pub fn Graph.from_edges(edges: [(Node, Node)]) -> Graph<Node> fails SelfLoop {
   claim fails == edges.any(((a, b)) => a == b)
+  claim if succeeds { result.nodes() == first_mentions(edges) }
   claim if succeeds {
     every a: Node, b: Node {
       result.has_edge(a, b) == (edges.has((a, b)) or edges.has((b, a)))
@@ -70,6 +72,7 @@ pub fn Graph.from_edges(edges: [(Node, Node)]) -> Graph<Node> fails SelfLoop {
   var names = Set<Node>(), pairs = List<(Id, Id)>()
   for at, (a, b) in edges {
     invariant pairs.size == at and names.size <= 1 << 32
+    invariant names.keys() == first_mentions(edges[..at])
     invariant every i, pair in pairs {
       names.position(edges[i].0) == Int(pair.0) and names.position(edges[i].1) == Int(pair.1)
     }
@@ -92,6 +95,7 @@ pub fn Graph.from_edges(edges: [(Node, Node)]) -> Graph<Node> fails SelfLoop {
 
 fn intern<Node: Key + Copy + Owned>(edit names: Set<Node>, node: Node) -> Id {
   claim names.position(node) == Int(result)
+  claim names.keys() == with_mention((old names).keys(), node)
   claim if (old names).has(node) {
     identical(names, old names)
   } else {
@@ -218,6 +222,7 @@ pub fn Graph.edges(self) -> List<(Node, Node)> {
 
   claim result.size == @edge_count() and result.all_distinct(edge => edge)
   claim every (a, b) in result { not result.has((b, a)) }
+  claim face_forward(result, @names) and are_sorted(result, @names)
   claim terminates
   claim never panics except [too_many_edges]
 
@@ -285,6 +290,7 @@ pub fn Graph.max_core_number(self) -> Int {
 
 // Returns the members of the k-core, in the same order as `nodes`.
 pub fn Graph.core(self, k: Int) -> List<Node> {
+  claim result == @nodes().filter(node => (@core_number(node) else 0) >= k)
   claim result.all_distinct(node => node)
   claim every node: Node {
     result.has(node) == (@core_number(node) is some(number) and number >= k)
@@ -295,6 +301,7 @@ pub fn Graph.core(self, k: Int) -> List<Node> {
 
   var members = List<Node>()
   for id, place in @cores.ranking.places {
+    invariant members == @nodes()[..id].filter(node => (@core_number(node) else 0) >= k)
     invariant members.all_distinct(node => node)
     invariant every node: Node {
       members.has(node)

@@ -106,12 +106,14 @@ pub fn Trusses.truss(self, k: Int) -> List<(Node, Node)> {
   }
 
   claim result.all_distinct(((a, b)) => @edge_of(a, b))
+  claim face_forward(result, @names) and are_sorted(result, @names)
   claim terminates
   claim never panics
 
   var members = List<(Node, Node)>()
   for edge, number in @numbers {
     invariant members.all_distinct(((a, b)) => @edge_of(a, b))
+    invariant face_forward(members, @names) and are_sorted(members, @names)
     invariant every a: Node, b: Node {
       links(members, a, b) == (0 <= @edge_of(a, b) < edge and @numbers[@edge_of(a, b)] >= k)
     }
@@ -125,7 +127,7 @@ pub fn Trusses.truss(self, k: Int) -> List<(Node, Node)> {
 // Returns the edges from the fringe to the heart. Truss numbers never fall along the way, and an
 // edge whose number is k forms at most k - 2 triangles with the edges after it.
 pub fn Trusses.peeling_order(self) -> List<(Node, Node)> {
-  claim @is_order(result)
+  claim @is_order(result) and face_forward(result, @names)
   claim terminates
   claim never panics
 
@@ -191,7 +193,7 @@ fn Trusses.deepest_edge(self, node: Id) -> EdgeId? {
 }
 
 fn Trusses.named(self, edge: EdgeId) -> (Node, Node) {
-  claim @edge_of(result.0, result.1) == edge
+  claim @edge_of(result.0, result.1) == edge and is_earlier(result.0, result.1, @names)
   claim every a: Node, b: Node {
     (@edge_of(a, b) == edge) == (result == (a, b) or result == (b, a))
   }
@@ -205,6 +207,31 @@ fn Trusses.named(self, edge: EdgeId) -> (Node, Node) {
 // Whether a list has this edge, in either direction.
 internal spec fn links<Node: Exact + Equal>(edges: [(Node, Node)], a: Node, b: Node) -> Bool {
   edges.has((a, b)) or edges.has((b, a))
+}
+
+// Whether both nodes are known, and the first was added before the second.
+spec fn is_earlier<Node: Key + Copy + Owned>(a: Node, b: Node, names: Set<Node>) -> Bool {
+  names.position(a) is some(a_id) and names.position(b) is some(b_id) and a_id < b_id
+}
+
+// Whether each edge has its earlier node first.
+internal spec fn face_forward<Node: Key + Copy + Owned>(
+  edges: [(Node, Node)],
+  names: Set<Node>,
+) -> Bool {
+  every (a, b) in edges { is_earlier(a, b, names) }
+}
+
+// Whether the edges are in the order of their first nodes, and then of their second.
+internal spec fn are_sorted<Node: Key + Copy + Owned>(
+  edges: [(Node, Node)],
+  names: Set<Node>,
+) -> Bool {
+  every j, (a, b) in edges {
+    every i in 0..j {
+      is_earlier(edges[i].0, a, names) or (edges[i].0 == a and is_earlier(edges[i].1, b, names))
+    }
+  }
 }
 
 // How many of these nodes make a triangle with the edge from a to b, by two of the group's edges.
@@ -222,9 +249,7 @@ internal spec fn triangles_in<Node: Exact + Equal>(
 // between their nodes. Each has its earlier node first.
 spec fn Trusses.is_truss_piece(self, members: [(Node, Node)], k: Int) -> Bool {
   members.size > 0
-    and (every (a, b) in members {
-      @is_in_truss(a, b, k) and (@names.position(a) else 0) < (@names.position(b) else 0)
-    })
+    and (every (a, b) in members { @is_in_truss(a, b, k) and is_earlier(a, b, @names) })
     and (every a: Node, b: Node {
       not (reaches(members, a) and @is_in_truss(a, b, k)) or links(members, a, b)
     })

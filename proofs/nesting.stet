@@ -293,7 +293,8 @@ proof fn layout_ends(web: Web, pieces: [Piece], layout: Layout) {
     group.start < group.deeper <= group.end <= layout.items.size
   }
 
-  claim are_stacked(layout.groups) and is_tree_of(web, layout.groups, layout.items)
+  claim are_stacked(layout.groups) and go_deeper(layout.groups)
+  claim is_tree_of(web, layout.groups, layout.items)
 
   fills_its_items(web, pieces, layout)
   prove every j in 0..pieces.size {
