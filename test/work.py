@@ -32,10 +32,15 @@ def is_within_limit(job, shape, stages, limit, unit):
 
 
 edits = ["removing edges", "adding edges", "adding edges to new nodes"]
-whole_graph = ["fresh run", "peeling order", "core tree", "trusses", "truss tree"]
+quick_calls = ["lookups", "repeated edges", "new leaves"]
+whole_graph = ["fresh run", "peeling order", "core tree", "listing nodes", "listing edges"]
+whole_graph += ["trusses", "truss tree", "listing trusses"]
 
 # An edit is local. The clique is left out, since losing one edge changes every number in it.
 results = [is_within_limit("edits", shape, edits, 250, "neighbor of an end") for shape in SHAPES]
+
+# That limit is huge at a hub, so these calls, which needn't read its row, have a fixed one.
+results += [is_within_limit("quick_calls", shape, quick_calls, 1500, "try") for shape in SHAPES]
 
 # No other call slows down at a hub. A clique gets more, for its many triangles.
 results += [is_within_limit("whole_graph", shape, whole_graph, 800, "edge") for shape in SHAPES]
