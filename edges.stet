@@ -31,7 +31,6 @@ pub fn Edges.of(graph: Adjacency) -> Edges {
   for node, row in graph.rows {
     invariant has_room(starts, graph.rows[..node])
 
-    prove graph.rows[..node + 1].sum(each_row => each_row.size) <= links.size
     starts.push(starts[node] + row.size)
   }
 

@@ -227,7 +227,6 @@ pub fn Graph.edges(self) -> List<(Node, Node)> {
   claim never panics except [too_many_edges]
 
   ends = Edges.of(@cores.graph).ends
-  prove every (a, b) in ends { a < b < @names.size }
   named = ends.map(((a, b)) => (copy @names.key_at(a), copy @names.key_at(b)))
   prove every a: Node, b: Node {
     named.has((a, b)) == (@id_of(a) is some(x) and @id_of(b) is some(y) and ends.has((x, y)))

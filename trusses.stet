@@ -50,6 +50,7 @@ fn peel_edges(edges: Edges) -> Peel {
 
   var peel = Peel.new(edges.count_triangles()), sides = List<EdgeId>()
   loop {
+    // This is what leaves every edge settled once the last has been peeled.
     invariant is_on_course(edges, peel)
     decreases peel.is_peeled.count(is_peeled => not is_peeled)
 

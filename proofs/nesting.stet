@@ -150,10 +150,8 @@ proof fn next_piece_fits(web: Web, pieces: [Piece], layout: Layout) {
 
   claim layout.has_room(piece, parent_of(pieces, count))
 
-  within_follows_parents(web, pieces, count, count)
   spec left = pieces.size - 1 - count
   spec parent = piece.parent else -1
-  prove layout.next_root <= layout.items.size
   prove size_of_children(pieces[left..], parent)
     == size_of_children(pieces[left + 1..], parent) + piece.size
   prove size_of_children(pieces[left..], parent) <= size_of_children(pieces, parent)
