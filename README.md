@@ -5,7 +5,7 @@ A Stet package that peels an undirected graph into nested cores and trusses, to 
 - The **k-truss** is the largest set of edges in which each is in at least k - 2 triangles. An edge's **truss number** is the largest k whose truss has it.
 
 ## Using it
-Add it to your project with `stet add PATH/TO/THIS/FOLDER graphs/peeler`. A node can be any value that could be a Map's key.
+Add it to your project with `stet add PATH/TO/THIS/FOLDER graphs/peeler`. A node can be any value that could be a Map's key and owns its data, so use Text and not Str.
 
 ```stet
 import graphs/peeler { Graph }
@@ -45,11 +45,22 @@ A `Tree` has a list of `groups`, and `roots` gives the positions of the outermos
 ## Speed
 On one core, for a random graph of a million nodes and eight million edges (test/large.stet):
 
-| Fresh run | An edit, on average | Core tree | Trusses | Truss tree |
+| Fresh run | Removing an edge, or putting it back | Core tree | Trusses | Truss tree |
 |-|-|-|-|-|
 | 3 s | 1 µs | 0.8 s | 3 s | 1.4 s |
 
-An edit reads the neighbors of its two ends and of the nodes that it has to reconsider. Those are usually few, but they can be a large part of the graph, as when one edge closes a long ring, or when a new core is about to form. So load a graph with `from_edges`: growing a random one to 50,000 nodes and 400,000 edges by `add_edge` took about 100 µs an edge.
+Adding a new random edge to that graph takes about 3 µs.
+
+An edit reads the neighbors of its two ends and of the nodes that it has to reconsider. Those are usually few, but they can be most of the graph, even if no number changes in the end. These are the slow cases that are known, timed by hand:
+
+| Edits | Time | A fresh run |
+|-|-|-|
+| Growing a random graph to 80,000 nodes and 640,000 edges by `add_edge` | 60 to 100 s | 0.15 s |
+| Joining two paths of 500,000 nodes, at their worst ends | 0.9 s | 0.2 s |
+| Joining a leaf of one hub to a leaf of another, each with 500,000 | 18 ms | |
+| Removing all of a hub's million edges | 28 s | |
+
+The first and the last grow with the square of the size, so load a graph with `from_edges`.
 
 ## What's proved
 These hold for any graph, however it was built or edited. They're the claims in laws.stet, and those on the public calls.
@@ -61,7 +72,7 @@ These hold for any graph, however it was built or edited. They're the claims in 
 
 **Edits**
 - `add_edge` and `remove_edge` return exactly the nodes whose core numbers changed, each once, and each changed by one. `add_node` changes none. So you can keep your own copy of the numbers current from those lists, counting a new node from 0.
-- `add_edge` and `remove_edge` always end, and don't panic unless a counter overflows, which takes 2^56 edges or 2^63 steps of repair. Neither starts a fresh peeling.
+- Neither `add_edge` nor `remove_edge` starts a fresh peeling. That doesn't limit how long one takes.
 - `from_edges` and the edits leave exactly the nodes and edges that you asked for, and refuse only a self-loop. `nodes`, `edges`, `neighbors` and the two counts agree with `has_node` and `has_edge`, and list nothing twice.
 
 **Trusses**
@@ -74,16 +85,25 @@ These hold for any graph, however it was built or edited. They're the claims in 
 - Each node or edge is in exactly one shell, of a group whose k is its own number.
 - A group lies inside its parent, which is the deepest other group that holds it. Siblings share no member, and nor do roots. `roots` and `children` agree with `parent`.
 
+**The order of lists**
+- `nodes` and `core` list nodes in the order in which they were first mentioned. Every edge is given with its earlier node first, and `edges` and `truss` are sorted by that order too.
+- A tree's groups go from shallow to deep.
+
+**Every call ends,** and only these panic:
+- `from_edges` or an edit, if the count of edges or of repair steps has reached 2^56.
+- `edges` or `trusses`, with more than 2^32 edges.
+- `members` or `shell`, for a position that isn't one of the tree's groups.
+
 **Where the proofs stop**
 - They're checked for Int nodes, or for Text nodes where the demo uses a call with those. Other types of node run the same code.
-- Apart from those that say an edit ends, they're about calls that return. None covers running out of memory, which includes having more nodes than ids.
-- They rely on the claims of Stet's own libraries, such as its Set, Heap and UnionFind.
+- None covers running out of memory, which includes having more nodes than ids.
+- None says how fast the count of repair steps grows. It goes up by one for an edit or a new node, and by at most one each time a node is moved.
+- They rely on the claims of Stet's own libraries, such as its Set, Heap and UnionFind. Stet assumes a few of those, and doesn't prove them.
 
 **Checked at run time,** as well as proved: whenever a tree is made, each group is deeper than its parent, and its members are among its parent's.
 
 **Only tested**
-- That edits stay local. test/work.py counts the work of edits on graphs of 16,000 nodes in seven shapes, and limits its average by the number of neighbors that the edges' ends have. It also limits every whole-graph call's work for each edge, hubs included.
-- That calls other than `add_edge` and `remove_edge` end without a panic.
-- The order in which `edges`, `core` and `truss` list things, as does `nodes` after `from_edges`, and that a tree's deepest groups come last.
+- That edits usually stay local. On freshly built graphs of 16,000 nodes in seven shapes, test/work.py counts the work of removing edges, putting them back and adding leaves. It limits the average by the number of neighbors that the edges' ends have. It doesn't try the slow cases above.
+- That lookups, repeated edges and new leaves are quick even at a hub, and that every whole-graph call does a limited amount of work for each edge.
 
 The tests compare small graphs with a slow model that follows the definitions, and the karate club's numbers with NetworkX. test/large.stet checks the trusses and both trees of large graphs against the definitions.

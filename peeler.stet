@@ -25,7 +25,7 @@ pub type Group = nesting.Group
 pub type Trusses<Node: Key + Copy + Owned> = trusses.Trusses<Node>
 
 // An undirected graph that knows its core numbers. A node can be any value that could be a Map's
-// key, such as an Int or a Text.
+// key and owns its data, such as an Int or a Text.
 pub type Graph<Node: Key + Copy + Owned> {
   // A node's position in this set is its id. Nothing is ever removed, so ids don't change.
   names: Set<Node>,
