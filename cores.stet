@@ -139,7 +139,12 @@ pub fn Cores.tree(self) -> Tree<Id> {
   claim terminates
   claim never panics
 
-  tree_of(@ranking.places.map(place => place.core), node => @graph.rows[node], proof_only(@web()))
+  tree_of(
+    @ranking.places.map(place => place.core),
+    0,
+    node => @graph.rows[node],
+    proof_only(@web()),
+  )
 }
 
 // The graph as the claims about trees see it.

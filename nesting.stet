@@ -65,22 +65,23 @@ internal fn Tree.named<Member: Owned, Name: Owned>(
   Tree { groups: @groups, roots: @roots, items: @items.map(name_of) }
 }
 
-// Builds the tree of the items that are numbered from 0 and have these ranks. `links_of` has to
-// give enough of the items that one touches to connect its piece. Those that are shallower are
-// ignored.
+// Builds the tree of the items that are numbered from 0 and have these ranks, leaving out any below
+// `least`. `links_of` has to give enough of the items that one touches to connect its piece. Those
+// that are shallower are ignored.
 //
 // This and the functions that it hands `links_of` to are inline, so that a caller can prove that
 // its closure doesn't panic.
 internal inline fn tree_of(
   ranks: [u32],
+  least: u32,
   links_of: fn(u32) -> [u32],
   web: ProofOnly<Web>,
 ) -> Tree<u32> {
-  proved require describes(web, ranks, links_of)
+  proved require describes(web, ranks, links_of) and web.least == least
   claim is_tree_of(web, result.groups, result.all_items())
 
-  pieces = find_pieces(ranks, links_of, web)
-  var layout = Layout { items: List.filled(ranks.size, u32(0)) }
+  pieces = find_pieces(ranks, least, links_of, web)
+  var layout = Layout { items: List.filled(ranks.count(rank => rank >= least), u32(0)) }
   for left, piece in reverse pieces {
     invariant layout.groups.size == pieces.size - left and layout.is_of(web, pieces)
     invariant layout.next_root == size_of_roots(pieces[left..])
@@ -197,15 +198,20 @@ internal spec fn is_piece(web: Web, members: [u32], k: Int) -> Bool {
   }
 }
 
-// Whether each group is a piece, and each item is in the shell of a group whose depth is its rank.
+// Whether each group is a piece, and each item that's deep enough is in the shell of a group whose
+// depth is its rank.
 internal spec fn is_tree_of(web: Web, groups: [Group], items: [u32]) -> Bool {
   has_no_repeats(items)
     and (every item in items { item < web.ranks.size })
-    and (every group in groups { is_piece(web, group.members_in(items), group.k) })
+    and (every group in groups {
+      group.k >= web.least and is_piece(web, group.members_in(items), group.k)
+    })
     and (every group in groups {
       every item in group.shell_in(items) { item < web.ranks.size and web.ranks[item] == group.k }
     })
     and every item: u32 {
-      item >= web.ranks.size or any group in groups { group.shell_in(items).has(item) }
+      item >= web.ranks.size
+        or web.ranks[item] < web.least
+        or any group in groups { group.shell_in(items).has(item) }
     }
 }

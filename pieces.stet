@@ -10,23 +10,26 @@ import ./proofs/web { Web, links_connect, no_cut_parts, stays_connected }
 // its size includes its children's.
 pub data Piece { k: Int, shell: List<u32> = [], size: Size = 0, parent: Size? = none }
 
-// Undoes the peeling, a level at a time, and returns the pieces that form, deepest first.
+// Undoes the peeling, a level at a time down to `least`, and returns the pieces that form, deepest
+// first.
 pub inline fn find_pieces(
   ranks: [u32],
+  least: u32,
   links_of: fn(u32) -> [u32],
   web: ProofOnly<Web>,
 ) -> List<Piece> {
-  proved require describes(web, ranks, links_of)
-  claim is_forest(web, result, 0) and size_of_roots(result) == ranks.size
+  proved require describes(web, ranks, links_of) and web.least == least
+  claim is_forest(web, result, least) and size_of_roots(result) == web.tree_size()
   claim terminates
 
-  var by_depth = List.filled_by(ranks.size, item => u32(item))
+  var by_depth = items_from(ranks, least)
   by_depth.sort_by_int(item => -Int(ranks[item]))
 
   var sets = UnionFind.new(), pieces = List<Piece>(), orphans = List<Size>(), start: Size = 0
   spec var depth = 1 << 32
   while start < by_depth.size {
     invariant every at, item in by_depth { (at < start) == (ranks[item] >= depth) }
+    invariant depth >= least
     invariant is_sound(web, sets, depth) and is_united_from(web, sets, depth)
     invariant is_forest(web, pieces, depth) and are_orphans(orphans, pieces)
     invariant size_of_roots(pieces) == start <= by_depth.size
@@ -61,6 +64,24 @@ pub inline fn find_pieces(
   }
 
   pieces
+}
+
+// Returns the items whose rank is at least this.
+fn items_from(ranks: [u32], least: u32) -> List<u32> {
+  proved require ranks.size <= 1 << 32
+  claim has_no_repeats(result) and result.size == ranks.count(rank => rank >= least)
+  claim every item: u32 {
+    result.has(item) == (item < ranks.size and ranks[item] >= least)
+  }
+
+  claim never panics
+
+  var items = List<u32>()
+  for item, rank in ranks {
+    if rank >= least { items.push(u32(item)) }
+  }
+
+  items
 }
 
 // Brings the sets down to depth k, given the items of that rank.

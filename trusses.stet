@@ -182,7 +182,7 @@ fn tree_of_anchors(numbers: [u32], anchors: [[EdgeId; 2]]) -> Tree<EdgeId> {
   claim terminates
   claim never panics
 
-  tree_of(numbers, edge => anchors[edge], proof_only(web_of(numbers, anchors)))
+  tree_of(numbers, 0, edge => anchors[edge], proof_only(web_of(numbers, anchors)))
 }
 
 fn Trusses.deepest_edge(self, node: Id) -> EdgeId? {

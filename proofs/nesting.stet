@@ -59,7 +59,7 @@ spec fn is_added(before: Layout, piece: Piece, parent: Int, after: Layout) -> Bo
 
 spec fn Layout.is_of(self, web: Web, pieces: [Piece]) -> Bool {
   @next_free.size == @groups.size <= pieces.size
-    and @items.size == web.ranks.size
+    and @items.size == web.tree_size()
     and are_linked(@groups, @roots)
     and @has_ranges(pieces)
     and @has_shells(pieces)
@@ -123,7 +123,7 @@ spec fn Layout.owner(self, position: Int) -> Int {
 
 // A piece is within its parent, and within those that its parent is within, and no others.
 proof fn within_follows_parents(web: Web, pieces: [Piece], inner: Size, outer: Size) {
-  require is_forest(web, pieces, 0), inner < pieces.size, outer < pieces.size
+  require is_forest(web, pieces, web.least), inner < pieces.size, outer < pieces.size
 
   spec parent = parent_of(pieces, inner)
   claim -1 <= parent < inner
@@ -144,7 +144,7 @@ proof fn next_piece_fits(web: Web, pieces: [Piece], layout: Layout) {
   spec count = layout.groups.size
   spec piece = piece_of(pieces, count)
 
-  require is_forest(web, pieces, 0), layout.has_ranges(pieces), count < pieces.size
+  require is_forest(web, pieces, web.least), layout.has_ranges(pieces), count < pieces.size
   require layout.next_root == size_of_roots(pieces[pieces.size - count..])
   require layout.items.size == size_of_roots(pieces)
 
@@ -161,7 +161,7 @@ proof fn stays_laid_out(web: Web, pieces: [Piece], before: Layout, after: Layout
   spec count = before.groups.size
   spec parent = parent_of(pieces, count)
 
-  require is_forest(web, pieces, 0), before.is_of(web, pieces), count < pieces.size
+  require is_forest(web, pieces, web.least), before.is_of(web, pieces), count < pieces.size
   require is_added(before, piece_of(pieces, count), parent, after)
 
   claim after.is_of(web, pieces)
@@ -182,7 +182,7 @@ proof fn keeps_its_ranges(web: Web, pieces: [Piece], before: Layout, after: Layo
   spec count = before.groups.size
   spec piece = piece_of(pieces, count)
 
-  require is_forest(web, pieces, 0), before.has_ranges(pieces), count < pieces.size
+  require is_forest(web, pieces, web.least), before.has_ranges(pieces), count < pieces.size
   require is_added(before, piece, parent_of(pieces, count), after)
 
   claim after.has_ranges(pieces)
@@ -200,7 +200,7 @@ proof fn keeps_its_ranges(web: Web, pieces: [Piece], before: Layout, after: Layo
 
 // At the end there's no room left for children, so every position is in a shell.
 spec fn Layout.is_full(self, web: Web, pieces: [Piece]) -> Bool {
-  is_forest(web, pieces, 0)
+  is_forest(web, pieces, web.least)
     and @is_of(web, pieces)
     and @groups.size == pieces.size
     and every at, group in @groups { @next_free[at] == group.end }
@@ -219,7 +219,7 @@ proof fn position_tells(web: Web, pieces: [Piece], layout: Layout, position: Siz
 }
 
 proof fn shell_tells(web: Web, pieces: [Piece], owner: Size, at: Size, item: u32) {
-  require is_forest(web, pieces, 0),
+  require is_forest(web, pieces, web.least),
     owner < pieces.size,
     at < pieces.size,
     piece_of(pieces, owner).shell.has(item)
@@ -233,7 +233,7 @@ proof fn shell_tells(web: Web, pieces: [Piece], owner: Size, at: Size, item: u32
 }
 
 proof fn has_every_item(web: Web, pieces: [Piece], layout: Layout, item: u32) {
-  require layout.is_full(web, pieces), item < web.ranks.size
+  require layout.is_full(web, pieces), item < web.ranks.size, web.ranks[item] >= web.least
   claim any group in layout.groups { group.shell_in(layout.items).has(item) }
   claim any position in 0..min(layout.next_root, layout.items.size) {
     layout.items[position] == item
@@ -246,15 +246,28 @@ proof fn has_every_item(web: Web, pieces: [Piece], layout: Layout, item: u32) {
   }
 }
 
+spec fn is_in_tree(web: Web, item: Int) -> Bool {
+  web.ranks.get(item) is some(rank) and rank >= web.least
+}
+
+proof fn tree_size_counts_items(web: Web, end: Size) {
+  require end <= web.ranks.size
+  claim range_list(0, end).count(item => is_in_tree(web, item))
+    == web.ranks[..end].count(rank => rank >= web.least)
+
+  if end > 0 { tree_size_counts_items(web, end - 1) }
+}
+
 proof fn fills_its_items(web: Web, pieces: [Piece], layout: Layout) {
   require layout.is_full(web, pieces), web.is_valid()
   claim layout.next_root == layout.items.size and has_no_repeats(layout.items)
   claim every item in layout.items { item < web.ranks.size }
 
   spec used = layout.items[..layout.next_root]
-  spec all = range_list(0, web.ranks.size)
+  spec all = range_list(0, web.ranks.size).filter(item => is_in_tree(web, item))
+  tree_size_counts_items(web, web.ranks.size)
   spec numbers = used.map(item => Int(item))
-  prove every item in 0..web.ranks.size { numbers.has(item) } by {
+  prove every item in all { numbers.has(item) } by {
     has_every_item(web, pieces, layout, u32(item))
   }
 
@@ -284,7 +297,7 @@ proof fn group_is_a_piece(web: Web, pieces: [Piece], layout: Layout, at: Size) {
 
 proof fn layout_ends(web: Web, pieces: [Piece], layout: Layout) {
   require web.is_valid(),
-    is_forest(web, pieces, 0),
+    is_forest(web, pieces, web.least),
     layout.is_of(web, pieces),
     layout.groups.size == pieces.size
   claim every group in layout.groups {
@@ -315,7 +328,9 @@ proof fn layout_ends(web: Web, pieces: [Piece], layout: Layout) {
   }
 
   prove every item: u32 {
-    item >= web.ranks.size or any group in layout.groups { group.shell_in(layout.items).has(item) }
+    item >= web.ranks.size
+      or web.ranks[item] < web.least
+      or any group in layout.groups { group.shell_in(layout.items).has(item) }
   }
 }
 

@@ -1,7 +1,9 @@
 // What it means for ranked items to be connected at a depth. None of this is compiled.
 
-// Each item's rank, and the items that it links to.
-pub spec data Web { ranks: List<u32>, rows: List<List<u32>> }
+// Each item's rank, the items that it links to, and the least rank that's in their tree.
+pub spec data Web { ranks: List<u32>, rows: List<List<u32>>, least: u32 = 0 }
+
+pub spec fn Web.tree_size(self) -> Int { @ranks.count(rank => rank >= @least) }
 
 pub spec fn Web.is_valid(self) -> Bool {
   @rows.size == @ranks.size and @ranks.size <= 1 << 32 and every row in @rows {
