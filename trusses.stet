@@ -1,8 +1,9 @@
 // Ranks edges by the triangles that support them.
 
-part proofs/trusses, proofs/truss_laws, proofs/truss_tree
+part communities, proofs/trusses, proofs/truss_laws, proofs/truss_tree
 
 import ./adjacency { Adjacency, Id, has_no_repeats }
+import ./chains { Chains }
 import ./edges {
   EdgeId, Edges, fewer_triangles, has_a_triangle, loses_a_triangle, too_many_edges, triangles_fit,
 }

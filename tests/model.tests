@@ -73,6 +73,22 @@ pub fn Model.truss(self, k: Int) -> List<(Int, Int)> {
   }
 }
 
+// The edges of each community at k, in the graph's order. It lists the truss's triangles, and joins
+// those that share an edge.
+pub fn Model.communities(self, k: Int) -> List<List<(Int, Int)>> {
+  truss = @truss(max(k, 3))
+  var triangles = List<List<(Int, Int)>>()
+  for (a, b) in truss {
+    for c in @nodes {
+      if truss.has((a, c)) and truss.has((b, c)) { triangles.push([(a, b), (a, c), (b, c)]) }
+    }
+  }
+
+  chains = pieces_of(triangles, (one, other) => one.any(edge => other.has(edge)))
+  found = chains.map(chain => truss.filter(edge => chain.any(triangle => triangle.has(edge))))
+  found.sorted_by(edges => truss.find(edges[0]) else panic("it came from the truss"))
+}
+
 // Splits items into the sets that chains of touching items connect, each of them sorted.
 pub fn pieces_of<T: Ordered + Copy + Owned>(items: [T], touch: fn(T, T) -> Bool) -> List<List<T>> {
   var pieces = List<List<T>>()
@@ -101,6 +117,19 @@ pub fn random_edges(seed: u64) -> List<(Int, Int)> {
   }
 
   for _ in 0..rng.below(6) { edges.push((rng.below(21), rng.below(21))) }
+  rng.shuffle(edit edges)
+  edges.filter(((a, b)) => a != b)
+}
+
+// Small cliques that overlap in a node or an edge, with a few stray edges among them.
+pub fn random_cliques(seed: u64) -> List<(Int, Int)> {
+  var rng = random.new(seed), edges = List<(Int, Int)>()
+  node_count = 8 + rng.below(12)
+  for _ in 0..rng.below(12) {
+    members = List.filled_by(2 + rng.below(4), _ => rng.below(node_count))
+    edges.extend(clique(0, members.size).map(((a, b)) => (members[a], members[b])))
+  }
+
   rng.shuffle(edit edges)
   edges.filter(((a, b)) => a != b)
 }
