@@ -8,13 +8,19 @@ import ./proofs/web { Web }
 // The truss number of a lone triangle's edges. Any edge that's shallower is in no triangle.
 pub const least_depth: u32 = 3
 
-pub type Chains { pub readonly tree: Tree<EdgeId> }
+pub type Chains {
+  pub readonly tree: Tree<EdgeId>,
+  // The position of the group whose shell has each edge.
+  homes: List<Size?>,
+}
 
 // `order` is the edges' peeling order, and `numbers` has their truss numbers.
 pub fn Chains.of(edges: Edges, numbers: [u32], order: [EdgeId]) -> Chains {
   rows = link_by_triangles(edges, numbers, order)
   spec web = Web { ranks: numbers, rows, least: least_depth }
-  Chains { tree: tree_of(numbers, least_depth, edge => rows[edge], proof_only(web)) }
+  tree = tree_of(numbers, least_depth, edge => rows[edge], proof_only(web))
+  homes = find_homes(tree, numbers.size)
+  Chains { tree, homes }
 }
 
 // Puts the edges back from the deepest, and links each to the sides of the triangles that it
@@ -34,4 +40,43 @@ fn link_by_triangles(edges: Edges, numbers: [u32], order: [EdgeId]) -> List<List
   }
 
   rows
+}
+
+fn find_homes(tree: Tree<EdgeId>, edge_count: Size) -> List<Size?> {
+  var homes = List<Size?>.filled(edge_count, none)
+  for at in 0..tree.groups.size {
+    for edge in tree.shell(at) { homes[edge] = at }
+  }
+
+  homes
+}
+
+// Whether a group is a community at k. It's one at its own depth, and at each shallower k until it
+// becomes part of its parent.
+pub fn Chains.is_at(self, at: Size, k: Int) -> Bool {
+  group = @tree.groups[at]
+  group.k >= k and not (group.parent is some(parent) and @tree.groups[parent].k >= k)
+}
+
+pub fn Chains.groups_at(self, k: Int) -> List<Size> {
+  var found = List<Size>()
+  for at in 0..@tree.groups.size {
+    if @is_at(at, k) { found.push(at) }
+  }
+
+  found
+}
+
+// Returns the group that holds this edge at k. It has more edges than this takes steps.
+pub fn Chains.group_of(self, edge: EdgeId, k: Int) -> Size? {
+  var at = try @homes[edge]
+  if @tree.groups[at].k < k { return none }
+  while @tree.groups[at].parent is some(parent) and @tree.groups[parent].k >= k { at = parent }
+  at
+}
+
+// Puts groups in the order of their first edges.
+pub fn Chains.in_order(self, groups: [Size]) -> List<Size> {
+  keyed = groups.map(at => (@tree.members(at).min() else panic("a group has members"), at))
+  keyed.sorted().map(((_, at)) => at)
 }

@@ -9,6 +9,10 @@ part of trusses
 // 3 counts as 3.
 pub type Communities<Node: Key + Copy + Owned> { trusses: Trusses<Node>, chains: Chains }
 
+// Its nodes and edges come once each, in the order and direction in which the graph lists them. Its
+// depth is the smallest truss number among its edges.
+pub data Community<Node: Owned> { depth: Int, nodes: List<Node>, edges: List<(Node, Node)> }
+
 // Joins the edges by their triangles. This looks at the whole graph, so keep the result if you have
 // several questions for it.
 pub fn Trusses.communities(take self) -> Communities<Node> {
@@ -16,7 +20,31 @@ pub fn Trusses.communities(take self) -> Communities<Node> {
   Communities { trusses: self, chains }
 }
 
+// Returns all the communities at k. Every list of communities is in the order of their first edges.
+pub fn Communities.all(self, k: Int) -> List<Community<Node>> { @listed(@chains.groups_at(k)) }
+
+// Returns the community at k that holds this edge, which can be named in either direction.
+pub fn Communities.of_edge(self, a: Node, b: Node, k: Int) -> Community<Node>? {
+  edge = try @trusses.edges.find(try @id_of(a), try @id_of(b))
+  @community(try @chains.group_of(edge, k))
+}
+
 // Returns every community once, with its depth as its k, inside the shallower one that holds it.
 pub fn Communities.tree(self) -> Tree<(Node, Node)> {
   @chains.tree.named(edge => @trusses.named(edge))
+}
+
+fn Communities.id_of(self, node: Node) -> Id? { Id(try @trusses.names.position(node)) }
+
+fn Communities.listed(self, groups: [Size]) -> List<Community<Node>> {
+  @chains.in_order(groups).map(at => @community(at))
+}
+
+fn Communities.community(self, at: Size) -> Community<Node> {
+  edges = @chains.tree.members(at).sorted()
+  Community {
+    depth: @chains.tree.groups[at].k,
+    nodes: @trusses.edges.nodes_of(edges).map(id => copy @trusses.names.key_at(id)),
+    edges: edges.map(edge => @trusses.named(edge)),
+  }
 }

@@ -112,6 +112,14 @@ pub fn Edges.find(self, a: Id, b: Id) -> EdgeId? {
   if link.neighbor == b { link.edge } else { none }
 }
 
+// Returns the ends of these edges, each once and in order.
+pub fn Edges.nodes_of(self, edges: [EdgeId]) -> List<Id> {
+  var nodes = edges.map(edge => @ends[edge].0) + edges.map(edge => @ends[edge].1)
+  nodes.sort()
+  nodes.dedup()
+  nodes
+}
+
 // Returns the position of the first link, at `from` or later, whose neighbor is at least `wanted`.
 // Its stride doubles, so it's quick whether that link is the next one or far along a hub's row.
 inline fn seek(row: [Link], from: Int, wanted: Id) -> Int {

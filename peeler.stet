@@ -24,6 +24,7 @@ pub type Tree<Member: Owned> = nesting.Tree<Member>
 pub type Group = nesting.Group
 pub type Trusses<Node: Key + Copy + Owned> = trusses.Trusses<Node>
 pub type Communities<Node: Key + Copy + Owned> = trusses.Communities<Node>
+pub type Community<Node: Owned> = trusses.Community<Node>
 
 // An undirected graph that knows its core numbers. A node can be any value that could be a Map's
 // key and owns its data, such as an Int or a Text.

@@ -1,5 +1,5 @@
-import peeler { Communities, Graph, Tree }
-import ./model { Model, random_cliques, random_edges }
+import peeler { Communities, Community, Graph, Tree }
+import ./model { Model, joins, random_cliques, random_edges }
 import ./trees { expect_tree }
 
 // Each letter is a node, so "ab" is an edge, and a longer word is a clique.
@@ -19,6 +19,11 @@ fn communities_of(words: Str) -> Communities<Char> { graph_of(words).trusses().c
 
 fn spelled(edges: [(Char, Char)]) -> Text { edges.map(((a, b)) => "{a}{b}").join(" ") }
 
+// Its depth, its nodes and its edges.
+fn shown(community: Community<Char>) -> Text {
+  "{community.depth} {community.nodes.map(node => "{node}").join("")}: {spelled(community.edges)}"
+}
+
 // Each group's k, its parent and its shell.
 fn outline(tree: Tree<(Char, Char)>) -> List<(Int, Int?, Text)> {
   List.filled_by(tree.groups.size, at => {
@@ -30,33 +35,74 @@ const bow_tie = "ab ac bc cd ce de ef"
 
 test "a bow tie with a tail is two communities, and still one truss group" {
   communities = communities_of(bow_tie)
+  first = "3 abc: ab ac bc"
+  second = "3 cde: cd ce de"
+  expect communities.all(each(3, 2, -1, Int.min_value())).map(shown) == [first, second]
+  expect communities.all(4).is_empty() and communities.all(Int.max_value()).is_empty()
+  expect communities.of_edge('e', 'd', 3).map(shown) == second
+  for (a, b) in [('e', 'f'), ('a', 'd'), ('a', 'z'), ('z', 'a'), ('a', 'a')] {
+    expect communities.of_edge(a, b, 3) is none
+  }
+
   expect outline(communities.tree()).sorted_by(group => group.2[..])
     == [(3, none, "ab ac bc"), (3, none, "cd ce de")]
   expect outline(graph_of(bow_tie).trusses().tree())
     == [(2, none, "ef"), (3, 0, "ab ac bc cd ce de")]
 }
 
+test "communities show the graph as it was when they were worked out" {
+  var graph = graph_of(bow_tie)
+  before = graph.trusses().communities()
+  graph.add_edge('b', 'd')
+  after = graph.trusses().communities()
+  expect before.all(3).size == 2
+  expect after.all(3).map(shown) == ["3 abcde: ab ac bc bd cd ce de"]
+}
+
 test "a triangle that's too shallow doesn't join two cliques" {
   communities = communities_of("abcd defg ce")
+  first = "4 abcd: ab ac ad bc bd cd"
+  second = "4 defg: de df dg ef eg fg"
+  both = "3 abcdefg: ab ac ad bc bd cd ce de df dg ef eg fg"
+  expect communities.all(4).map(shown) == [first, second]
+    and communities.all(3).map(shown) == [both]
   expect outline(communities.tree()).sorted_by(group => (group.0, group.2[..]))
     == [(3, none, "ce"), (4, 0, "ab ac ad bc bd cd"), (4, 0, "de df dg ef eg fg")]
 }
 
 test "a triangle with an edge in each of three cliques joins them" {
   communities = communities_of("abpq bcrs actu")
+  expect communities.all(each(3, 4)).map(shown)
+    == ["4 abpqcrstu: ab ap aq ac at au bp bq bc br bs pq cr cs ct cu rs tu"]
+
   tree = communities.tree()
   expect tree.groups.map(group => group.k) == [4] and tree.members(0).size == 18
 }
 
 test "a clique that shares an edge with a larger one holds it" {
   communities = communities_of("abcde defg")
+  inner = "5 abcde: ab ac ad ae bc bd be cd ce de"
+  outer = "4 abcdefg: ab ac ad ae bc bd be cd ce de df dg ef eg fg"
+  expect communities.all(each(3, 4)).map(shown) == [outer]
+    and communities.all(5).map(shown) == [inner]
   expect outline(communities.tree())
     == [(4, none, "df dg ef eg fg"), (5, 0, "ab ac ad ae bc bd be cd ce de")]
 }
 
+test "an edge can be outside a community that has both its ends" {
+  communities = communities_of("ab ac bc bd cd ce de df ef af")
+  only = "3 abcdef: ab ac bc bd cd ce de df ef"
+  expect communities.all(3).map(shown) == [only] and communities.of_edge('a', 'f', 3) is none
+}
+
+test "communities, their nodes and their edges are in the graph's order" {
+  expect communities_of("zy ba bc ac yx xz").all(3).map(shown)
+    == ["3 zyx: zy zx yx", "3 bac: ba bc ac"]
+}
+
 test "a graph with no triangles has no communities" {
   communities = communities_of(each("", "ab bc cd da"))
-  expect communities.tree().groups.is_empty()
+  expect communities.all(each(-1..5)).is_empty() and communities.tree().groups.is_empty()
 }
 
 test "communities agree with the model" (seed: u64, cut_count: u8) {
@@ -68,6 +114,23 @@ test "communities agree with the model" (seed: u64, cut_count: u8) {
   }
 
   communities = graph.trusses().communities()
-  levels = List.filled_by(11, k => model.communities(k))
-  expect_tree(communities.tree(), levels.map(level => level.map(members => members.sorted())))
+  levels = model_levels(model)
+  expect_tree(communities.tree(), levels.map(level => level.map(found => found.edges.sorted())))
+  for k, level in levels {
+    expect communities.all(k) == level
+    for (a, b) in edges {
+      expect communities.of_edge(a, b, k) == level.filter(found => joins(found.edges, a, b)).first()
+    }
+  }
+}
+
+// The model's communities at each k, up to one that has none.
+fn model_levels(model: Model) -> List<List<Community<Int>>> {
+  trusses = List.filled_by(9, k => model.truss(k))
+  List.filled_by(9, k => model.communities(k).map(edges => Community<Int> {
+    depth: trusses.find_last_where(truss => edges.all(edge => truss.has(edge)))
+      else panic("the 0-truss has every edge"),
+    nodes: model.nodes.filter(node => edges.any(((a, b)) => a == node or b == node)),
+    edges,
+  }))
 }
