@@ -1,6 +1,7 @@
 // Joins numbered edges by chains of triangles. Each group of their tree is a community.
 
 import graph { UnionFind }
+import ./adjacency { Id }
 import ./edges { EdgeId, Edges }
 import ./nesting { Tree, tree_of }
 import ./proofs/web { Web }
@@ -73,6 +74,33 @@ pub fn Chains.group_of(self, edge: EdgeId, k: Int) -> Size? {
   if @tree.groups[at].k < k { return none }
   while @tree.groups[at].parent is some(parent) and @tree.groups[parent].k >= k { at = parent }
   at
+}
+
+// Returns the groups, of any depth, that have an edge at this node. A group at k has at least k - 1
+// of the node's edges, so there are fewer groups than those edges, and each is only visited once.
+pub fn Chains.groups_around(self, edges: Edges, node: Id) -> Set<Size> {
+  var found = Set<Size>()
+  for link in edges.links_of(node) { @add_holders(link.edge, edit found) }
+  found
+}
+
+// Adds the groups that hold an edge. It stops at one that's been found, since its parents have too.
+fn Chains.add_holders(self, edge: EdgeId, edit found: Set<Size>) {
+  var at = @homes[edge] else return
+  while found.add(at) { at = @tree.groups[at].parent else return }
+}
+
+// Returns the deepest of the groups that have an edge at every one of these nodes.
+pub fn Chains.deepest_around(self, edges: Edges, nodes: [Id]) -> List<Size> {
+  distinct = Set.of(nodes).keys()
+  var shared = @groups_around(edges, distinct.first() else return []).keys()
+  for node in distinct[1..] {
+    around = @groups_around(edges, node)
+    shared.retain(at => around.has(at))
+  }
+
+  depth = shared.map(at => @tree.groups[at].k).max() else return []
+  shared.filter(at => @tree.groups[at].k == depth)
 }
 
 // Puts groups in the order of their first edges.

@@ -23,10 +23,24 @@ pub fn Trusses.communities(take self) -> Communities<Node> {
 // Returns all the communities at k. Every list of communities is in the order of their first edges.
 pub fn Communities.all(self, k: Int) -> List<Community<Node>> { @listed(@chains.groups_at(k)) }
 
+// Returns the communities at k that hold this node.
+pub fn Communities.of_node(self, node: Node, k: Int) -> List<Community<Node>> {
+  around = @chains.groups_around(@trusses.edges, @id_of(node) else return [])
+  @listed(around.keys().filter(at => @chains.is_at(at, k)))
+}
+
 // Returns the community at k that holds this edge, which can be named in either direction.
 pub fn Communities.of_edge(self, a: Node, b: Node, k: Int) -> Community<Node>? {
   edge = try @trusses.edges.find(try @id_of(a), try @id_of(b))
   @community(try @chains.group_of(edge, k))
+}
+
+// Returns every community that holds all these nodes, at the largest k where any does. An empty
+// list of nodes gets none.
+pub fn Communities.tightest_around(self, nodes: [Node]) -> List<Community<Node>> {
+  var ids = List<Id>()
+  for node in nodes { ids.push(@id_of(node) else return []) }
+  @listed(@chains.deepest_around(@trusses.edges, ids))
 }
 
 // Returns every community once, with its depth as its k, inside the shallower one that holds it.

@@ -1,4 +1,5 @@
 import peeler { Communities, Community, Graph, Tree }
+import random
 import ./model { Model, joins, random_cliques, random_edges }
 import ./trees { expect_tree }
 
@@ -24,6 +25,10 @@ fn shown(community: Community<Char>) -> Text {
   "{community.depth} {community.nodes.map(node => "{node}").join("")}: {spelled(community.edges)}"
 }
 
+fn tightest(communities: Communities<Char>, letters: Str) -> List<Text> {
+  communities.tightest_around(letters.char_list()).map(shown)
+}
+
 // Each group's k, its parent and its shell.
 fn outline(tree: Tree<(Char, Char)>) -> List<(Int, Int?, Text)> {
   List.filled_by(tree.groups.size, at => {
@@ -39,6 +44,10 @@ test "a bow tie with a tail is two communities, and still one truss group" {
   second = "3 cde: cd ce de"
   expect communities.all(each(3, 2, -1, Int.min_value())).map(shown) == [first, second]
   expect communities.all(4).is_empty() and communities.all(Int.max_value()).is_empty()
+  expect communities.of_node('c', 3).map(shown) == [first, second]
+  expect communities.of_node('f', 3).is_empty() and communities.of_node('z', 3).is_empty()
+  expect tightest(communities, "aa") == [first]
+  for letters in ["ad", "f", "az", ""] { expect tightest(communities, letters).is_empty() }
   expect communities.of_edge('e', 'd', 3).map(shown) == second
   for (a, b) in [('e', 'f'), ('a', 'd'), ('a', 'z'), ('z', 'a'), ('a', 'a')] {
     expect communities.of_edge(a, b, 3) is none
@@ -57,6 +66,7 @@ test "communities show the graph as it was when they were worked out" {
   after = graph.trusses().communities()
   expect before.all(3).size == 2
   expect after.all(3).map(shown) == ["3 abcde: ab ac bc bd cd ce de"]
+  expect after.tightest_around(['a', 'd']) == after.all(3)
 }
 
 test "a triangle that's too shallow doesn't join two cliques" {
@@ -66,6 +76,8 @@ test "a triangle that's too shallow doesn't join two cliques" {
   both = "3 abcdefg: ab ac ad bc bd cd ce de df dg ef eg fg"
   expect communities.all(4).map(shown) == [first, second]
     and communities.all(3).map(shown) == [both]
+  expect tightest(communities, "cd") == [first] and tightest(communities, "d") == [first, second]
+  expect tightest(communities, each("ga", "ce")) == [both]
   expect outline(communities.tree()).sorted_by(group => (group.0, group.2[..]))
     == [(3, none, "ce"), (4, 0, "ab ac ad bc bd cd"), (4, 0, "de df dg ef eg fg")]
 }
@@ -85,6 +97,8 @@ test "a clique that shares an edge with a larger one holds it" {
   outer = "4 abcdefg: ab ac ad ae bc bd be cd ce de df dg ef eg fg"
   expect communities.all(each(3, 4)).map(shown) == [outer]
     and communities.all(5).map(shown) == [inner]
+  expect communities.of_node('f', 5).is_empty()
+  expect tightest(communities, "de") == [inner] and tightest(communities, "f") == [outer]
   expect outline(communities.tree())
     == [(4, none, "df dg ef eg fg"), (5, 0, "ab ac ad ae bc bd be cd ce de")]
 }
@@ -93,6 +107,7 @@ test "an edge can be outside a community that has both its ends" {
   communities = communities_of("ab ac bc bd cd ce de df ef af")
   only = "3 abcdef: ab ac bc bd cd ce de df ef"
   expect communities.all(3).map(shown) == [only] and communities.of_edge('a', 'f', 3) is none
+  expect tightest(communities, "af") == [only]
 }
 
 test "communities, their nodes and their edges are in the graph's order" {
@@ -118,9 +133,21 @@ test "communities agree with the model" (seed: u64, cut_count: u8) {
   expect_tree(communities.tree(), levels.map(level => level.map(found => found.edges.sorted())))
   for k, level in levels {
     expect communities.all(k) == level
+    for node in model.nodes + [-1] {
+      expect communities.of_node(node, k) == level.filter(found => found.nodes.has(node))
+    }
+
     for (a, b) in edges {
       expect communities.of_edge(a, b, k) == level.filter(found => joins(found.edges, a, b)).first()
     }
+  }
+
+  var rng = random.new(seed)
+  for _ in 0..40 {
+    nodes = List.filled_by(1 + rng.below(4), _ => rng.choice(model.nodes) else -1)
+    holders = levels.map(level => level.filter(found => nodes.all(node => found.nodes.has(node))))
+    expect communities.tightest_around(nodes)
+      == (holders.filter(level => level.size > 0).last() else [])
   }
 }
 
