@@ -1,7 +1,7 @@
 // Checks a large graph's answers against the definitions. It only uses the public calls, and is
 // quick because it confirms an answer and doesn't search for one.
 
-import peeler { Graph, Tree, Trusses }
+import peeler { Communities, Graph, Tree, Trusses }
 import ./shapes { Edges }
 
 pub data Wrong { what: Text }
@@ -62,6 +62,65 @@ pub fn check_truss_tree(graph: Graph<Int>, trusses: Trusses<Int>, tree: Tree<(In
       edges.group_by(((a, _)) => labels[a]).values()
     },
   )
+}
+
+// The tree and the lists have to have the pieces that triangles make. The other questions have to
+// agree with those, and are tried on a few communities at each depth.
+pub fn check_communities(graph: Graph<Int>, trusses: Trusses<Int>, communities: Communities<Int>) {
+  edges = trusses.truss(3)
+  depths = Set.of(edges.map(((a, b)) => trusses.truss_number(a, b) else 0)).keys()
+  pieces = Map.of(depths, k => (k, triangle_pieces(trusses.truss(k))))
+  check_tree(
+    communities.tree(),
+    edges,
+    ((a, b)) => trusses.truss_number(a, b) else 0,
+    k => pieces[k],
+  )
+  for k in depths {
+    all = communities.all(k)
+    check(all.map(found => copy found.edges) == pieces[k], "the communities at k")
+    for found in all.first_items(3) {
+      ends = Set.of(found.edges.flat_map(((a, b)) => [a, b]))
+      check(found.nodes == graph.nodes().filter(node => ends.has(node)), "a community's nodes")
+
+      (a, b) = found.edges[found.edges.size / 2]
+      check(communities.of_edge(b, a, k) == found, "an edge's community")
+      check(
+        communities.of_node(b, k) == all.filter(other => other.nodes.has(b)),
+        "a node's communities",
+      )
+
+      tightest = communities.tightest_around([a, b])
+      check(tightest.size > 0 and tightest[0].depth >= found.depth, "the tightest depth")
+      holders = communities.of_node(a, tightest[0].depth).filter(other => other.nodes.has(b))
+      check(tightest == holders, "the tightest communities")
+    }
+  }
+}
+
+// Splits edges into the pieces that their triangles join, by a flood fill, and keeps their order.
+fn triangle_pieces(edges: Edges) -> List<Edges> {
+  var rows = Map<Int, Map<Int, Int>>(), labels = List<Int?>.filled(edges.size, none)
+  for at, (a, b) in edges {
+    rows.get_or_insert(a, Map()).put(b, at)
+    rows.get_or_insert(b, Map()).put(a, at)
+  }
+
+  for start in 0..edges.size {
+    var waiting: List<Int> = [start]
+    while waiting.pop() is some(at) {
+      if labels[at] is not none { continue }
+      labels[at] = start
+      (a, b) = edges[at]
+      (quiet, busy) = if rows[a].size <= rows[b].size { (a, b) } else { (b, a) }
+      for corner, one_side in rows[quiet] {
+        if rows[busy].get(corner) is some(other_side) { waiting.extend([one_side, other_side]) }
+      }
+    }
+  }
+
+  positions = List.filled_by(edges.size, at => at)
+  positions.group_by(at => labels[at]).values().map(piece => piece.map(at => edges[at]))
 }
 
 // The groups have to be the pieces that have a member of exactly their depth, and each has to be

@@ -3,7 +3,9 @@
 
 import peeler { Graph }
 import random
-import ./checks { Wrong, check, check_core_tree, check_truss_tree, check_trusses }
+import ./checks {
+  Wrong, check, check_communities, check_core_tree, check_truss_tree, check_trusses,
+}
 import ./shapes { Edges, Shape, edges_of }
 
 fn timed<T: Owned, E>(label: Str, work: fn() -> T fails E) -> T fails E {
@@ -51,6 +53,7 @@ fn try_trusses(graph: Graph<Int>) {
   check(tree.roots.sum(root => tree.members(root).size) == graph.edge_count(), "the truss roots")
   check_trusses(graph, trusses)
   check_truss_tree(graph, trusses, tree)
+  check_communities(graph, trusses, timed("communities", () => trusses.communities()))
   for at, group in tree.groups {
     for (a, b) in tree.shell(at) {
       check(trusses.truss_number(a, b) == group.k, "a truss's shell")
@@ -65,6 +68,39 @@ fn try_hubs(shared_count: Int) {
   Console.print("two hubs that share {shared_count} neighbors")
   trusses = timed("trusses", () => graph.trusses())
   check(trusses.truss(3) == graph.edges() and trusses.max_truss_number() == 3, "the hubs' trusses")
+}
+
+fn try_many_communities() {
+  var rng = random.new(1)
+  edges = edges_of(:windmill, 200_000, edit rng)
+  Console.print("100,000 triangles that share a hub")
+  start = Clock.monotonic()
+  communities = Graph<Int>.from_edges(edges).trusses().communities()
+  check(timed("the hub", () => communities.of_node(0, 3)).size == 100_000, "the hub's communities")
+  timed("each other node", () => {
+    for node in 1..=200_000 {
+      partner = if node % 2 == 1 { node + 1 } else { node - 1 }
+      found = communities.of_node(node, 3).map(community => community.nodes.sorted())
+      check(found == [[0, min(node, partner), max(node, partner)]], "a triangle's community")
+    }
+  })
+
+  check(Clock.monotonic() - start < 10s, "the time for many communities")
+}
+
+fn try_many_triangles() {
+  var rng = random.new(1)
+  edges = edges_of(:clique, 700 * 700, edit rng)
+  Console.print("a clique of 700 nodes")
+  start = Clock.monotonic()
+  graph = Graph<Int>.from_edges(edges)
+  trusses = timed("trusses", () => graph.trusses())
+  all = timed("communities", () => trusses.communities()).all(3)
+  check(
+    all.map(found => (found.depth, found.edges.size)) == [(700, 244_650)],
+    "the clique's community",
+  )
+  check(Clock.monotonic() - start < 10s, "the time for many triangles")
 }
 
 fn main() {
@@ -86,4 +122,6 @@ fn main() {
   }
 
   try_hubs(200_000)
+  try_many_communities()
+  try_many_triangles()
 }

@@ -2,7 +2,17 @@
 
 import random
 
-pub type Shape = uniform | scale_free | clusters | grid | path | star | clique | book
+pub type Shape =
+  | uniform
+  | scale_free
+  | clusters
+  | grid
+  | path
+  | star
+  | clique
+  | book
+  | windmill
+  | onion
 
 pub type Edges = List<(Int, Int)>
 
@@ -38,6 +48,15 @@ pub fn edges_of(shape: Shape, size: Int, edit rng: random.Rng) -> Edges {
     :star => for node in 1..size { edges.push((0, node)) }
     :clique => for a in 0..side {
       for b in 0..a { edges.push((a, b)) }
+    }
+    // Triangles that share one hub and nothing else.
+    :windmill => for blade in 0..size / 2 {
+      edges.extend([(0, 2 * blade + 1), (0, 2 * blade + 2), (2 * blade + 1, 2 * blade + 2)])
+    }
+    // Each node links to fewer of the first nodes than the one before, so there's a community at
+    // every depth, each inside the last.
+    :onion => for a in 0..side {
+      for b in 0..min(a, side - a) { edges.push((a, b)) }
     }
     // Two joined hubs that share all their neighbors. It isn't shuffled, so that one hub is the
     // first node and the other is the last, and no walk along a hub's row can stop early.

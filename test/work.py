@@ -12,23 +12,43 @@ NODES = 16_000
 SHAPES = ["uniform", "scale_free", "clusters", "grid", "path", "star", "book"]
 
 
-def is_within_limit(job, shape, stages, limit, unit):
-    """Runs a job from work.stet, and compares the work of each of its stages with the limit."""
-    line = f"{job}(:{shape}, {NODES}, each(0..={len(stages)}))"
+def run(job, shape, last_stage):
+    """Runs a job from work.stet for each stage from 0, and returns what each run cost."""
+    line = f"{job}(:{shape}, {NODES}, each(0..={last_stage}))"
     command = ["stet", "eval", "test/work.stet", "--cost", "--json", "--for", "5m", line]
     output = subprocess.run(command, stdout=subprocess.PIPE, text=True).stdout
     cases = json.loads(output)["lines"][0]["cases"]
-    if [case["ending"] for case in cases] != ["finished"] * (len(stages) + 1):
-        print(f"FAILED {line} didn't finish: {output}")
-        return False
+    if [case["ending"] for case in cases] != ["finished"] * (last_stage + 1):
+        sys.exit(f"FAILED {line} didn't finish: {output}")
+    return cases
 
-    is_within = True
-    for stage, before, after in zip(stages, cases, cases[1:]):
-        work = (after["work"] - before["work"]) / int(after["results"][0])
-        verdict = "ok" if 0 < work <= limit else "FAILED"
-        print(f"{verdict} {shape}, {stage}: {work:.1f} units for each {unit}, of {limit} allowed")
-        is_within &= verdict == "ok"
+
+def judge(shape, stage, amount, limit, unit):
+    is_within = 0 < amount <= limit
+    verdict = "ok" if is_within else "FAILED"
+    print(f"{verdict} {shape}, {stage}: {amount:.1f} {unit}, of {limit} allowed")
     return is_within
+
+
+def is_within_limit(job, shape, stages, limit, unit, stages_add_up=True):
+    """Compares the work of each of a job's stages with the limit."""
+    cases = run(job, shape, len(stages))
+    is_within = True
+    for at, stage in enumerate(stages):
+        before, after = cases[at if stages_add_up else 0], cases[at + 1]
+        work = (after["work"] - before["work"]) / int(after["results"][0])
+        is_within &= judge(shape, stage, work, limit, f"units for each {unit}")
+    return is_within
+
+
+def prepares_cheaply(shape):
+    """Compares the work and the memory of communities with those of trusses."""
+    graph, trusses, communities = run("preparing", shape, 2)
+    work = (communities["work"] - trusses["work"]) / (trusses["work"] - graph["work"])
+    memory = communities["peak_bytes"] / trusses["peak_bytes"]
+    is_quick = judge(shape, "communities", work, 4, "times the work of trusses")
+    is_small = judge(shape, "communities", memory, 2.5, "times the memory of trusses")
+    return is_quick and is_small
 
 
 edits = ["removing edges", "adding edges", "adding edges to new nodes"]
@@ -45,5 +65,12 @@ results += [is_within_limit("quick_calls", shape, quick_calls, 1500, "try") for 
 # No other call slows down at a hub. A clique gets more, for its many triangles.
 results += [is_within_limit("whole_graph", shape, whole_graph, 800, "edge") for shape in SHAPES]
 results.append(is_within_limit("whole_graph", "clique", whole_graph, 3000, "edge"))
+
+# Communities cost about what trusses do, however many triangles there are. After that, a question
+# costs according to its size, which counts its answer and the edges at the nodes that it names.
+questions = ["an edge's community", "a node's communities", "the tightest communities"]
+for shape in SHAPES + ["clique", "windmill", "onion"]:
+    results.append(prepares_cheaply(shape))
+    results.append(is_within_limit("questions", shape, questions, 600, "item", stages_add_up=False))
 
 sys.exit(0 if all(results) else 1)

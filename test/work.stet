@@ -2,7 +2,7 @@
 // work of one stage is the difference between two runs. Each returns the size that this work should
 // be in proportion to.
 
-import peeler { Graph }
+import peeler { Community, Graph }
 import random
 import ./shapes { Shape, edges_of }
 
@@ -85,3 +85,50 @@ pub fn whole_graph(shape: Shape, size: Int, stages: Int) -> Int {
 
   edges.size
 }
+
+// The stages peel the edges, and work out their communities. It returns the number of edges.
+pub fn preparing(shape: Shape, size: Int, stages: Int) -> Int {
+  var rng = random.new(1)
+  graph = Graph<Int>.from_edges(edges_of(shape, size, edit rng))
+  if stages >= 1 {
+    trusses = graph.trusses()
+    if stages >= 2 { _ = trusses.communities() }
+  }
+
+  graph.edge_count()
+}
+
+// This does just one stage, or none for 0. The stages ask about some edges, about their ends, and
+// for the tightest communities around both ends, with one named many times. It returns the size of
+// the questions and their answers, with the edges at any node that's named.
+pub fn questions(shape: Shape, size: Int, stage: Int) -> Int {
+  var rng = random.new(1)
+  var edges = edges_of(shape, size, edit rng)
+  graph = Graph<Int>.from_edges(edges)
+  trusses = graph.trusses()
+  rng.shuffle(edit edges)
+  sample = edges.first_items(10).map(((a, b)) => (a, b, trusses.truss_number(a, b) else 0))
+  degrees = sample.map(((a, b, _)) => (graph.neighbors(a).size, graph.neighbors(b).size))
+  communities = trusses.communities()
+
+  var total = 0
+  for at, (a, b, k) in sample {
+    if stage == 1 {
+      total += 1 + (communities.of_edge(a, b, k)?.edges.size else 0)
+    }
+
+    if stage == 2 {
+      total += degrees[at].1 + edge_total(communities.of_node(b, k))
+    }
+
+    if stage == 3 {
+      nodes = List.filled(20, a) + [b]
+      total += nodes.size + degrees[at].0 + degrees[at].1
+      total += edge_total(communities.tightest_around(nodes))
+    }
+  }
+
+  total
+}
+
+fn edge_total(communities: [Community<Int>]) -> Int { communities.sum(found => found.edges.size) }
