@@ -1,10 +1,13 @@
 // Joins numbered edges by chains of triangles. Each group of their tree is a community.
 
+part proofs/chains
+
 import graph { UnionFind }
-import ./adjacency { Id }
-import ./edges { EdgeId, Edges }
-import ./nesting { Tree, tree_of }
-import ./proofs/web { Web }
+import ./adjacency { Id, has_no_repeats }
+import ./edges { EdgeId, Edges, sides_take_turns }
+import ./nesting { Tree, is_piece, is_tree_of, piece_is_connected, piece_is_whole, tree_of }
+import ./pieces { is_sound, stays_sound }
+import ./proofs/web { Web, links_connect, more_links_connect, no_cut_parts, stays_connected }
 
 // The truss number of a lone triangle's edges. Any edge that's shallower is in no triangle.
 pub const least_depth: u32 = 3
@@ -14,38 +17,130 @@ pub type Chains {
   // The position of the group whose shell has each edge.
   homes: List<Size?>,
 }
+  claim has_no_repeats(@tree.all_items()) and are_homes(@homes, @tree)
 
-// `order` is the edges' peeling order, and `numbers` has their truss numbers.
+// `numbers` has the edges' truss numbers, and `order` is their peeling order.
 pub fn Chains.of(edges: Edges, numbers: [u32], order: [EdgeId]) -> Chains {
+  require numbers.size == edges.ends.size and order.all(edge => edge < numbers.size)
+  claim result.edge_count() == numbers.size
+  claim if goes_deeper(order, numbers) { result.is_of(edges, numbers) }
+  claim terminates
+  claim never panics
+
   rows = link_by_triangles(edges, numbers, order)
-  spec web = Web { ranks: numbers, rows, least: least_depth }
+  spec web = web_of(numbers, rows)
   tree = tree_of(numbers, least_depth, edge => rows[edge], proof_only(web))
   homes = find_homes(tree, numbers.size)
-  Chains { tree, homes }
+  chains = Chains { tree, homes }
+  proof links_make_communities(edges, numbers, rows, chains)
+  chains
 }
 
 // Puts the edges back from the deepest, and links each to the sides of the triangles that it
 // completes. A link between edges that are already joined is left out, so there are fewer links
 // than edges, however many triangles there are.
 fn link_by_triangles(edges: Edges, numbers: [u32], order: [EdgeId]) -> List<List<EdgeId>> {
+  proved require numbers.size == edges.ends.size and every edge in order { edge < numbers.size }
+  claim web_of(numbers, result).is_valid()
+  claim if goes_deeper(order, numbers) { are_links(edges, numbers, result) }
+  claim terminates
+  claim never panics
+
   var rows = List.filled(numbers.size, List<EdgeId>()), is_gone = List.filled(numbers.size, true)
   var sets = UnionFind.new(), sides = List<EdgeId>()
-  for edge in reverse order {
-    if numbers[edge] < least_depth { break }
-    edges.find_triangles(edge, is_gone, edit sides)
-    for side in sides {
-      if sets.union(edge, side) { rows[edge].push(side) }
+  spec is_peeling = goes_deeper(order, numbers)
+  spec var depth = 1 << 32
+  for left, edge in reverse order {
+    invariant web_of(numbers, rows).is_valid() and is_gone.size == numbers.size
+    invariant if is_peeling {
+      every turn, other in order { is_gone[other] == (turn < left) }
     }
 
+    invariant if is_peeling { is_linked(edges, numbers, rows, is_gone) }
+    invariant is_sound(web_of(numbers, rows), sets, depth) or not is_peeling
+    invariant if is_peeling {
+      every other in order[..left] { numbers[other] <= depth }
+    }
+
+    if numbers[edge] < least_depth { break }
+    edges.find_triangles(edge, is_gone, edit sides)
+    prove if is_peeling {
+      every other, number in numbers { is_gone[other] or number >= numbers[edge] }
+    }
+
+    prove if is_peeling {
+      every side in sides { numbers[side] >= numbers[edge] }
+    }
+
+    prove if is_peeling { is_sound(web_of(numbers, rows), sets, numbers[edge]) } by {
+      stays_sound(web_of(numbers, rows), sets, depth, numbers[edge])
+    }
+
+    spec depth = numbers[edge]
+    spec before = rows
+    link(edge, sides, edit rows, edit sets, proof_only(numbers))
+    proof stays_linked(edges, numbers, before, rows, is_gone, edge, sides)
     is_gone[edge] = false
+  }
+
+  prove if is_peeling {
+    every edge, number in numbers { number < least_depth or not is_gone[edge] }
   }
 
   rows
 }
 
+// Links an edge to each of these sides that it isn't yet joined to.
+fn link(
+  edge: EdgeId,
+  sides: [EdgeId],
+  edit rows: List<List<EdgeId>>,
+  edit sets: UnionFind,
+  numbers: ProofOnly<List<u32>>,
+) {
+  proved require web_of(numbers, rows).is_valid() and edge < rows.size
+  proved require every side in sides { side < rows.size }
+
+  spec k = numbers[edge]
+  spec can_join = is_sound(web_of(numbers, old rows), old sets, k)
+    and every side in sides { numbers[side] >= k }
+  claim web_of(numbers, rows).is_valid() and gains_links(old rows, rows, edge, sides)
+  claim if can_join {
+    is_sound(web_of(numbers, rows), sets, k) and is_joined_to(web_of(numbers, rows), edge, sides)
+  }
+
+  claim never panics
+
+  for done, side in sides {
+    invariant web_of(numbers, rows).is_valid() and gains_links(old rows, rows, edge, sides)
+    invariant if can_join { is_sound(web_of(numbers, rows), sets, k) }
+    invariant every joined in sides[..done] {
+      sets.smallest_in_set(edge) == sets.smallest_in_set(joined)
+    }
+
+    spec before = rows
+    if sets.union(edge, side) { rows[edge].push(side) }
+    proof labels_merge(numbers, before, rows, k)
+    proof links_connect(web_of(numbers, rows), k, edge, side)
+  }
+}
+
 fn find_homes(tree: Tree<EdgeId>, edge_count: Size) -> List<Size?> {
+  proved require every edge in tree.all_items() { edge < edge_count }
+  proved require every edge in tree.all_items() {
+    any group in tree.groups { group.shell_in(tree.all_items()).has(edge) }
+  }
+
+  claim result.size == edge_count and are_homes(result, tree)
+  claim never panics
+
   var homes = List<Size?>.filled(edge_count, none)
   for at in 0..tree.groups.size {
+    invariant homes.size == edge_count and are_in_shells(homes, tree)
+    invariant every group in tree.groups[..at] {
+      every edge in group.shell_in(tree.all_items()) { homes[edge] is not none }
+    }
+
     for edge in tree.shell(at) { homes[edge] = at }
   }
 
@@ -107,4 +202,68 @@ pub fn Chains.deepest_around(self, edges: Edges, nodes: [Id]) -> List<Size> {
 pub fn Chains.in_order(self, groups: [Size]) -> List<Size> {
   keyed = groups.map(at => (@tree.members(at).min() else panic("a group has members"), at))
   keyed.sorted().map(((_, at)) => at)
+}
+
+// The claims are written in terms of these definitions, which are never compiled.
+
+pub spec fn Chains.edge_count(self) -> Int { @homes.size }
+
+// The position of the group whose shell has this edge, or -1 if there's none.
+pub spec fn Chains.home(self, edge: Int) -> Int {
+  if @homes.get(edge) is some(some(at)) { at } else { -1 }
+}
+
+// Whether an order has each edge once, from shallow to deep.
+pub spec fn goes_deeper(order: [EdgeId], numbers: [u32]) -> Bool {
+  has_no_repeats(order)
+    and (every edge in order { edge < numbers.size })
+    and (every edge in 0..numbers.size {
+      any other in order { other == edge }
+    })
+    and every j in 0..order.size {
+      every i in 0..j { numbers[order[i]] <= numbers[order[j]] }
+    }
+}
+
+// Whether two edges are sides of one triangle of the k-truss.
+pub spec fn are_sides(edges: Edges, numbers: [u32], k: Int, a: Int, b: Int) -> Bool {
+  third = edges.third_side(a, b)
+  numbers.size == edges.ends.size
+    and third >= 0
+    and numbers[a] >= k
+    and numbers[b] >= k
+    and numbers[third] >= k
+}
+
+// Whether no triangle of the k-truss leads out of a set of edges.
+pub spec fn is_whole(edges: Edges, numbers: [u32], k: Int, part: [EdgeId]) -> Bool {
+  every a in part {
+    every b: EdgeId { not are_sides(edges, numbers, k, a, b) or part.has(b) }
+  }
+}
+
+// Whether these edges of the k-truss are whole, and have no smaller part that is.
+pub spec fn is_chained(edges: Edges, numbers: [u32], k: Int, members: [EdgeId]) -> Bool {
+  opaque
+
+  (every edge in members { edge < numbers.size and numbers[edge] >= k })
+    and is_whole(edges, numbers, k, members)
+    and every part: List<EdgeId> {
+      not is_whole(edges, numbers, k, part)
+        or every edge in members { part.has(edge) == part.has(members[0]) }
+    }
+}
+
+// Whether each group is a community at its depth, and each edge that's deep enough is in the shell
+// of a group whose depth is its number.
+pub spec fn Chains.is_of(self, edges: Edges, numbers: [u32]) -> Bool {
+  items = @tree.all_items()
+  @homes.size == numbers.size == edges.ends.size
+    and (every group in @tree.groups {
+      group.k >= least_depth and is_chained(edges, numbers, group.k, group.members_in(items))
+    })
+    and (every group in @tree.groups {
+      every edge in group.shell_in(items) { edge < numbers.size and numbers[edge] == group.k }
+    })
+    and every edge, number in numbers { number < least_depth or @homes[edge] is not none }
 }

@@ -8,6 +8,7 @@ part of trusses
 // other, where each shares an edge with the next and has all its edges in the k-truss. Any k below
 // 3 counts as 3.
 pub type Communities<Node: Key + Copy + Owned> { trusses: Trusses<Node>, chains: Chains }
+  claim @chains.is_of(@trusses.edges, @trusses.numbers)
 
 // Its nodes and edges come once each, in the order and direction in which the graph lists them. Its
 // depth is the smallest truss number among its edges.
@@ -16,6 +17,11 @@ pub data Community<Node: Owned> { depth: Int, nodes: List<Node>, edges: List<(No
 // Joins the edges by their triangles. This looks at the whole graph, so keep the result if you have
 // several questions for it.
 pub fn Trusses.communities(take self) -> Communities<Node> {
+  claim result.are_of(old self)
+  claim terminates
+  claim never panics
+
+  prove goes_deeper(@order, @numbers)
   chains = Chains.of(@edges, @numbers, @order)
   Communities { trusses: self, chains }
 }
@@ -45,7 +51,27 @@ pub fn Communities.tightest_around(self, nodes: [Node]) -> List<Community<Node>>
 
 // Returns every community once, with its depth as its k, inside the shallower one that holds it.
 pub fn Communities.tree(self) -> Tree<(Node, Node)> {
-  @chains.tree.named(edge => @trusses.named(edge))
+  claim result.has_each_once()
+  claim every at, group in result.groups {
+    group.k >= 3 and @trusses.is_triangle_piece(result.members(at), group.k)
+  }
+
+  claim every at, _ in result.groups { face_forward(result.members(at), @trusses.names) }
+  claim every at, group in result.groups {
+    every (a, b) in result.shell(at) { @trusses.truss_number(a, b) == group.k }
+  }
+
+  claim every a: Node, b: Node {
+    not @trusses.is_in_truss(a, b, 3)
+      or any at in 0..result.groups.size { links(result.shell(at), a, b) }
+  }
+
+  claim terminates
+  claim never panics
+
+  tree = @chains.tree.named(edge => @trusses.named(edge))
+  proof names_a_community_tree(self, tree)
+  tree
 }
 
 fn Communities.id_of(self, node: Node) -> Id? { Id(try @trusses.names.position(node)) }
@@ -61,4 +87,35 @@ fn Communities.community(self, at: Size) -> Community<Node> {
     nodes: @trusses.edges.nodes_of(edges).map(id => copy @trusses.names.key_at(id)),
     edges: edges.map(edge => @trusses.named(edge)),
   }
+}
+
+// The claims are written in terms of these definitions, which are never compiled.
+
+internal spec fn Communities.are_of(self, trusses: Trusses<Node>) -> Bool {
+  identical(@trusses, trusses)
+}
+
+// Whether no triangle of the k-truss has one side among these edges and another outside them.
+internal spec fn Trusses.keeps_triangles(self, edges: [(Node, Node)], k: Int) -> Bool {
+  every a: Node, b: Node, c: Node {
+    not (links(edges, a, b) and @is_triangle(a, b, c, k)) or links(edges, a, c)
+  }
+}
+
+internal spec fn Trusses.is_triangle(self, a: Node, b: Node, c: Node, k: Int) -> Bool {
+  @is_in_truss(a, b, k) and @is_in_truss(a, c, k) and @is_in_truss(b, c, k)
+}
+
+// Whether these are all the edges of the k-truss that chains of its triangles join, and no others.
+// No triangle leads out of them, and yet one leads out of any set that has only some of them.
+internal spec fn Trusses.is_triangle_piece(self, edges: [(Node, Node)], k: Int) -> Bool {
+  opaque
+
+  edges.size > 0
+    and (every (a, b) in edges { @is_in_truss(a, b, k) })
+    and @keeps_triangles(edges, k)
+    and every part: List<(Node, Node)> {
+      not @keeps_triangles(part, k)
+        or every (a, b) in edges { links(part, a, b) == links(part, edges[0].0, edges[0].1) }
+    }
 }

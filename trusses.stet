@@ -1,9 +1,9 @@
 // Ranks edges by the triangles that support them.
 
-part communities, proofs/trusses, proofs/truss_laws, proofs/truss_tree
+part communities, proofs/communities, proofs/trusses, proofs/truss_laws, proofs/truss_tree
 
 import ./adjacency { Adjacency, Id, has_no_repeats }
-import ./chains { Chains }
+import ./chains { Chains, are_sides, goes_deeper, is_chained, is_whole, least_depth }
 import ./edges {
   EdgeId, Edges, fewer_triangles, has_a_triangle, loses_a_triangle, too_many_edges, triangles_fit,
 }

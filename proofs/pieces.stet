@@ -1,7 +1,7 @@
 part of pieces
 
 // Whether two items are in one set only if they're connected at depth k.
-spec fn is_sound(web: Web, sets: UnionFind, k: Int) -> Bool {
+pub spec fn is_sound(web: Web, sets: UnionFind, k: Int) -> Bool {
   every a in 0..web.ranks.size {
     every b in 0..web.ranks.size {
       sets.smallest_in_set(a) != sets.smallest_in_set(b) or web.label(k, a) == web.label(k, b)
@@ -43,7 +43,7 @@ spec fn is_level(web: Web, items: [u32], k: Int) -> Bool {
   }
 }
 
-proof fn stays_sound(web: Web, sets: UnionFind, deep: Int, shallow: Int) {
+pub proof fn stays_sound(web: Web, sets: UnionFind, deep: Int, shallow: Int) {
   require is_sound(web, sets, deep), shallow <= deep
   claim is_sound(web, sets, shallow)
 

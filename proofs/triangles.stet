@@ -130,3 +130,18 @@ pub proof fn has_a_triangle(edges: Edges, edge: Size, side: Size, is_gone: [Bool
     prove range_list(0, edges.starts.size - 1)[corner] == corner
   }
 }
+
+// Any two sides of a triangle lead to the third.
+pub proof fn sides_take_turns(edges: Edges, first: Int, second: Int) {
+  spec third = edges.third_side(first, second)
+  claim if third >= 0 {
+    edges.third_side(second, first) == third
+      and edges.third_side(first, third) == second
+      and edges.third_side(third, first) == second
+      and edges.third_side(second, third) == first
+      and edges.third_side(third, second) == first
+      and first != second
+      and first != third
+      and second != third
+  }
+}

@@ -24,6 +24,7 @@ spec fn Trusses.is_anchor(self, anchor: EdgeId?, node: Id) -> Bool {
 // Whether each edge links to the deepest edge at each of its ends, and to nothing else.
 spec fn Trusses.is_anchored(self, web: Web, deepest: [EdgeId?]) -> Bool {
   web.ranks == @numbers
+    and web.least == 0
     and web.is_valid()
     and deepest.size == @names.size
     and every edge, (a, b) in @edges.ends {

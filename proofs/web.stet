@@ -71,6 +71,21 @@ pub proof fn stays_connected(web: Web, deep: Int, shallow: Int, a: Int, b: Int) 
   labels_tell(web, shallow, a, b)
 }
 
+// More links never part what was connected.
+pub proof fn more_links_connect(web: Web, more: Web, k: Int, a: Int, b: Int) {
+  require web.ranks == more.ranks, 0 <= a < web.ranks.size, 0 <= b < web.ranks.size
+  require web.rows.size == more.rows.size
+  require every item, row in web.rows {
+    every other in row { more.rows[item].has(other) }
+  }
+
+  claim web.label(k, a) != web.label(k, b) or more.label(k, a) == more.label(k, b)
+
+  labels_tell(web, k, a, b)
+  labels_tell(more, k, a, b)
+  prove every sides: List<Bool> { not more.is_cut(k, sides) or web.is_cut(k, sides) }
+}
+
 // If no link leaves a set of items, then it has all of a piece or none.
 pub proof fn no_cut_parts(web: Web, k: Int, sides: [Bool], a: Int, b: Int) {
   require web.is_valid(), sides.size == web.ranks.size, 0 <= a < sides.size, 0 <= b < sides.size
