@@ -1,10 +1,10 @@
 // Joins numbered edges by chains of triangles. Each group of their tree is a community.
 
-part proofs/chains
+part proofs/chains, proofs/holders
 
 import graph { UnionFind }
 import ./adjacency { Id, has_no_repeats }
-import ./edges { EdgeId, Edges, sides_take_turns }
+import ./edges { EdgeId, Edges, Link, sides_take_turns }
 import ./nesting { Tree, is_piece, is_tree_of, piece_is_connected, piece_is_whole, tree_of }
 import ./pieces { is_sound, stays_sound }
 import ./proofs/web { Web, links_connect, more_links_connect, no_cut_parts, stays_connected }
@@ -150,13 +150,23 @@ fn find_homes(tree: Tree<EdgeId>, edge_count: Size) -> List<Size?> {
 // Whether a group is a community at k. It's one at its own depth, and at each shallower k until it
 // becomes part of its parent.
 pub fn Chains.is_at(self, at: Size, k: Int) -> Bool {
+  require at < @tree.groups.size
+  claim result == @spans(at, k)
+  claim never panics
+
   group = @tree.groups[at]
   group.k >= k and not (group.parent is some(parent) and @tree.groups[parent].k >= k)
 }
 
 pub fn Chains.groups_at(self, k: Int) -> List<Size> {
+  claim are_distinct(result) and every at: Size { result.has(at) == @spans(at, k) }
+  claim never panics
+
   var found = List<Size>()
   for at in 0..@tree.groups.size {
+    invariant are_distinct(found)
+      and every other: Size { found.has(other) == (other < at and @spans(other, k)) }
+
     if @is_at(at, k) { found.push(at) }
   }
 
@@ -165,43 +175,137 @@ pub fn Chains.groups_at(self, k: Int) -> List<Size> {
 
 // Returns the group that holds this edge at k. It has more edges than this takes steps.
 pub fn Chains.group_of(self, edge: EdgeId, k: Int) -> Size? {
+  require edge < @homes.size
+  claim if result is some(at) {
+    @holds(at, edge) and @spans(at, k)
+  } else {
+    @home(edge) < 0 or @depth(@home(edge)) < k
+  }
+
+  claim terminates
+  claim never panics
+
   var at = try @homes[edge]
   if @tree.groups[at].k < k { return none }
-  while @tree.groups[at].parent is some(parent) and @tree.groups[parent].k >= k { at = parent }
+  proof home_holds(self, edge)
+  while @tree.groups[at].parent is some(parent) and @tree.groups[parent].k >= k {
+    invariant @holds(at, edge) and at < @tree.groups.size and @depth(at) >= k
+    decreases at
+
+    proof parent_holds(self, at, edge)
+    at = parent
+  }
+
   at
 }
 
 // Returns the groups, of any depth, that have an edge at this node. A group at k has at least k - 1
 // of the node's edges, so there are fewer groups than those edges, and each is only visited once.
 pub fn Chains.groups_around(self, edges: Edges, node: Id) -> Set<Size> {
+  require node < edges.node_count() and edges.ends.size == @homes.size
+  claim every at: Size { result.has(at) == @reaches(edges, at, node) }
+  claim terminates
+  claim never panics
+
   var found = Set<Size>()
-  for link in edges.links_of(node) { @add_holders(link.edge, edit found) }
+  row = edges.links_of(node)
+  for done, link in row {
+    invariant @has_parents(found)
+    invariant every at: Size {
+      found.has(at) == any seen in row[..done] { @holds(at, seen.edge) }
+    }
+
+    @add_holders(link.edge, edit found)
+  }
+
+  prove every at: Size { found.has(at) == @reaches(edges, at, node) } by {
+    row_reaches(self, edges, node, row, at)
+  }
+
   found
 }
 
 // Adds the groups that hold an edge. It stops at one that's been found, since its parents have too.
 fn Chains.add_holders(self, edge: EdgeId, edit found: Set<Size>) {
-  var at = @homes[edge] else return
-  while found.add(at) { at = @tree.groups[at].parent else return }
+  proved require edge < @homes.size and @has_parents(found)
+  claim @has_parents(found)
+  claim every at: Size { found.has(at) == ((old found).has(at) or @holds(at, edge)) }
+  claim terminates
+  claim never panics
+
+  proof home_holds(self, edge)
+  var next = @homes[edge]
+  while next is some(at) and not found.has(at) {
+    invariant if next is some(lowest) { @holds(lowest, edge) and lowest < @tree.groups.size }
+    invariant every other: Size {
+      found.has(other)
+        == ((old found).has(other) or (@holds(other, edge) and other > (next else -1)))
+    }
+
+    decreases (next else -1) + 1
+
+    proof parent_holds(self, at, edge)
+    found.add(at)
+    next = @tree.groups[at].parent
+  }
+
+  proof holders_are_found(self, edge, old found, next else -1)
+  prove every at: Size {
+    if @holds(at, edge) { found.has(@tree.groups[at].parent else at) }
+  } by {
+    parent_holds(self, at, edge)
+  }
 }
 
 // Returns the deepest of the groups that have an edge at every one of these nodes.
 pub fn Chains.deepest_around(self, edges: Edges, nodes: [Id]) -> List<Size> {
+  require nodes.all(node => node < edges.node_count()) and edges.ends.size == @homes.size
+  claim are_distinct(result) and every at in result { at < @tree.groups.size }
+  claim every at: Size {
+    not @surrounds(edges, at, nodes) or (result.size > 0 and @depth(at) <= @depth(result[0]))
+  }
+
+  claim every at: Size {
+    result.has(at)
+      == (@surrounds(edges, at, nodes) and result.size > 0 and @depth(at) == @depth(result[0]))
+  }
+
+  claim terminates
+  claim never panics
+
   distinct = Set.of(nodes).keys()
   var shared = @groups_around(edges, distinct.first() else return []).keys()
-  for node in distinct[1..] {
-    around = @groups_around(edges, node)
+  for done in 1..distinct.size {
+    invariant are_distinct(shared) and every at in shared { at < @tree.groups.size }
+    invariant every at: Size {
+      shared.has(at) == every node in distinct[..done] { @reaches(edges, at, node) }
+    }
+
+    around = @groups_around(edges, distinct[done])
     shared.retain(at => around.has(at))
   }
 
+  prove every at: Size { shared.has(at) == @surrounds(edges, at, nodes) }
   depth = shared.map(at => @tree.groups[at].k).max() else return []
   shared.filter(at => @tree.groups[at].k == depth)
 }
 
 // Puts groups in the order of their first edges.
 pub fn Chains.in_order(self, groups: [Size]) -> List<Size> {
-  keyed = groups.map(at => (@tree.members(at).min() else panic("a group has members"), at))
-  keyed.sorted().map(((_, at)) => at)
+  require groups.all(at => at < @tree.groups.size)
+  claim every at: Size { result.has(at) == groups.has(at) }
+  claim if are_distinct(groups) { are_distinct(result) }
+  claim every j in 0..result.size {
+    every i in 0..j { @first_edge(result[i]) <= @first_edge(result[j]) }
+  }
+
+  claim terminates
+  claim never panics
+
+  var keyed = groups.map(at => (@tree.members(at).min() else panic("a group has members"), at))
+  prove every (first, at) in keyed { first == @first_edge(at) }
+  keyed.sort_by(((first, _)) => first)
+  keyed.map(((_, at)) => at)
 }
 
 // The claims are written in terms of these definitions, which are never compiled.
@@ -211,6 +315,50 @@ pub spec fn Chains.edge_count(self) -> Int { @homes.size }
 // The position of the group whose shell has this edge, or -1 if there's none.
 pub spec fn Chains.home(self, edge: Int) -> Int {
   if @homes.get(edge) is some(some(at)) { at } else { -1 }
+}
+
+pub spec fn Chains.depth(self, at: Int) -> Int { @tree.groups.get(at)?.k else 0 }
+
+pub spec fn Chains.members(self, at: Int) -> [EdgeId] {
+  if @tree.groups.get(at) is some(group) { group.members_in(@tree.all_items()) } else { [] }
+}
+
+pub spec fn Chains.holds(self, at: Int, edge: Int) -> Bool {
+  opaque
+
+  claim not result or (0 <= at < @tree.groups.size and 0 <= edge < 1 << 32)
+
+  @members(at).any(member => member == edge)
+}
+
+pub spec fn Chains.first_edge(self, at: Int) -> Int {
+  if @members(at).min() is some(edge) { edge } else { -1 }
+}
+
+// Whether a group is at least k deep, and has no parent that is.
+pub spec fn Chains.spans(self, at: Int, k: Int) -> Bool {
+  @tree.groups.get(at) is some(group)
+    and group.k >= k
+    and not (group.parent is some(parent) and @depth(parent) >= k)
+}
+
+// Whether a group has an edge at this node.
+pub spec fn Chains.reaches(self, edges: Edges, at: Int, node: Int) -> Bool {
+  opaque
+
+  claim not result or 0 <= at < @tree.groups.size
+
+  any edge, (a, b) in edges.ends { @holds(at, edge) and (a == node or b == node) }
+}
+
+pub spec fn Chains.surrounds(self, edges: Edges, at: Int, nodes: [Id]) -> Bool {
+  nodes.size > 0 and every node in nodes { @reaches(edges, at, node) }
+}
+
+pub spec fn are_distinct(groups: [Size]) -> Bool {
+  every j in 0..groups.size {
+    every i in 0..j { groups[i] != groups[j] }
+  }
 }
 
 // Whether an order has each edge once, from shallow to deep.

@@ -114,6 +114,18 @@ pub fn Edges.find(self, a: Id, b: Id) -> EdgeId? {
 
 // Returns the ends of these edges, each once and in order.
 pub fn Edges.nodes_of(self, edges: [EdgeId]) -> List<Id> {
+  require edges.all(edge => edge < @ends.size)
+  claim every node: Id {
+    result.has(node) == any edge in edges { @ends[edge].0 == node or @ends[edge].1 == node }
+  }
+
+  claim every j in 0..result.size {
+    every i in 0..j { result[i] < result[j] }
+  }
+
+  claim terminates
+  claim never panics
+
   var nodes = edges.map(edge => @ends[edge].0) + edges.map(edge => @ends[edge].1)
   nodes.sort()
   nodes.dedup()
