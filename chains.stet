@@ -260,16 +260,7 @@ fn Chains.add_holders(self, edge: EdgeId, edit found: Set<Size>) {
 // Returns the deepest of the groups that have an edge at every one of these nodes.
 pub fn Chains.deepest_around(self, edges: Edges, nodes: [Id]) -> List<Size> {
   require nodes.all(node => node < edges.node_count()) and edges.ends.size == @homes.size
-  claim are_distinct(result) and every at in result { at < @tree.groups.size }
-  claim every at: Size {
-    not @surrounds(edges, at, nodes) or (result.size > 0 and @depth(at) <= @depth(result[0]))
-  }
-
-  claim every at: Size {
-    result.has(at)
-      == (@surrounds(edges, at, nodes) and result.size > 0 and @depth(at) == @depth(result[0]))
-  }
-
+  claim @are_deepest_around(result, edges, nodes)
   claim terminates
   claim never panics
 
@@ -353,6 +344,19 @@ pub spec fn Chains.reaches(self, edges: Edges, at: Int, node: Int) -> Bool {
 
 pub spec fn Chains.surrounds(self, edges: Edges, at: Int, nodes: [Id]) -> Bool {
   nodes.size > 0 and every node in nodes { @reaches(edges, at, node) }
+}
+
+// Whether these are the deepest of the groups that surround some nodes, each once.
+pub spec fn Chains.are_deepest_around(self, groups: [Size], edges: Edges, nodes: [Id]) -> Bool {
+  are_distinct(groups)
+    and (every at in groups { at < @tree.groups.size })
+    and (every at: Size {
+      not @surrounds(edges, at, nodes) or (groups.size > 0 and @depth(at) <= @depth(groups[0]))
+    })
+    and every at: Size {
+      groups.has(at)
+        == (@surrounds(edges, at, nodes) and groups.size > 0 and @depth(at) == @depth(groups[0]))
+    }
 }
 
 pub spec fn are_distinct(groups: [Size]) -> Bool {

@@ -27,26 +27,79 @@ pub fn Trusses.communities(take self) -> Communities<Node> {
 }
 
 // Returns all the communities at k. Every list of communities is in the order of their first edges.
-pub fn Communities.all(self, k: Int) -> List<Community<Node>> { @listed(@chains.groups_at(k)) }
+pub fn Communities.all(self, k: Int) -> List<Community<Node>> {
+  claim every found: Community<Node> { result.has(found) == @trusses.is_community(found, k) }
+  claim @trusses.are_in_order(result)
+  claim terminates
+  claim never panics
+
+  proof communities_are_groups(self, k)
+  @listed(@chains.groups_at(k))
+}
 
 // Returns the communities at k that hold this node.
 pub fn Communities.of_node(self, node: Node, k: Int) -> List<Community<Node>> {
+  claim every found: Community<Node> {
+    result.has(found) == (@trusses.is_community(found, k) and found.nodes.has(node))
+  }
+
+  claim @trusses.are_in_order(result)
+  claim terminates
+  claim never panics
+
+  proof communities_are_groups(self, k)
+  proof nodes_are_reached(self, node)
   around = @chains.groups_around(@trusses.edges, @id_of(node) else return [])
-  @listed(around.keys().filter(at => @chains.is_at(at, k)))
+  groups = around.keys().filter(at => @chains.is_at(at, k))
+  prove are_distinct(groups)
+  @listed(groups)
 }
 
 // Returns the community at k that holds this edge, which can be named in either direction.
 pub fn Communities.of_edge(self, a: Node, b: Node, k: Int) -> Community<Node>? {
+  claim (result is not none) == @trusses.is_in_truss(a, b, max(k, 3))
+  claim if result is some(found) { @trusses.is_community(found, k) and links(found.edges, a, b) }
+  claim terminates
+  claim never panics
+
   edge = try @trusses.edges.find(try @id_of(a), try @id_of(b))
-  @community(try @chains.group_of(edge, k))
+  proof home_is_as_deep(@chains, @trusses.edges, @trusses.numbers, edge)
+  at = try @chains.group_of(edge, k)
+  found = @community(at)
+  proof depth_is_least(@chains, @trusses.edges, @trusses.numbers, at)
+  proof group_is_a_community(self, found, at, k)
+  prove has_id(@chains.members(at), edge)
+  found
 }
 
 // Returns every community that holds all these nodes, at the largest k where any does. An empty
 // list of nodes gets none.
 pub fn Communities.tightest_around(self, nodes: [Node]) -> List<Community<Node>> {
+  claim every found: Community<Node> {
+    not @trusses.is_around(found, nodes) or (result.size > 0 and found.depth <= result[0].depth)
+  }
+
+  claim every found: Community<Node> {
+    result.has(found)
+      == (@trusses.is_around(found, nodes) and result.size > 0 and found.depth == result[0].depth)
+  }
+
+  claim @trusses.are_in_order(result)
+  claim terminates
+  claim never panics
+
   var ids = List<Id>()
-  for node in nodes { ids.push(@id_of(node) else return []) }
-  @listed(@chains.deepest_around(@trusses.edges, ids))
+  for at, node in nodes {
+    invariant @are_ids_of(ids, nodes[..at])
+
+    proof unknown_is_in_none(self, node)
+    ids.push(@id_of(node) else return [])
+  }
+
+  groups = @chains.deepest_around(@trusses.edges, ids)
+  tightest = @listed(groups)
+  proof lists_the_tightest(self, nodes, ids, groups, tightest)
+  tightest
 }
 
 // Returns every community once, with its depth as its k, inside the shallower one that holds it.
@@ -77,22 +130,79 @@ pub fn Communities.tree(self) -> Tree<(Node, Node)> {
 fn Communities.id_of(self, node: Node) -> Id? { Id(try @trusses.names.position(node)) }
 
 fn Communities.listed(self, groups: [Size]) -> List<Community<Node>> {
-  @chains.in_order(groups).map(at => @community(at))
+  require groups.all(at => at < @chains.tree.groups.size)
+  claim @is_list_of(result, groups)
+  claim terminates
+  claim never panics
+
+  ordered = @chains.in_order(groups)
+  list = ordered.map(at => @community(at))
+  proof lists_its_groups(self, groups, ordered, list)
+  list
 }
 
 fn Communities.community(self, at: Size) -> Community<Node> {
+  require at < @chains.tree.groups.size
+  claim @shows(result, at)
+  claim terminates
+  claim never panics
+
+  proof depth_is_least(@chains, @trusses.edges, @trusses.numbers, at)
   edges = @chains.tree.members(at).sorted()
-  Community {
+  nodes = @trusses.edges.nodes_of(edges)
+  found = Community {
     depth: @chains.tree.groups[at].k,
-    nodes: @trusses.edges.nodes_of(edges).map(id => copy @trusses.names.key_at(id)),
+    nodes: nodes.map(id => copy @trusses.names.key_at(id)),
     edges: edges.map(edge => @trusses.named(edge)),
   }
+
+  proof names_a_community(self, found, at, edges, nodes)
+  found
 }
 
 // The claims are written in terms of these definitions, which are never compiled.
 
 internal spec fn Communities.are_of(self, trusses: Trusses<Node>) -> Bool {
   identical(@trusses, trusses)
+}
+
+// Whether this is a community at k, written as a user is given it.
+internal spec fn Trusses.is_community(self, found: Community<Node>, k: Int) -> Bool {
+  opaque
+
+  @is_triangle_piece(found.edges, max(k, 3)) and @is_written_out(found)
+}
+
+// Whether it has the depth and the nodes of its edges, and both lists are in the graph's order.
+internal spec fn Trusses.is_written_out(self, found: Community<Node>) -> Bool {
+  opaque
+
+  (every (a, b) in found.edges { @is_in_truss(a, b, found.depth) })
+    and (any (a, b) in found.edges { @truss_number(a, b) == found.depth })
+    and face_forward(found.edges, @names)
+    and are_sorted(found.edges, @names)
+    and (every node: Node { found.nodes.has(node) == reaches(found.edges, node) })
+    and every j, node in found.nodes {
+      every i in 0..j { is_earlier(found.nodes[i], node, @names) }
+    }
+}
+
+// Whether it's a community, and has all of these nodes, of which there's at least one.
+internal spec fn Trusses.is_around(self, found: Community<Node>, nodes: [Node]) -> Bool {
+  @is_community(found, found.depth)
+    and nodes.size > 0
+    and every node in nodes { found.nodes.has(node) }
+}
+
+// Whether communities are in the order of their first edges, so that none is repeated.
+internal spec fn Trusses.are_in_order(self, list: [Community<Node>]) -> Bool {
+  every j, later in list {
+    every i in 0..j {
+      list[i].edges.first() is some(one)
+        and later.edges.first() is some(other)
+        and are_sorted([one, other], @names)
+    }
+  }
 }
 
 // Whether no triangle of the k-truss has one side among these edges and another outside them.

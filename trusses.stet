@@ -1,9 +1,17 @@
 // Ranks edges by the triangles that support them.
 
-part communities, proofs/communities, proofs/trusses, proofs/truss_laws, proofs/truss_tree
+part communities
+part proofs/communities
+part proofs/answers
+part proofs/trusses
+part proofs/truss_laws
+part proofs/truss_tree
 
 import ./adjacency { Adjacency, Id, has_no_repeats }
-import ./chains { Chains, are_sides, goes_deeper, is_chained, is_whole, least_depth }
+import ./chains {
+  Chains, are_distinct, depth_is_least, home_is_as_deep, is_chained_at, one_group_spans, are_sides,
+  goes_deeper, is_chained, is_whole, least_depth,
+}
 import ./edges {
   EdgeId, Edges, fewer_triangles, has_a_triangle, loses_a_triangle, too_many_edges, triangles_fit,
 }
