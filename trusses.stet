@@ -1,11 +1,7 @@
 // Ranks edges by the triangles that support them.
 
-part communities
-part proofs/communities
-part proofs/answers
-part proofs/trusses
-part proofs/truss_laws
-part proofs/truss_tree
+part proofs/trusses, proofs/truss_laws, proofs/truss_tree
+part communities, community_laws, proofs/communities, proofs/answers, proofs/community_laws
 
 import ./adjacency { Adjacency, Id, has_no_repeats }
 import ./chains {

@@ -1,0 +1,145 @@
+// What follows from the definition of a community.
+
+part of trusses
+
+proof fn pieces_nest<Node: Key + Copy + Owned>(
+  trusses: Trusses<Node>,
+  outer: [(Node, Node)],
+  shallow: Int,
+  inner: [(Node, Node)],
+  deep: Int,
+  a: Node,
+  b: Node,
+) {
+  require shallow <= deep, outer.size <= 1 << 48, links(outer, a, b), links(inner, a, b)
+  require trusses.is_triangle_piece(outer, shallow), trusses.is_triangle_piece(inner, deep)
+  claim every (x, y) in inner { links(outer, x, y) }
+
+  prove trusses.keeps_triangles(outer, shallow)
+  prove trusses.keeps_triangles(outer, deep)
+  prove every (x, y) in inner { links(outer, x, y) == links(outer, inner[0].0, inner[0].1) }
+}
+
+proof fn pieces_are_equal<Node: Key + Copy + Owned>(
+  trusses: Trusses<Node>,
+  one: [(Node, Node)],
+  other: [(Node, Node)],
+  k: Int,
+  a: Node,
+  b: Node,
+) {
+  require one.size <= 1 << 48, other.size <= 1 << 48, links(one, a, b), links(other, a, b)
+  require trusses.is_triangle_piece(one, k), trusses.is_triangle_piece(other, k)
+  claim have_same_edges(one, other)
+
+  pieces_nest(trusses, one, k, other, k, a, b)
+  pieces_nest(trusses, other, k, one, k, a, b)
+}
+
+proof fn one_edge_decides<Node: Key + Copy + Owned>(
+  trusses: Trusses<Node>,
+  one: Community<Node>,
+  other: Community<Node>,
+  k: Int,
+  a: Node,
+  b: Node,
+) {
+  require trusses.is_community(one, k), trusses.is_community(other, k)
+  require links(one.edges, a, b), links(other.edges, a, b)
+  claim one == other
+
+  pieces_are_equal(trusses, one.edges, other.edges, max(k, 3), a, b)
+  edges_decide(trusses, one, other)
+}
+
+proof fn holds_at_its_depth<Node: Key + Copy + Owned>(
+  communities: Communities<Node>,
+  found: Community<Node>,
+  k: Int,
+) {
+  spec trusses = communities.trusses
+  spec chains = communities.chains
+
+  require trusses.is_community(found, k)
+
+  claim found.depth >= max(k, 3) and trusses.is_community(found, found.depth)
+
+  community_is_a_group(communities, found, k)
+  prove every at in 0..chains.tree.groups.size {
+    if chains.spans(at, k) and communities.shows(found, at) {
+      found.depth >= max(k, 3) and trusses.is_community(found, found.depth)
+    }
+  } by {
+    shows_its_group(communities, found, at)
+    group_is_a_community(communities, found, at, found.depth)
+  }
+}
+
+proof fn keeps_both_sides<Node: Key + Copy + Owned>(
+  trusses: Trusses<Node>,
+  found: Community<Node>,
+  k: Int,
+  a: Node,
+  b: Node,
+  c: Node,
+) {
+  require trusses.is_community(found, k),
+    links(found.edges, a, b),
+    trusses.is_triangle(a, b, c, max(k, 3))
+  claim links(found.edges, a, c) and links(found.edges, b, c)
+
+  numbers_tell(trusses, a, b, a, b)
+  prove trusses.is_triangle_piece(found.edges, max(k, 3))
+  prove trusses.keeps_triangles(found.edges, max(k, 3)) and trusses.is_triangle(b, a, c, max(k, 3))
+}
+
+proof fn a_triangle_is_deep<Node: Key + Copy + Owned>(
+  trusses: Trusses<Node>,
+  a: Node,
+  b: Node,
+  c: Node,
+) {
+  require trusses.edge_of(a, b) >= 0, trusses.edge_of(a, c) >= 0, trusses.edge_of(b, c) >= 0
+  claim trusses.is_triangle(a, b, c, 3)
+
+  spec nodes = trusses.names.keys()
+  spec group: [(Node, Node)] = [(a, b), (a, c), (b, c)]
+  prove nodes.has(a) and nodes.has(b) and nodes.has(c)
+  prove triangles_in(group, nodes, a, b) >= 1
+  prove triangles_in(group, nodes, a, c) >= 1
+  prove triangles_in(group, nodes, b, c) >= 1
+  group_is_deep(trusses, nodes, group, 3)
+}
+
+proof fn has_its_triangles_inside<Node: Key + Copy + Owned>(
+  trusses: Trusses<Node>,
+  found: Community<Node>,
+  a: Node,
+  b: Node,
+) {
+  require trusses.is_community(found, found.depth), found.depth >= 3, links(found.edges, a, b)
+
+  spec nodes = trusses.names.keys()
+  spec k = found.depth
+  claim triangles_in(found.edges, nodes, a, b) >= k - 2
+
+  numbers_tell(trusses, a, b, a, b)
+  prove trusses.is_written_out(found)
+  prove trusses.is_in_truss(a, b, k)
+  spec truss = trusses.truss(k)
+  has_its_triangles(trusses, nodes, truss, a, b, k)
+  prove every c in nodes {
+    if links(truss, a, c) and links(truss, b, c) {
+      links(found.edges, a, c) and links(found.edges, b, c)
+    }
+  } by {
+    keeps_both_sides(trusses, found, k, a, b, c)
+  }
+
+  counts_no_more(
+    nodes,
+    nodes,
+    c => links(truss, a, c) and links(truss, b, c),
+    c => links(found.edges, a, c) and links(found.edges, b, c),
+  )
+}
