@@ -23,8 +23,14 @@ fn show<Node: Key + Copy + Owned>(a: Node, b: Node, c: Node) {
   var graph = Graph<Node>.from_edges([(copy a, copy b), (copy b, copy c)])
   risen = graph.add_edge(a, c).size
   depths = (graph.core_tree().groups[0].k, graph.trusses().tree().groups[0].k)
+  communities = graph.trusses().communities()
+  all = communities.all(3)
+  is_agreed = communities.of_node(a, 3) == all
+    and communities.of_edge(b, a, 3) == all[0]
+    and communities.tightest_around([copy a, copy c]) == all
+    and communities.tree().members(0).size == all[0].edges.size
   fallen = graph.remove_edge(a, b).size
-  Console.print("{risen} {depths.0} {depths.1} {fallen} {graph.edges().size}")
+  Console.print("{risen} {depths.0} {depths.1} {fallen} {graph.edges().size} {is_agreed}")
 }
 
 fn main() {
@@ -35,6 +41,6 @@ fn main() {
 END
 
 stet release
-test "$(out/main)" = "3 2 3 3 2
-3 2 3 3 2
-3 2 3 3 2"
+test "$(out/main)" = "3 2 3 3 2 true
+3 2 3 3 2 true
+3 2 3 3 2 true"
