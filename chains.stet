@@ -4,10 +4,10 @@ part proofs/chains, proofs/holders
 
 import graph { UnionFind }
 import ./adjacency { Id, has_no_repeats }
-import ./edges { EdgeId, Edges, Link, sides_take_turns }
+import ./edges { EdgeId, Edges, sides_take_turns }
 import ./nesting { Tree, is_piece, is_tree_of, piece_is_connected, piece_is_whole, tree_of }
 import ./pieces { is_sound, stays_sound }
-import ./proofs/web { Web, links_connect, more_links_connect, no_cut_parts, stays_connected }
+import ./proofs/web { Web, links_connect, more_links_connect, stays_connected }
 
 // The truss number of a lone triangle's edges. Any edge that's shallower is in no triangle.
 pub const least_depth: u32 = 3
@@ -111,13 +111,7 @@ fn link(
 
   claim never panics
 
-  for done, side in sides {
-    invariant web_of(numbers, rows).is_valid() and gains_links(old rows, rows, edge, sides)
-    invariant if can_join { is_sound(web_of(numbers, rows), sets, k) }
-    invariant every joined in sides[..done] {
-      sets.smallest_in_set(edge) == sets.smallest_in_set(joined)
-    }
-
+  for side in sides {
     spec before = rows
     if sets.union(edge, side) { rows[edge].push(side) }
     proof labels_merge(numbers, before, rows, k)
@@ -187,12 +181,9 @@ pub fn Chains.group_of(self, edge: EdgeId, k: Int) -> Size? {
 
   var at = try @homes[edge]
   if @tree.groups[at].k < k { return none }
-  proof home_holds(self, edge)
   while @tree.groups[at].parent is some(parent) and @tree.groups[parent].k >= k {
-    invariant @holds(at, edge) and at < @tree.groups.size and @depth(at) >= k
     decreases at
 
-    proof parent_holds(self, at, edge)
     at = parent
   }
 
@@ -210,16 +201,11 @@ pub fn Chains.groups_around(self, edges: Edges, node: Id) -> Set<Size> {
   var found = Set<Size>()
   row = edges.links_of(node)
   for done, link in row {
-    invariant @has_parents(found)
     invariant every at: Size {
       found.has(at) == any seen in row[..done] { @holds(at, seen.edge) }
     }
 
     @add_holders(link.edge, edit found)
-  }
-
-  prove every at: Size { found.has(at) == @reaches(edges, at, node) } by {
-    row_reaches(self, edges, node, row, at)
   }
 
   found
@@ -233,10 +219,8 @@ fn Chains.add_holders(self, edge: EdgeId, edit found: Set<Size>) {
   claim terminates
   claim never panics
 
-  proof home_holds(self, edge)
   var next = @homes[edge]
   while next is some(at) and not found.has(at) {
-    invariant if next is some(lowest) { @holds(lowest, edge) and lowest < @tree.groups.size }
     invariant every other: Size {
       found.has(other)
         == ((old found).has(other) or (@holds(other, edge) and other > (next else -1)))
@@ -294,7 +278,6 @@ pub fn Chains.in_order(self, groups: [Size]) -> List<Size> {
   claim never panics
 
   var keyed = groups.map(at => (@tree.members(at).min() else panic("a group has members"), at))
-  prove every (first, at) in keyed { first == @first_edge(at) }
   keyed.sort_by(((first, _)) => first)
   keyed.map(((_, at)) => at)
 }

@@ -21,7 +21,6 @@ pub fn Trusses.communities(take self) -> Communities<Node> {
   claim terminates
   claim never panics
 
-  prove goes_deeper(@order, @numbers)
   chains = Chains.of(@edges, @numbers, @order)
   Communities { trusses: self, chains }
 }
@@ -66,9 +65,7 @@ pub fn Communities.of_edge(self, a: Node, b: Node, k: Int) -> Community<Node>? {
   proof home_is_as_deep(@chains, @trusses.edges, @trusses.numbers, edge)
   at = try @chains.group_of(edge, k)
   found = @community(at)
-  proof depth_is_least(@chains, @trusses.edges, @trusses.numbers, at)
   proof group_is_a_community(self, found, at, k)
-  prove has_id(@chains.members(at), edge)
   found
 }
 
@@ -89,9 +86,7 @@ pub fn Communities.tightest_around(self, nodes: [Node]) -> List<Community<Node>>
   claim never panics
 
   var ids = List<Id>()
-  for at, node in nodes {
-    invariant @are_ids_of(ids, nodes[..at])
-
+  for node in nodes {
     proof unknown_is_in_none(self, node)
     ids.push(@id_of(node) else return [])
   }
@@ -147,7 +142,6 @@ fn Communities.community(self, at: Size) -> Community<Node> {
   claim terminates
   claim never panics
 
-  proof depth_is_least(@chains, @trusses.edges, @trusses.numbers, at)
   edges = @chains.tree.members(at).sorted()
   nodes = @trusses.edges.nodes_of(edges)
   found = Community {
@@ -162,19 +156,17 @@ fn Communities.community(self, at: Size) -> Community<Node> {
 
 // The claims are written in terms of these definitions, which are never compiled.
 
-internal spec fn Communities.are_of(self, trusses: Trusses<Node>) -> Bool {
-  identical(@trusses, trusses)
-}
+spec fn Communities.are_of(self, trusses: Trusses<Node>) -> Bool { identical(@trusses, trusses) }
 
 // Whether this is a community at k, written as a user is given it.
-internal spec fn Trusses.is_community(self, found: Community<Node>, k: Int) -> Bool {
+spec fn Trusses.is_community(self, found: Community<Node>, k: Int) -> Bool {
   opaque
 
   @is_triangle_piece(found.edges, max(k, 3)) and @is_written_out(found)
 }
 
 // Whether it has the depth and the nodes of its edges, and both lists are in the graph's order.
-internal spec fn Trusses.is_written_out(self, found: Community<Node>) -> Bool {
+spec fn Trusses.is_written_out(self, found: Community<Node>) -> Bool {
   opaque
 
   (every (a, b) in found.edges { @is_in_truss(a, b, found.depth) })
@@ -188,14 +180,14 @@ internal spec fn Trusses.is_written_out(self, found: Community<Node>) -> Bool {
 }
 
 // Whether it's a community, and has all of these nodes, of which there's at least one.
-internal spec fn Trusses.is_around(self, found: Community<Node>, nodes: [Node]) -> Bool {
+spec fn Trusses.is_around(self, found: Community<Node>, nodes: [Node]) -> Bool {
   @is_community(found, found.depth)
     and nodes.size > 0
     and every node in nodes { found.nodes.has(node) }
 }
 
 // Whether communities are in the order of their first edges, so that none is repeated.
-internal spec fn Trusses.are_in_order(self, list: [Community<Node>]) -> Bool {
+spec fn Trusses.are_in_order(self, list: [Community<Node>]) -> Bool {
   every j, later in list {
     every i in 0..j {
       list[i].edges.first() is some(one)
@@ -206,19 +198,19 @@ internal spec fn Trusses.are_in_order(self, list: [Community<Node>]) -> Bool {
 }
 
 // Whether no triangle of the k-truss has one side among these edges and another outside them.
-internal spec fn Trusses.keeps_triangles(self, edges: [(Node, Node)], k: Int) -> Bool {
+spec fn Trusses.keeps_triangles(self, edges: [(Node, Node)], k: Int) -> Bool {
   every a: Node, b: Node, c: Node {
     not (links(edges, a, b) and @is_triangle(a, b, c, k)) or links(edges, a, c)
   }
 }
 
-internal spec fn Trusses.is_triangle(self, a: Node, b: Node, c: Node, k: Int) -> Bool {
+spec fn Trusses.is_triangle(self, a: Node, b: Node, c: Node, k: Int) -> Bool {
   @is_in_truss(a, b, k) and @is_in_truss(a, c, k) and @is_in_truss(b, c, k)
 }
 
 // Whether these are all the edges of the k-truss that chains of its triangles join, and no others.
 // No triangle leads out of them, and yet one leads out of any set that has only some of them.
-internal spec fn Trusses.is_triangle_piece(self, edges: [(Node, Node)], k: Int) -> Bool {
+spec fn Trusses.is_triangle_piece(self, edges: [(Node, Node)], k: Int) -> Bool {
   opaque
 
   edges.size > 0

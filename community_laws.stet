@@ -49,7 +49,6 @@ pub proof fn a_triangle_stays_together<Node: Key + Copy + Owned>(
     and links(found.edges, b, c)
 
   a_triangle_is_deep(trusses, a, b, c)
-  prove trusses.is_triangle(a, b, c, max(k, 3))
   if communities.of_edge(a, b, k) is some(found) { keeps_both_sides(trusses, found, k, a, b, c) }
 }
 
@@ -89,11 +88,7 @@ pub proof fn communities_nest<Node: Key + Copy + Owned>(
 
   spec trusses = communities.trusses
   prove trusses.is_community(inner, deep)
-  prove trusses.is_triangle_piece(inner.edges, max(deep, 3))
-  prove inner.edges.size > 0
-    and trusses.is_in_truss(inner.edges[0].0, inner.edges[0].1, max(shallow, 3))
   if communities.of_edge(inner.edges[0].0, inner.edges[0].1, shallow) is some(outer) {
-    prove trusses.is_triangle_piece(outer.edges, max(shallow, 3))
     pieces_nest(
       trusses,
       outer.edges,
@@ -108,7 +103,6 @@ pub proof fn communities_nest<Node: Key + Copy + Owned>(
         if links(other.edges, x, y) { other == outer }
       }
     } by {
-      prove communities.all(shallow).has(other)
       one_edge_decides(trusses, other, outer, shallow, x, y)
     }
   }
@@ -162,9 +156,7 @@ pub proof fn the_tightest_agree<Node: Key + Copy + Owned>(
       tightest.size > 0 and tightest[0].depth >= k
     }
   } by {
-    prove communities.all(k).has(found)
     holds_at_its_depth(communities, found, k)
-    prove communities.trusses.is_around(found, nodes)
   }
 
   claim if tightest.first() is some(first) {
@@ -175,13 +167,10 @@ pub proof fn the_tightest_agree<Node: Key + Copy + Owned>(
   }
 
   if tightest.first() is some(first) {
-    prove tightest.has(first)
     prove every found: Community<Node> {
       if communities.trusses.is_community(found, first.depth) {
         found.depth >= first.depth and communities.trusses.is_community(found, found.depth)
       }
-    } by {
-      holds_at_its_depth(communities, found, first.depth)
     }
   }
 }
@@ -207,7 +196,6 @@ pub proof fn a_community_is_in_the_tree<Node: Key + Copy + Owned>(
       and found.edges.first_where(((x, y)) => trusses.truss_number(x, y) == found.depth)
         is some((a, b)) {
     prove trusses.is_in_truss(a, b, 3) and links(found.edges, a, b)
-    prove any at in 0..tree.groups.size { links(tree.shell(at), a, b) }
     numbers_tell(trusses, a, b, a, b)
     prove every at in 0..tree.groups.size {
       if links(tree.shell(at), a, b) {

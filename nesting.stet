@@ -139,10 +139,6 @@ internal spec fn Group.shell_in<T: Exact>(self, items: [T]) -> [T] {
   if @start <= @deeper <= items.size { items[@start..@deeper] } else { [] }
 }
 
-internal spec fn Group.has_position(self, position: Int) -> Bool { @start <= position < @end }
-
-internal spec fn Group.has_in_shell(self, position: Int) -> Bool { @start <= position < @deeper }
-
 // Whether no member is stored twice. Both kinds of tree claim this when they're made.
 pub spec fn Tree.has_each_once(self) -> Bool {
   every j in 0..@items.size {

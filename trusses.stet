@@ -5,8 +5,8 @@ part communities, community_laws, proofs/communities, proofs/answers, proofs/com
 
 import ./adjacency { Adjacency, Id, has_no_repeats }
 import ./chains {
-  Chains, are_distinct, depth_is_least, home_is_as_deep, is_chained_at, one_group_spans, are_sides,
-  goes_deeper, is_chained, is_whole, least_depth,
+  Chains, are_distinct, depth_is_least, home_is_as_deep, is_chained_at, are_sides, goes_deeper,
+  is_chained, is_whole, least_depth,
 }
 import ./edges {
   EdgeId, Edges, fewer_triangles, has_a_triangle, loses_a_triangle, too_many_edges, triangles_fit,

@@ -35,9 +35,7 @@ spec fn Communities.are_ids_of(self, ids: [Id], nodes: [Node]) -> Bool {
 
 proof fn has_the_same_ids(ids: [EdgeId], others: [EdgeId]) {
   require every edge: EdgeId { ids.has(edge) == others.has(edge) }
-  claim every edge in -1..1 << 32 { has_id(ids, edge) == has_id(others, edge) } by {
-    if edge >= 0 { prove ids.has(EdgeId(edge)) == others.has(EdgeId(edge)) }
-  }
+  claim every edge in -1..1 << 32 { has_id(ids, edge) == has_id(others, edge) }
 }
 
 proof fn names_a_community<Node: Key + Copy + Owned>(
@@ -67,11 +65,9 @@ proof fn names_a_community<Node: Key + Copy + Owned>(
 
   claim communities.shows(found, at)
 
-  depth_is_least(chains, trusses.edges, trusses.numbers, at)
   names_are_same_edges(trusses, found.edges, edges)
   has_the_same_ids(edges, chains.members(at))
   prove trusses.are_same_edges(found.edges, chains.members(at))
-  prove every i, (a, b) in found.edges { trusses.edge_of(a, b) == edges[i] }
   prove every (a, b) in found.edges { trusses.is_in_truss(a, b, found.depth) }
   if edges.find(chains.members(at)[0]) is some(i) {
     prove trusses.truss_number(found.edges[i].0, found.edges[i].1) == found.depth
@@ -79,12 +75,7 @@ proof fn names_a_community<Node: Key + Copy + Owned>(
 
   prove are_sorted(found.edges, trusses.names)
   prove every node: Node { found.nodes.has(node) == reaches(found.edges, node) } by {
-    if trusses.names.position(node) is some(id) {
-      prove found.nodes.has(node) == nodes.has(Id(id))
-      prove every i, (a, b) in found.edges {
-        (a == node or b == node) == touches(trusses.edges.ends[edges[i]], Id(id))
-      }
-    }
+    if trusses.names.position(node) is some(id) { prove found.nodes.has(node) == nodes.has(Id(id)) }
   }
 
   prove trusses.is_written_out(found)
@@ -119,7 +110,7 @@ proof fn edges_ascend<Node: Key + Copy + Owned>(trusses: Trusses<Node>, found: C
 }
 
 // The set of its edges decides all of a community.
-internal proof fn edges_decide<Node: Key + Copy + Owned>(
+proof fn edges_decide<Node: Key + Copy + Owned>(
   trusses: Trusses<Node>,
   one: Community<Node>,
   other: Community<Node>,
@@ -137,7 +128,6 @@ internal proof fn edges_decide<Node: Key + Copy + Owned>(
     other.edges,
     (x, y) => trusses.edge_of(x.0, x.1) < trusses.edge_of(y.0, y.1),
   )
-  prove one.depth == other.depth
   prove every node: Node { one.nodes.has(node) == other.nodes.has(node) }
   same_members_sorted(one.nodes, other.nodes, (x, y) => is_earlier(x, y, trusses.names))
 }
@@ -168,10 +158,6 @@ proof fn shows_its_group<Node: Key + Copy + Owned>(
   prove every edge in members { trusses.is_among(edge, found.edges) } by {
     has_a_name(trusses, found.edges, members, edge)
   }
-
-  prove trusses.is_among(members[0], found.edges)
-  prove found.depth <= chains.depth(at)
-  prove found.depth >= chains.depth(at)
 }
 
 proof fn has_a_name<Node: Key + Copy + Owned>(
@@ -186,7 +172,6 @@ proof fn has_a_name<Node: Key + Copy + Owned>(
   spec a = trusses.names.keys()[trusses.edges.ends[edge].0]
   spec b = trusses.names.keys()[trusses.edges.ends[edge].1]
   prove trusses.edge_of(a, b) == edge
-  among_is_linked(trusses, named, a, b)
 }
 
 proof fn group_is_a_community<Node: Key + Copy + Owned>(
@@ -202,8 +187,6 @@ proof fn group_is_a_community<Node: Key + Copy + Owned>(
 
   claim trusses.is_community(found, k) and trusses.are_same_edges(found.edges, chains.members(at))
 
-  shows_its_group(communities, found, at)
-  depth_is_least(chains, trusses.edges, trusses.numbers, at)
   is_chained_at(chains, trusses.edges, trusses.numbers, at, max(k, 3))
   names_a_chain(trusses, found.edges, chains.members(at), max(k, 3))
 }
@@ -260,13 +243,9 @@ proof fn community_is_a_group<Node: Key + Copy + Owned>(
     chains.spans(at, k) and communities.shows(found, at)
   }
 
-  prove trusses.is_triangle_piece(found.edges, max(k, 3)) and trusses.is_written_out(found)
-  prove found.edges.size > 0 and trusses.is_in_truss(found.edges[0].0, found.edges[0].1, max(k, 3))
   spec edge = EdgeId(trusses.edge_of(found.edges[0].0, found.edges[0].1))
-  home_is_as_deep(chains, trusses.edges, trusses.numbers, edge)
   if chains.group_of(edge, k) is some(at) {
     piece_is_its_group(communities, found.edges, at, max(k, 3))
-    prove communities.shows(found, at)
   }
 }
 
@@ -278,9 +257,6 @@ proof fn first_edges_differ<Node: Key + Copy + Owned>(communities: Communities<N
         and chains.first_edge(at) == chains.first_edge(other) {
       at == other
     }
-  } by {
-    prove chains.holds(at, chains.first_edge(at)) and chains.holds(other, chains.first_edge(other))
-    one_group_spans(chains, at, other, EdgeId(chains.first_edge(at)), k)
   }
 }
 
@@ -334,8 +310,6 @@ proof fn lists_its_groups<Node: Key + Copy + Owned>(
   prove every found: Community<Node>, i: Size {
     if i < list.size and communities.shows(found, ordered[i]) { found == list[i] }
   } by {
-    shows_its_group(communities, found, ordered[i])
-    shows_its_group(communities, list[i], ordered[i])
     edges_decide(trusses, found, list[i])
   }
 
@@ -352,9 +326,7 @@ proof fn lists_its_groups<Node: Key + Copy + Owned>(
       shows_its_group(communities, list[i], ordered[i])
       shows_its_group(communities, later, ordered[j])
       edges_ascend(trusses, list[i])
-      edges_ascend(trusses, later)
       prove groups.has(ordered[i]) and groups.has(ordered[j])
-      order_tells(trusses, list[i].edges[0], later.edges[0])
     }
   }
 }
@@ -365,7 +337,6 @@ proof fn unknown_is_in_none<Node: Key + Copy + Owned>(communities: Communities<N
       communities.trusses.names.has(node)
     }
   } by {
-    prove communities.trusses.is_written_out(found)
     prove reaches(found.edges, node) and face_forward(found.edges, communities.trusses.names)
   }
 }
@@ -389,7 +360,6 @@ proof fn node_is_reached<Node: Key + Copy + Owned>(
   if found.edges.find_where(((a, b)) => a == node or b == node) is some(i) {
     spec edge = trusses.edge_of(found.edges[i].0, found.edges[i].1)
     prove chains.holds(at, edge)
-    prove trusses.names.position(node) is some(id) and touches(trusses.edges.ends[edge], Id(id))
   } else if trusses.names.position(node) is some(id) {
     prove every edge, (a, b) in trusses.edges.ends {
       if chains.holds(at, edge) { a != id and b != id }
@@ -481,14 +451,7 @@ proof fn lists_the_tightest<Node: Key + Copy + Owned>(
 
   if list.size > 0 {
     spec depth = chains.depth(groups[0])
-    prove list.has(list[0])
     prove list[0].depth == depth
-    prove every at in groups { chains.spans(at, depth) } by {
-      prove groups.has(at)
-      depth_is_least(chains, trusses.edges, trusses.numbers, at)
-    }
-
-    first_edges_differ(communities, depth)
-    prove communities.are_apart(groups)
+    prove every at in groups { chains.spans(at, depth) } by { prove groups.has(at) }
   }
 }

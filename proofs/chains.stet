@@ -99,7 +99,6 @@ proof fn stays_linked(
   claim if is_next { is_linked(edges, numbers, after, is_gone) }
 
   if is_next {
-    prove follow_triangles(edges, numbers, after)
     prove every k: Int, a: EdgeId, b: EdgeId {
       if are_sides(edges, numbers, k, a, b)
           and not is_gone[a]
@@ -107,10 +106,7 @@ proof fn stays_linked(
         web.label(k, a) == web.label(k, b)
       }
     } by {
-      sides_take_turns(edges, a, b)
       if a == edge or b == edge or edges.third_side(a, b) == edge {
-        prove a == edge or sides.has(a)
-        prove b == edge or sides.has(b)
         stays_connected(web, numbers[edge], k, a, b)
       } else {
         more_links_connect(web_of(numbers, before), web, k, a, b)
@@ -135,8 +131,6 @@ proof fn piece_is_chained(
 
   claim is_chained(edges, numbers, k, members)
 
-  prove every edge in members { edge < numbers.size and numbers[edge] >= k }
-  prove is_whole(edges, numbers, k, members)
   prove every part: List<EdgeId> {
     if is_whole(edges, numbers, k, part) {
       every edge in members { part.has(edge) == part.has(members[0]) }
@@ -146,7 +140,6 @@ proof fn piece_is_chained(
       if web.is_link(k, a, b) { part.has(a) == part.has(b) }
     } by {
       sides_take_turns(edges, a, b)
-      prove are_sides(edges, numbers, k, a, b) and are_sides(edges, numbers, k, b, a)
     }
 
     piece_is_connected(web, members, k, members.map(edge => part.has(edge)))
@@ -171,14 +164,7 @@ proof fn links_make_communities(
     prove every group in chains.tree.groups {
       is_chained(edges, numbers, group.k, group.members_in(items))
     } by {
-      prove group.members_in(items).has(group.members_in(items)[0])
       piece_is_chained(edges, numbers, rows, group.k, group.members_in(items))
-    }
-
-    prove every edge, number in numbers {
-      number < least_depth or chains.homes[edge] is not none
-    } by {
-      prove number < least_depth or items.has(EdgeId(edge))
     }
   }
 }

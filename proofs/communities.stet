@@ -37,11 +37,6 @@ proof fn triangle_has_sides<Node: Key + Copy + Owned>(
   claim if trusses.is_triangle(a, b, c, k) {
     are_sides(trusses.edges, trusses.numbers, k, trusses.edge_of(a, b), trusses.edge_of(a, c))
   }
-
-  if trusses.is_triangle(a, b, c, k) {
-    prove trusses.edges.third_side(trusses.edge_of(a, b), trusses.edge_of(a, c))
-      == trusses.edge_of(b, c)
-  }
 }
 
 proof fn other_side_is_kept<Node: Key + Copy + Owned>(
@@ -65,11 +60,8 @@ proof fn other_side_is_kept<Node: Key + Copy + Owned>(
   spec third = trusses.edges.third_side(edge, side)
   prove (trusses.edge_of(a, c) == side and trusses.edge_of(b, c) == third)
     or (trusses.edge_of(b, c) == side and trusses.edge_of(a, c) == third)
-  prove trusses.edge_of(a, b) == trusses.edge_of(b, a)
   prove trusses.is_triangle(a, b, c, k) and trusses.is_triangle(b, a, c, k)
   prove links(part, a, c) and links(part, b, c)
-  prove trusses.edge_of(a, c) == trusses.edge_of(c, a)
-    and trusses.edge_of(b, c) == trusses.edge_of(c, b)
 }
 
 // A set of named edges that no triangle leaves has all of a chain, or none of it.
@@ -96,8 +88,6 @@ proof fn has_all_or_none<Node: Key + Copy + Owned>(
       other_side_is_kept(trusses, part, k, part[at].0, part[at].1, side)
     }
 
-    prove ids.has(edge) and trusses.is_among(edge, part)
-    prove trusses.is_among(side, part)
     prove ids.has(side)
   }
 
@@ -113,13 +103,6 @@ proof fn among_is_linked<Node: Key + Copy + Owned>(
 ) {
   claim trusses.edge_of(a, b) < 0
     or trusses.is_among(trusses.edge_of(a, b), part) == links(part, a, b)
-
-  prove every (x, y) in part {
-    trusses.edge_of(a, b) < 0
-      or (trusses.edge_of(a, b) == trusses.edge_of(x, y)) == ((a, b) == (x, y) or (a, b) == (y, x))
-  } by {
-    numbers_tell(trusses, a, b, x, y)
-  }
 }
 
 proof fn names_a_chain<Node: Key + Copy + Owned>(
@@ -133,8 +116,6 @@ proof fn names_a_chain<Node: Key + Copy + Owned>(
   claim trusses.is_triangle_piece(named, k)
 
   prove every (a, b) in named { has_id(ids, trusses.edge_of(a, b)) }
-  prove every (a, b) in named { trusses.is_in_truss(a, b, k) }
-  prove is_whole(trusses.edges, trusses.numbers, k, ids)
   prove every a: Node, b: Node, c: Node {
     if links(named, a, b) and trusses.is_triangle(a, b, c, k) { links(named, a, c) }
   } by {
@@ -161,12 +142,6 @@ proof fn names_are_same_edges<Node: Key + Copy + Owned>(
 ) {
   require trusses.are_names_of(named, ids)
   claim trusses.are_same_edges(named, ids) and face_forward(named, trusses.names)
-
-  prove every at, (a, b) in named { trusses.edge_of(a, b) == ids[at] }
-  prove every a: Node, b: Node { links(named, a, b) == has_id(ids, trusses.edge_of(a, b)) } by {
-    among_is_linked(trusses, named, a, b)
-    prove trusses.edge_of(a, b) == trusses.edge_of(b, a)
-  }
 }
 
 proof fn names_a_community_tree<Node: Key + Copy + Owned>(
@@ -198,6 +173,5 @@ proof fn names_a_community_tree<Node: Key + Copy + Owned>(
     spec edge = trusses.edge_of(a, b)
     spec at = communities.chains.home(edge)
     names_are_same_edges(trusses, tree.shell(at), tree.groups[at].shell_in(ids))
-    prove links(tree.shell(at), a, b)
   }
 }

@@ -15,9 +15,7 @@ proof fn pieces_nest<Node: Key + Copy + Owned>(
   require trusses.is_triangle_piece(outer, shallow), trusses.is_triangle_piece(inner, deep)
   claim every (x, y) in inner { links(outer, x, y) }
 
-  prove trusses.keeps_triangles(outer, shallow)
   prove trusses.keeps_triangles(outer, deep)
-  prove every (x, y) in inner { links(outer, x, y) == links(outer, inner[0].0, inner[0].1) }
 }
 
 proof fn pieces_are_equal<Node: Key + Copy + Owned>(
@@ -32,6 +30,7 @@ proof fn pieces_are_equal<Node: Key + Copy + Owned>(
   require trusses.is_triangle_piece(one, k), trusses.is_triangle_piece(other, k)
   claim have_same_edges(one, other)
 
+  // Each lies inside the other.
   pieces_nest(trusses, one, k, other, k, a, b)
   pieces_nest(trusses, other, k, one, k, a, b)
 }
@@ -71,7 +70,6 @@ proof fn holds_at_its_depth<Node: Key + Copy + Owned>(
     }
   } by {
     shows_its_group(communities, found, at)
-    group_is_a_community(communities, found, at, found.depth)
   }
 }
 
@@ -89,7 +87,6 @@ proof fn keeps_both_sides<Node: Key + Copy + Owned>(
   claim links(found.edges, a, c) and links(found.edges, b, c)
 
   numbers_tell(trusses, a, b, a, b)
-  prove trusses.is_triangle_piece(found.edges, max(k, 3))
   prove trusses.keeps_triangles(found.edges, max(k, 3)) and trusses.is_triangle(b, a, c, max(k, 3))
 }
 
@@ -104,10 +101,7 @@ proof fn a_triangle_is_deep<Node: Key + Copy + Owned>(
 
   spec nodes = trusses.names.keys()
   spec group: [(Node, Node)] = [(a, b), (a, c), (b, c)]
-  prove nodes.has(a) and nodes.has(b) and nodes.has(c)
-  prove triangles_in(group, nodes, a, b) >= 1
   prove triangles_in(group, nodes, a, c) >= 1
-  prove triangles_in(group, nodes, b, c) >= 1
   group_is_deep(trusses, nodes, group, 3)
 }
 
@@ -123,9 +117,7 @@ proof fn has_its_triangles_inside<Node: Key + Copy + Owned>(
   spec k = found.depth
   claim triangles_in(found.edges, nodes, a, b) >= k - 2
 
-  numbers_tell(trusses, a, b, a, b)
   prove trusses.is_written_out(found)
-  prove trusses.is_in_truss(a, b, k)
   spec truss = trusses.truss(k)
   has_its_triangles(trusses, nodes, truss, a, b, k)
   prove every c in nodes {
@@ -135,11 +127,4 @@ proof fn has_its_triangles_inside<Node: Key + Copy + Owned>(
   } by {
     keeps_both_sides(trusses, found, k, a, b, c)
   }
-
-  counts_no_more(
-    nodes,
-    nodes,
-    c => links(truss, a, c) and links(truss, b, c),
-    c => links(found.edges, a, c) and links(found.edges, b, c),
-  )
 }

@@ -326,12 +326,6 @@ proof fn layout_ends(web: Web, pieces: [Piece], layout: Layout) {
   } by {
     group_is_a_piece(web, pieces, layout, at)
   }
-
-  prove every item: u32 {
-    item >= web.ranks.size
-      or web.ranks[item] < web.least
-      or any group in layout.groups { group.shell_in(layout.items).has(item) }
-  }
 }
 
 // No link leaves a piece.

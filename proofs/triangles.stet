@@ -1,6 +1,6 @@
 part of edges
 
-pub spec fn Edges.are_links_of(self, row: [Link], node: Int) -> Bool {
+spec fn Edges.are_links_of(self, row: [Link], node: Int) -> Bool {
   (every link in row {
     link.neighbor < @starts.size - 1 and link.edge == @between(node, link.neighbor)
   })

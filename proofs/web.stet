@@ -82,7 +82,6 @@ pub proof fn more_links_connect(web: Web, more: Web, k: Int, a: Int, b: Int) {
   claim web.label(k, a) != web.label(k, b) or more.label(k, a) == more.label(k, b)
 
   labels_tell(web, k, a, b)
-  labels_tell(more, k, a, b)
   prove every sides: List<Bool> { not more.is_cut(k, sides) or web.is_cut(k, sides) }
 }
 
