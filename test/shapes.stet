@@ -54,9 +54,12 @@ pub fn edges_of(shape: Shape, size: Int, edit rng: random.Rng) -> Edges {
       edges.extend([(0, 2 * blade + 1), (0, 2 * blade + 2), (2 * blade + 1, 2 * blade + 2)])
     }
     // Each node links to fewer of the first nodes than the one before, so there's a community at
-    // every depth, each inside the last.
-    :onion => for a in 0..side {
-      for b in 0..min(a, side - a) { edges.push((a, b)) }
+    // every depth, each inside the last. It grows slowly, since each depth is checked by itself.
+    :onion => {
+      width = 12 * side.isqrt()
+      for a in 0..width {
+        for b in 0..min(a, width - a) { edges.push((a, b)) }
+      }
     }
     // Two joined hubs that share all their neighbors. It isn't shuffled, so that one hub is the
     // first node and the other is the last, and no walk along a hub's row can stop early.
