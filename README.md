@@ -1,5 +1,5 @@
 # peeler
-A Stet package that peels an undirected graph into nested cores and trusses, to show how deeply each node and edge is embedded. It keeps the core numbers current as you add and remove edges.
+A Stet package that peels an undirected graph into nested cores and trusses, to show how deeply each node and edge is embedded. It keeps the core numbers current as you add and remove edges, and finds the overlapping communities around a node.
 
 - The **k-core** is the largest set of nodes in which each has at least k neighbors. A node's **core number** is the largest k whose core has it.
 - The **k-truss** is the largest set of edges in which each is in at least k - 2 triangles. An edge's **truss number** is the largest k whose truss has it.
@@ -38,9 +38,44 @@ demo/main.stet is a longer example, which `stet run demo/main.stet` builds and r
 | `peeling_order()` | The nodes, from the fringe to the heart. |
 | `core_tree()` | A `Tree` of the connected pieces of every core. |
 | `trusses()` | A snapshot with `truss_number(a, b)`, `max_truss_number()`, `truss(k)`, `peeling_order()` and `tree()`, all about edges. |
+| `trusses().communities()` | A snapshot of the communities, which are described below. |
 | `nodes()`, `edges()`, `neighbors(node)`, `has_node`, `has_edge`, `node_count()`, `edge_count()` | Reads the graph itself. |
 
 A `Tree` has a list of `groups`, and `roots` gives the positions of the outermost ones. Each group has its `k`, and the positions of its `parent` and `children`. `tree.members(at)` is all of a group, and `tree.shell(at)` is the part that goes no deeper. A piece that's the same for several values of k appears once, with the largest.
+
+## Communities
+Two edges of the k-truss are in the same **community** at k if a chain of triangles leads from one to the other. Each triangle has to share an edge with the next, and have all three edges in the k-truss. An edge in no triangle is in no community, and any k below 3 counts as 3.
+
+A group of the truss tree only needs its edges to share nodes, so one busy node glues together every circle that it touches. Communities keep those circles apart, and that node is in each of them.
+
+```stet
+import graphs/peeler { Graph }
+
+fn main() {
+  // Two triangles that meet at c.
+  graph = Graph<Text>.from_edges([("a", "b"), ("a", "c"), ("b", "c"), ("c", "d"), ("c", "e"), ("d", "e")])
+  Console.print("{graph.trusses().tree().groups.size}")  // 1
+
+  communities = graph.trusses().communities()  // Do this once, and then ask many questions.
+  for community in communities.of_node("c", 3) {
+    Console.print(community.nodes.join(" "))  // a b c, and then c d e
+  }
+
+  for community in communities.tightest_around(["e", "c"]) {
+    Console.print("{community.depth}: {community.nodes.join(" ")}")  // 3: c d e
+  }
+}
+```
+
+| On `Communities` | What it returns |
+|-|-|
+| `all(k)` | All the communities at k. |
+| `of_node(node, k)` | Those at k that hold a node. |
+| `of_edge(a, b, k)` | The one at k, if any, that holds an edge, named in either direction. |
+| `tightest_around(nodes)` | Every community that holds all the nodes, at the largest k where any does. An empty list gets none. |
+| `tree()` | A `Tree` of edges that has each community once, with its depth as its `k`. |
+
+A `Community` has its `nodes` and `edges`, in the graph's order, and its `depth`. That's the smallest truss number among its edges, and can be more than the k that you asked for. Lists of communities go by their first edges, though the tree keeps the order of the other trees. An unknown node or edge is in no community. Later edits don't change the snapshot.
 
 ## Speed
 On one core, for a random graph of a million nodes and eight million edges (test/large.stet):
@@ -50,6 +85,17 @@ On one core, for a random graph of a million nodes and eight million edges (test
 | 3 s | 1 µs | 0.8 s | 3 s | 1.4 s |
 
 Adding a new random edge to that graph takes about 3 µs.
+
+Working out communities took from a tenth to four times as long as the trusses that they start from, on the graphs that were tried. Their memory doesn't grow with the triangles. A question about an edge or some nodes then costs according to its answer and the edges at those nodes. These were timed by hand, at k = 3:
+
+| Graph | Trusses | Communities | Peak memory, without and with them | `of_node` |
+|-|-|-|-|-|
+| The random one above, with few triangles | 1.9 s | 0.1 s | 630 and 780 MB | 0.2 µs, mostly for no answer |
+| 3 million edges in overlapping clusters | 2 s | 1.8 s | 360 and 490 MB | 12 µs, for 200 edges |
+| 100,000 triangles that share a hub | 0.04 s | 0.08 s | 55 and 80 MB | 0.5 µs, for one triangle |
+| A clique of 700 nodes, with 57 million triangles | 0.35 s | 0.85 s | 16 and 27 MB | 5 ms, for 244,650 edges |
+
+Naming a hub reads all its edges, however small the answer is, so `tightest_around` that hub and one other node takes 5 ms.
 
 An edit reads the neighbors of its two ends and of the nodes that it has to reconsider. Those are usually few, but they can be most of the graph, even if no number changes in the end. These are the slow cases that are known, timed by hand:
 
@@ -63,7 +109,7 @@ An edit reads the neighbors of its two ends and of the nodes that it has to reco
 The first and the last grow with the square of the size, so load a graph with `from_edges`.
 
 ## What's proved
-These hold for any graph, however it was built or edited. They're the claims in laws.stet, and those on the public calls.
+These hold for any graph, however it was built or edited. They're the claims in laws.stet and community_laws.stet, and those on the public calls.
 
 **Cores**
 - Every member of a k-core has at least k neighbors inside it, no node that could belong is left out, and each core lies inside every shallower one.
@@ -80,13 +126,19 @@ These hold for any graph, however it was built or edited. They're the claims in 
 - The edges' peeling order has each edge once and goes from shallow to deep, and no edge has more triangles left at its turn than its truss number less 2.
 - `max_truss_number` and `max_core_number` are the largest of their numbers.
 
-**Both trees**
-- Each group is one connected piece of its core or truss, and all of that piece.
-- Each node or edge is in exactly one shell, of a group whose k is its own number.
+**Communities**
+- Each is one whole piece of its truss: chains of triangles inside it join all its edges, and no triangle of that truss leads out of it. At any k from 3 up, each edge of the k-truss is in exactly one. An edge is in one at 3 just if it has a triangle.
+- A deeper community lies inside exactly one community at each shallower k.
+- `all`, `of_node`, `of_edge` and `tightest_around` return just the communities that they're said to, each once and with the right nodes and depth, so they agree with one another. The tree's groups are those same communities.
+
+**All three trees**
+- Each group of the core tree or the truss tree is one connected piece of its core or truss, and all of that piece.
+- Each node or edge is in exactly one shell, of a group whose k is its own number. The community tree leaves out the edges that have no triangle.
 - A group lies inside its parent, which is the deepest other group that holds it. Siblings share no member, and nor do roots. `roots` and `children` agree with `parent`.
 
 **The order of lists**
 - `nodes` and `core` list nodes in the order in which they were first mentioned. Every edge is given with its earlier node first, and `edges` and `truss` are sorted by that order too.
+- A community lists its nodes and edges in those orders, and lists of communities go by their first edges.
 - A tree's groups go from shallow to deep.
 
 **Every call ends,** and only these panic:
@@ -105,5 +157,6 @@ These hold for any graph, however it was built or edited. They're the claims in 
 **Only tested**
 - That edits usually stay local. On freshly built graphs of 16,000 nodes in seven shapes, test/work.py counts the work of removing edges, putting them back and adding leaves. It limits the average by the number of neighbors that the edges' ends have. It doesn't try the slow cases above.
 - That lookups, repeated edges and new leaves are quick even at a hub, and that every whole-graph call does a limited amount of work for each edge.
+- What communities cost. On ten shapes, test/work.py limits the work of preparing them to 4 times that of trusses, and the peak memory to 2.5 times. It limits a question's work by the size of its answer and the edges at the nodes that it names.
 
-The tests compare small graphs with a slow model that follows the definitions, and the karate club's numbers with NetworkX. test/large.stet checks the trusses and both trees of large graphs against the definitions.
+The tests compare small graphs with a slow model that follows the definitions, and the karate club's numbers with NetworkX. test/large.stet checks the trusses, communities and trees of large graphs against the definitions.
