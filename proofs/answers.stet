@@ -243,7 +243,11 @@ proof fn community_is_a_group<Node: Key + Copy + Owned>(
     chains.spans(at, k) and communities.shows(found, at)
   }
 
+  // Its first edge is in the k-truss, so one group holds that edge at k.
+  prove trusses.is_triangle_piece(found.edges, max(k, 3)) and trusses.is_written_out(found)
+  prove found.edges.size > 0 and trusses.is_in_truss(found.edges[0].0, found.edges[0].1, max(k, 3))
   spec edge = EdgeId(trusses.edge_of(found.edges[0].0, found.edges[0].1))
+  home_is_as_deep(chains, trusses.edges, trusses.numbers, edge)
   if chains.group_of(edge, k) is some(at) {
     piece_is_its_group(communities, found.edges, at, max(k, 3))
   }
@@ -310,6 +314,9 @@ proof fn lists_its_groups<Node: Key + Copy + Owned>(
   prove every found: Community<Node>, i: Size {
     if i < list.size and communities.shows(found, ordered[i]) { found == list[i] }
   } by {
+    // Both have their group's edges.
+    shows_its_group(communities, found, ordered[i])
+    shows_its_group(communities, list[i], ordered[i])
     edges_decide(trusses, found, list[i])
   }
 

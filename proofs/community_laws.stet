@@ -69,7 +69,9 @@ proof fn holds_at_its_depth<Node: Key + Copy + Owned>(
       found.depth >= max(k, 3) and trusses.is_community(found, found.depth)
     }
   } by {
+    // Its group spans its own depth too.
     shows_its_group(communities, found, at)
+    group_is_a_community(communities, found, at, found.depth)
   }
 }
 
