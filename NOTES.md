@@ -1,7 +1,7 @@
 # Notes
 
 ## Open questions about the spec
-- **Does the order of communities apply to their tree?** The ticket gives an order for communities, and also says that their tree reads like the other trees. Here the tree is like the others: its groups go from shallow to deep, and `members` gives a group's shell and then its children. The other four questions use the ticket's order.
+- **Does a node that's left out of a core still count as a neighbor?** "The k-core without those nodes" could mean the ordinary k-core with their names struck off, or the k-core of the graph without them, and all the ticket's cases fit both. Striking names off can leave a member with fewer than k neighbors in the answer, which breaks rule 1. So here they don't count, and whoever needed them goes too: in the clique abcde at 4, leaving out a gives nothing, and not b, c, d, e.
 
 ## Rules that must always hold
 1. Every member of a k-core has at least k neighbors inside it.
@@ -18,15 +18,19 @@
 12. A deeper community lies inside exactly one community at each shallower k, and the community tree shows that nesting.
 13. All five questions about communities agree with one another.
 14. Working out communities takes a small multiple of the time that trusses take, and memory that grows with the nodes and edges, but not the triangles. A question about an edge or some nodes then costs according to its answer and the edges at those nodes.
+15. A node that the user leaves out of a core is never in the answer. Rules 1 to 3 hold of that answer, among the other nodes.
+16. Asking for such a core changes nothing in the graph or in any later answer, and takes no longer than loading the graph, even when half of the nodes are named.
 
 ## Other rules
 - A graph has many valid peeling orders. The one after some edits can differ from a fresh run's, though the core numbers can't.
-- `nodes` and `core(k)` list nodes in the order in which they were first mentioned. An edge is returned with its earlier node first, and can be asked about in either direction.
+- `nodes`, `core` and `core_without` list nodes in the order in which they were first mentioned. An edge is returned with its earlier node first, and can be asked about in either direction.
 - Adding an edge that's there, or removing one that isn't, changes nothing and isn't an error. A refused self-loop doesn't add its node.
 - A node with no edges has core number 0, and is a root of the core tree. It isn't in the truss tree.
-- Any k may be asked for. Up to 0 a core is all the nodes, and up to 2 a truss is all the edges. For communities, any k below 3 counts as 3.
+- Any k may be asked for. Up to 0 a core is all the nodes that aren't left out, and up to 2 a truss is all the edges. For communities, any k below 3 counts as 3.
+- Only a core can have nodes left out, and it shows all edits so far. Order and repeats among those nodes don't matter, an unknown one is ignored, and an empty list gets the ordinary core.
 - An edge in no triangle is in no community, and isn't in the community tree. An unknown node or edge is in none either, and isn't an error.
 - A community lists its nodes and edges once each, as the graph does. A list of communities goes by their first edges.
+- The community tree keeps the order of the other trees: its groups go from shallow to deep, and `members` gives a group's shell and then its children.
 - The tightest communities around some nodes are all those that hold them at the largest k where any does. Order and repeats among the nodes don't matter, and an empty list gets none.
 - A tree has one root for each of its outermost pieces, with no made-up root above them.
 - Edits only keep core numbers current. Trusses, communities and trees are worked out on request, and show the graph as it was then.
