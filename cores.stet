@@ -119,6 +119,25 @@ pub fn Cores.remove_edge(edit self, a: Id, b: Id) -> List<Id> {
 
 pub fn Cores.number(self, node: Id) -> Int { @ranking.places[node].core }
 
+// Returns whether each node is in the k-core of the graph that's left without these nodes.
+pub fn Cores.core_without(self, k: Int, is_left_out: [Bool]) -> List<Bool> {
+  require is_left_out.size == @graph.rows.size, @graph.rows.size <= 1 << 32
+
+  // A node that's left out has no strength, so it goes first, and its neighbors lose its support.
+  strengths = List.filled_by(is_left_out.size, id => {
+    if is_left_out[id] { 0 } else { u32(@graph.rows[id].size) }
+  })
+
+  var peel = Peel.new(strengths)
+  loop {
+    node = peel.next() else break
+    if peel.level >= k { break }
+    peel.weaken_all(@graph.rows[node])
+  }
+
+  List.filled_by(is_left_out.size, id => not is_left_out[id] and peel.strengths[id] >= k)
+}
+
 pub fn Cores.order(self) -> List<Id> {
   claim result.size == @ranking.places.size and every node in result { node < result.size }
   claim every place in @ranking.places { result.has(place.node) }

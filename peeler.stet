@@ -315,6 +315,23 @@ pub fn Graph.core(self, k: Int) -> List<Node> {
   members
 }
 
+// Returns the k-core that the graph would have without some nodes, in the same order as `nodes`.
+// They don't count as anyone's neighbors, so a node that needed them is missing too. An unknown
+// node is ignored.
+pub fn Graph.core_without(self, k: Int, left_out: [Node]) -> List<Node> {
+  var is_left_out = List.filled(@names.size, false)
+  for node in left_out {
+    if @id_of(node) is some(id) { is_left_out[id] = true }
+  }
+
+  var members = List<Node>()
+  for id, is_member in @cores.core_without(k, is_left_out) {
+    if is_member { members.push(@names.key_at(id)) }
+  }
+
+  members
+}
+
 // Returns the nodes from the fringe to the heart. Core numbers never fall along the way, and no
 // node has more neighbors after it than its core number.
 pub fn Graph.peeling_order(self) -> List<Node> {

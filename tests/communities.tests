@@ -4,7 +4,7 @@ import ./model { Model, joins, random_cliques, random_edges }
 import ./trees { expect_tree }
 
 // Each letter is a node, so "ab" is an edge, and a longer word is a clique.
-fn graph_of(words: Str) -> Graph<Char> {
+pub fn graph_of(words: Str) -> Graph<Char> {
   var edges = List<(Char, Char)>()
   for word in words.words() {
     letters = word.char_list()

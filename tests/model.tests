@@ -22,6 +22,14 @@ pub fn Model.remove_edge(edit self, a: Int, b: Int) {
   @edges.retain(edge => edge != (a, b) and edge != (b, a))
 }
 
+// The graph that's left when these nodes and their edges are taken away.
+pub fn Model.without(self, left_out: [Int]) -> Model {
+  Model {
+    nodes: @nodes.filter(node => not left_out.has(node)),
+    edges: @edges.filter(((a, b)) => not left_out.has(a) and not left_out.has(b)),
+  }
+}
+
 pub fn Model.neighbors_among(self, node: Int, group: [Int]) -> Int {
   @edges.count(((a, b)) => (a == node and group.has(b)) or (b == node and group.has(a)))
 }
