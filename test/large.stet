@@ -47,6 +47,18 @@ fn try_cores(graph: Graph<Int>) {
   }
 }
 
+// Leaves out half of the nodes, and compares each core with that of a graph that never had them.
+fn try_leaving_out(graph: Graph<Int>) {
+  left_out = graph.nodes().filter(node => node % 2 == 1)
+  rest = Graph<Int>.from_edges(graph.edges().filter(((a, b)) => a % 2 == 0 and b % 2 == 0))
+  deepest = rest.max_core_number()
+  for k in Set.of([1, deepest / 2 + 1, max(deepest, 1), deepest + 1]) {
+    members = timed("{k}-core without half", () => graph.core_without(k, left_out))
+    wanted = graph.nodes().filter(node => (rest.core_number(node) else 0) >= k)
+    check(members == wanted, "a core with nodes left out")
+  }
+}
+
 fn try_trusses(graph: Graph<Int>) {
   trusses = timed("trusses", () => graph.trusses())
   tree = timed("truss tree", () => trusses.tree())
@@ -103,6 +115,18 @@ fn try_many_triangles() {
   check(Clock.monotonic() - start < 10s, "the time for many triangles")
 }
 
+fn try_many_left_out() {
+  var edges = Edges()
+  for a in 0..300_000 by 3 { edges.extend([(a, a + 1), (a, a + 2), (a + 1, a + 2)]) }
+  Console.print("100,000 triangles that share no node")
+  start = Clock.monotonic()
+  graph = timed("fresh run", () => Graph<Int>.from_edges(edges))
+  left_out = List.filled_by(150_000, node => node)
+  members = timed("2-core without half", () => graph.core_without(2, left_out))
+  check(members == List.filled_by(150_000, at => 150_000 + at), "the triangles that stay")
+  check(Clock.monotonic() - start < 10s, "the time for leaving many nodes out")
+}
+
 fn main() {
   size = match Env.args() {
     [] => 20_000
@@ -118,10 +142,12 @@ fn main() {
     rng.shuffle(edit edges)
     try_edits(edit graph, edges, size / 100)
     try_cores(graph)
+    try_leaving_out(graph)
     try_trusses(graph)
   }
 
   try_hubs(200_000)
   try_many_communities()
   try_many_triangles()
+  try_many_left_out()
 }

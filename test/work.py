@@ -51,6 +51,13 @@ def prepares_cheaply(shape):
     return is_quick and is_small
 
 
+def leaves_out_cheaply(shape):
+    """Compares the work of a core without half of the nodes with that of loading the graph."""
+    setup, loading, *asking = [case["work"] for case in run("leaving_out", shape, 3)]
+    work = (max(asking) - setup) / (loading - setup)
+    return judge(shape, "leaving out half", work, 1, "times the work of loading")
+
+
 edits = ["removing edges", "adding edges", "adding edges to new nodes"]
 quick_calls = ["lookups", "repeated edges", "new leaves"]
 whole_graph = ["fresh run", "peeling order", "core tree", "listing nodes", "listing edges"]
@@ -65,6 +72,9 @@ results += [is_within_limit("quick_calls", shape, quick_calls, 1500, "try") for 
 # No other call slows down at a hub. A clique gets more, for its many triangles.
 results += [is_within_limit("whole_graph", shape, whole_graph, 800, "edge") for shape in SHAPES]
 results.append(is_within_limit("whole_graph", "clique", whole_graph, 3000, "edge"))
+
+# Leaving nodes out of a core costs no more than loading the graph.
+results += [leaves_out_cheaply(shape) for shape in SHAPES + ["clique", "windmill", "onion"]]
 
 # Communities cost about what trusses do, however many triangles there are. After that, a question
 # costs according to its size, which counts its answer and the edges at the nodes that it names.

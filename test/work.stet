@@ -86,6 +86,20 @@ pub fn whole_graph(shape: Shape, size: Int, stages: Int) -> Int {
   edges.size
 }
 
+// This does just one stage, or none for 0. The first loads the graph again, for comparison. The
+// others leave out half of its nodes, at a k that peels few of the rest and at one that peels all.
+// It returns the number of edges.
+pub fn leaving_out(shape: Shape, size: Int, stage: Int) -> Int {
+  var rng = random.new(1)
+  edges = edges_of(shape, size, edit rng)
+  graph = Graph<Int>.from_edges(edges)
+  half = graph.nodes().filter(node => node % 2 == 1)
+  if stage == 1 { _ = Graph<Int>.from_edges(edges) }
+  if stage == 2 { _ = graph.core_without(1, half) }
+  if stage == 3 { _ = graph.core_without(Int.max_value(), half) }
+  edges.size
+}
+
 // The stages peel the edges, and work out their communities. It returns the number of edges.
 pub fn preparing(shape: Shape, size: Int, stages: Int) -> Int {
   var rng = random.new(1)
