@@ -1,6 +1,6 @@
 // A graph together with its nodes' core numbers and a peeling order, which follow its edits.
 
-part proofs/cores
+part proofs/cores, proofs/leaving_out
 
 import ./adjacency { Adjacency, Id, degree_fits, has_no_repeats }
 import ./counters { counter_is_full }
@@ -122,6 +122,17 @@ pub fn Cores.number(self, node: Id) -> Int { @ranking.places[node].core }
 // Returns whether each node is in the k-core of the graph that's left without these nodes.
 pub fn Cores.core_without(self, k: Int, is_left_out: [Bool]) -> List<Bool> {
   require is_left_out.size == @graph.rows.size, @graph.rows.size <= 1 << 32
+  claim @graph.rows.size == result.size and stands_without(@graph, result, k, is_left_out)
+  claim every group: List<Bool> {
+    if stands_without(@graph, group, k, is_left_out) {
+      every id, is_member in group { not is_member or result[id] }
+    }
+  }
+
+  claim terminates
+  claim never panics
+
+  prove every id, row in @graph.rows { row.size < 1 << 32 } by { degree_fits(@graph, Id(id)) }
 
   // A node that's left out has no strength, so it goes first, and its neighbors lose its support.
   strengths = List.filled_by(is_left_out.size, id => {
@@ -130,12 +141,43 @@ pub fn Cores.core_without(self, k: Int, is_left_out: [Bool]) -> List<Bool> {
 
   var peel = Peel.new(strengths)
   loop {
+    invariant peel.strengths.size == @graph.rows.size
+    invariant every id, row in @graph.rows { is_counted(id, row, peel, k, is_left_out) }
+    invariant every group: List<Bool> {
+      if stands_without(@graph, group, k, is_left_out) { is_spared(group, peel, k) }
+    }
+
+    decreases peel.is_peeled.count(is_peeled => not is_peeled)
+
+    spec before = peel
     node = peel.next() else break
     if peel.level >= k { break }
     peel.weaken_all(@graph.rows[node])
+    prove every id, row in @graph.rows { is_counted(id, row, peel, k, is_left_out) } by {
+      stays_counted(@graph, id, node, before, peel, k, is_left_out)
+    }
+
+    prove every group: List<Bool> {
+      if stands_without(@graph, group, k, is_left_out) { is_spared(group, peel, k) }
+    } by {
+      if stands_without(@graph, group, k, is_left_out) {
+        stays_spared(@graph, group, peel, k, is_left_out)
+      }
+    }
   }
 
   List.filled_by(is_left_out.size, id => not is_left_out[id] and peel.strengths[id] >= k)
+}
+
+// Whether each node that's marked as a member has k neighbors that are too, and isn't left out.
+pub spec fn stands_without(graph: Adjacency, group: [Bool], k: Int, is_left_out: [Bool]) -> Bool {
+  group.size == graph.rows.size and is_left_out.size == group.size and every id, row in graph.rows {
+    if group[id] { not is_left_out[id] and count_marked(row, group) >= k }
+  }
+}
+
+pub spec fn count_marked(row: [Id], group: [Bool]) -> Int {
+  row.count(node => node < group.size and group[node])
 }
 
 pub fn Cores.order(self) -> List<Id> {

@@ -38,6 +38,15 @@ pub proof fn cores_nest<Node: Key + Copy + Owned>(graph: Graph<Node>, shallow: I
   claim every node in graph.core(deep) { graph.core(shallow).has(node) }
 }
 
+// Whether everyone in a group is in the graph, isn't left out, and has k neighbors in the group.
+pub spec fn Graph.holds_without(self, group: [Node], k: Int, left_out: [Node]) -> Bool {
+  every node in group {
+    @has_node(node)
+      and not left_out.has(node)
+      and @neighbors(node).count(neighbor => group.has(neighbor)) >= k
+  }
+}
+
 // Core numbers after any edits equal those from a fresh run on the same edges. A node that has no
 // edges isn't in the fresh graph, and its core number is 0.
 pub proof fn edits_match_a_fresh_run<Node: Key + Copy + Owned>(

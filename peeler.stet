@@ -8,7 +8,7 @@ pub module
 part laws, proofs/peeler, proofs/core_tree
 
 import ./adjacency { Adjacency, Id }
-import ./cores { Cores }
+import ./cores { Cores, count_marked, stands_without }
 import ./counters { counter_is_full }
 import ./edges { Edges, too_many_edges }
 import ./nesting { is_piece, is_tree_of, piece_is_connected, piece_is_whole }
@@ -319,14 +319,30 @@ pub fn Graph.core(self, k: Int) -> List<Node> {
 // They don't count as anyone's neighbors, so a node that needed them is missing too. An unknown
 // node is ignored.
 pub fn Graph.core_without(self, k: Int, left_out: [Node]) -> List<Node> {
-  var is_left_out = List.filled(@names.size, false)
-  for node in left_out {
-    if @id_of(node) is some(id) { is_left_out[id] = true }
+  claim result == @nodes().filter(node => result.has(node)) and result.all_distinct(node => node)
+
+  // It's the largest group in which everyone has k neighbors, and nobody is in `left_out`.
+  claim @holds_without(result, k, left_out)
+  claim every group: List<Node> {
+    if @holds_without(group, k, left_out) {
+      every node in group { result.has(node) }
+    }
   }
 
-  var members = List<Node>()
-  for id, is_member in @cores.core_without(k, is_left_out) {
-    if is_member { members.push(@names.key_at(id)) }
+  claim terminates
+  claim never panics
+
+  is_left_out = @marks_of(left_out)
+  is_member = @cores.core_without(k, is_left_out)
+  members = @marked_nodes(is_member)
+  proof holds_as_it_stands(self, members, is_member, k, left_out, is_left_out)
+  prove every group: List<Node> {
+    if @holds_without(group, k, left_out) {
+      every node in group { members.has(node) }
+    }
+  } by {
+    spec marks = @nodes().map(node => group.has(node))
+    holds_as_it_stands(self, group, marks, k, left_out, is_left_out)
   }
 
   members
@@ -418,4 +434,40 @@ fn Graph.names_of(self, ids: [Id]) -> List<Node> {
   }
 
   ids.map(id => copy @names.key_at(id))
+}
+
+// Returns whether each of the graph's nodes is among these.
+fn Graph.marks_of(self, nodes: [Node]) -> List<Bool> {
+  claim @are_marks_of(result, nodes)
+  claim never panics
+
+  var marks = List.filled(@names.size, false)
+  for at, node in nodes {
+    invariant @are_marks_of(marks, nodes[..at])
+
+    if @id_of(node) is some(id) { marks[id] = true }
+  }
+
+  marks
+}
+
+// Returns the nodes whose ids are marked, in the graph's order.
+fn Graph.marked_nodes(self, marks: [Bool]) -> List<Node> {
+  require marks.size == @names.size
+  claim result == @nodes().filter(node => result.has(node)) and result.all_distinct(node => node)
+  claim @are_marks_of(marks, result) and every node in result { @has_node(node) }
+  claim never panics
+
+  var nodes = List<Node>()
+  for id, is_marked in marks {
+    invariant nodes == @nodes()[..id].filter(node => @is_marked(node, marks))
+    invariant nodes.all_distinct(node => node)
+    invariant every node: Node {
+      nodes.has(node) == (@names.position(node) is some(at) and at < id and marks[at])
+    }
+
+    if is_marked { nodes.push(@names.key_at(id)) }
+  }
+
+  nodes
 }

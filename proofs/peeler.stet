@@ -58,3 +58,45 @@ proof fn subset_counts_no_more<T: Exact + Equal>(few: [T], many: [T], group: [T]
 
   pigeonhole(few.filter(x => group.has(x)), x => x, many.filter(x => group.has(x)))
 }
+
+spec fn Graph.are_marks_of(self, marks: [Bool], nodes: [Node]) -> Bool {
+  marks.size == @names.size and every id, mark in marks { mark == nodes.has(@names.key_at(id)) }
+}
+
+spec fn Graph.is_marked(self, node: Node, marks: [Bool]) -> Bool {
+  @names.position(node) is some(id) and id < marks.size and marks[id]
+}
+
+// A group holds together by its names just if it does by its ids.
+proof fn holds_as_it_stands<Node: Key + Copy + Owned>(
+  graph: Graph<Node>,
+  group: [Node],
+  marks: [Bool],
+  k: Int,
+  left_out: [Node],
+  is_left_out: [Bool],
+) {
+  require graph.are_marks_of(marks, group), graph.are_marks_of(is_left_out, left_out)
+  claim graph.holds_without(group, k, left_out)
+    == (stands_without(graph.cores.graph, marks, k, is_left_out)
+      and group.all(node => graph.has_node(node)))
+
+  prove every id, row in graph.cores.graph.rows {
+    graph.neighbors(graph.names.key_at(id)).count(neighbor => group.has(neighbor))
+      == count_marked(row, marks)
+  } by {
+    spec neighbors = graph.neighbors(graph.names.key_at(id))
+    counts_no_more(
+      neighbors,
+      row,
+      node => group.has(node),
+      node => node < marks.size and marks[node],
+    )
+    counts_no_more(
+      row,
+      neighbors,
+      node => node < marks.size and marks[node],
+      node => group.has(node),
+    )
+  }
+}
