@@ -47,6 +47,54 @@ pub spec fn Graph.holds_without(self, group: [Node], k: Int, left_out: [Node]) -
   }
 }
 
+// Nobody joins a core because it's deeper, or because more of the graph's nodes are left out.
+pub proof fn leaving_out_never_adds<Node: Key + Copy + Owned>(
+  graph: Graph<Node>,
+  shallow: Int,
+  deep: Int,
+  few: [Node],
+  many: [Node],
+) {
+  require shallow <= deep, every node in few { many.has(node) or not graph.has_node(node) }
+  claim every node in graph.core_without(deep, many) { graph.core_without(shallow, few).has(node) }
+
+  prove graph.holds_without(graph.core_without(deep, many), shallow, few)
+}
+
+// Order, repeats and unknown nodes in the list make no difference.
+pub proof fn only_who_is_left_out_matters<Node: Key + Copy + Owned>(
+  graph: Graph<Node>,
+  k: Int,
+  one: [Node],
+  other: [Node],
+) {
+  require every node in graph.nodes() { one.has(node) == other.has(node) }
+  claim graph.core_without(k, one) == graph.core_without(k, other)
+
+  leaving_out_never_adds(graph, k, k, one, other)
+  leaving_out_never_adds(graph, k, k, other, one)
+}
+
+// A list that names no member of the k-core, such as an empty one, gets the ordinary k-core.
+pub proof fn outsiders_are_not_missed<Node: Key + Copy + Owned>(
+  graph: Graph<Node>,
+  k: Int,
+  left_out: [Node],
+) {
+  require every node in left_out { not graph.core(k).has(node) }
+  claim graph.core_without(k, left_out) == graph.core(k)
+
+  spec core = graph.core(k)
+  prove every node in core {
+    graph.neighbors(node).count(neighbor => core.has(neighbor)) >= k
+  } by {
+    members_have_k_neighbors(graph, k, node)
+  }
+
+  prove graph.holds_without(core, k, left_out)
+  nobody_is_left_out(graph, k, graph.core_without(k, left_out))
+}
+
 // Core numbers after any edits equal those from a fresh run on the same edges. A node that has no
 // edges isn't in the fresh graph, and its core number is 0.
 pub proof fn edits_match_a_fresh_run<Node: Key + Copy + Owned>(
