@@ -29,6 +29,8 @@ fn show<Node: Key + Copy + Owned>(a: Node, b: Node, c: Node) {
     and communities.of_edge(b, a, 3) == all[0]
     and communities.tightest_around([copy a, copy c]) == all
     and communities.tree().members(0).size == all[0].edges.size
+    and graph.core_without(1, [copy a]) == [copy b, copy c]
+    and graph.core_without(2, [copy a]).is_empty()
   fallen = graph.remove_edge(a, b).size
   Console.print("{risen} {depths.0} {depths.1} {fallen} {graph.edges().size} {is_agreed}")
 }
