@@ -35,6 +35,7 @@ demo/main.stet is a longer example, which `stet run demo/main.stet` builds and r
 | `add_node(node)` | Adds a node with no edges. `add_edge` adds its own nodes, and none is ever removed. |
 | `core_number(node)`, `max_core_number()` | How deep a node is (none if it's unknown), and how deep the graph goes. |
 | `core(k)` | The nodes of the k-core. |
+| `core_without(k, nodes)` | The k-core with some nodes left out, as described below. |
 | `peeling_order()` | The nodes, from the fringe to the heart. |
 | `core_tree()` | A `Tree` of the connected pieces of every core. |
 | `trusses()` | A snapshot with `truss_number(a, b)`, `max_truss_number()`, `truss(k)`, `peeling_order()` and `tree()`, all about edges. |
@@ -42,6 +43,25 @@ demo/main.stet is a longer example, which `stet run demo/main.stet` builds and r
 | `nodes()`, `edges()`, `neighbors(node)`, `has_node`, `has_edge`, `node_count()`, `edge_count()` | Reads the graph itself. |
 
 A `Tree` has a list of `groups`, and `roots` gives the positions of the outermost ones. Each group has its `k`, and the positions of its `parent` and `children`. `tree.members(at)` is all of a group, and `tree.shell(at)` is the part that goes no deeper. A piece that's the same for several values of k appears once, with the largest.
+
+## Leaving nodes out of a core
+`core_without(k, nodes)` gives the k-core that the graph would have without some nodes, such as bots or people who have left. It doesn't change the graph, so each report can have its own list.
+
+A node that's left out doesn't count as anyone's neighbor, so whoever needed it goes too, and every member still has k neighbors in the answer. That can be fewer nodes than you'd get by striking the names off `core(k)`.
+
+```stet
+import graphs/peeler { Graph }
+
+fn main() {
+  // A triangle, and d, who only knows c and a bot.
+  graph = Graph<Text>.from_edges([("a", "b"), ("b", "c"), ("c", "a"), ("c", "d"), ("d", "bot"), ("bot", "a")])
+  Console.print(graph.core(2).join(" "))  // a b c d bot
+  Console.print(graph.core_without(2, ["bot"]).join(" "))  // a b c, since d has one neighbor left
+  Console.print(graph.core_without(1, ["bot"]).join(" "))  // a b c d
+}
+```
+
+The answer is in the graph's order, and shows all edits so far. Order and repeats in your list don't matter, an unknown node is ignored, and an empty list gets the ordinary k-core. Trusses, communities and trees have no such option.
 
 ## Communities
 Two edges of the k-truss are in the same **community** at k if a chain of triangles leads from one to the other. Each triangle has to share an edge with the next, and have all three edges in the k-truss. An edge in no triangle is in no community, and any k below 3 counts as 3.
@@ -84,7 +104,7 @@ On one core, for a random graph of a million nodes and eight million edges (test
 |-|-|-|-|-|
 | 3 s | 1 µs | 0.8 s | 3 s | 1.4 s |
 
-Adding a new random edge to that graph takes about 3 µs.
+Adding a new random edge to that graph takes about 3 µs. A core without half of its nodes takes 0.2 to 0.35 s. Each such call peels the graph again as far as k, however short the list is.
 
 Working out communities took from a tenth to four times as long as the trusses that they start from, on the graphs that were tried. Their memory doesn't grow with the triangles. A question about an edge or some nodes then costs according to its answer and the edges at those nodes. These were timed by hand, at k = 3:
 
@@ -116,6 +136,12 @@ These hold for any graph, however it was built or edited. They're the claims in 
 - Core numbers after any edits equal those from a fresh run on the same edges, such as `from_edges(graph.edges())`. Adding edges never lowers one.
 - The nodes' peeling order has each node once and goes from shallow to deep, and no node has more neighbors after it than its core number.
 
+**Cores with nodes left out**
+- A node that's left out is never in the answer. Every member has at least k neighbors in the answer, and no other node that could belong is missing.
+- Nobody joins because k is larger, or because more nodes are left out.
+- Order, repeats and unknown nodes in the list make no difference. A list that names no member of the k-core, such as an empty one, gets the ordinary k-core.
+- Asking can't change the graph, since the compiler only lets the call read it.
+
 **Edits**
 - `add_edge` and `remove_edge` return exactly the nodes whose core numbers changed, each once, and each changed by one. `add_node` changes none. So you can keep your own copy of the numbers current from those lists, counting a new node from 0.
 - Neither `add_edge` nor `remove_edge` starts a fresh peeling. That doesn't limit how long one takes.
@@ -137,7 +163,7 @@ These hold for any graph, however it was built or edited. They're the claims in 
 - A group lies inside its parent, which is the deepest other group that holds it. Siblings share no member, and nor do roots. `roots` and `children` agree with `parent`.
 
 **The order of lists**
-- `nodes` and `core` list nodes in the order in which they were first mentioned. Every edge is given with its earlier node first, and `edges` and `truss` are sorted by that order too.
+- `nodes`, `core` and `core_without` list nodes once each, in the order in which they were first mentioned. Every edge is given with its earlier node first, and `edges` and `truss` are sorted by that order too.
 - A community lists its nodes and edges in those orders, and lists of communities go by their first edges.
 - A tree's groups go from shallow to deep.
 
@@ -157,6 +183,7 @@ These hold for any graph, however it was built or edited. They're the claims in 
 **Only tested**
 - That edits usually stay local. On freshly built graphs of 16,000 nodes in seven shapes, test/work.py counts the work of removing edges, putting them back and adding leaves. It limits the average by the number of neighbors that the edges' ends have. It doesn't try the slow cases above.
 - That lookups, repeated edges and new leaves are quick even at a hub, and that every whole-graph call does a limited amount of work for each edge.
+- That `core_without` takes no longer than loading the graph. On ten shapes, with half of the nodes named, test/work.py limits its work to that of `from_edges`.
 - What communities cost. On ten shapes, test/work.py limits the work of preparing them to 4 times that of trusses, and the peak memory to 2.5 times. It limits a question's work by the size of its answer and the edges at the nodes that it names.
 
-The tests compare small graphs with a slow model that follows the definitions, and the karate club's numbers with NetworkX. test/large.stet checks the trusses, communities and trees of large graphs against the definitions.
+The tests compare small graphs with a slow model that follows the definitions, and the karate club's numbers with NetworkX. test/large.stet checks the trusses, communities and trees of large graphs against the definitions, and compares their cores without half of the nodes with those of a graph that never had them.
