@@ -58,6 +58,7 @@ pub proof fn leaving_out_never_adds<Node: Key + Copy + Owned>(
   require shallow <= deep, every node in few { many.has(node) or not graph.has_node(node) }
   claim every node in graph.core_without(deep, many) { graph.core_without(shallow, few).has(node) }
 
+  // The first answer is also a group that holds for the second question, whose answer is largest.
   prove graph.holds_without(graph.core_without(deep, many), shallow, few)
 }
 
@@ -87,8 +88,6 @@ pub proof fn outsiders_are_not_missed<Node: Key + Copy + Owned>(
   spec core = graph.core(k)
   prove every node in core {
     graph.neighbors(node).count(neighbor => core.has(neighbor)) >= k
-  } by {
-    members_have_k_neighbors(graph, k, node)
   }
 
   prove graph.holds_without(core, k, left_out)

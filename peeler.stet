@@ -335,7 +335,6 @@ pub fn Graph.core_without(self, k: Int, left_out: [Node]) -> List<Node> {
   is_left_out = @marks_of(left_out)
   is_member = @cores.core_without(k, is_left_out)
   members = @marked_nodes(is_member)
-  proof holds_as_it_stands(self, members, is_member, k, left_out, is_left_out)
   prove every group: List<Node> {
     if @holds_without(group, k, left_out) {
       every node in group { members.has(node) }
@@ -442,9 +441,7 @@ fn Graph.marks_of(self, nodes: [Node]) -> List<Bool> {
   claim never panics
 
   var marks = List.filled(@names.size, false)
-  for at, node in nodes {
-    invariant @are_marks_of(marks, nodes[..at])
-
+  for node in nodes {
     if @id_of(node) is some(id) { marks[id] = true }
   }
 

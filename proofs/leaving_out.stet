@@ -42,6 +42,7 @@ proof fn stays_counted(
 
   claim is_counted(node, graph.rows[node], after, k, is_left_out)
 
+  // It has one neighbor fewer left just if it was next to the node that went.
   spec row = graph.rows[node]
   prove count_left(row, after) == count_left(row, before) - Int(row.has(peeled))
 }
@@ -53,5 +54,6 @@ proof fn stays_spared(graph: Adjacency, group: [Bool], peel: Peel, k: Int, is_le
   require every id, is_peeled in peel.is_peeled { not (group[id] and is_peeled) }
   claim is_spared(group, peel, k)
 
+  // A node's neighbors in the group are all among those that it has left.
   prove every row in graph.rows { count_marked(row, group) <= count_left(row, peel) }
 }

@@ -87,12 +87,6 @@ proof fn holds_as_it_stands<Node: Key + Copy + Owned>(
   } by {
     spec neighbors = graph.neighbors(graph.names.key_at(id))
     counts_no_more(
-      neighbors,
-      row,
-      node => group.has(node),
-      node => node < marks.size and marks[node],
-    )
-    counts_no_more(
       row,
       neighbors,
       node => node < marks.size and marks[node],
