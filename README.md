@@ -138,7 +138,7 @@ These hold for any graph, however it was built or edited. They're the claims in 
 
 **Cores with nodes left out**
 - A node that's left out is never in the answer. Every member has at least k neighbors in the answer, and no other node that could belong is missing.
-- Nobody joins because k is larger, or because more nodes are left out.
+- Raising k, or leaving out more nodes, never adds a node to the answer.
 - Order, repeats and unknown nodes in the list make no difference. A list that names no member of the k-core, such as an empty one, gets the ordinary k-core.
 - Asking can't change the graph, since the compiler only lets the call read it.
 
@@ -168,21 +168,22 @@ These hold for any graph, however it was built or edited. They're the claims in 
 - A tree's groups go from shallow to deep.
 
 **Every call ends,** and only these panic:
-- `from_edges` or an edit, if the count of edges or of repair steps has reached 2^56.
+- `from_edges` or an edit, if the graph has 2^56 edges, or has counted 2^56 steps in keeping its core numbers current.
 - `edges` or `trusses`, with more than 2^32 edges.
 - `members` or `shell`, for a position that isn't one of the tree's groups.
 
 **Where the proofs stop**
 - They're checked for Int nodes, or for Text nodes where the demo uses a call with those. Other types of node run the same code.
 - None covers running out of memory, which includes having more nodes than ids.
-- None says how fast the count of repair steps grows. It goes up by one for an edit or a new node, and by at most one each time a node is moved.
+- None says how long a call takes, or how fast that count of steps grows. It goes up by one for an edit or a new node, and by at most one each time an edit moves a node in the peeling order.
 - They rely on the claims of Stet's own libraries, such as its Set, Heap and UnionFind. Stet assumes a few of those, and doesn't prove them.
 
 **Checked at run time,** as well as proved: whenever a tree is made, each group is deeper than its parent, and its members are among its parent's.
 
 **Only tested**
 - That edits usually stay local. On freshly built graphs of 16,000 nodes in seven shapes, test/work.py counts the work of removing edges, putting them back and adding leaves. It limits the average by the number of neighbors that the edges' ends have. It doesn't try the slow cases above.
-- That lookups, repeated edges and new leaves are quick even at a hub, and that every whole-graph call does a limited amount of work for each edge.
+- That lookups, repeated edges and new leaves are quick when one end is a hub. An edge between two hubs can be slow to look up or repeat, even in `from_edges`, where a million repeats took minutes (see REVIEWS.md).
+- That each whole-graph call does a limited amount of work for each edge, on eight shapes. Trusses cost more for each edge as a graph gets denser, and took 6 s for a clique of 1,500 nodes.
 - That `core_without` takes no longer than loading the graph. On ten shapes, with half of the nodes named, test/work.py limits its work to that of `from_edges`.
 - What communities cost. On ten shapes, test/work.py limits the work of preparing them to 4 times that of trusses, and the peak memory to 2.5 times. It limits a question's work by the size of its answer and the edges at the nodes that it names.
 
