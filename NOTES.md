@@ -1,7 +1,7 @@
 # Notes
 
 ## Open questions about the spec
-- **Does a node that's left out of a core still count as a neighbor?** "The k-core without those nodes" could mean the ordinary k-core with their names struck off, or the k-core of the graph without them, and all the ticket's cases fit both. Striking names off can leave a member with fewer than k neighbors in the answer, which breaks rule 1. So here they don't count, and whoever needed them goes too: in the clique abcde at 4, leaving out a gives nothing, and not b, c, d, e.
+None.
 
 ## Rules that must always hold
 1. Every member of a k-core has at least k neighbors inside it.
@@ -18,7 +18,7 @@
 12. A deeper community lies inside exactly one community at each shallower k, and the community tree shows that nesting.
 13. All five questions about communities agree with one another.
 14. Working out communities takes a small multiple of the time that trusses take, and memory that grows with the nodes and edges, but not the triangles. A question about an edge or some nodes then costs according to its answer and the edges at those nodes.
-15. A node that the user leaves out of a core is never in the answer. Rules 1 to 3 hold of that answer, among the other nodes.
+15. A node that the user leaves out of a core is never in the answer, and counts as nobody's neighbor, so whoever needed it goes too. Rules 1 to 3 hold of that answer, among the other nodes.
 16. Asking for such a core changes nothing in the graph or in any later answer, and takes no longer than loading the graph, even when half of the nodes are named.
 
 ## Other rules
