@@ -127,6 +127,21 @@ fn try_many_left_out() {
   check(Clock.monotonic() - start < 10s, "the time for leaving many nodes out")
 }
 
+fn try_many_repeats() {
+  var edges = Edges()
+  for i in 0..1_000_000 { edges.extend([(0, 2 + 2 * i), (1, 3 + 2 * i)]) }
+  for i in 0..1_000_000 {
+    edges.push(if i % 2 == 0 { (0, 1) } else { (1, 0) })
+  }
+
+  Console.print("two hubs that repeat their edge a million times")
+  start = Clock.monotonic()
+  graph = timed("fresh run", () => Graph<Int>.from_edges(edges))
+  check(Clock.monotonic() - start < 10s, "the time for many repeats")
+  check(graph.node_count() == 2_000_002 and graph.edge_count() == 2_000_001, "the hubs' graph")
+  check(graph.nodes().all(node => graph.core_number(node) == 1), "the hubs' core numbers")
+}
+
 fn main() {
   size = match Env.args() {
     [] => 20_000
@@ -150,4 +165,5 @@ fn main() {
   try_many_communities()
   try_many_triangles()
   try_many_left_out()
+  try_many_repeats()
 }

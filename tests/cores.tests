@@ -38,6 +38,15 @@ test "a repeated edge counts once, and a self-loop is refused" {
   expect Graph<Int>.from_edges([(1, 2), (3, 3)]) fails SelfLoop {}
 }
 
+test "repeats leave the nodes in the order of their first mentions" {
+  edges = "ba ab cb ba ca bc cd ab".words().map(word => (Char(word[0]), Char(word[1])))
+  graph = Graph<Char>.from_edges(edges)
+  expect graph.nodes() == ['b', 'a', 'c', 'd']
+  expect graph.nodes().map(node => graph.core_number(node) else 0) == [2, 2, 2, 1]
+  expect graph.edges() == [('b', 'a'), ('b', 'c'), ('a', 'c'), ('c', 'd')]
+  expect Graph<Char>.from_edges(edges + [('d', 'd')]) fails SelfLoop {}
+}
+
 test "a fresh run agrees with the model" (seed: u64) {
   edges = random_edges(seed)
   expect_same(Graph<Int>.from_edges(edges), Model.of(edges))
