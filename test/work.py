@@ -73,6 +73,11 @@ results += [is_within_limit("quick_calls", shape, quick_calls, 1500, "try") for 
 results += [is_within_limit("whole_graph", shape, whole_graph, 800, "edge") for shape in SHAPES]
 results.append(is_within_limit("whole_graph", "clique", whole_graph, 3000, "edge"))
 
+# Loading costs about the same for each pair in the list, however it's ordered or repeated.
+repeats = ["repeats first", "repeats last", "repeats anywhere"]
+for shape in SHAPES + ["clique", "windmill", "onion"]:
+    results.append(is_within_limit("repeating", shape, repeats, 300, "pair", stages_add_up=False))
+
 # Leaving nodes out of a core costs no more than loading the graph.
 results += [leaves_out_cheaply(shape) for shape in SHAPES + ["clique", "windmill", "onion"]]
 

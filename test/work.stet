@@ -86,6 +86,29 @@ pub fn whole_graph(shape: Shape, size: Int, stages: Int) -> Int {
   edges.size
 }
 
+// This does just one stage, or none for 0. Each loads the graph with as many repeats as edges,
+// facing either way. The stages put them first, last and anywhere. Half are of any edge, and half
+// are of the one whose ends are busiest. It returns the length of the list.
+pub fn repeating(shape: Shape, size: Int, stage: Int) -> Int {
+  var rng = random.new(1), degrees = Map<Int, Int>()
+  edges = edges_of(shape, size, edit rng)
+  for (a, b) in edges {
+    degrees.increment(a)
+    degrees.increment(b)
+  }
+
+  busiest = edges.max_by(((a, b)) => min(degrees[a], degrees[b])) else panic("a shape has edges")
+  repeats = List.filled_by(edges.size, at => {
+    (a, b) = if at % 2 == 0 { busiest } else { edges[rng.below(edges.size)] }
+    if rng.below(2) == 0 { (a, b) } else { (b, a) }
+  })
+
+  var lists = [repeats + edges, edges + repeats, edges + repeats]
+  rng.shuffle(edit lists[2])
+  if stage >= 1 { _ = Graph<Int>.from_edges(lists[stage - 1]) }
+  2 * edges.size
+}
+
 // This does just one stage, or none for 0. The first loads the graph again, for comparison. The
 // others leave out half of its nodes, at a k that peels few of the rest and at one that peels all.
 // It returns the number of edges.

@@ -1,4 +1,5 @@
 import peeler { Graph, SelfLoop }
+import random
 import ./model { Model, clique, joins, random_edges }
 
 test "a triangle is deeper than its tail" {
@@ -45,6 +46,19 @@ test "repeats leave the nodes in the order of their first mentions" {
   expect graph.nodes().map(node => graph.core_number(node) else 0) == [2, 2, 2, 1]
   expect graph.edges() == [('b', 'a'), ('b', 'c'), ('a', 'c'), ('c', 'd')]
   expect Graph<Char>.from_edges(edges + [('d', 'd')]) fails SelfLoop {}
+}
+
+test "repeats change nothing, wherever they fall and whichever way they face" (seed: u64) {
+  var rng = random.new(seed), edges = List<(Int, Int)>()
+  for edge in random_edges(seed) {
+    edges.push(edge)
+    for _ in 0..rng.below(4) {
+      (a, b) = edges[rng.below(edges.size)]
+      edges.push(if rng.below(2) == 0 { (a, b) } else { (b, a) })
+    }
+  }
+
+  expect_same(Graph<Int>.from_edges(edges), Model.of(random_edges(seed)))
 }
 
 test "a fresh run agrees with the model" (seed: u64) {
