@@ -20,6 +20,7 @@ None.
 14. Working out communities takes a small multiple of the time that trusses take, and memory that grows with the nodes and edges, but not the triangles. A question about an edge or some nodes then costs according to its answer and the edges at those nodes.
 15. A node that the user leaves out of a core is never in the answer, and counts as nobody's neighbor, so whoever needed it goes too. Rules 1 to 3 hold of that answer, among the other nodes.
 16. Asking for such a core changes nothing in the graph or in any later answer, and takes no longer than loading the graph, even when half of the nodes are named.
+17. Repeats in a list of edges change neither the graph nor its order of nodes. Each costs about as little as any other edge to load, wherever it falls and whichever way it faces.
 
 ## Other rules
 - A graph has many valid peeling orders. The one after some edits can differ from a fresh run's, though the core numbers can't.

@@ -168,7 +168,7 @@ These hold for any graph, however it was built or edited. They're the claims in 
 - A tree's groups go from shallow to deep.
 
 **Every call ends,** and only these panic:
-- `from_edges` or an edit, if the graph has 2^56 edges, or has counted 2^56 steps in keeping its core numbers current.
+- An edit, if the graph has 2^56 edges, or has counted 2^56 steps in keeping its core numbers current.
 - `edges` or `trusses`, with more than 2^32 edges.
 - `members` or `shell`, for a position that isn't one of the tree's groups.
 
@@ -182,7 +182,8 @@ These hold for any graph, however it was built or edited. They're the claims in 
 
 **Only tested**
 - That edits usually stay local. On freshly built graphs of 16,000 nodes in seven shapes, test/work.py counts the work of removing edges, putting them back and adding leaves. It limits the average by the number of neighbors that the edges' ends have. It doesn't try the slow cases above.
-- That lookups, repeated edges and new leaves are quick when one end is a hub. An edge between two hubs can be slow to look up or repeat, even in `from_edges`, where a million repeats took minutes (see REVIEWS.md).
+- That lookups, repeated edges and new leaves are quick when one end is a hub. An edge between two hubs is slow to look up or add again.
+- That `from_edges` takes time in proportion to its list. On ten shapes, test/work.py limits the work for each pair, with repeats that come first, last or anywhere.
 - That each whole-graph call does a limited amount of work for each edge, on eight shapes. Trusses cost more for each edge as a graph gets denser, and took 6 s for a clique of 1,500 nodes.
 - That `core_without` takes no longer than loading the graph. On ten shapes, with half of the nodes named, test/work.py limits its work to that of `from_edges`.
 - What communities cost. On ten shapes, test/work.py limits the work of preparing them to 4 times that of trusses, and the peak memory to 2.5 times. It limits a question's work by the size of its answer and the edges at the nodes that it names.

@@ -1,5 +1,7 @@
 // An undirected graph whose nodes are numbered from 0, with no self-loops or repeated edges.
 
+part proofs/adjacency
+
 import ./counters { count_edge, counter_is_full }
 
 pub type Id = u32
@@ -32,13 +34,14 @@ pub fn Adjacency.new(node_count: Size) -> Adjacency {
 }
 
 pub fn Adjacency.of(node_count: Size, edges: [(Id, Id)]) -> Adjacency {
+  require node_count <= 1 << 32
   require edges.all(((a, b)) => a < node_count and b < node_count and a != b)
   claim result.rows.size == node_count
   claim every a: Id, b: Id {
     result.joins(a, b) == (edges.has((a, b)) or edges.has((b, a)))
   }
 
-  claim never panics except [counter_is_full]
+  claim never panics
 
   // Each row is allocated once, at its full size.
   var degrees = List.filled(node_count, 0)
@@ -47,18 +50,68 @@ pub fn Adjacency.of(node_count: Size, edges: [(Id, Id)]) -> Adjacency {
     degrees[b] += 1
   }
 
-  var graph = Adjacency.new(node_count)
-  for node, degree in degrees { graph.rows[node].reserve(degree) }
+  var rows = List.filled(node_count, List<Id>())
+  for node, degree in degrees { rows[node].reserve(degree) }
 
+  // Repeats are dropped afterward, since looking for each edge would search a row each time.
   for at, (a, b) in edges {
-    invariant every x: Id, y: Id {
-      graph.joins(x, y) == (edges[..at].has((x, y)) or edges[..at].has((y, x)))
-    }
+    invariant are_rows_of(rows, edges[..at]) and rows.size == node_count
+    invariant rows.sum(row => row.size) == 2 * at
 
-    graph.add_edge(a, b)
+    rows[a].push(b)
+    rows[b].push(a)
   }
 
-  graph
+  var is_seen = List.filled(node_count, false)
+  for node in 0..node_count {
+    invariant are_rows_of(rows, edges) and rows.size == node_count
+    invariant is_seen.size == node_count and every mark in is_seen { not mark }
+    invariant every row in rows[..node] { has_no_repeats(row) }
+    invariant rows.sum(row => row.size) <= 2 * edges.size
+
+    drop_repeats(edit rows[node], edit is_seen)
+  }
+
+  proof rows_are_undirected(rows, edges)
+  proof links_pair_up(rows)
+  edge_count = rows.sum(row => row.size) / 2
+  Adjacency { rows, edge_count }
+}
+
+// Keeps the first mention of each neighbor. `is_seen` is all false, before and after.
+fn drop_repeats(edit row: List<Id>, edit is_seen: [Bool]) {
+  proved require every id in row { id < is_seen.size }
+  proved require every mark in is_seen { not mark }
+  claim has_no_repeats(row) and row.size <= old row.size
+  claim every id: Id { row.has(id) == (old row).has(id) }
+  claim every mark in is_seen { not mark }
+  claim never panics
+
+  var kept = 0
+  for at in 0..row.size {
+    invariant kept <= at and row.size == old row.size and row[at..] == (old row)[at..]
+    invariant has_no_repeats(row[..kept])
+    invariant every id: Id {
+      row[..kept].has(id) == (old row)[..at].has(id)
+        and row[..kept].has(id) == (is_seen.get(id) == true)
+    }
+
+    neighbor = row[at]
+    if is_seen[neighbor] { continue }
+    is_seen[neighbor] = true
+    row[kept] = neighbor
+    kept += 1
+  }
+
+  // A copy gives back the room that the repeats took.
+  if kept < row.size { row = copy row[..kept] }
+  for at, neighbor in row {
+    invariant every id, mark in is_seen {
+      not mark or any left in row[at..] { left == id }
+    }
+
+    is_seen[neighbor] = false
+  }
 }
 
 pub fn Adjacency.add_node(edit self) {

@@ -68,7 +68,7 @@ pub fn Graph.from_edges(edges: [(Node, Node)]) -> Graph<Node> fails SelfLoop {
   }
 
   claim terminates
-  claim never panics except [counter_is_full]
+  claim never panics
 
   if edges.any(((a, b)) => a == b) { fail SelfLoop {} }
   var names = Set<Node>(), pairs = List<(Id, Id)>()
