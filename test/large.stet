@@ -6,7 +6,7 @@ import random
 import ./checks {
   Wrong, check, check_communities, check_core_tree, check_truss_tree, check_trusses,
 }
-import ./shapes { Edges, Shape, edges_of }
+import ./shapes { Edges, Market, Shape, clique_of, edges_of }
 
 fn timed<T: Owned, E>(label: Str, work: fn() -> T fails E) -> T fails E {
   start = Clock.monotonic()
@@ -142,6 +142,32 @@ fn try_many_repeats() {
   check(graph.nodes().all(node => graph.core_number(node) == 1), "the hubs' core numbers")
 }
 
+// `apart` is a clique of four that's added to the market, or is empty.
+fn try_market(has_repeats: Bool, apart: [Int]) {
+  var rng = random.new(1)
+  market = Market { buyers: 4000, sellers: 2000, draws: 1_000_000, has_repeats }.edges(edit rng)
+  Console.print("a market of {market.size / 3} orders, and {apart.size} other nodes")
+  graph = Graph<Int>.from_edges(market + clique_of(apart))
+  start = Clock.monotonic()
+  trusses = timed("trusses", () => graph.trusses())
+  communities = timed("communities", () => trusses.communities())
+  check(Clock.monotonic() - start < 10s, "the time for a market")
+
+  check(trusses.truss(3).size == graph.edge_count(), "a market's 3-truss")
+  check(trusses.truss(4) == clique_of(apart) and trusses.truss(5).is_empty(), "a market's 4-truss")
+  check(communities.all(4).flat_map(found => copy found.edges) == clique_of(apart), "those at 4")
+
+  // Each order's first edge joins its pair, and its second leads to the order itself.
+  var members = Map<(Int, Int), List<Int>>()
+  for order in market.chunks(3) {
+    members.get_or_insert(order[0], [order[0].0, order[0].1]).push(order[1].1)
+  }
+
+  wanted = members.values() + communities.all(4).map(_ => apart.sorted())
+  found = communities.all(3).map(community => community.nodes.sorted())
+  check(found.sorted() == wanted.sorted(), "a market's communities")
+}
+
 fn main() {
   size = match Env.args() {
     [] => 20_000
@@ -166,4 +192,7 @@ fn main() {
   try_many_triangles()
   try_many_left_out()
   try_many_repeats()
+  try_market(false, [])
+  try_market(false, [-4, -3, -2, -1])
+  try_market(true, [])
 }

@@ -76,3 +76,30 @@ pub fn edges_of(shape: Shape, size: Int, edit rng: random.Rng) -> Edges {
   rng.shuffle(edit edges)
   edges
 }
+
+// Buyers and sellers are paired at random, and each pair has an order, whose nodes make a clique
+// with them. A pair that's drawn again has another order if `has_repeats`, and is dropped if not.
+pub data Market { buyers: Int, sellers: Int, draws: Int, has_repeats: Bool, order_size: Int = 1 }
+
+// The buyers are numbered first, then the sellers, and then the orders.
+pub fn Market.edges(self, edit rng: random.Rng) -> Edges {
+  var edges = Edges(), pairs = Set<(Int, Int)>(), next_node = @buyers + @sellers
+  for _ in 0..@draws {
+    (buyer, seller) = (rng.below(@buyers), @buyers + rng.below(@sellers))
+    if pairs.has((buyer, seller)) and not @has_repeats { continue }
+    pairs.add((buyer, seller))
+    edges.extend(clique_of([buyer, seller] + List.filled_by(@order_size, at => next_node + at)))
+    next_node += @order_size
+  }
+
+  edges
+}
+
+pub fn clique_of(nodes: [Int]) -> Edges {
+  var edges = Edges()
+  for at, a in nodes {
+    for b in nodes[at + 1..] { edges.push((a, b)) }
+  }
+
+  edges
+}

@@ -115,6 +115,21 @@ test "communities, their nodes and their edges are in the graph's order" {
     == ["3 zyx: zy zx yx", "3 bac: ba bc ac"]
 }
 
+test "a market has a community for each pair, which holds all its orders" {
+  var graph = graph_of("ax pa px ay qa qy bx rb rx ax sa sx")
+  others: List<Text> = ["3 ayq: ay aq yq", "3 xbr: xb xr br"]
+  expect graph.edge_count() == 11 and graph.trusses().truss(3) == graph.edges()
+  before = graph.trusses().communities()
+  expect before.all(3).map(shown) == ["3 axps: ax ap as xp xs"] + others
+  expect graph.trusses().truss(4).is_empty() and before.all(4).is_empty()
+
+  graph.add_edge('p', 's')
+  after = graph.trusses().communities()
+  deepest = "4 axps: ax ap as xp xs ps"
+  expect spelled(graph.trusses().truss(4)) == "ax ap as xp xs ps"
+  expect after.all(4).map(shown) == [deepest] and after.all(3).map(shown) == [deepest] + others
+}
+
 test "a graph with no triangles has no communities" {
   communities = communities_of(each("", "ab bc cd da"))
   expect communities.all(each(-1..5)).is_empty() and communities.tree().groups.is_empty()
