@@ -103,3 +103,28 @@ pub fn clique_of(nodes: [Int]) -> Edges {
 
   edges
 }
+
+// A market of any kind, with about this many edges. Its orders may be repeated, or have several
+// nodes. It may also have pairs with no order, buyers who know each other, and a clique apart.
+pub fn random_market(edge_count: Int, edit rng: random.Rng) -> Edges {
+  order_size = 1 + rng.below(3)
+  draws = 2 * edge_count / ((order_size + 1) * (order_size + 2))
+  sellers = 1 + draws.isqrt()
+  buyers = sellers * (1 + rng.below(3))
+  market = Market { buyers, sellers, draws, has_repeats: rng.below(2) == 0, order_size }
+  var edges = market.edges(edit rng)
+  if rng.below(3) == 0 {
+    for _ in 0..draws { edges.push((rng.below(buyers), buyers + rng.below(sellers))) }
+  }
+
+  if rng.below(3) == 0 {
+    for buyer in 1..buyers by 2 { edges.push((buyer - 1, buyer)) }
+  }
+
+  if rng.below(2) == 0 {
+    edges.extend(clique_of(List.filled_by(4 + rng.below(30), at => -1 - at)))
+  }
+
+  if rng.below(2) == 0 { rng.shuffle(edit edges) }
+  edges
+}

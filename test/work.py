@@ -9,12 +9,17 @@ import subprocess
 import sys
 
 NODES = 16_000
+MARKET_EDGES = 400_000
 SHAPES = ["uniform", "scale_free", "clusters", "grid", "path", "star", "book"]
 
 
 def run(job, shape, last_stage):
     """Runs a job from work.stet for each stage from 0, and returns what each run cost."""
-    line = f"{job}(:{shape}, {NODES}, each(0..={last_stage}))"
+    return run_with(job, f":{shape}, {NODES}", last_stage)
+
+
+def run_with(job, arguments, last_stage):
+    line = f"{job}({arguments}, each(0..={last_stage}))"
     command = ["stet", "eval", "test/work.stet", "--cost", "--json", "--for", "5m", line]
     output = subprocess.run(command, stdout=subprocess.PIPE, text=True).stdout
     cases = json.loads(output)["lines"][0]["cases"]
@@ -41,14 +46,22 @@ def is_within_limit(job, shape, stages, limit, unit, stages_add_up=True):
     return is_within
 
 
-def prepares_cheaply(shape):
+def prepares_cheaply(shape, cases):
     """Compares the work and the memory of communities with those of trusses."""
-    graph, trusses, communities = run("preparing", shape, 2)
+    graph, trusses, communities = cases
     work = (communities["work"] - trusses["work"]) / (trusses["work"] - graph["work"])
     memory = communities["peak_bytes"] / trusses["peak_bytes"]
     is_quick = judge(shape, "communities", work, 4, "times the work of trusses")
     is_small = judge(shape, "communities", memory, 2.5, "times the memory of trusses")
     return is_quick and is_small
+
+
+def trades_cheaply(seed):
+    """Limits the work of trusses on a drawn market, and then compares communities with them."""
+    cases = graph, trusses, _ = run_with("trading", f"{seed}, {MARKET_EDGES}", 2)
+    work = (trusses["work"] - graph["work"]) / int(trusses["results"][0])
+    is_quick = judge(f"market {seed}", "trusses", work, 800, "units for each edge")
+    return prepares_cheaply(f"market {seed}", cases) and is_quick
 
 
 def leaves_out_cheaply(shape):
@@ -85,7 +98,10 @@ results += [leaves_out_cheaply(shape) for shape in SHAPES + ["clique", "windmill
 # costs according to its size, which counts its answer and the edges at the nodes that it names.
 questions = ["an edge's community", "a node's communities", "the tightest communities"]
 for shape in SHAPES + ["clique", "windmill", "onion"]:
-    results.append(prepares_cheaply(shape))
+    results.append(prepares_cheaply(shape, run("preparing", shape, 2)))
     results.append(is_within_limit("questions", shape, questions, 600, "item", stages_add_up=False))
+
+# An edge between two busy nodes costs no more than any other, if it has few triangles.
+results += [trades_cheaply(seed) for seed in range(16)]
 
 sys.exit(0 if all(results) else 1)

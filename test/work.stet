@@ -4,7 +4,7 @@
 
 import peeler { Community, Graph }
 import random
-import ./shapes { Shape, edges_of }
+import ./shapes { Edges, Shape, edges_of, random_market }
 
 // The stages remove some edges, add them back, and add edges to new nodes. It returns how many
 // neighbors those edges' ends have.
@@ -126,7 +126,17 @@ pub fn leaving_out(shape: Shape, size: Int, stage: Int) -> Int {
 // The stages peel the edges, and work out their communities. It returns the number of edges.
 pub fn preparing(shape: Shape, size: Int, stages: Int) -> Int {
   var rng = random.new(1)
-  graph = Graph<Int>.from_edges(edges_of(shape, size, edit rng))
+  prepare(edges_of(shape, size, edit rng), stages)
+}
+
+// The same, for the market that a seed draws.
+pub fn trading(seed: u64, edge_count: Int, stages: Int) -> Int {
+  var rng = random.new(seed)
+  prepare(random_market(edge_count, edit rng), stages)
+}
+
+fn prepare(edges: Edges, stages: Int) -> Int {
+  graph = Graph<Int>.from_edges(edges)
   if stages >= 1 {
     trusses = graph.trusses()
     if stages >= 2 { _ = trusses.communities() }
