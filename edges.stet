@@ -203,8 +203,8 @@ pub fn Edges.count_triangles(self) -> List<u32> {
   prove @is_oriented(upward)
   var counts = List.filled(@ends.size, u32(0))
   var edge_to = List<EdgeId?>.filled(upward.size, none)
-  for low, row in upward {
-    invariant @is_counted_to(counts, upward, low, 0, 0)
+  for node, row in upward {
+    invariant @is_counted_to(counts, upward, node, 0, 0)
 
     for at, link in row {
       invariant is_marked(edge_to, row[..at]) and edge_to.size == upward.size
@@ -212,29 +212,37 @@ pub fn Edges.count_triangles(self) -> List<u32> {
       edge_to[link.neighbor] = link.edge
     }
 
-    for i, first in row {
-      invariant @is_counted_to(counts, upward, low, i, 0)
+    links = @links_of(Id(node))
+    proof begins_a_row(self, counts, upward, node, links)
+    for at, first in links {
+      invariant @is_counted_to(counts, upward, node, next_neighbor(links, at), 0)
 
-      for j, second in upward[first.neighbor] {
-        invariant @is_counted_to(counts, upward, low, i, j)
+      // A triangle is found where the rows of its two quieter nodes meet. The longer row is marked
+      // and the shorter is read, so that a busy node's row isn't read for each of its neighbors.
+      onward = upward[first.neighbor]
+      proof points_one_way(self, upward, node, first.neighbor)
+      if (onward.size, Int(first.neighbor)) < (row.size, node) {
+        for j, second in onward {
+          invariant @is_counted_to(counts, upward, node, first.neighbor, j)
 
-        prove every edge in 0..@ends.size { @is_step(edge, upward, edge_to, low, i, j) } by {
-          counts_one_more(self, edge, upward, edge_to, low, i, j)
+          prove every edge in 0..@ends.size { @is_step(edge, upward, edge_to, node, first, j) } by {
+            counts_one_more(self, edge, upward, edge_to, node, first, j)
+          }
+
+          third = edge_to[second.neighbor] else continue
+          counts[first.edge] += 1
+          counts[second.edge] += 1
+          counts[third] += 1
         }
-
-        third = edge_to[second.neighbor] else continue
-        counts[first.edge] += 1
-        counts[second.edge] += 1
-        counts[third] += 1
       }
 
-      proof ends_a_link(self, counts, upward, low, i)
+      proof ends_a_link(self, counts, upward, node, links, at)
     }
 
-    proof ends_a_row(self, counts, upward, low)
+    proof ends_a_row(self, counts, upward, node)
     for at, link in row {
-      invariant every node, edge in edge_to {
-        edge is none or any left in row[at..] { left.neighbor == node }
+      invariant every other, edge in edge_to {
+        edge is none or any left in row[at..] { left.neighbor == other }
       }
 
       edge_to[link.neighbor] = none

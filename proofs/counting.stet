@@ -1,5 +1,6 @@
-// `count_triangles` meets each triangle once, on the path from its quietest node to its busiest.
-// Its three loops are at (low, i, j), which are that first node and the positions of two links.
+// `count_triangles` meets each triangle once, on a path that ends at its busiest node, and begins
+// at whichever of the others has the longer row. Its three loops are at (start, middle, j), which
+// are the first two nodes of that path and the position of its second link.
 
 part of edges
 
@@ -52,22 +53,29 @@ spec fn link_at(upward: [List<Link>], a: Int, b: Int) -> Int {
   if 0 <= a < upward.size { upward[a].find_where(link => link.neighbor == b) else -1 } else { -1 }
 }
 
+// Whether a path can begin by going from a to b.
+spec fn leads_to(upward: [List<Link>], a: Int, b: Int) -> Bool {
+  0 <= a < upward.size
+    and 0 <= b < upward.size
+    and (link_at(upward, a, b) >= 0 or link_at(upward, b, a) >= 0)
+    and (upward[b].size < upward[a].size or (upward[b].size == upward[a].size and b < a))
+}
+
 // Whether the path through a, b and c goes round a triangle, and has been followed.
 spec fn is_followed(
   upward: [List<Link>],
   a: Int,
   b: Int,
   c: Int,
-  low: Int,
-  i: Int,
+  start: Int,
+  middle: Int,
   j: Int,
 ) -> Bool {
-  first = link_at(upward, a, b)
   second = link_at(upward, b, c)
-  first >= 0
+  leads_to(upward, a, b)
     and second >= 0
     and link_at(upward, a, c) >= 0
-    and (a < low or (a == low and (first < i or (first == i and second < j))))
+    and (a < start or (a == start and (b < middle or (b == middle and second < j))))
 }
 
 spec fn Edges.is_met(
@@ -75,34 +83,41 @@ spec fn Edges.is_met(
   edge: Int,
   c: Int,
   upward: [List<Link>],
-  low: Int,
-  i: Int,
+  start: Int,
+  middle: Int,
   j: Int,
 ) -> Bool {
   if not (0 <= edge < @ends.size) { return false }
   (a, b) = @ends[edge]
-  is_followed(upward, a, b, c, low, i, j)
-    or is_followed(upward, a, c, b, low, i, j)
-    or is_followed(upward, b, a, c, low, i, j)
-    or is_followed(upward, b, c, a, low, i, j)
-    or is_followed(upward, c, a, b, low, i, j)
-    or is_followed(upward, c, b, a, low, i, j)
+  is_followed(upward, a, b, c, start, middle, j)
+    or is_followed(upward, a, c, b, start, middle, j)
+    or is_followed(upward, b, a, c, start, middle, j)
+    or is_followed(upward, b, c, a, start, middle, j)
+    or is_followed(upward, c, a, b, start, middle, j)
+    or is_followed(upward, c, b, a, start, middle, j)
 }
 
-spec fn Edges.count_met(self, edge: Int, upward: [List<Link>], low: Int, i: Int, j: Int) -> Int {
-  range_list(0, upward.size).count(node => @is_met(edge, node, upward, low, i, j))
+spec fn Edges.count_met(
+  self,
+  edge: Int,
+  upward: [List<Link>],
+  start: Int,
+  middle: Int,
+  j: Int,
+) -> Int {
+  range_list(0, upward.size).count(node => @is_met(edge, node, upward, start, middle, j))
 }
 
 spec fn Edges.is_counted_to(
   self,
   counts: [u32],
   upward: [List<Link>],
-  low: Int,
-  i: Int,
+  start: Int,
+  middle: Int,
   j: Int,
 ) -> Bool {
   counts.size == @ends.size
-    and every edge, count in counts { count == @count_met(edge, upward, low, i, j) }
+    and every edge, count in counts { count == @count_met(edge, upward, start, middle, j) }
 }
 
 // Whether an edge's count rises just if the next path goes round a triangle that has it.
@@ -111,16 +126,15 @@ spec fn Edges.is_step(
   edge: Int,
   upward: [List<Link>],
   edge_to: [EdgeId?],
-  low: Int,
-  i: Int,
+  start: Int,
+  first: Link,
   j: Int,
 ) -> Bool {
-  0 <= low < upward.size
-    and upward[low].get(i) is some(first)
-    and first.neighbor < upward.size
+  first.neighbor < upward.size
     and upward[first.neighbor].get(j) is some(second)
     and second.neighbor < edge_to.size
-    and @count_met(edge, upward, low, i, j + 1) - @count_met(edge, upward, low, i, j)
+    and @count_met(edge, upward, start, first.neighbor, j + 1)
+        - @count_met(edge, upward, start, first.neighbor, j)
       == if edge_to[second.neighbor] is some(third) {
         Int(edge == first.edge) + Int(edge == second.edge) + Int(edge == third)
       } else {
@@ -133,51 +147,53 @@ proof fn counts_one_more(
   edge: Size,
   upward: [List<Link>],
   edge_to: [EdgeId?],
-  low: Size,
-  i: Size,
+  start: Size,
+  first: Link,
   j: Size,
 ) {
-  require edges.is_oriented(upward), edge < edges.ends.size, low < upward.size, i < upward[low].size
-  require upward[low][i].neighbor < upward.size, j < upward[upward[low][i].neighbor].size
-  require edge_to.size == upward.size, is_marked(edge_to, upward[low])
-  claim edges.is_step(edge, upward, edge_to, low, i, j)
+  require edges.is_oriented(upward), edge < edges.ends.size, leads_to(upward, start, first.neighbor)
+  require first.edge == edges.between(start, first.neighbor), j < upward[first.neighbor].size
+  require edge_to.size == upward.size, is_marked(edge_to, upward[start])
+  claim edges.is_step(edge, upward, edge_to, start, first, j)
 
-  spec middle = upward[low][i].neighbor
+  spec middle = first.neighbor
   spec high = upward[middle][j].neighbor
-  spec is_triangle = link_at(upward, low, high) >= 0
-  prove edges.are_upward_links(upward[low], low) and edges.are_upward_links(upward[middle], middle)
-  prove link_at(upward, low, middle) == i and link_at(upward, middle, high) == j
-  prove edges.is_quieter(low, middle) and edges.is_quieter(middle, high)
+  spec is_triangle = link_at(upward, start, high) >= 0
+  prove edges.are_upward_links(upward[start], start)
+    and edges.are_upward_links(upward[middle], middle)
+  prove link_at(upward, middle, high) == j
+  prove edges.is_quieter(middle, high)
   prove if edge_to[high] is some(third) {
-    is_triangle and third == edges.between(low, high)
+    is_triangle and third == edges.between(start, high) and edges.is_quieter(start, high)
   } else {
     not is_triangle
   }
 
   spec pair = edges.ends[edge]
-  spec is_side =
-    is_between(pair, low, middle) or is_between(pair, middle, high) or is_between(pair, low, high)
-  spec corner = if is_side { low + middle + high - pair.0 - pair.1 } else { 0 }
+  spec is_side = is_between(pair, start, middle)
+    or is_between(pair, middle, high)
+    or is_between(pair, start, high)
+  spec corner = if is_side { start + middle + high - pair.0 - pair.1 } else { 0 }
   prove every node in 0..upward.size {
-    Int(edges.is_met(edge, node, upward, low, i, j + 1))
-      == Int(edges.is_met(edge, node, upward, low, i, j))
+    Int(edges.is_met(edge, node, upward, start, middle, j + 1))
+      == Int(edges.is_met(edge, node, upward, start, middle, j))
         + Int(is_triangle and is_side and node == corner)
   } by {
     spec a = pair.0
     spec b = pair.1
-    follows_one_more(edges, upward, a, b, node, low, i, j)
-    follows_one_more(edges, upward, a, node, b, low, i, j)
-    follows_one_more(edges, upward, b, a, node, low, i, j)
-    follows_one_more(edges, upward, b, node, a, low, i, j)
-    follows_one_more(edges, upward, node, a, b, low, i, j)
-    follows_one_more(edges, upward, node, b, a, low, i, j)
+    follows_one_more(edges, upward, a, b, node, start, middle, j)
+    follows_one_more(edges, upward, a, node, b, start, middle, j)
+    follows_one_more(edges, upward, b, a, node, start, middle, j)
+    follows_one_more(edges, upward, b, node, a, start, middle, j)
+    follows_one_more(edges, upward, node, a, b, start, middle, j)
+    follows_one_more(edges, upward, node, b, a, start, middle, j)
   }
 
   count_differs_at(
     range_list(0, upward.size),
     corner,
-    node => edges.is_met(edge, node, upward, low, i, j + 1),
-    node => edges.is_met(edge, node, upward, low, i, j),
+    node => edges.is_met(edge, node, upward, start, middle, j + 1),
+    node => edges.is_met(edge, node, upward, start, middle, j),
   )
 }
 
@@ -187,36 +203,67 @@ proof fn follows_one_more(
   a: Int,
   b: Int,
   c: Int,
-  low: Size,
-  i: Size,
+  start: Size,
+  middle: Size,
   j: Size,
 ) {
-  require edges.is_oriented(upward), low < upward.size, i < upward[low].size
-  require upward[low][i].neighbor < upward.size, j < upward[upward[low][i].neighbor].size
+  require edges.is_oriented(upward), leads_to(upward, start, middle), j < upward[middle].size
 
-  spec middle = upward[low][i].neighbor
   spec is_next =
-    a == low and b == middle and c == upward[middle][j].neighbor and link_at(upward, a, c) >= 0
-  spec was_followed = is_followed(upward, a, b, c, low, i, j)
-  claim Int(is_followed(upward, a, b, c, low, i, j + 1)) == Int(was_followed) + Int(is_next)
-  claim if was_followed { edges.is_quieter(a, b) and edges.is_quieter(b, c) }
+    a == start and b == middle and c == upward[middle][j].neighbor and link_at(upward, a, c) >= 0
+  spec was_followed = is_followed(upward, a, b, c, start, middle, j)
+  claim Int(is_followed(upward, a, b, c, start, middle, j + 1)) == Int(was_followed) + Int(is_next)
+  claim if was_followed { edges.is_quieter(a, c) and edges.is_quieter(b, c) }
 }
 
-proof fn ends_a_link(edges: Edges, counts: [u32], upward: [List<Link>], low: Size, i: Size) {
-  require low < upward.size, i < upward[low].size, upward[low][i].neighbor < upward.size
+proof fn begins_a_row(
+  edges: Edges,
+  counts: [u32],
+  upward: [List<Link>],
+  start: Size,
+  links: [Link],
+) {
+  require edges.is_oriented(upward),
+    upward.size < 1 << 32,
+    is_ascending(links),
+    edges.are_links_of(links, start)
+  require edges.is_counted_to(counts, upward, start, 0, 0)
+  claim edges.is_counted_to(counts, upward, start, next_neighbor(links, 0), 0)
 
-  spec j = upward[upward[low][i].neighbor].size
-  claim if edges.is_counted_to(counts, upward, low, i, j) {
-    edges.is_counted_to(counts, upward, low, i + 1, 0)
+  prove every b in 0..next_neighbor(links, 0) { not leads_to(upward, start, b) } by {
+    if b < upward.size and start < upward.size { points_one_way(edges, upward, start, b) }
   }
 }
 
-proof fn ends_a_row(edges: Edges, counts: [u32], upward: [List<Link>], low: Size) {
-  require low < upward.size
+proof fn ends_a_link(
+  edges: Edges,
+  counts: [u32],
+  upward: [List<Link>],
+  start: Size,
+  links: [Link],
+  at: Size,
+) {
+  require edges.is_oriented(upward),
+    upward.size < 1 << 32,
+    is_ascending(links),
+    edges.are_links_of(links, start)
+  require at < links.size, start < upward.size
 
-  spec i = upward[low].size
-  claim if edges.is_counted_to(counts, upward, low, i, 0) {
-    edges.is_counted_to(counts, upward, low + 1, 0, 0)
+  spec middle = links[at].neighbor
+  spec j = if leads_to(upward, start, middle) { upward[middle].size } else { 0 }
+  claim if edges.is_counted_to(counts, upward, start, middle, j) {
+    edges.is_counted_to(counts, upward, start, next_neighbor(links, at + 1), 0)
+  }
+
+  prove every b in middle + 1..next_neighbor(links, at + 1) { not leads_to(upward, start, b) } by {
+    if b < upward.size { points_one_way(edges, upward, start, b) }
+  }
+}
+
+proof fn ends_a_row(edges: Edges, counts: [u32], upward: [List<Link>], start: Size) {
+  require upward.size < 1 << 32
+  claim if edges.is_counted_to(counts, upward, start, 1 << 32, 0) {
+    edges.is_counted_to(counts, upward, start + 1, 0, 0)
   }
 }
 
@@ -228,6 +275,7 @@ proof fn all_are_counted(edges: Edges, edge: Size, upward: [List<Link>]) {
   prove every node in 0..upward.size {
     edges.is_met(edge, node, upward, upward.size, 0, 0) == edges.is_corner(edge, node, _ => true)
   } by {
+    points_one_way(edges, upward, pair.0, pair.1)
     points_one_way(edges, upward, pair.0, node)
     points_one_way(edges, upward, pair.1, node)
   }
