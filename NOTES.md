@@ -17,10 +17,11 @@ None.
 11. Each community is one whole piece: chains of triangles inside it join all its edges, and no edge that could be joined is left out. So at any k, each edge of the k-truss that has a triangle is in exactly one.
 12. A deeper community lies inside exactly one community at each shallower k, and the community tree shows that nesting.
 13. All five questions about communities agree with one another.
-14. Working out communities takes a small multiple of the time that trusses take, and memory that grows with the nodes and edges, but not the triangles. A question about an edge or some nodes then costs according to its answer and the edges at those nodes.
+14. Working out communities takes a small multiple of the time that trusses take, on markets too, and memory that grows with the nodes and edges, but not the triangles. A question about an edge or some nodes then costs according to its answer and the edges at those nodes.
 15. A node that the user leaves out of a core is never in the answer, and counts as nobody's neighbor, so whoever needed it goes too. Rules 1 to 3 hold of that answer, among the other nodes.
 16. Asking for such a core changes nothing in the graph or in any later answer, and takes no longer than loading the graph, even when half of the nodes are named.
 17. Repeats in a list of edges change neither the graph nor its order of nodes. Each costs about as little as any other edge to load, wherever it falls and whichever way it faces.
+18. Trusses stay quick on a market, where many edges join two busy nodes and yet have few triangles, even if pairs have several orders or the graph has a deeper part elsewhere.
 
 ## Other rules
 - A graph has many valid peeling orders. The one after some edits can differ from a fresh run's, though the core numbers can't.

@@ -1,6 +1,6 @@
 // Numbers a graph's edges, and finds the triangles that they form.
 
-part proofs/edges, proofs/triangles, proofs/counting
+part shortlists, proofs/edges, proofs/triangles, proofs/counting, proofs/shortlists
 
 import ./adjacency { Adjacency, Id, has_no_repeats }
 
@@ -15,11 +15,14 @@ pub type Edges {
   // Node n's links are from starts[n] to starts[n + 1], sorted by neighbor.
   starts: List<Size>,
   links: List<Link>,
+  // All the triangles of some of the edges.
+  shortlists: Map<EdgeId, List<Sides>> = Map(),
 }
   claim @starts.size > 0 and are_edges(@ends, @starts.size - 1)
   claim every node in 0..@starts.size - 1 {
     is_row_at(@links, @starts[node], @starts[node + 1], node, @ends)
   }
+  claim every edge, shortlist in @shortlists { is_shortlist(shortlist, edge, @ends) }
 
 pub fn Edges.of(graph: Adjacency) -> Edges {
   claim result.node_count() == graph.rows.size and result.ends.size == graph.edge_count
@@ -158,12 +161,28 @@ pub fn Edges.find_triangles(self, edge: EdgeId, is_gone: [Bool], edit found: Lis
   claim every side: EdgeId { found.has(side) == @share_a_triangle(edge, side, is_gone) }
   claim never panics
 
+  found.clear()
+  if @shortlists.get(edge) is some(shortlist) {
+    proof sides_meet(self, edge)
+    for done, (one, other) in shortlist {
+      invariant has_no_repeats(found)
+      invariant every side: EdgeId {
+        found.has(side) == any (a, b) in shortlist[..done] {
+          (side == a or side == b) and not is_gone[a] and not is_gone[b]
+        }
+      }
+
+      if not is_gone[one] and not is_gone[other] { found.extend([one, other]) }
+    }
+
+    return
+  }
+
   (a, b) = @ends[edge]
   is_a_shorter = @links_of(a).size <= @links_of(b).size
   shorter = @links_of(if is_a_shorter { a } else { b })
   longer = @links_of(if is_a_shorter { b } else { a })
 
-  found.clear()
   var at = 0
   for done, link in shorter {
     invariant every passed in longer[..at] { passed.neighbor < next_neighbor(shorter, done) }
@@ -192,12 +211,11 @@ pub fn Edges.find_triangles(self, edge: EdgeId, is_gone: [Bool], edit found: Lis
   }
 }
 
-// Returns the number of triangles that each edge is in.
-pub fn Edges.count_triangles(self) -> List<u32> {
+// Returns the number of triangles that each edge is in, and visits the three sides of each.
+// It's inline so that a caller can prove that its closure doesn't panic.
+pub inline fn Edges.count_triangles(self, visit: fn(EdgeId, EdgeId, EdgeId)) -> List<u32> {
   require @node_count() < 1 << 32
-  claim result.size == @ends.size
-  claim every edge, count in result { count == @triangles(edge, _ => true) }
-  claim never panics
+  claim @are_counts(result)
 
   upward = List.filled_by(@node_count(), node => @upward_links(Id(node)))
   prove @is_oriented(upward)
@@ -233,6 +251,7 @@ pub fn Edges.count_triangles(self) -> List<u32> {
           counts[first.edge] += 1
           counts[second.edge] += 1
           counts[third] += 1
+          visit(first.edge, second.edge, third)
         }
       }
 

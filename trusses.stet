@@ -36,8 +36,8 @@ internal fn Trusses.of(take names: Set<Node>, graph: Adjacency) -> Trusses<Node>
   claim every a: Id, b: Id { (result.edges.between(a, b) >= 0) == graph.joins(a, b) }
   claim never panics except [too_many_edges]
 
-  edges = Edges.of(graph)
-  peel = peel_edges(edges)
+  var edges = Edges.of(graph)
+  peel = peel_edges(edit edges)
   prove every edge, level in peel.strengths { level + 2 <= edges.node_count() } by {
     triangles_fit(edges, edge, side => is_as_deep(peel.strengths, side, level))
   }
@@ -47,13 +47,17 @@ internal fn Trusses.of(take names: Set<Node>, graph: Adjacency) -> Trusses<Node>
   Trusses { names, edges, numbers, order: peel.order }
 }
 
-fn peel_edges(edges: Edges) -> Peel {
+fn peel_edges(edit edges: Edges) -> Peel {
   require edges.node_count() < 1 << 32
+  claim edges.node_count() == (old edges).node_count() and edges.ends == old edges.ends
+  claim every a: Int, b: Int { edges.between(a, b) == (old edges).between(a, b) }
   claim is_edge_peeling(edges, result.order, result.strengths, 0)
   claim terminates
   claim never panics
 
-  var peel = Peel.new(edges.count_triangles()), sides = List<EdgeId>()
+  counts = edges.count_triangles((_, _, _) => {})
+  edges.make_shortlists(counts)
+  var peel = Peel.new(counts), sides = List<EdgeId>()
   loop {
     // This is what leaves every edge settled once the last has been peeled.
     invariant is_on_course(edges, peel)

@@ -6,7 +6,7 @@ import random
 import ./checks {
   Wrong, check, check_communities, check_core_tree, check_truss_tree, check_trusses,
 }
-import ./shapes { Edges, Market, Shape, clique_of, edges_of }
+import ./shapes { Edges, Market, Shape, clique_of, edges_of, random_market }
 
 fn timed<T: Owned, E>(label: Str, work: fn() -> T fails E) -> T fails E {
   start = Clock.monotonic()
@@ -185,6 +185,13 @@ fn main() {
     try_cores(graph)
     try_leaving_out(graph)
     try_trusses(graph)
+  }
+
+  for seed in 0..6 {
+    var rng = random.new(u64(seed))
+    edges = random_market(2 * size, edit rng)
+    Console.print("market {seed}, {edges.size} edges")
+    try_trusses(Graph<Int>.from_edges(edges))
   }
 
   try_hubs(200_000)

@@ -60,7 +60,7 @@ def trades_cheaply(seed):
     """Limits the work of trusses on a drawn market, and then compares communities with them."""
     cases = graph, trusses, _ = run_with("trading", f"{seed}, {MARKET_EDGES}", 2)
     work = (trusses["work"] - graph["work"]) / int(trusses["results"][0])
-    is_quick = judge(f"market {seed}", "trusses", work, 800, "units for each edge")
+    is_quick = judge(f"market {seed}", "trusses", work, 1000, "units for each edge")
     return prepares_cheaply(f"market {seed}", cases) and is_quick
 
 
@@ -101,7 +101,8 @@ for shape in SHAPES + ["clique", "windmill", "onion"]:
     results.append(prepares_cheaply(shape, run("preparing", shape, 2)))
     results.append(is_within_limit("questions", shape, questions, 600, "item", stages_add_up=False))
 
-# An edge between two busy nodes costs no more than any other, if it has few triangles.
+# An edge between two busy nodes costs little, if it has few triangles. Markets get more than the
+# other shapes, since counting reads part of a long row when buyers and sellers are equally busy.
 results += [trades_cheaply(seed) for seed in range(16)]
 
 sys.exit(0 if all(results) else 1)

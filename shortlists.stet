@@ -1,0 +1,113 @@
+// An edge between two busy nodes may have only a few triangles, and searching their rows for those
+// takes far longer than they're worth. So such an edge is given a shortlist of them.
+
+part of edges
+
+// A search is wasteful if it reads at least this many links for each triangle that it finds.
+const wasteful_search = 32
+
+// The shortlists hold at most this many triangles for each edge of the graph, so that memory
+// doesn't grow with the triangles.
+const room_per_edge = 4
+
+// Making them takes about as long as reading this many links for each edge of the graph, and one
+// for each of its triangles.
+const cost_per_edge = 8
+
+// The other two sides of one of an edge's triangles, at its lower end and then at its higher.
+type Sides = (EdgeId, EdgeId)
+
+// Makes `find_triangles` quick for the edges at which it would waste the most. `counts` has the
+// number of triangles that each edge is in.
+pub fn Edges.make_shortlists(edit self, counts: [u32]) {
+  require @node_count() < 1 << 32
+  proved require @are_counts(counts)
+  claim @ends == old @ends and @node_count() == (old self).node_count() and @are_counts(counts)
+  claim every a: Int, b: Int { @between(a, b) == (old self).between(a, b) }
+  claim terminates
+  claim never panics
+
+  chosen = @worth_listing(counts)
+  if chosen.is_empty() { return }
+
+  var shortlists = Map<EdgeId, List<Sides>>()
+  triangles = @triangles_of(chosen)
+  for group in triangles.chunks_by(((edge, _)) => edge) {
+    invariant every edge, shortlist in shortlists { is_shortlist(shortlist, edge, @ends) }
+
+    edge = group[0].0
+    var shortlist = group.map(((_, sides)) => sides)
+    shortlist.sort()
+    shortlist.dedup()
+
+    // This test always passes. It's here so that no answer depends on how the list was found.
+    if shortlist.all(sides => is_triangle(@ends, edge, sides)) and shortlist.size == counts[edge] {
+      proof lists_them_all(self, edge, shortlist)
+      shortlists[edge] = shortlist
+    }
+  }
+
+  @shortlists = shortlists
+  proof has_same_triangles(old self, self)
+}
+
+// Returns the edges whose searches are the most wasteful, as many as there's room for, or none if
+// listing their triangles would cost more than it saves.
+fn Edges.worth_listing(self, counts: [u32]) -> List<EdgeId> {
+  proved require counts.size == @ends.size
+  claim every edge in result { edge < @ends.size }
+  claim never panics
+
+  var wasteful = List<EdgeId>()
+  for edge, count in counts {
+    if count > 0 and @search_size(EdgeId(edge)) / count >= wasteful_search {
+      wasteful.push(EdgeId(edge))
+    }
+  }
+
+  wasteful.sort_by_int(edge => -@search_size(edge) / counts[edge])
+  var chosen = List<EdgeId>(), room = room_per_edge * @ends.size
+  for edge in wasteful {
+    if counts[edge] > room { break }
+    chosen.push(edge)
+    room -= counts[edge]
+  }
+
+  saving = chosen.sum(edge => i128(@search_size(edge)))
+  cost = cost_per_edge * @ends.size + counts.sum(count => i128(count)) / 3
+  if saving > cost { chosen } else { [] }
+}
+
+// How many links `find_triangles` reads for an edge that has no shortlist.
+fn Edges.search_size(self, edge: EdgeId) -> Size {
+  (a, b) = @ends[edge]
+  min(@links_of(a).size, @links_of(b).size)
+}
+
+// Returns each of these edges with the other sides of each of its triangles, sorted by edge.
+fn Edges.triangles_of(self, chosen: [EdgeId]) -> List<(EdgeId, Sides)> {
+  require @node_count() < 1 << 32
+  proved require every edge in chosen { edge < @ends.size }
+  claim never panics
+
+  var is_chosen = List.filled(@ends.size, false), found = List<(EdgeId, Sides)>()
+  for edge in chosen { is_chosen[edge] = true }
+  _ = @count_triangles((a, b, c) => {
+    for (edge, one, other) in [(a, b, c), (b, a, c), (c, a, b)] {
+      // Edges are numbered in the order of their ends, so the side at the lower end comes first.
+      if is_chosen[edge] { found.push((edge, (min(one, other), max(one, other)))) }
+    }
+  })
+
+  found.sort_by_int(((edge, _)) => edge)
+  found
+}
+
+// Whether two sides lead from the ends of an edge to the same corner.
+fn is_triangle(ends: [(Id, Id)], edge: EdgeId, sides: Sides) -> Bool {
+  if max(edge, max(sides.0, sides.1)) >= ends.size { return false }
+  (low, high) = ends[edge]
+  (a, b) = ends[sides.0]
+  corner = if a == low { b } else { a }
+  (a == low or b == low) and ends[sides.1] == (min(high, corner), max(high, corner))
+}
