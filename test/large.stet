@@ -142,6 +142,20 @@ fn try_many_repeats() {
   check(graph.nodes().all(node => graph.core_number(node) == 1), "the hubs' core numbers")
 }
 
+fn try_watching() {
+  path = List.filled_by(1_000_000, node => (node, node + 1))
+  Console.print("a path of a million edges, and a clique of four")
+  var graph = Graph<Int>.from_edges(path + clique_of([-4, -3, -2, -1]))
+  start = Clock.monotonic()
+  timed("100000 watched removals", () => {
+    for (a, b) in path[..100_000] {
+      graph.remove_edge(a, b)
+      check(graph.max_core_number() == 3, "the largest core number")
+      check(Clock.monotonic() - start < 10s, "the time for watching the largest core number")
+    }
+  })
+}
+
 // `apart` is a clique of four that's added to the market, or is empty.
 fn try_market(has_repeats: Bool, apart: [Int]) {
   var rng = random.new(1)
@@ -199,6 +213,7 @@ fn main() {
   try_many_triangles()
   try_many_left_out()
   try_many_repeats()
+  try_watching()
   try_market(false, [])
   try_market(false, [-4, -3, -2, -1])
   try_market(true, [])

@@ -1,5 +1,6 @@
 import peeler { Graph, SelfLoop }
 import random
+import ./communities { graph_of }
 import ./cores { expect_same }
 import ./model { Model, clique, random_edges }
 
@@ -41,6 +42,31 @@ test "a node can be added alone, or by its first edge" {
   expect not graph.add_node("a") and graph.core_number("a") == 0
   expect graph.add_edge("a", "b").sorted() == ["a", "b"]
   expect graph.add_edge("b", "a").is_empty() and graph.edge_count() == 1
+}
+
+test "the largest core number falls and rises" {
+  var graph = graph_of("abcd wxyz"), seen = List<Int>()
+  expect graph.max_core_number() == 3
+  for word in "ab wx cd ac yz wy".words() {
+    graph.remove_edge(Char(word[0]), Char(word[1]))
+    seen.push(graph.max_core_number())
+  }
+
+  for word in "wy yz wx".words() {
+    graph.add_edge(Char(word[0]), Char(word[1]))
+    seen.push(graph.max_core_number())
+  }
+
+  expect seen == [3, 2, 2, 2, 2, 1, 2, 2, 3]
+}
+
+test "the largest core number is 0 when there are no edges" {
+  var graph = Graph<Int>.new()
+  expect graph.max_core_number() == 0
+  graph.add_edge(1, 2)
+  expect graph.max_core_number() == 1
+  graph.remove_edge(1, 2)
+  expect graph.max_core_number() == 0
 }
 
 test "a self-loop is refused, and doesn't add its node" {
