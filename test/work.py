@@ -82,6 +82,11 @@ results = [is_within_limit("edits", shape, edits, 250, "neighbor of an end") for
 # That limit is huge at a hub, so these calls, which needn't read its row, have a fixed one.
 results += [is_within_limit("quick_calls", shape, quick_calls, 1500, "try") for shape in SHAPES]
 
+# A question whose answer is one number reads none of the graph, even just after an edit.
+numbers = ["a node's core number", "the largest core number", "the other totals"]
+for shape in SHAPES + ["clique", "onion"]:
+    results.append(is_within_limit("watching", shape, numbers, 100, "answer", stages_add_up=False))
+
 # No other call slows down at a hub. A clique gets more, for its many triangles.
 results += [is_within_limit("whole_graph", shape, whole_graph, 800, "edge") for shape in SHAPES]
 results.append(is_within_limit("whole_graph", "clique", whole_graph, 3000, "edge"))

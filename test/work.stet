@@ -60,6 +60,26 @@ pub fn quick_calls(shape: Shape, size: Int, stages: Int) -> Int {
   sample.size
 }
 
+// This does just one stage, or none for 0. It removes some edges and puts them back, and after each
+// edit a stage asks one of the questions whose answer is a single number. It returns how often.
+pub fn watching(shape: Shape, size: Int, stage: Int) -> Int {
+  var rng = random.new(1)
+  var edges = edges_of(shape, size, edit rng), graph = Graph<Int>.from_edges(edges)
+  trusses = graph.trusses()
+  rng.shuffle(edit edges)
+  sample = edges.first_items(20)
+  for turn, (a, b) in sample + sample {
+    if turn < sample.size { graph.remove_edge(a, b) } else { graph.add_edge(a, b) }
+    if stage == 1 { _ = graph.core_number(a) }
+    if stage == 2 { _ = graph.max_core_number() }
+    if stage == 3 {
+      _ = (graph.node_count(), graph.edge_count(), trusses.max_truss_number())
+    }
+  }
+
+  2 * sample.size
+}
+
 // The stages peel the graph, order its nodes, make its core tree, list its nodes, list its edges,
 // peel those, make their tree, and list them by depth. It returns the number of edges.
 pub fn whole_graph(shape: Shape, size: Int, stages: Int) -> Int {
