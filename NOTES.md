@@ -7,7 +7,7 @@ None.
 1. Every member of a k-core has at least k neighbors inside it.
 2. No node that could belong to a k-core is left out of it.
 3. Deeper groups always nest within shallower ones.
-4. Core numbers after any edits equal those from a fresh run.
+4. Core numbers after any edits equal those from a fresh run, and so does the largest of them.
 5. Every edge of a k-truss is in at least k - 2 triangles inside it, and no edge that could belong is left out.
 6. The peeling order can be followed: it has every node once, goes from shallow to deep, and no node has more neighbors left at its turn than its core number.
 7. An edit works outward from its edge, and never falls back to peeling the whole graph again. That makes some edits slow, as does keeping no index of a hub's neighbors. README.md has to list those cases.
@@ -22,6 +22,7 @@ None.
 16. Asking for such a core changes nothing in the graph or in any later answer, and takes no longer than loading the graph, even when half of the nodes are named.
 17. Repeats in a list of edges change neither the graph nor its order of nodes. Each costs about as little as any other edge to load, wherever it falls and whichever way it faces.
 18. Trusses stay quick on a market, where many edges join two busy nodes and yet have few triangles, even if pairs have several orders or the graph has a deeper part elsewhere.
+19. Asking for the largest core number costs about as little as asking for one node's, however large the graph is.
 
 ## Other rules
 - A graph has many valid peeling orders. The one after some edits can differ from a fresh run's, though the core numbers can't.

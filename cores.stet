@@ -3,6 +3,7 @@
 part proofs/cores, proofs/leaving_out
 
 import ./adjacency { Adjacency, Id, degree_fits, has_no_repeats }
+import ./census { Census, finds_the_deepest }
 import ./counters { counter_is_full }
 import ./nesting { Tree, is_tree_of, tree_of }
 import ./peel { Peel }
@@ -12,8 +13,9 @@ import ./ranking {
   may_rise,
 }
 
-pub type Cores { pub readonly graph: Adjacency, pub readonly ranking: Ranking }
+pub type Cores { pub readonly graph: Adjacency, pub readonly ranking: Ranking, census: Census }
   claim @ranking.fits(@graph) and @ranking.is_settled_but(none, none)
+  claim @census.is_of(@ranking.places)
 
 // Peels the graph from scratch, in linear time.
 pub fn Cores.of(take graph: Adjacency) -> Cores {
@@ -21,7 +23,8 @@ pub fn Cores.of(take graph: Adjacency) -> Cores {
   claim result.graph == old graph
 
   ranking = Ranking.of(graph, peel_nodes(graph))
-  Cores { graph, ranking }
+  census = Census.of(ranking.places)
+  Cores { graph, ranking, census }
 }
 
 fn peel_nodes(graph: Adjacency) -> List<Place> {
@@ -61,6 +64,7 @@ pub fn Cores.add_node(edit self) {
 
   @graph.add_node()
   @ranking.add_node()
+  @census.add(0)
 }
 
 // Returns the nodes whose core numbers rose.
@@ -81,7 +85,9 @@ pub fn Cores.add_edge(edit self, a: Id, b: Id) -> List<Id> {
   @ranking.note_edge(a, b)
   prove @ranking.fits(@graph)
   prove may_rise(@graph, @ranking.places, min(@ranking.places[a].core, @ranking.places[b].core))
-  @ranking.settle(@graph, a, b)
+  risen = @ranking.settle(@graph, a, b)
+  @census.note_changes(risen, 1, @ranking.places, proof_only(old @ranking.places))
+  risen
 }
 
 // Returns the nodes whose core numbers fell.
@@ -114,10 +120,20 @@ pub fn Cores.remove_edge(edit self, a: Id, b: Id) -> List<Id> {
   @ranking.forget_edge(a, b)
   prove @ranking.fits(@graph)
   prove may_fall(@graph, @ranking.places)
-  @ranking.settle(@graph, a, b)
+  fallen = @ranking.settle(@graph, a, b)
+  @census.note_changes(fallen, -1, @ranking.places, proof_only(old @ranking.places))
+  fallen
 }
 
 pub fn Cores.number(self, node: Id) -> Int { @ranking.places[node].core }
+
+pub fn Cores.max_number(self) -> Int {
+  claim every place in @ranking.places { place.core <= result }
+  claim result == 0 or any place in @ranking.places { place.core == result }
+
+  proof finds_the_deepest(@census, @ranking.places)
+  @census.deepest()
+}
 
 // Returns whether each node is in the k-core of the graph that's left without these nodes.
 pub fn Cores.core_without(self, k: Int, is_left_out: [Bool]) -> List<Bool> {

@@ -115,6 +115,28 @@ pub proof fn edits_match_a_fresh_run<Node: Key + Copy + Owned>(
   }
 }
 
+// So does the largest of them, though it's kept by itself and not read from the others.
+pub proof fn the_largest_matches_a_fresh_run<Node: Key + Copy + Owned>(
+  edited: Graph<Node>,
+  edges: [(Node, Node)],
+) {
+  require every a: Node, b: Node {
+    edited.has_edge(a, b) == (edges.has((a, b)) or edges.has((b, a)))
+  }
+
+  claim if Graph<Node>.from_edges(edges) returns fresh {
+    edited.max_core_number() == fresh.max_core_number()
+  }
+
+  if Graph<Node>.from_edges(edges) returns fresh {
+    prove every node: Node {
+      (edited.core_number(node) else 0) == (fresh.core_number(node) else 0)
+    } by {
+      edits_match_a_fresh_run(edited, edges, node)
+    }
+  }
+}
+
 // A fresh run on a graph's own edges isn't refused, and gives the same core numbers.
 pub proof fn a_rebuilt_graph_matches<Node: Key + Copy + Owned>(graph: Graph<Node>, node: Node) {
   spec edges = graph.edges()

@@ -279,14 +279,7 @@ pub fn Graph.max_core_number(self) -> Int {
   claim terminates
   claim never panics
 
-  var deepest = 0
-  for id, place in @cores.ranking.places {
-    invariant every other in 0..id { @cores.number(Id(other)) <= deepest }
-
-    deepest = max(deepest, place.core)
-  }
-
-  deepest
+  @cores.max_number()
 }
 
 // Returns the members of the k-core, in the same order as `nodes`.

@@ -118,6 +118,7 @@ fn toggle(edit graph: Graph<Int>, pair: (Int, Int)) {
 fn expect_fresh_numbers(graph: Graph<Int>, edges: [(Int, Int)]) {
   fresh = Graph<Int>.from_edges(edges)
   expect graph.nodes().all(node => graph.core_number(node) == (fresh.core_number(node) else 0))
+  expect graph.max_core_number() == fresh.max_core_number()
 }
 
 // This is too large for the model, and long enough for many nodes to share a place's round.
