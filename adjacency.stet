@@ -65,8 +65,6 @@ pub fn Adjacency.of(node_count: Size, edges: [(Id, Id)]) -> Adjacency {
   var is_seen = List.filled(node_count, false)
   for node in 0..node_count {
     invariant are_rows_of(rows, edges) and rows.size == node_count
-    invariant is_seen.size == node_count and every mark in is_seen { not mark }
-    invariant every row in rows[..node] { has_no_repeats(row) }
     invariant rows.sum(row => row.size) <= 2 * edges.size
 
     drop_repeats(edit rows[node], edit is_seen)
@@ -91,6 +89,8 @@ fn drop_repeats(edit row: List<Id>, edit is_seen: [Bool]) {
   for at in 0..row.size {
     invariant kept <= at and row.size == old row.size and row[at..] == (old row)[at..]
     invariant has_no_repeats(row[..kept])
+
+    // The neighbors that have been passed are just those that are kept, and those that are marked.
     invariant every id: Id {
       row[..kept].has(id) == (old row)[..at].has(id)
         and row[..kept].has(id) == (is_seen.get(id) == true)

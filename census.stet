@@ -1,7 +1,6 @@
 // Counts the nodes that have each core number, so that the largest is known without reading them.
 
 import ./adjacency { Id }
-import ./proofs/lists { counts_no_more }
 import ./ranking { Place, are_changes }
 
 // Item k is the number of nodes whose core number is k. The list stops at the last that has any.
@@ -75,8 +74,6 @@ pub fn Census.note_changes(
     @remove(u32(core - change))
     spec counted = counted.with_item_at(node, places[node])
   }
-
-  proof has_same_cores(self, counted, places)
 }
 
 // The claims are written in terms of these definitions, which are never compiled.
@@ -87,19 +84,6 @@ pub spec fn Census.is_of(self, places: [Place]) -> Bool {
   opaque
 
   every k: Int { @shell_size(k) == places.count(place => place.core == k) }
-}
-
-proof fn has_same_cores(census: Census, counted: [Place], places: [Place]) {
-  require census.is_of(counted), counted.size == places.size
-  require every id, place in places { counted[id].core == place.core }
-  claim census.is_of(places)
-
-  prove every k: Int {
-    census.shell_size(k) == places.count(place => place.core == k)
-  } by {
-    counts_no_more(counted, places, place => place.core == k, place => place.core == k)
-    counts_no_more(places, counted, place => place.core == k, place => place.core == k)
-  }
 }
 
 pub proof fn finds_the_deepest(census: Census, places: [Place]) {

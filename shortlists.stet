@@ -33,8 +33,6 @@ pub fn Edges.make_shortlists(edit self, counts: [u32]) {
   var shortlists = Map<EdgeId, List<Sides>>()
   triangles = @triangles_of(chosen)
   for group in triangles.chunks_by(((edge, _)) => edge) {
-    invariant every edge, shortlist in shortlists { is_shortlist(shortlist, edge, @ends) }
-
     edge = group[0].0
     var shortlist = group.map(((_, sides)) => sides)
     shortlist.sort()
@@ -48,7 +46,6 @@ pub fn Edges.make_shortlists(edit self, counts: [u32]) {
   }
 
   @shortlists = shortlists
-  proof has_same_triangles(old self, self)
 }
 
 // Returns the edges whose searches are the most wasteful, as many as there's room for, or none if

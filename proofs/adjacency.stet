@@ -12,10 +12,6 @@ proof fn rows_are_undirected(rows: [List<Id>], edges: [(Id, Id)]) {
   require every row in rows { has_no_repeats(row) }
   require rows.size <= 1 << 32
   claim is_undirected(rows)
-
-  prove every a, row in rows {
-    every b in row { b < rows.size and b != a and rows[b].has(Id(a)) }
-  }
 }
 
 // Each edge is in the rows of both its ends, so their sizes add up to an even number.
@@ -24,7 +20,6 @@ proof fn links_pair_up(rows: [List<Id>]) {
   claim rows.sum(row => row.size) % 2 == 0
 
   links_below_pair_up(rows, rows.size)
-  sum_same(rows, row => count_below(row, rows.size), row => row.size)
 }
 
 spec fn count_below(row: [Id], end: Int) -> Int { row.count(id => id < end) }
@@ -36,7 +31,6 @@ proof fn links_below_pair_up(rows: [List<Id>], end: Size) {
   if end > 0 {
     links_below_pair_up(rows, end - 1)
     links_mirror(rows, end - 1, end - 1)
-    one_more_below(rows[end - 1], end - 1)
   }
 }
 
@@ -48,6 +42,8 @@ proof fn links_mirror(rows: [List<Id>], node: Size, end: Size) {
 
   if end > 0 {
     links_mirror(rows, node, end - 1)
+
+    // The last of those rows has the node just if the node's row has it.
     one_more_below(rows[end - 1], node)
     one_more_below(rows[node], end - 1)
   }

@@ -230,9 +230,7 @@ proof fn begins_a_row(
   require edges.is_counted_to(counts, upward, start, 0, 0)
   claim edges.is_counted_to(counts, upward, start, next_neighbor(links, 0), 0)
 
-  prove every b in 0..next_neighbor(links, 0) { not leads_to(upward, start, b) } by {
-    if b < upward.size and start < upward.size { points_one_way(edges, upward, start, b) }
-  }
+  prove every b in 0..next_neighbor(links, 0) { not leads_to(upward, start, b) }
 }
 
 proof fn ends_a_link(
@@ -255,9 +253,7 @@ proof fn ends_a_link(
     edges.is_counted_to(counts, upward, start, next_neighbor(links, at + 1), 0)
   }
 
-  prove every b in middle + 1..next_neighbor(links, at + 1) { not leads_to(upward, start, b) } by {
-    if b < upward.size { points_one_way(edges, upward, start, b) }
-  }
+  prove every b in middle + 1..next_neighbor(links, at + 1) { not leads_to(upward, start, b) }
 }
 
 proof fn ends_a_row(edges: Edges, counts: [u32], upward: [List<Link>], start: Size) {
@@ -276,7 +272,6 @@ proof fn all_are_counted(edges: Edges, edge: Size, upward: [List<Link>]) {
     edges.is_met(edge, node, upward, upward.size, 0, 0) == edges.is_corner(edge, node, _ => true)
   } by {
     points_one_way(edges, upward, pair.0, pair.1)
-    points_one_way(edges, upward, pair.0, node)
     points_one_way(edges, upward, pair.1, node)
   }
 }

@@ -44,14 +44,6 @@ proof fn lists_them_all(edges: Edges, edge: EdgeId, shortlist: [Sides]) {
   pigeonhole(shortlist, sides => corner_of(ends, edge, sides.0), corners)
 }
 
-proof fn has_same_triangles(before: Edges, after: Edges) {
-  require before.ends == after.ends, before.starts == after.starts
-  claim every a: Int, b: Int { after.between(a, b) == before.between(a, b) }
-  claim every edge in 0..after.ends.size {
-    after.triangles(edge, _ => true) == before.triangles(edge, _ => true)
-  }
-}
-
 // Two edges are the other sides of an edge's triangle just if they meet, in one order or the other.
 proof fn sides_meet(edges: Edges, edge: EdgeId) {
   claim every one: EdgeId, other: EdgeId {
