@@ -20,6 +20,8 @@ pub proof fn each_edge_is_in_one<Node: Key + Copy + Owned>(
   if trusses.communities() returns communities and communities.all(k) returns all {
     an_edge_agrees(communities, k, a, b)
     prove trusses.is_in_truss(a, b, max(k, 3)) == (communities.of_edge(a, b, k) is not none)
+    prove trusses.is_in_truss(a, b, max(k, 3)) == links(trusses.truss(max(k, 3)), a, b)
+    prove trusses.is_in_truss(a, b, max(k, 3)) == all.any(found => links(found.edges, a, b))
     prove every j, later in all {
       every i in 0..j {
         if links(all[i].edges, a, b) { not links(later.edges, a, b) }
