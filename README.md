@@ -104,7 +104,7 @@ On one core, for a random graph of a million nodes and eight million edges (test
 |-|-|-|-|-|
 | 3 s | 1 µs | 0.8 s | 3 s | 1.4 s |
 
-Adding a new random edge to that graph takes about 3 µs. A core without half of its nodes takes 0.2 to 0.35 s. Each such call peels the graph again as far as k, however short the list is.
+Adding a new random edge to that graph and removing it takes about 3 µs. That's because the graph is uniform, and other shapes are among the slow edits below. A core without half of its nodes takes 0.2 to 0.35 s. Each such call peels the graph again as far as k, however short the list is.
 
 Working out communities took from a tenth to four times as long as the trusses that they start from, on the graphs that were tried. Their memory doesn't grow with the triangles. A question about an edge or some nodes then costs according to its answer and the edges at those nodes. These were timed by hand, at k = 3:
 
@@ -122,11 +122,16 @@ An edit reads the neighbors of its two ends and of the nodes that it has to reco
 | Edits | Time | A fresh run |
 |-|-|-|
 | Growing a random graph to 80,000 nodes and 640,000 edges by `add_edge` | 60 to 100 s | 0.15 s |
+| Growing a 700 by 700 grid by `add_edge`, in shuffled order | about 100 s | 0.4 s |
+| Adding a new random edge to that grid, and removing it | 1 to 1.5 ms | 0.4 s |
+| The same on a scale-free graph of 500,000 nodes | 0.4 to 0.7 ms | 1.3 s |
 | Joining two paths of 500,000 nodes, at their worst ends | 0.9 s | 0.2 s |
 | Joining a leaf of one hub to a leaf of another, each with 500,000 | 18 ms | |
-| Removing all of a hub's million edges | 28 s | |
+| Looking up the edge between two hubs with a million neighbors each, or adding it again | 0.2 ms | 0.5 s |
+| Removing that edge, and putting it back | 1 ms | 0.5 s |
+| Removing all of a hub's million edges | 20 to 30 s | |
 
-The first and the last grow with the square of the size, so load a graph with `from_edges`.
+Growing a graph and emptying a hub can take time that grows with the square of the size, so load a graph with `from_edges`.
 
 ## What's proved
 These hold for any graph, however it was built or edited. They're the claims in laws.stet and community_laws.stet, and those on the public calls.
