@@ -106,14 +106,21 @@ On one core, for a random graph of a million nodes and eight million edges (test
 
 Adding a new random edge to that graph and removing it takes about 3 µs. That's because the graph is uniform, and other shapes are among the slow edits below. A core without half of its nodes takes 0.2 to 0.35 s. Each such call peels the graph again as far as k, however short the list is.
 
-Working out communities took from a tenth to four times as long as the trusses that they start from, on the graphs that were tried. Their memory doesn't grow with the triangles. A question about an edge or some nodes then costs according to its answer and the edges at those nodes. These were timed by hand, at k = 3:
+Loading takes time in proportion to the list of edges, wherever its repeats fall. Two hubs with a million neighbors each, and then a million repeats of the edge between them, load in 0.5 s. `max_core_number` costs no more than `core_number`, so you can ask after every edit.
+
+Working out communities took from a tenth to three times as long as the trusses that they start from, on the graphs that were tried. Their memory doesn't grow with the triangles. A question about an edge or some nodes then costs according to its answer and the edges at those nodes. These were timed by hand, at k = 3:
 
 | Graph | Trusses | Communities | Peak memory, without and with them | `of_node` |
 |-|-|-|-|-|
-| The random one above, with few triangles | 1.9 s | 0.1 s | 630 and 780 MB | 0.2 µs, mostly for no answer |
-| 3 million edges in overlapping clusters | 2 s | 1.8 s | 360 and 490 MB | 12 µs, for 200 edges |
-| 100,000 triangles that share a hub | 0.04 s | 0.08 s | 55 and 80 MB | 0.5 µs, for one triangle |
-| A clique of 700 nodes, with 57 million triangles | 0.35 s | 0.85 s | 16 and 27 MB | 5 ms, for 244,650 edges |
+| The random one above, with few triangles | 3 s | 0.3 s | 530 and 810 MB | 0.6 µs, mostly for no answer |
+| 3 million edges in overlapping clusters | 3 s | 2.7 s | 250 and 420 MB | 12 µs, for 200 edges |
+| 100,000 triangles that share a hub | 0.06 s | 0.1 s | 50 and 75 MB | 0.5 µs, for one triangle |
+| A clique of 700 nodes, with 57 million triangles | 0.35 s | 0.85 s | 13 and 27 MB | 5 ms, for 244,650 edges |
+| A market of 9.4 million edges | 4.5 s | 5.2 s | 1.0 and 2.1 GB | 1.2 µs, for one order |
+| That market, and a separate clique of four | 7 s | 5.5 s | 1.0 and 2.1 GB | 1.4 µs, for one order |
+| That market with repeated orders, and 11 million edges | 9 s | 7 s | 1.3 and 2.3 GB | 1.5 µs, for one pair's orders |
+
+The market has 4,000 buyers and 2,000 sellers, in four million random pairs. Each pair is in a triangle with its order, so its edge joins two busy nodes and yet has few triangles. Trusses save the triangles of such edges, up to four for each edge of the graph, and search the two ends' neighbors for the rest. So dense graphs still cost more for each edge. Trusses took 4 s for a clique of 1,500 nodes, and 16 s for a random graph of 10,000 nodes and two million edges.
 
 Naming a hub reads all its edges, however small the answer is, so `tightest_around` that hub and one other node takes 5 ms.
 
@@ -138,7 +145,7 @@ These hold for any graph, however it was built or edited. They're the claims in 
 
 **Cores**
 - Every member of a k-core has at least k neighbors inside it, no node that could belong is left out, and each core lies inside every shallower one.
-- Core numbers after any edits equal those from a fresh run on the same edges, such as `from_edges(graph.edges())`. Adding edges never lowers one.
+- Core numbers after any edits equal those from a fresh run on the same edges, such as `from_edges(graph.edges())`, and so does `max_core_number`. Adding edges never lowers one.
 - The nodes' peeling order has each node once and goes from shallow to deep, and no node has more neighbors after it than its core number.
 
 **Cores with nodes left out**
@@ -189,8 +196,10 @@ These hold for any graph, however it was built or edited. They're the claims in 
 - That edits usually stay local. On freshly built graphs of 16,000 nodes in seven shapes, test/work.py counts the work of removing edges, putting them back and adding leaves. It limits the average by the number of neighbors that the edges' ends have. It doesn't try the slow cases above.
 - That lookups, repeated edges and new leaves are quick when one end is a hub. An edge between two hubs is slow to look up or add again.
 - That `from_edges` takes time in proportion to its list. On ten shapes, test/work.py limits the work for each pair, with repeats that come first, last or anywhere.
-- That each whole-graph call does a limited amount of work for each edge, on eight shapes. Trusses cost more for each edge as a graph gets denser, and took 6 s for a clique of 1,500 nodes.
+- That each whole-graph call does a limited amount of work for each edge, on eight shapes.
+- That `max_core_number`, and the other questions whose answer is one number, cost a small, fixed amount after an edit, on nine shapes.
+- That trusses stay quick on markets. test/work.py limits their work for each edge on 16 markets of different kinds. A saved list of an edge's triangles is checked before it's used, and the proofs rest on that check, so finding those lists is only tested.
 - That `core_without` takes no longer than loading the graph. On ten shapes, with half of the nodes named, test/work.py limits its work to that of `from_edges`.
-- What communities cost. On ten shapes, test/work.py limits the work of preparing them to 4 times that of trusses, and the peak memory to 2.5 times. It limits a question's work by the size of its answer and the edges at the nodes that it names.
+- What communities cost. On ten shapes and those markets, test/work.py limits the work of preparing them to 4 times that of trusses, and the peak memory to 2.5 times. On the shapes, it limits a question's work by the size of its answer and the edges at the nodes that it names.
 
 The tests compare small graphs with a slow model that follows the definitions, and the karate club's numbers with NetworkX. test/large.stet checks the trusses, communities and trees of large graphs against the definitions, and compares their cores without half of the nodes with those of a graph that never had them.
