@@ -24,8 +24,8 @@ proof fn links_pair_up(rows: [List<Id>]) {
 
 spec fn count_below(row: [Id], end: Int) -> Int { row.count(id => id < end) }
 
-proof fn links_below_pair_up(rows: [List<Id>], end: Size) {
-  require is_undirected(rows), end <= rows.size
+proof fn links_below_pair_up(rows: [List<Id>], end: Int) {
+  require is_undirected(rows), 0 <= end <= rows.size
   claim rows[..end].sum(row => count_below(row, end)) % 2 == 0
 
   if end > 0 {
@@ -35,8 +35,8 @@ proof fn links_below_pair_up(rows: [List<Id>], end: Size) {
 }
 
 // The first rows have as many links to a node as it has to them.
-proof fn links_mirror(rows: [List<Id>], node: Size, end: Size) {
-  require is_undirected(rows), end <= node < rows.size
+proof fn links_mirror(rows: [List<Id>], node: Int, end: Int) {
+  require is_undirected(rows), 0 <= end <= node < rows.size
   claim rows[..end].sum(row => count_below(row, node + 1))
     == rows[..end].sum(row => count_below(row, node)) + count_below(rows[node], end)
 
