@@ -26,7 +26,7 @@ fn main() {
   if graph.trusses().truss_number("a", "d") is some(k) { Console.print("{k}") }  // 3
 }
 ```
-demo/main.stet is a longer example, which `stet run demo/main.stet` builds and runs. Your program's first release proves some of the package's claims again, which takes about a minute.
+demo/main.stet is a longer example, which `stet run demo/main.stet` builds and runs. Your program's first release proves some of the package's claims again, which takes a minute or two.
 
 | On a `Graph` | What it does |
 |-|-|
