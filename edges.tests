@@ -2,7 +2,7 @@ import random
 
 type Pair { a: u8, b: u8 }
 
-fn graph_of(pairs: [Pair], size: Int) -> Adjacency {
+fn adjacency_of(pairs: [Pair], size: Int) -> Adjacency {
   var graph = Adjacency.new(size)
   for pair in pairs {
     a = Id(pair.a % size)
@@ -23,7 +23,7 @@ test "seek finds what a plain scan does" {
 }
 
 test "each edge has one number, which is found from either end" (pairs: List<Pair>) {
-  graph = graph_of(pairs, 7)
+  graph = adjacency_of(pairs, 7)
   edges = Edges.of(graph)
   expect edges.ends.size == graph.edge_count and edges.ends.is_sorted()
   for a in 0..7 {
@@ -36,7 +36,7 @@ test "each edge has one number, which is found from either end" (pairs: List<Pai
 }
 
 test "an edge has a triangle for each neighbor that its ends share" (pairs: List<Pair>) {
-  graph = graph_of(pairs, 6)
+  graph = adjacency_of(pairs, 6)
   edges = Edges.of(graph)
   counts = edges.count_triangles((_, _, _) => {})
   var sides = List<EdgeId>()

@@ -46,9 +46,7 @@ pub fn edges_of(shape: Shape, size: Int, edit rng: random.Rng) -> Edges {
     }
     :path => for node in 1..size { edges.push((node - 1, node)) }
     :star => for node in 1..size { edges.push((0, node)) }
-    :clique => for a in 0..side {
-      for b in 0..a { edges.push((a, b)) }
-    }
+    :clique => edges = clique_of(List.filled_by(side, node => node))
     // Triangles that share one hub and nothing else.
     :windmill => for blade in 0..size / 2 {
       edges.extend([(0, 2 * blade + 1), (0, 2 * blade + 2), (2 * blade + 1, 2 * blade + 2)])
@@ -95,8 +93,9 @@ pub fn Market.edges(self, edit rng: random.Rng) -> Edges {
   edges
 }
 
-pub fn clique_of(nodes: [Int]) -> Edges {
-  var edges = Edges()
+// Every pair of these nodes, in their order. The tests in tests/ use this too.
+pub fn clique_of<Node: Copy + Owned>(nodes: [Node]) -> List<(Node, Node)> {
+  var edges = List<(Node, Node)>()
   for at, a in nodes {
     for b in nodes[at + 1..] { edges.push((a, b)) }
   }

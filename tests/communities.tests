@@ -1,28 +1,15 @@
-import peeler { Communities, Community, Graph, Tree }
+import peeler { Communities, Community, Tree }
 import random
-import ./model { Model, joins, random_cliques, random_edges }
-import ./trees { expect_tree }
-
-// Each letter is a node, so "ab" is an edge, and a longer word is a clique.
-pub fn graph_of(words: Str) -> Graph<Char> {
-  var edges = List<(Char, Char)>()
-  for word in words.words() {
-    letters = word.char_list()
-    for at, a in letters {
-      for b in letters[at + 1..] { edges.push((a, b)) }
-    }
-  }
-
-  Graph<Char>.from_edges(edges)
+import ./helpers {
+  expect_tree, graph_of, load_and_cut, random_cliques, random_edges, spell_edges, spell_nodes,
 }
+import ./model { Model, joins }
 
 fn communities_of(words: Str) -> Communities<Char> { graph_of(words).trusses().communities() }
 
-fn spelled(edges: [(Char, Char)]) -> Text { edges.map(((a, b)) => "{a}{b}").join(" ") }
-
 // Its depth, its nodes and its edges.
 fn shown(community: Community<Char>) -> Text {
-  "{community.depth} {community.nodes.map(node => "{node}").join("")}: {spelled(community.edges)}"
+  "{community.depth} {spell_nodes(community.nodes)}: {spell_edges(community.edges)}"
 }
 
 fn tightest(communities: Communities<Char>, letters: Str) -> List<Text> {
@@ -32,7 +19,11 @@ fn tightest(communities: Communities<Char>, letters: Str) -> List<Text> {
 // Each group's k, its parent and its shell.
 fn outline(tree: Tree<(Char, Char)>) -> List<(Int, Int?, Text)> {
   List.filled_by(tree.groups.size, at => {
-    (tree.groups[at].k, tree.groups[at].parent.map(parent => Int(parent)), spelled(tree.shell(at)))
+    (
+      tree.groups[at].k,
+      tree.groups[at].parent.map(parent => Int(parent)),
+      spell_edges(tree.shell(at)),
+    )
   })
 }
 
@@ -126,7 +117,7 @@ test "a market has a community for each pair, which holds all its orders" {
   graph.add_edge('p', 's')
   after = graph.trusses().communities()
   deepest = "4 axps: ax ap as xp xs ps"
-  expect spelled(graph.trusses().truss(4)) == "ax ap as xp xs ps"
+  expect spell_edges(graph.trusses().truss(4)) == "ax ap as xp xs ps"
   expect after.all(4).map(shown) == [deepest] and after.all(3).map(shown) == [deepest] + others
 }
 
@@ -137,12 +128,7 @@ test "a graph with no triangles has no communities" {
 
 test "communities agree with the model" (seed: u64, cut_count: u8) {
   edges = if seed % 2 == 0 { random_cliques(seed) } else { random_edges(seed) }
-  var graph = Graph<Int>.from_edges(edges), model = Model.of(edges)
-  for (a, b) in edges.first_items(cut_count % 4) {
-    graph.remove_edge(a, b)
-    model.remove_edge(a, b)
-  }
-
+  (graph, model) = load_and_cut(edges, cut_count % 4)
   communities = graph.trusses().communities()
   levels = model_levels(model)
   expect_tree(communities.tree(), levels.map(level => level.map(found => found.edges.sorted())))

@@ -1,6 +1,8 @@
 import peeler { Graph, SelfLoop }
 import random
-import ./model { Model, clique, joins, random_edges }
+import /test/shapes { clique_of }
+import ./helpers { edges_in, expect_same, random_edges }
+import ./model { Model }
 
 test "a triangle is deeper than its tail" {
   graph = Graph<Text>.from_edges([("a", "b"), ("b", "c"), ("c", "a"), ("c", "d"), ("d", "e")])
@@ -16,7 +18,7 @@ test "a hub is only as deep as its neighbors" {
 }
 
 test "any k can be asked for" {
-  graph = Graph<Int>.from_edges(clique(0, 4))
+  graph = Graph<Int>.from_edges(clique_of([0, 1, 2, 3]))
   expect graph.core(each(Int.min_value(), -1, 0, 3)) == [0, 1, 2, 3]
   expect graph.core(each(4, Int.max_value())).is_empty()
 }
@@ -40,7 +42,7 @@ test "a repeated edge counts once, and a self-loop is refused" {
 }
 
 test "repeats leave the nodes in the order of their first mentions" {
-  edges = "ba ab cb ba ca bc cd ab".words().map(word => (Char(word[0]), Char(word[1])))
+  edges = edges_in("ba ab cb ba ca bc cd ab")
   graph = Graph<Char>.from_edges(edges)
   expect graph.nodes() == ['b', 'a', 'c', 'd']
   expect graph.nodes().map(node => graph.core_number(node) else 0) == [2, 2, 2, 1]
@@ -64,28 +66,4 @@ test "repeats change nothing, wherever they fall and whichever way they face" (s
 test "a fresh run agrees with the model" (seed: u64) {
   edges = random_edges(seed)
   expect_same(Graph<Int>.from_edges(edges), Model.of(edges))
-}
-
-pub fn expect_same(graph: Graph<Int>, model: Model) {
-  expect graph.nodes() == model.nodes and graph.edges() == model.ordered_edges()
-  expect graph.node_count() == model.nodes.size and graph.edge_count() == model.edges.size
-
-  numbers = model.core_numbers()
-  for node in model.nodes {
-    neighbors = model.nodes.filter(other => joins(model.edges, node, other))
-    expect graph.has_node(node) and graph.core_number(node) == numbers[node]
-    expect graph.neighbors(node).sorted() == neighbors.sorted()
-    expect model.nodes.filter(other => graph.has_edge(node, other)) == neighbors
-  }
-
-  deepest = numbers.values().max() else 0
-  expect graph.max_core_number() == deepest
-  for k in 0..=deepest + 1 { expect graph.core(k) == model.core(k) }
-
-  order = graph.peeling_order()
-  expect order.sorted() == model.nodes.sorted()
-  expect order.map(node => numbers[node]).is_sorted()
-  for turn, node in order {
-    expect model.neighbors_among(node, order[turn..]) <= numbers[node]
-  }
 }

@@ -1,11 +1,12 @@
 import peeler { Graph, SelfLoop }
 import random
-import ./communities { graph_of }
-import ./cores { expect_same }
-import ./model { Model, clique, random_edges }
+import /test/shapes { clique_of }
+import ./helpers { edges_in, expect_same, graph_of, random_edges }
+import ./model { Model }
 
 test "cutting a ring lowers all of it, and nothing else" {
-  var graph = Graph<Int>.from_edges([(1, 2), (2, 3), (3, 4), (4, 1), (4, 10)] + clique(10, 14))
+  var graph =
+    Graph<Int>.from_edges([(1, 2), (2, 3), (3, 4), (4, 1), (4, 10)] + clique_of([10, 11, 12, 13]))
   expect graph.remove_edge(2, 1).sorted() == [1, 2, 3, 4]
   expect graph.core(2) == [10, 11, 12, 13]
 }
@@ -47,13 +48,13 @@ test "a node can be added alone, or by its first edge" {
 test "the largest core number falls and rises" {
   var graph = graph_of("abcd wxyz"), seen = List<Int>()
   expect graph.max_core_number() == 3
-  for word in "ab wx cd ac yz wy".words() {
-    graph.remove_edge(Char(word[0]), Char(word[1]))
+  for (a, b) in edges_in("ab wx cd ac yz wy") {
+    graph.remove_edge(a, b)
     seen.push(graph.max_core_number())
   }
 
-  for word in "wy yz wx".words() {
-    graph.add_edge(Char(word[0]), Char(word[1]))
+  for (a, b) in edges_in("wy yz wx") {
+    graph.add_edge(a, b)
     seen.push(graph.max_core_number())
   }
 
@@ -98,7 +99,7 @@ test "a graph agrees with the model as edges come and go" (seed: u64) {
 // The graphs follow a Gray code, in which each is one edit from the last, so their orders have a
 // long history.
 test "every edit of every graph on five nodes gives a fresh run's numbers" {
-  pairs = clique(0, 5)
+  pairs = clique_of([0, 1, 2, 3, 4])
   var graph = Graph<Int>.new()
   for count in 1..1 << pairs.size {
     toggle(edit graph, pairs[u32(count).trailing_zeros()])

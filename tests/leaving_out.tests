@@ -1,11 +1,10 @@
 import peeler { Graph }
 import random
-import ./communities { graph_of }
-import ./cores { expect_same }
-import ./model { Model, random_cliques, random_edges }
+import ./helpers { expect_same, graph_of, random_cliques, random_edges, spell_nodes }
+import ./model { Model }
 
 fn core_without(graph: Graph<Char>, k: Int, letters: Str) -> Text {
-  graph.core_without(k, letters.char_list()).map(node => "{node}").join("")
+  spell_nodes(graph.core_without(k, letters.char_list()))
 }
 
 const clique_with_tail = "abcde ef"

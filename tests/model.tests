@@ -1,7 +1,5 @@
 // A slow and obvious graph, written from the definitions. It calls nothing in the package.
 
-import random
-
 pub data Model { nodes: List<Int> = [], edges: List<(Int, Int)> = [] }
 
 pub fn Model.of(edges: [(Int, Int)]) -> Model {
@@ -111,43 +109,4 @@ pub fn pieces_of<T: Ordered + Copy + Owned>(items: [T], touch: fn(T, T) -> Bool)
   }
 
   pieces
-}
-
-// Up to three clusters of different densities, and a few edges that may tie them together. Some
-// edges are repeated.
-pub fn random_edges(seed: u64) -> List<(Int, Int)> {
-  var rng = random.new(seed), edges = List<(Int, Int)>()
-  for cluster in 0..3 {
-    size = 1 + rng.below(7)
-    for _ in 0..rng.below(size * size) {
-      edges.push((7 * cluster + rng.below(size), 7 * cluster + rng.below(size)))
-    }
-  }
-
-  for _ in 0..rng.below(6) { edges.push((rng.below(21), rng.below(21))) }
-  rng.shuffle(edit edges)
-  edges.filter(((a, b)) => a != b)
-}
-
-// Small cliques that overlap in a node or an edge, with a few stray edges among them.
-pub fn random_cliques(seed: u64) -> List<(Int, Int)> {
-  var rng = random.new(seed), edges = List<(Int, Int)>()
-  node_count = 8 + rng.below(12)
-  for _ in 0..rng.below(12) {
-    members = List.filled_by(2 + rng.below(4), _ => rng.below(node_count))
-    edges.extend(clique(0, members.size).map(((a, b)) => (members[a], members[b])))
-  }
-
-  rng.shuffle(edit edges)
-  edges.filter(((a, b)) => a != b)
-}
-
-// Every pair of the nodes from first up to, but not including, end.
-pub fn clique(first: Int, end: Int) -> List<(Int, Int)> {
-  var edges = List<(Int, Int)>()
-  for a in first..end {
-    for b in a + 1..end { edges.push((a, b)) }
-  }
-
-  edges
 }

@@ -1,11 +1,13 @@
 import peeler { Graph }
-import ./model { Model, clique, pieces_of, random_edges }
-import ./trees { expect_tree }
+import /test/shapes { clique_of }
+import ./helpers { expect_tree, load_and_cut, random_edges }
+import ./model { pieces_of }
 
 test "a clique of k nodes is a k-truss" {
   k = each(2..8)
-  trusses = Graph<Int>.from_edges(clique(0, k)).trusses()
-  expect trusses.max_truss_number() == k and trusses.truss(k) == clique(0, k)
+  edges = clique_of(List.filled_by(k, node => node))
+  trusses = Graph<Int>.from_edges(edges).trusses()
+  expect trusses.max_truss_number() == k and trusses.truss(k) == edges
 }
 
 test "a deep core with no triangles is a shallow truss" {
@@ -36,25 +38,20 @@ test "a graph with no edges has no trusses" {
 }
 
 test "trusses show the graph as it was when they were asked for" {
-  var graph = Graph<Int>.from_edges(clique(0, 4))
+  var graph = Graph<Int>.from_edges(clique_of([0, 1, 2, 3]))
   before = graph.trusses()
   graph.remove_edge(0, 1)
   expect before.truss_number(2, 3) == 4 and graph.trusses().truss_number(2, 3) == 3
 }
 
 test "cliques that share a node are one group" {
-  tree = Graph<Int>.from_edges(clique(0, 4) + clique(3, 7)).trusses().tree()
+  tree = Graph<Int>.from_edges(clique_of([0, 1, 2, 3]) + clique_of([3, 4, 5, 6])).trusses().tree()
   expect tree.groups.map(group => group.k) == [4] and tree.members(0).size == 12
 }
 
 test "trusses, their order and their tree agree with the model" (seed: u64, cut_count: u8) {
   edges = random_edges(seed)
-  var graph = Graph<Int>.from_edges(edges), model = Model.of(edges)
-  for (a, b) in edges.first_items(cut_count % 4) {
-    graph.remove_edge(a, b)
-    model.remove_edge(a, b)
-  }
-
+  (graph, model) = load_and_cut(edges, cut_count % 4)
   trusses = graph.trusses()
   levels = List.filled_by(11, k => model.truss(k))
   var numbers = Map<(Int, Int), Int>()
