@@ -1,7 +1,9 @@
-import peeler { Communities, Community, Tree }
+import peeler { Communities, Community, Graph }
 import random
+import /test/shapes { clique_of }
 import ./helpers {
-  expect_tree, graph_of, load_and_cut, random_cliques, random_edges, spell_edges, spell_nodes,
+  expect_tree, graph_of, load_and_cut, outline, random_cliques, random_edges, spell_edges,
+  spell_nodes,
 }
 import ./model { Model, joins }
 
@@ -14,17 +16,6 @@ fn shown(community: Community<Char>) -> Text {
 
 fn tightest(communities: Communities<Char>, letters: Str) -> List<Text> {
   communities.tightest_around(letters.char_list()).map(shown)
-}
-
-// Each group's k, its parent and its shell.
-fn outline(tree: Tree<(Char, Char)>) -> List<(Int, Int?, Text)> {
-  List.filled_by(tree.groups.size, at => {
-    (
-      tree.groups[at].k,
-      tree.groups[at].parent.map(parent => Int(parent)),
-      spell_edges(tree.shell(at)),
-    )
-  })
 }
 
 const bow_tie = "ab ac bc cd ce de ef"
@@ -44,9 +35,9 @@ test "a bow tie with a tail is two communities, and still one truss group" {
     expect communities.of_edge(a, b, 3) is none
   }
 
-  expect outline(communities.tree()).sorted_by(group => group.2[..])
+  expect outline(communities.tree(), spell_edges).sorted_by(group => group.2[..])
     == [(3, none, "ab ac bc"), (3, none, "cd ce de")]
-  expect outline(graph_of(bow_tie).trusses().tree())
+  expect outline(graph_of(bow_tie).trusses().tree(), spell_edges)
     == [(2, none, "ef"), (3, 0, "ab ac bc cd ce de")]
 }
 
@@ -69,7 +60,7 @@ test "a triangle that's too shallow doesn't join two cliques" {
     and communities.all(3).map(shown) == [both]
   expect tightest(communities, "cd") == [first] and tightest(communities, "d") == [first, second]
   expect tightest(communities, each("ga", "ce")) == [both]
-  expect outline(communities.tree()).sorted_by(group => (group.0, group.2[..]))
+  expect outline(communities.tree(), spell_edges).sorted_by(group => (group.0, group.2[..]))
     == [(3, none, "ce"), (4, 0, "ab ac ad bc bd cd"), (4, 0, "de df dg ef eg fg")]
 }
 
@@ -90,7 +81,7 @@ test "a clique that shares an edge with a larger one holds it" {
     and communities.all(5).map(shown) == [inner]
   expect communities.of_node('f', 5).is_empty()
   expect tightest(communities, "de") == [inner] and tightest(communities, "f") == [outer]
-  expect outline(communities.tree())
+  expect outline(communities.tree(), spell_edges)
     == [(4, none, "df dg ef eg fg"), (5, 0, "ab ac ad ae bc bd be cd ce de")]
 }
 
@@ -119,6 +110,50 @@ test "a market has a community for each pair, which holds all its orders" {
   deepest = "4 axps: ax ap as xp xs ps"
   expect spell_edges(graph.trusses().truss(4)) == "ax ap as xp xs ps"
   expect after.all(4).map(shown) == [deepest] and after.all(3).map(shown) == [deepest] + others
+}
+
+test "a removal can split a community, though no core number changes" {
+  var graph = graph_of("abcd cdef")
+  before = graph.trusses().communities()
+  whole = "4 abcdef: ab ac ad bc bd cd ce cf de df ef"
+  expect before.all(4).map(shown) == [whole] and tightest(before, "af") == [whole]
+
+  expect graph.remove_edge('c', 'd').is_empty()
+  expect graph.nodes().all(node => graph.core_number(node) == 3)
+  trusses = graph.trusses()
+  expect graph.edges().map(((a, b)) => trusses.truss_number(a, b) else 0) == List.filled(10, 3)
+  expect trusses.tree().groups.size == 1
+
+  after = trusses.communities()
+  halves: List<Text> = ["3 abcd: ab ac ad bc bd", "3 cdef: ce cf de df ef"]
+  expect after.all(3).map(shown) == halves and tightest(after, "cd") == halves
+  expect tightest(after, "af").is_empty()
+}
+
+test "two buyers who know each other join all their orders into one community" {
+  // The buyers are numbered from 0, the sellers from 100, and the orders' nodes from 200.
+  var cliques = List<List<Int>>()
+  for buyer in 0..100 {
+    for seller in 100..200 {
+      order = 200 + 2 * cliques.size
+      cliques.push([buyer, seller, order, order + 1])
+    }
+  }
+
+  graph = Graph<Int>.from_edges(cliques.flat_map(nodes => clique_of(nodes)) + [(0, 1)])
+  trusses = graph.trusses()
+  expect graph.edge_count() == 60_001
+  expect graph.edges().all(((a, b)) => trusses.truss_number(a, b) == 4)
+
+  communities = trusses.communities()
+  all = communities.all(4)
+  expect all.size == 9801 and communities.all(3) == all and communities.all(5).is_empty()
+  expect all[0].nodes.size == 502 and all[0].edges.size == 1201
+  expect communities.tightest_around([0, 1]) == [all[0]]
+  expect all[1..].map(found => found.nodes.sorted()).sorted() == cliques[200..]
+  expect all[1..].all(found => found.edges.size == 6)
+  for seller in 100..200 { expect communities.of_node(seller, 4).size == 99 }
+  expect communities.tightest_around([0, 2]).is_empty()
 }
 
 test "a graph with no triangles has no communities" {

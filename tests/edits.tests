@@ -1,7 +1,9 @@
 import peeler { Graph, SelfLoop }
 import random
 import /test/shapes { clique_of }
-import ./helpers { edges_in, expect_same, graph_of, random_edges }
+import ./helpers {
+  edges_in, expect_same, graph_of, outline, random_edges, spell_edges, spell_nodes,
+}
 import ./model { Model }
 
 test "cutting a ring lowers all of it, and nothing else" {
@@ -45,6 +47,22 @@ test "a node can be added alone, or by its first edge" {
   expect graph.add_edge("b", "a").is_empty() and graph.edge_count() == 1
 }
 
+test "a node loses its edges, and gets them back facing the other way" {
+  var graph = graph_of("ab ac bc cd")
+  kept = graph.core_tree()
+  expect spell_nodes(graph.remove_edge('a', 'b').sorted()) == "abc"
+  expect spell_nodes(graph.remove_edge('a', 'c')) == "a"
+  expect spell_nodes(graph.core(0)) == "abcd" and spell_nodes(graph.core(1)) == "bcd"
+  expect outline(graph.core_tree(), spell_nodes) == [(0, none, "a"), (1, none, "bcd")]
+  expect outline(graph.trusses().tree(), spell_edges) == [(2, none, "bc cd")]
+  expect outline(kept, spell_nodes) == [(1, none, "d"), (2, 0, "abc")]
+
+  expect spell_nodes(graph.add_edge('c', 'a')) == "a"
+  expect spell_nodes(graph.add_edge('b', 'a').sorted()) == "abc"
+  expect spell_nodes(graph.nodes()) == "abcd" and spell_edges(graph.edges()) == "ab ac bc cd"
+  expect graph.max_core_number() == 2
+}
+
 test "the largest core number falls and rises" {
   var graph = graph_of("abcd wxyz"), seen = List<Int>()
   expect graph.max_core_number() == 3
@@ -75,6 +93,13 @@ test "a self-loop is refused, and doesn't add its node" {
   expect graph.add_edge(7, 7) fails SelfLoop {}
   expect graph.node_count() == 0
   expect "{SelfLoop {}}" == "an edge can't join a node to itself"
+}
+
+test "a self-loop at a known node is refused, and changes nothing" {
+  var graph = graph_of("abcd")
+  expect graph.add_edge('a', 'a') fails SelfLoop {}
+  expect graph.node_count() == 4 and graph.edge_count() == 6
+  expect graph.nodes().all(node => graph.core_number(node) == 3)
 }
 
 test "a graph agrees with the model as it's built up" (seed: u64) {

@@ -16,6 +16,13 @@ pub fn spell_nodes(nodes: [Char]) -> Text { nodes.map(node => "{node}").join("")
 
 pub fn spell_edges(edges: [(Char, Char)]) -> Text { edges.map(((a, b)) => "{a}{b}").join(" ") }
 
+// Each group's k, its parent and its shell.
+pub fn outline<T: Owned>(tree: Tree<T>, spell: fn([T]) -> Text) -> List<(Int, Int?, Text)> {
+  List.filled_by(tree.groups.size, at => {
+    (tree.groups[at].k, tree.groups[at].parent.map(parent => Int(parent)), spell(tree.shell(at)))
+  })
+}
+
 // Up to three clusters of different densities, and a few edges that may tie them together. Some
 // edges are repeated.
 pub fn random_edges(seed: u64) -> List<(Int, Int)> {
