@@ -7,107 +7,92 @@
 import json
 import subprocess
 import sys
+from collections import namedtuple
 
-NODES = 16_000
-MARKET_EDGES = 400_000
-SHAPES = ["uniform", "scale_free", "clusters", "grid", "path", "star", "book"]
+# The work that a stage added, the size that its job returned, and the peak memory up to its end.
+Cost = namedtuple("Cost", "work size peak_bytes")
 
-
-def run(job, shape, last_stage):
-    """Runs a job from work.stet for each stage from 0, and returns what each run cost."""
-    return run_with(job, f":{shape}, {NODES}", last_stage)
+verdicts = []
 
 
-def run_with(job, arguments, last_stage):
-    line = f"{job}({arguments}, each(0..={last_stage}))"
+def evaluate(line):
+    """Runs a line that has one `each` in work.stet, and returns how it went for each choice."""
     command = ["stet", "eval", "test/work.stet", "--cost", "--json", "--for", "5m", line]
     output = subprocess.run(command, stdout=subprocess.PIPE, text=True).stdout
-    cases = json.loads(output)["lines"][0]["cases"]
-    if [case["ending"] for case in cases] != ["finished"] * (last_stage + 1):
+    report = json.loads(output)["lines"][0]
+    if not report["is_complete"] or {case["ending"] for case in report["cases"]} != {"finished"}:
         sys.exit(f"FAILED {line} didn't finish: {output}")
-    return cases
+    return {case["choices"][0]: case for case in report["cases"]}
 
 
-def judge(shape, stage, amount, limit, unit):
+def run(job, stage_type, graph):
+    """Returns the cost of each of a job's stages after its setup, by the stage's name."""
+    line = f"{job}(:{graph}, {stage_type}.all[..=Int(each({stage_type}.all))])"
+    (_, before), *stages = evaluate(line).items()
+    costs = {}
+    for stage, case in stages:
+        size = int(case["results"][0])
+        costs[stage] = Cost(case["work"] - before["work"], size, case["peak_bytes"])
+        before = case
+    return costs
+
+
+def judge(graph, stage, amount, limit, unit):
     is_within = 0 < amount <= limit
     verdict = "ok" if is_within else "FAILED"
-    print(f"{verdict} {shape}, {stage}: {amount:.1f} {unit}, of {limit} allowed")
-    return is_within
+    print(f"{verdict} {graph}, {stage}: {amount:.1f} {unit}, of {limit} allowed")
+    verdicts.append(is_within)
 
 
-def is_within_limit(job, shape, stages, limit, unit, stages_add_up=True):
-    """Compares the work of each of a job's stages with the limit."""
-    cases = run(job, shape, len(stages))
-    is_within = True
-    for at, stage in enumerate(stages):
-        before, after = cases[at if stages_add_up else 0], cases[at + 1]
-        work = (after["work"] - before["work"]) / int(after["results"][0])
-        is_within &= judge(shape, stage, work, limit, f"units for each {unit}")
-    return is_within
+def limit_work(graph, costs, limit, item):
+    for stage, cost in costs.items():
+        judge(graph, stage, cost.work / cost.size, limit, f"units for each {item}")
 
 
-def prepares_cheaply(shape, cases):
-    """Compares the work and the memory of communities with those of trusses."""
-    graph, trusses, communities = cases
-    work = (communities["work"] - trusses["work"]) / (trusses["work"] - graph["work"])
-    memory = communities["peak_bytes"] / trusses["peak_bytes"]
-    is_quick = judge(shape, "communities", work, 4, "times the work of trusses")
-    is_small = judge(shape, "communities", memory, 2.5, "times the memory of trusses")
-    return is_quick and is_small
+def limit_communities(graph, costs):
+    trusses, communities = costs["trusses"], costs["communities"]
+    judge(graph, "communities", communities.work / trusses.work, 4, "times the work of trusses")
+    memory = communities.peak_bytes / trusses.peak_bytes
+    judge(graph, "communities", memory, 2.5, "times the memory of trusses")
 
 
-def trades_cheaply(seed):
-    """Limits the work of trusses on a drawn market, and then compares communities with them."""
-    cases = graph, trusses, _ = run_with("trading", f"{seed}, {MARKET_EDGES}", 2)
-    work = (trusses["work"] - graph["work"]) / int(trusses["results"][0])
-    is_quick = judge(f"market {seed}", "trusses", work, 1000, "units for each edge")
-    return prepares_cheaply(f"market {seed}", cases) and is_quick
+for shape in evaluate("each(Shape.all)"):
+    graph = f"shape(:{shape})"
 
+    # An edit is local. The clique is left out, since losing one edge changes every number in it.
+    if shape != "clique":
+        limit_work(graph, run("edits", "EditStage", graph), 250, "neighbor of an end")
 
-def leaves_out_cheaply(shape):
-    """Compares the work of a core without half of the nodes with that of loading the graph."""
-    setup, loading, *asking = [case["work"] for case in run("leaving_out", shape, 3)]
-    work = (max(asking) - setup) / (loading - setup)
-    return judge(shape, "leaving out half", work, 1, "times the work of loading")
+    # That limit is huge at a hub, so these calls, which needn't read its row, have a fixed one.
+    limit_work(graph, run("quick_calls", "QuickStage", graph), 1500, "try")
 
+    # A question whose answer is one number reads none of the graph, even just after an edit.
+    limit_work(graph, run("watching", "WatchStage", graph), 100, "answer")
 
-edits = ["removing edges", "adding edges", "adding edges to new nodes"]
-quick_calls = ["lookups", "repeated edges", "new leaves"]
-whole_graph = ["fresh run", "peeling order", "core tree", "listing nodes", "listing edges"]
-whole_graph += ["trusses", "truss tree", "listing trusses"]
+    # No other call slows down at a hub. The dense shapes get more, for their many triangles.
+    limit = 3000 if shape in ("clique", "onion") else 800
+    limit_work(graph, run("whole_graph", "WholeStage", graph), limit, "edge")
 
-# An edit is local. The clique is left out, since losing one edge changes every number in it.
-results = [is_within_limit("edits", shape, edits, 250, "neighbor of an end") for shape in SHAPES]
+    # Loading costs about the same for each pair in the list, however it's ordered or repeated.
+    limit_work(graph, run("repeating", "RepeatStage", graph), 300, "pair")
 
-# That limit is huge at a hub, so these calls, which needn't read its row, have a fixed one.
-results += [is_within_limit("quick_calls", shape, quick_calls, 1500, "try") for shape in SHAPES]
+    # Leaving nodes out of a core costs no more than loading the graph.
+    costs = run("leaving_out", "LeavingStage", graph)
+    loading = costs.pop("loading")
+    for stage, cost in costs.items():
+        judge(graph, stage, cost.work / loading.work, 1, "times the work of loading")
 
-# A question whose answer is one number reads none of the graph, even just after an edit.
-numbers = ["a node's core number", "the largest core number", "the other totals"]
-for shape in SHAPES + ["clique", "onion"]:
-    results.append(is_within_limit("watching", shape, numbers, 100, "answer", stages_add_up=False))
-
-# No other call slows down at a hub. A clique gets more, for its many triangles.
-results += [is_within_limit("whole_graph", shape, whole_graph, 800, "edge") for shape in SHAPES]
-results.append(is_within_limit("whole_graph", "clique", whole_graph, 3000, "edge"))
-
-# Loading costs about the same for each pair in the list, however it's ordered or repeated.
-repeats = ["repeats first", "repeats last", "repeats anywhere"]
-for shape in SHAPES + ["clique", "windmill", "onion"]:
-    results.append(is_within_limit("repeating", shape, repeats, 300, "pair", stages_add_up=False))
-
-# Leaving nodes out of a core costs no more than loading the graph.
-results += [leaves_out_cheaply(shape) for shape in SHAPES + ["clique", "windmill", "onion"]]
-
-# Communities cost about what trusses do, however many triangles there are. After that, a question
-# costs according to its size, which counts its answer and the edges at the nodes that it names.
-questions = ["an edge's community", "a node's communities", "the tightest communities"]
-for shape in SHAPES + ["clique", "windmill", "onion"]:
-    results.append(prepares_cheaply(shape, run("preparing", shape, 2)))
-    results.append(is_within_limit("questions", shape, questions, 600, "item", stages_add_up=False))
+    # Communities cost about what trusses do, however many triangles there are. After that, a
+    # question costs according to its answer and the edges at the nodes that it names.
+    limit_communities(graph, run("preparing", "PreparingStage", graph))
+    limit_work(graph, run("questions", "QuestionStage", graph), 600, "item")
 
 # An edge between two busy nodes costs little, if it has few triangles. Markets get more than the
-# other shapes, since counting reads part of a long row when buyers and sellers are equally busy.
-results += [trades_cheaply(seed) for seed in range(16)]
+# shapes do, since counting reads part of a long row when buyers and sellers are equally busy.
+for seed in range(16):
+    graph = f"market({seed})"
+    costs = run("preparing", "PreparingStage", graph)
+    limit_work(graph, {"trusses": costs["trusses"]}, 1000, "edge")
+    limit_communities(graph, costs)
 
-sys.exit(0 if all(results) else 1)
+sys.exit(0 if all(verdicts) else 1)

@@ -1,56 +1,83 @@
-// The jobs whose work test/work.py counts. Each does as many of its stages as it's asked to, so the
-// work of one stage is the difference between two runs. Each returns the size that this work should
-// be in proportion to.
+// The jobs whose work test/work.py counts.
+//
+// Each job has a type that names its stages, beginning with its setup. It's run with the first of
+// those, then with the first two, and so on, so the work of a stage is the difference between two
+// runs. It returns the size that the work of its last stage should be in proportion to.
 
 import peeler { Community, Graph }
 import random
 import ./shapes { Edges, Shape, edges_of, random_market }
 
-// The stages remove some edges, add them back, and add edges to new nodes. It returns how many
-// neighbors those edges' ends have.
-pub fn edits(shape: Shape, size: Int, stages: Int) -> Int {
-  var rng = random.new(1)
-  var edges = edges_of(shape, size, edit rng), graph = Graph<Int>.from_edges(edges)
-  rng.shuffle(edit edges)
-  sample = edges.first_items(50)
+const node_count = 16_000
+const market_edge_count = 400_000
+
+// A graph of some shape, or the market that a seed draws.
+pub type Input = shape(Shape) | market(u64)
+
+// An input's edges, and the random numbers that go on from drawing them.
+data Drawn { edges: Edges, rng: random.Rng }
+
+fn draw(input: Input) -> Drawn {
+  var rng = random.new(if input is :market(seed) { seed } else { 1 })
+  edges = match input {
+    :shape(shape) => edges_of(shape, node_count, edit rng)
+    :market(_) => random_market(market_edge_count, edit rng)
+  }
+
+  Drawn { edges, rng }
+}
+
+fn Drawn.sample(take self, count: Size) -> Edges {
+  @rng.shuffle(edit @edges)
+  copy @edges.first_items(count)
+}
+
+pub type EditStage = setup | removing_edges | adding_edges | adding_edges_to_new_nodes
+
+// Edits some edges, and returns how many neighbors their ends have.
+pub fn edits(input: Input, stages: [EditStage]) -> Int {
+  drawn = draw(input)
+  var graph = Graph<Int>.from_edges(drawn.edges)
+  sample = drawn.sample(50)
   neighbor_count = sample.sum(((a, b)) => graph.neighbors(a).size + graph.neighbors(b).size)
 
-  if stages >= 1 {
+  if stages.has(:removing_edges) {
     for (a, b) in sample { graph.remove_edge(a, b) }
   }
 
-  if stages >= 2 {
+  if stages.has(:adding_edges) {
     for (a, b) in sample { graph.add_edge(a, b) }
   }
 
-  if stages >= 3 {
+  if stages.has(:adding_edges_to_new_nodes) {
     for at, (a, _) in sample { graph.add_edge(a, -1 - at) }
   }
 
   neighbor_count
 }
 
-// The stages look some edges up, add them though they're there, and give their ends new neighbors.
-// Each is tried both ways round, so a hub comes first and second. It returns the number of tries.
-pub fn quick_calls(shape: Shape, size: Int, stages: Int) -> Int {
-  var rng = random.new(1)
-  var edges = edges_of(shape, size, edit rng), graph = Graph<Int>.from_edges(edges)
+pub type QuickStage = setup | lookups | repeated_edges | new_leaves
+
+// Tries some edges both ways round, so that a hub comes first and second. It returns the number of
+// tries.
+pub fn quick_calls(input: Input, stages: [QuickStage]) -> Int {
+  drawn = draw(input)
+  var graph = Graph<Int>.from_edges(drawn.edges)
   trusses = graph.trusses()
-  rng.shuffle(edit edges)
-  forward = edges.first_items(50)
+  forward = drawn.sample(50)
   sample = forward.map(((a, b)) => (b, a)) + forward
 
-  if stages >= 1 {
+  if stages.has(:lookups) {
     for (a, b) in sample {
       _ = (graph.core_number(a), graph.has_edge(a, b), trusses.truss_number(a, b))
     }
   }
 
-  if stages >= 2 {
+  if stages.has(:repeated_edges) {
     for (a, b) in sample { graph.add_edge(a, b) }
   }
 
-  if stages >= 3 {
+  if stages.has(:new_leaves) {
     for at, (a, _) in forward {
       graph.add_edge(a, -1 - 2 * at)
       graph.add_edge(-2 - 2 * at, a)
@@ -60,19 +87,23 @@ pub fn quick_calls(shape: Shape, size: Int, stages: Int) -> Int {
   sample.size
 }
 
-// This does just one stage, or none for 0. It removes some edges and puts them back, and after each
-// edit a stage asks one of the questions whose answer is a single number. It returns how often.
-pub fn watching(shape: Shape, size: Int, stage: Int) -> Int {
-  var rng = random.new(1)
-  var edges = edges_of(shape, size, edit rng), graph = Graph<Int>.from_edges(edges)
+pub type WatchStage = setup | one_core_number | largest_core_number | other_totals
+
+// Removes some edges and puts them back. After each edit, a stage asks a question whose answer is a
+// single number. It returns the number of edits.
+pub fn watching(input: Input, stages: [WatchStage]) -> Int {
+  drawn = draw(input)
+  var graph = Graph<Int>.from_edges(drawn.edges)
   trusses = graph.trusses()
-  rng.shuffle(edit edges)
-  sample = edges.first_items(20)
+  sample = drawn.sample(20)
+  asks_one = stages.has(:one_core_number)
+  asks_largest = stages.has(:largest_core_number)
+  asks_others = stages.has(:other_totals)
   for turn, (a, b) in sample + sample {
     if turn < sample.size { graph.remove_edge(a, b) } else { graph.add_edge(a, b) }
-    if stage == 1 { _ = graph.core_number(a) }
-    if stage == 2 { _ = graph.max_core_number() }
-    if stage == 3 {
+    if asks_one { _ = graph.core_number(a) }
+    if asks_largest { _ = graph.max_core_number() }
+    if asks_others {
       _ = (graph.node_count(), graph.edge_count(), trusses.max_truss_number())
     }
   }
@@ -80,38 +111,46 @@ pub fn watching(shape: Shape, size: Int, stage: Int) -> Int {
   2 * sample.size
 }
 
-// The stages peel the graph, order its nodes, make its core tree, list its nodes, list its edges,
-// peel those, make their tree, and list them by depth. It returns the number of edges.
-pub fn whole_graph(shape: Shape, size: Int, stages: Int) -> Int {
-  var rng = random.new(1)
-  edges = edges_of(shape, size, edit rng)
-  if stages < 1 { return edges.size }
+pub type WholeStage =
+  | setup
+  | fresh_run
+  | peeling_order
+  | core_tree
+  | listing_nodes
+  | listing_edges
+  | trusses
+  | truss_tree
+  | listing_trusses
+
+// Makes the calls that read the whole graph, and returns the number of edges.
+pub fn whole_graph(input: Input, stages: [WholeStage]) -> Int {
+  edges = draw(input).edges
+  if not stages.has(:fresh_run) { return edges.size }
 
   graph = Graph<Int>.from_edges(edges)
-  if stages >= 2 { _ = graph.peeling_order() }
-  if stages >= 3 { _ = graph.core_tree() }
-  if stages >= 4 { _ = (graph.nodes(), graph.core(0), graph.max_core_number()) }
-  if stages >= 5 {
+  if stages.has(:peeling_order) { _ = graph.peeling_order() }
+  if stages.has(:core_tree) { _ = graph.core_tree() }
+  if stages.has(:listing_nodes) { _ = (graph.nodes(), graph.core(0)) }
+  if stages.has(:listing_edges) {
     _ = (graph.edges(), graph.nodes().map(node => graph.neighbors(node)))
   }
 
-  if stages >= 6 {
+  if stages.has(:trusses) {
     trusses = graph.trusses()
-    if stages >= 7 { _ = trusses.tree() }
-    if stages >= 8 {
-      _ = (trusses.truss(2), trusses.peeling_order(), trusses.max_truss_number())
-    }
+    if stages.has(:truss_tree) { _ = trusses.tree() }
+    if stages.has(:listing_trusses) { _ = (trusses.truss(2), trusses.peeling_order()) }
   }
 
   edges.size
 }
 
-// This does just one stage, or none for 0. Each loads the graph with as many repeats as edges,
-// facing either way. The stages put them first, last and anywhere. Half are of any edge, and half
+pub type RepeatStage = setup | repeats_first | repeats_last | repeats_anywhere
+
+// Loads the graph with as many repeats as edges, facing either way. Half are of any edge, and half
 // are of the one whose ends are busiest. It returns the length of the list.
-pub fn repeating(shape: Shape, size: Int, stage: Int) -> Int {
-  var rng = random.new(1), degrees = Map<Int, Int>()
-  edges = edges_of(shape, size, edit rng)
+pub fn repeating(input: Input, stages: [RepeatStage]) -> Int {
+  var drawn = draw(input), degrees = Map<Int, Int>()
+  edges = drawn.edges
   for (a, b) in edges {
     degrees.increment(a)
     degrees.increment(b)
@@ -119,83 +158,79 @@ pub fn repeating(shape: Shape, size: Int, stage: Int) -> Int {
 
   busiest = edges.max_by(((a, b)) => min(degrees[a], degrees[b])) else panic("a shape has edges")
   repeats = List.filled_by(edges.size, at => {
-    (a, b) = if at % 2 == 0 { busiest } else { edges[rng.below(edges.size)] }
-    if rng.below(2) == 0 { (a, b) } else { (b, a) }
+    (a, b) = if at % 2 == 0 { busiest } else { edges[drawn.rng.below(edges.size)] }
+    if drawn.rng.below(2) == 0 { (a, b) } else { (b, a) }
   })
 
-  var lists = [repeats + edges, edges + repeats, edges + repeats]
-  rng.shuffle(edit lists[2])
-  if stage >= 1 { _ = Graph<Int>.from_edges(lists[stage - 1]) }
+  leading = repeats + edges
+  trailing = edges + repeats
+  var mixed = edges + repeats
+  drawn.rng.shuffle(edit mixed)
+  if stages.has(:repeats_first) { _ = Graph<Int>.from_edges(leading) }
+  if stages.has(:repeats_last) { _ = Graph<Int>.from_edges(trailing) }
+  if stages.has(:repeats_anywhere) { _ = Graph<Int>.from_edges(mixed) }
   2 * edges.size
 }
 
-// This does just one stage, or none for 0. The first loads the graph again, for comparison. The
-// others leave out half of its nodes, at a k that peels few of the rest and at one that peels all.
-// It returns the number of edges.
-pub fn leaving_out(shape: Shape, size: Int, stage: Int) -> Int {
-  var rng = random.new(1)
-  edges = edges_of(shape, size, edit rng)
+pub type LeavingStage = setup | loading | shallow_core | deep_core
+
+// Loads the graph again, for comparison. Then it leaves out half of the nodes, at a k that peels
+// few of the rest and at one that peels all. It returns the number of edges.
+pub fn leaving_out(input: Input, stages: [LeavingStage]) -> Int {
+  edges = draw(input).edges
   graph = Graph<Int>.from_edges(edges)
   half = graph.nodes().filter(node => node % 2 == 1)
-  if stage == 1 { _ = Graph<Int>.from_edges(edges) }
-  if stage == 2 { _ = graph.core_without(1, half) }
-  if stage == 3 { _ = graph.core_without(Int.max_value(), half) }
+  if stages.has(:loading) { _ = Graph<Int>.from_edges(edges) }
+  if stages.has(:shallow_core) { _ = graph.core_without(1, half) }
+  if stages.has(:deep_core) { _ = graph.core_without(Int.max_value(), half) }
   edges.size
 }
 
-// The stages peel the edges, and work out their communities. It returns the number of edges.
-pub fn preparing(shape: Shape, size: Int, stages: Int) -> Int {
-  var rng = random.new(1)
-  prepare(edges_of(shape, size, edit rng), stages)
-}
+pub type PreparingStage = setup | trusses | communities
 
-// The same, for the market that a seed draws.
-pub fn trading(seed: u64, edge_count: Int, stages: Int) -> Int {
-  var rng = random.new(seed)
-  prepare(random_market(edge_count, edit rng), stages)
-}
-
-fn prepare(edges: Edges, stages: Int) -> Int {
+// Works out the communities, and returns the number of edges.
+pub fn preparing(input: Input, stages: [PreparingStage]) -> Int {
+  edges = draw(input).edges
   graph = Graph<Int>.from_edges(edges)
-  if stages >= 1 {
+  if stages.has(:trusses) {
     trusses = graph.trusses()
-    if stages >= 2 { _ = trusses.communities() }
+    if stages.has(:communities) { _ = trusses.communities() }
   }
 
   graph.edge_count()
 }
 
-// This does just one stage, or none for 0. The stages ask about some edges, about their ends, and
-// for the tightest communities around both ends, with one named many times. It returns the size of
-// the questions and their answers, with the edges at any node that's named.
-pub fn questions(shape: Shape, size: Int, stage: Int) -> Int {
-  var rng = random.new(1)
-  var edges = edges_of(shape, size, edit rng)
-  graph = Graph<Int>.from_edges(edges)
+pub type QuestionStage = setup | of_edge | of_node | tightest_around
+
+// Asks for the communities of some edges, of their ends, and around both ends, with one named many
+// times. It returns the size of the last stage's questions and answers, with the edges at any node
+// that's named.
+pub fn questions(input: Input, stages: [QuestionStage]) -> Int {
+  drawn = draw(input)
+  graph = Graph<Int>.from_edges(drawn.edges)
   trusses = graph.trusses()
-  rng.shuffle(edit edges)
-  sample = edges.first_items(10).map(((a, b)) => (a, b, trusses.truss_number(a, b) else 0))
+  sample = drawn.sample(10).map(((a, b)) => (a, b, trusses.truss_number(a, b) else 0))
   degrees = sample.map(((a, b, _)) => (graph.neighbors(a).size, graph.neighbors(b).size))
   communities = trusses.communities()
 
-  var total = 0
-  for at, (a, b, k) in sample {
-    if stage == 1 {
-      total += 1 + (communities.of_edge(a, b, k)?.edges.size else 0)
-    }
-
-    if stage == 2 {
-      total += degrees[at].1 + edge_total(communities.of_node(b, k))
-    }
-
-    if stage == 3 {
-      nodes = List.filled(20, a) + [b]
-      total += nodes.size + degrees[at].0 + degrees[at].1
-      total += edge_total(communities.tightest_around(nodes))
-    }
+  var size = 0
+  if stages.has(:of_edge) {
+    size = sample.sum(((a, b, k)) => 1 + (communities.of_edge(a, b, k)?.edges.size else 0))
   }
 
-  total
+  if stages.has(:of_node) {
+    size = degrees.sum(((_, at_b)) => at_b)
+      + sample.sum(((_, b, k)) => edge_total(communities.of_node(b, k)))
+  }
+
+  if stages.has(:tightest_around) {
+    size = degrees.sum(((at_a, at_b)) => at_a + at_b) + sample.sum(((a, b, _)) => {
+      nodes = List.filled(20, a) + [b]
+      nodes.size + edge_total(communities.tightest_around(nodes))
+    })
+  }
+
+  size
 }
 
 fn edge_total(communities: [Community<Int>]) -> Int { communities.sum(found => found.edges.size) }
