@@ -15,6 +15,13 @@ fn timed<T: Owned, E>(label: Str, work: fn() -> T fails E) -> T fails E {
   answer
 }
 
+// Gives a job ten seconds from now. A long loop can check it on each pass, to fail early.
+type TimeLimit { job: Text, end: MonotonicTime }
+
+fn TimeLimit.new(job: Str) -> TimeLimit { TimeLimit { job, end: Clock.monotonic() + 10s } }
+
+fn TimeLimit.check(self) { check(Clock.monotonic() < @end, "the time for {@job}") }
+
 fn try_edits(edit graph: Graph<Int>, edges: Edges, sample_size: Int) {
   sample = edges.first_items(sample_size)
   before = graph.nodes().map(node => graph.core_number(node))
@@ -86,7 +93,7 @@ fn try_many_communities() {
   var rng = random.new(1)
   edges = edges_of(:windmill, 200_000, edit rng)
   Console.print("100,000 triangles that share a hub")
-  start = Clock.monotonic()
+  limit = TimeLimit("many communities")
   communities = Graph<Int>.from_edges(edges).trusses().communities()
   check(timed("the hub", () => communities.of_node(0, 3)).size == 100_000, "the hub's communities")
   timed("each other node", () => {
@@ -97,14 +104,14 @@ fn try_many_communities() {
     }
   })
 
-  check(Clock.monotonic() - start < 10s, "the time for many communities")
+  limit.check()
 }
 
 fn try_many_triangles() {
   var rng = random.new(1)
   edges = edges_of(:clique, 700 * 700, edit rng)
   Console.print("a clique of 700 nodes")
-  start = Clock.monotonic()
+  limit = TimeLimit("many triangles")
   graph = Graph<Int>.from_edges(edges)
   trusses = timed("trusses", () => graph.trusses())
   all = timed("communities", () => trusses.communities()).all(3)
@@ -112,19 +119,19 @@ fn try_many_triangles() {
     all.map(found => (found.depth, found.edges.size)) == [(700, 244_650)],
     "the clique's community",
   )
-  check(Clock.monotonic() - start < 10s, "the time for many triangles")
+  limit.check()
 }
 
 fn try_many_left_out() {
   var edges = Edges()
   for a in 0..300_000 by 3 { edges.extend([(a, a + 1), (a, a + 2), (a + 1, a + 2)]) }
   Console.print("100,000 triangles that share no node")
-  start = Clock.monotonic()
+  limit = TimeLimit("leaving many nodes out")
   graph = timed("fresh run", () => Graph<Int>.from_edges(edges))
   left_out = List.filled_by(150_000, node => node)
   members = timed("2-core without half", () => graph.core_without(2, left_out))
   check(members == List.filled_by(150_000, at => 150_000 + at), "the triangles that stay")
-  check(Clock.monotonic() - start < 10s, "the time for leaving many nodes out")
+  limit.check()
 }
 
 fn try_many_repeats() {
@@ -135,9 +142,9 @@ fn try_many_repeats() {
   }
 
   Console.print("two hubs that repeat their edge a million times")
-  start = Clock.monotonic()
+  limit = TimeLimit("many repeats")
   graph = timed("fresh run", () => Graph<Int>.from_edges(edges))
-  check(Clock.monotonic() - start < 10s, "the time for many repeats")
+  limit.check()
   check(graph.node_count() == 2_000_002 and graph.edge_count() == 2_000_001, "the hubs' graph")
   check(graph.nodes().all(node => graph.core_number(node) == 1), "the hubs' core numbers")
 }
@@ -146,12 +153,12 @@ fn try_watching() {
   path = List.filled_by(1_000_000, node => (node, node + 1))
   Console.print("a path of a million edges, and a clique of four")
   var graph = Graph<Int>.from_edges(path + clique_of([-4, -3, -2, -1]))
-  start = Clock.monotonic()
+  limit = TimeLimit("watching the largest core number")
   timed("100000 watched removals", () => {
     for (a, b) in path[..100_000] {
       graph.remove_edge(a, b)
       check(graph.max_core_number() == 3, "the largest core number")
-      check(Clock.monotonic() - start < 10s, "the time for watching the largest core number")
+      limit.check()
     }
   })
 }
@@ -162,10 +169,10 @@ fn try_market(has_repeats: Bool, apart: [Int]) {
   market = Market { buyers: 4000, sellers: 2000, draws: 1_000_000, has_repeats }.edges(edit rng)
   Console.print("a market of {market.size / 3} orders, and {apart.size} other nodes")
   graph = Graph<Int>.from_edges(market + clique_of(apart))
-  start = Clock.monotonic()
+  limit = TimeLimit("a market")
   trusses = timed("trusses", () => graph.trusses())
   communities = timed("communities", () => trusses.communities())
-  check(Clock.monotonic() - start < 10s, "the time for a market")
+  limit.check()
 
   check(trusses.truss(3).size == graph.edge_count(), "a market's 3-truss")
   check(trusses.truss(4) == clique_of(apart) and trusses.truss(5).is_empty(), "a market's 4-truss")
