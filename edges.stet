@@ -154,53 +154,42 @@ inline fn seek(row: [Link], from: Int, wanted: Id) -> Int {
 }
 
 // Replaces `found` with the other two sides of each of this edge's triangles, leaving out those
-// that have lost a side.
+// that have lost a side. Its helpers are inline, since it's called for nearly every edge.
 pub fn Edges.find_triangles(self, edge: EdgeId, is_gone: [Bool], edit found: List<EdgeId>) {
   proved require edge < @ends.size and is_gone.size == @ends.size
-  claim has_no_repeats(found)
-  claim every side: EdgeId { found.has(side) == @share_a_triangle(edge, side, is_gone) }
+  claim @are_standing_sides(found, edge, is_gone)
   claim never panics
 
   found.clear()
   if @shortlists.get(edge) is some(shortlist) {
-    proof sides_meet(self, edge)
-    for done, (one, other) in shortlist {
-      invariant has_no_repeats(found)
-      invariant every side: EdgeId {
-        found.has(side) == any (a, b) in shortlist[..done] {
-          (side == a or side == b) and not is_gone[a] and not is_gone[b]
-        }
-      }
-
-      if not is_gone[one] and not is_gone[other] { found.extend([one, other]) }
-    }
-
-    return
+    @read_shortlist(edge, shortlist, is_gone, edit found)
+  } else {
+    @search_rows(edge, is_gone, edit found)
   }
+}
 
-  (a, b) = @ends[edge]
-  is_a_shorter = @links_of(a).size <= @links_of(b).size
-  shorter = @links_of(if is_a_shorter { a } else { b })
-  longer = @links_of(if is_a_shorter { b } else { a })
+// Finds an edge's triangles by reading the shorter row of its two ends, and seeking each of those
+// neighbors in the longer.
+inline fn Edges.search_rows(self, edge: EdgeId, is_gone: [Bool], edit found: List<EdgeId>) {
+  proved require edge < @ends.size and is_gone.size == @ends.size and found.is_empty()
+  claim @are_standing_sides(found, edge, is_gone)
+  claim never panics
+
+  (quiet, busy) = @quieter_first(edge)
+  shorter = @links_of(quiet)
+  longer = @links_of(busy)
 
   var at = 0
   for done, link in shorter {
     invariant every passed in longer[..at] { passed.neighbor < next_neighbor(shorter, done) }
+    invariant has_no_repeats(found)
     invariant every side: EdgeId {
       found.has(side)
         == (@share_a_triangle(edge, side, is_gone)
           and @far_end(edge, side) < next_neighbor(shorter, done))
     }
 
-    proof sides_at_a_link(
-      self,
-      edge,
-      is_gone,
-      if is_a_shorter { a } else { b },
-      if is_a_shorter { b } else { a },
-      shorter,
-      done,
-    )
+    proof sides_at_a_link(self, edge, is_gone, quiet, busy, shorter, done)
     if is_gone[link.edge] { continue }
     at = seek(longer, at, link.neighbor)
     other = longer.get(at) else break
@@ -209,6 +198,12 @@ pub fn Edges.find_triangles(self, edge: EdgeId, is_gone: [Bool], edit found: Lis
       found.push(other.edge)
     }
   }
+}
+
+// Returns an edge's two ends, beginning with the one that has the shorter row.
+inline fn Edges.quieter_first(self, edge: EdgeId) -> (Id, Id) {
+  (a, b) = @ends[edge]
+  if @links_of(a).size <= @links_of(b).size { (a, b) } else { (b, a) }
 }
 
 // Returns the number of triangles that each edge is in, and visits the three sides of each.
@@ -314,6 +309,12 @@ pub spec fn Edges.third_side(self, first: Int, second: Int) -> Int {
 pub spec fn Edges.share_a_triangle(self, edge: Int, side: Int, is_gone: [Bool]) -> Bool {
   third = @third_side(edge, side)
   is_gone.size == @ends.size and third >= 0 and not is_gone[side] and not is_gone[third]
+}
+
+// Whether these are just the sides that share such a triangle with an edge, each once.
+pub spec fn Edges.are_standing_sides(self, sides: [EdgeId], edge: Int, is_gone: [Bool]) -> Bool {
+  has_no_repeats(sides)
+    and every side: EdgeId { sides.has(side) == @share_a_triangle(edge, side, is_gone) }
 }
 
 // Whether this node makes a triangle with an edge, by two sides that are both kept.

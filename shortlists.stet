@@ -48,6 +48,32 @@ pub fn Edges.make_shortlists(edit self, counts: [u32]) {
   @shortlists = shortlists
 }
 
+// Finds the triangles of an edge that has a shortlist.
+inline fn Edges.read_shortlist(
+  self,
+  edge: EdgeId,
+  shortlist: [Sides],
+  is_gone: [Bool],
+  edit found: List<EdgeId>,
+) {
+  proved require edge < @ends.size and is_gone.size == @ends.size and found.is_empty()
+  proved require is_shortlist(shortlist, edge, @ends)
+  claim @are_standing_sides(found, edge, is_gone)
+  claim never panics
+
+  proof sides_meet(self, edge)
+  for done, (one, other) in shortlist {
+    invariant has_no_repeats(found)
+    invariant every side: EdgeId {
+      found.has(side) == any (a, b) in shortlist[..done] {
+        (side == a or side == b) and not is_gone[a] and not is_gone[b]
+      }
+    }
+
+    if not is_gone[one] and not is_gone[other] { found.extend([one, other]) }
+  }
+}
+
 // Returns the edges whose searches are the most wasteful, as many as there's room for, or none if
 // listing their triangles would cost more than it saves.
 fn Edges.worth_listing(self, counts: [u32]) -> List<EdgeId> {
@@ -75,7 +101,7 @@ fn Edges.worth_listing(self, counts: [u32]) -> List<EdgeId> {
   if saving > cost { chosen } else { [] }
 }
 
-// How many links `find_triangles` reads for an edge that has no shortlist.
+// How many links `search_rows` reads for an edge.
 fn Edges.search_size(self, edge: EdgeId) -> Size {
   (a, b) = @ends[edge]
   min(@links_of(a).size, @links_of(b).size)
