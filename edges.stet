@@ -206,18 +206,39 @@ inline fn Edges.quieter_first(self, edge: EdgeId) -> (Id, Id) {
   if @links_of(a).size <= @links_of(b).size { (a, b) } else { (b, a) }
 }
 
-// Returns the number of triangles that each edge is in, and visits the three sides of each.
-// It's inline so that a caller can prove that its closure doesn't panic.
-pub inline fn Edges.count_triangles(self, visit: fn(EdgeId, EdgeId, EdgeId)) -> List<u32> {
+// Returns the number of triangles that each edge is in.
+pub fn Edges.count_triangles(self) -> List<u32> {
   require @node_count() < 1 << 32
   claim @are_counts(result)
+  claim never panics
+
+  var counts = List.filled(@ends.size, u32(0)), visits: Visits = proof_only([])
+  @visit_triangles(edit visits, (a, b, c) => {
+    invariant counts == visits
+
+    counts[a] += 1
+    counts[b] += 1
+    counts[c] += 1
+  })
+
+  counts
+}
+
+// How often each edge has been visited so far, for a closure's invariant to refer to.
+type Visits = ProofOnly<List<u32>>
+
+// Calls `visit` once with the three sides of each triangle. It's inline so that a caller's proof
+// can follow its closure.
+inline fn Edges.visit_triangles(self, edit visits: Visits, visit: fn(EdgeId, EdgeId, EdgeId)) {
+  require @node_count() < 1 << 32
+  claim @are_counts(visits)
 
   upward = List.filled_by(@node_count(), node => @upward_links(Id(node)))
   prove @is_oriented(upward)
-  var counts = List.filled(@ends.size, u32(0))
+  visits = proof_only(@ends.map(_ => u32(0)))
   var edge_to = List<EdgeId?>.filled(upward.size, none)
   for node, row in upward {
-    invariant @is_counted_to(counts, upward, node, 0, 0)
+    invariant @is_counted_to(visits, upward, node, 0, 0)
 
     for at, link in row {
       invariant is_marked(edge_to, row[..at]) and edge_to.size == upward.size
@@ -226,9 +247,9 @@ pub inline fn Edges.count_triangles(self, visit: fn(EdgeId, EdgeId, EdgeId)) -> 
     }
 
     links = @links_of(Id(node))
-    proof begins_a_row(self, counts, upward, node, links)
+    proof begins_a_row(self, visits, upward, node, links)
     for at, first in links {
-      invariant @is_counted_to(counts, upward, node, next_neighbor(links, at), 0)
+      invariant @is_counted_to(visits, upward, node, next_neighbor(links, at), 0)
 
       // A triangle is found where the rows of its two quieter nodes meet. The longer row is marked
       // and the shorter is read, so that a busy node's row isn't read for each of its neighbors.
@@ -236,24 +257,22 @@ pub inline fn Edges.count_triangles(self, visit: fn(EdgeId, EdgeId, EdgeId)) -> 
       proof points_one_way(self, upward, node, first.neighbor)
       if (onward.size, Int(first.neighbor)) < (row.size, node) {
         for j, second in onward {
-          invariant @is_counted_to(counts, upward, node, first.neighbor, j)
+          invariant @is_counted_to(visits, upward, node, first.neighbor, j)
 
           prove every edge in 0..@ends.size { @is_step(edge, upward, edge_to, node, first, j) } by {
             counts_one_more(self, edge, upward, edge_to, node, first, j)
           }
 
           third = edge_to[second.neighbor] else continue
-          counts[first.edge] += 1
-          counts[second.edge] += 1
-          counts[third] += 1
           visit(first.edge, second.edge, third)
+          visits = proof_only(one_more(one_more(one_more(visits, first.edge), second.edge), third))
         }
       }
 
-      proof ends_a_link(self, counts, upward, node, links, at)
+      proof ends_a_link(self, visits, upward, node, links, at)
     }
 
-    proof ends_a_row(self, counts, upward, node)
+    proof ends_a_row(self, visits, upward, node)
     for at, link in row {
       invariant every other, edge in edge_to {
         edge is none or any left in row[at..] { left.neighbor == other }
@@ -263,11 +282,9 @@ pub inline fn Edges.count_triangles(self, visit: fn(EdgeId, EdgeId, EdgeId)) -> 
     }
   }
 
-  prove every edge, count in counts { count == @triangles(edge, _ => true) } by {
+  prove every edge, count in visits { count == @triangles(edge, _ => true) } by {
     all_are_counted(self, edge, upward)
   }
-
-  counts
 }
 
 // Each edge is only followed toward its busier node. That finds each triangle once, and leaves no

@@ -38,7 +38,7 @@ test "each edge has one number, which is found from either end" (pairs: List<Pai
 test "an edge has a triangle for each neighbor that its ends share" (pairs: List<Pair>) {
   graph = adjacency_of(pairs, 6)
   edges = Edges.of(graph)
-  counts = edges.count_triangles((_, _, _) => {})
+  counts = edges.count_triangles()
   var sides = List<EdgeId>()
   for edge, (a, b) in edges.ends {
     shared = graph.rows[a].count(neighbor => graph.rows[b].has(neighbor))
@@ -59,7 +59,7 @@ fn market(width: Int, circle: Int) -> List<(Id, Id)> {
 }
 
 fn with_shortlists(take edges: Edges) -> Edges {
-  edges.make_shortlists(edges.count_triangles((_, _, _) => {}))
+  edges.make_shortlists(edges.count_triangles())
   edges
 }
 

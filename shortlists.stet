@@ -115,7 +115,8 @@ fn Edges.triangles_of(self, chosen: [EdgeId]) -> List<(EdgeId, Sides)> {
 
   var is_chosen = List.filled(@ends.size, false), found = List<(EdgeId, Sides)>()
   for edge in chosen { is_chosen[edge] = true }
-  _ = @count_triangles((a, b, c) => {
+  var visits: Visits = proof_only([])
+  @visit_triangles(edit visits, (a, b, c) => {
     for (edge, one, other) in [(a, b, c), (b, a, c), (c, a, b)] {
       // Edges are numbered in the order of their ends, so the side at the lower end comes first.
       if is_chosen[edge] { found.push((edge, (min(one, other), max(one, other)))) }

@@ -55,7 +55,7 @@ fn peel_edges(edit edges: Edges) -> Peel {
   claim terminates
   claim never panics
 
-  counts = edges.count_triangles((_, _, _) => {})
+  counts = edges.count_triangles()
   edges.make_shortlists(counts)
   var peel = Peel.new(counts), sides = List<EdgeId>()
   loop {

@@ -1,4 +1,4 @@
-// `count_triangles` meets each triangle once, on a path that ends at its busiest node, and begins
+// `visit_triangles` meets each triangle once, on a path that ends at its busiest node, and begins
 // at whichever of the others has the longer row. Its three loops are at (start, middle, j), which
 // are the first two nodes of that path and the position of its second link.
 
@@ -118,6 +118,15 @@ spec fn Edges.is_counted_to(
 ) -> Bool {
   counts.size == @ends.size
     and every edge, count in counts { count == @count_met(edge, upward, start, middle, j) }
+}
+
+// The counts after an edge is visited. The walk's invariants show that they're always exact.
+spec fn one_more(counts: [u32], edge: Int) -> [u32] {
+  if counts.get(edge) is some(count) and count < u32.max_value() {
+    counts.with_item_at(edge, count + 1)
+  } else {
+    counts
+  }
 }
 
 // Whether an edge's count rises just if the next path goes round a triangle that has it.
