@@ -19,7 +19,8 @@ pub type Chains {
 }
   claim has_no_repeats(@tree.all_items()) and are_homes(@homes, @tree)
 
-// `numbers` has the edges' truss numbers, and `order` is their peeling order.
+// `numbers` has the edges' truss numbers, and `order` is their peeling order. This finds nearly
+// every edge's triangles, so on a market it's only quick if `edges` has its shortlists.
 pub fn Chains.of(edges: Edges, numbers: [u32], order: [EdgeId]) -> Chains {
   require numbers.size == edges.ends.size and order.all(edge => edge < numbers.size)
   claim result.edge_count() == numbers.size

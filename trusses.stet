@@ -37,7 +37,7 @@ internal fn Trusses.of(take names: Set<Node>, graph: Adjacency) -> Trusses<Node>
   claim never panics except [too_many_edges]
 
   var edges = Edges.of(graph)
-  peel = peel_edges(edit edges)
+  peel = shortlist_and_peel(edit edges)
   prove every edge, level in peel.strengths { level + 2 <= edges.node_count() } by {
     triangles_fit(edges, edge, side => is_as_deep(peel.strengths, side, level))
   }
@@ -47,7 +47,10 @@ internal fn Trusses.of(take names: Set<Node>, graph: Adjacency) -> Trusses<Node>
   Trusses { names, edges, numbers, order: peel.order }
 }
 
-fn peel_edges(edit edges: Edges) -> Peel {
+// The shortlists stay in `edges`, since communities look for each edge's triangles again, and would
+// be slow without them. This isn't part of `Trusses.of`, which is generic, so that a user's release
+// doesn't have to prove the counts again.
+fn shortlist_and_peel(edit edges: Edges) -> Peel {
   require edges.node_count() < 1 << 32
   claim edges.node_count() == (old edges).node_count() and edges.ends == old edges.ends
   claim every a: Int, b: Int { edges.between(a, b) == (old edges).between(a, b) }
@@ -57,6 +60,16 @@ fn peel_edges(edit edges: Edges) -> Peel {
 
   counts = edges.count_triangles()
   edges.make_shortlists(counts)
+  peel_edges(edges, counts)
+}
+
+// `counts` has the number of triangles that each edge is in.
+fn peel_edges(edges: Edges, take counts: List<u32>) -> Peel {
+  proved require edges.are_counts(counts)
+  claim is_edge_peeling(edges, result.order, result.strengths, 0)
+  claim terminates
+  claim never panics
+
   var peel = Peel.new(counts), sides = List<EdgeId>()
   loop {
     // This is what leaves every edge settled once the last has been peeled.
