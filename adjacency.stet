@@ -3,6 +3,7 @@
 part proofs/adjacency
 
 import ./counters { count_edge, counter_is_full }
+import ./proofs/lists { has_no_repeats }
 
 pub type Id = u32
 
@@ -10,12 +11,6 @@ pub type Id = u32
 pub type Adjacency { pub readonly rows: List<List<Id>> = [], pub readonly edge_count: Size = 0 }
   claim is_undirected(@rows)
   claim 2 * @edge_count == @rows.sum(row => row.size)
-
-pub spec fn has_no_repeats(ids: [Id]) -> Bool {
-  every j in 0..ids.size {
-    every i in 0..j { ids[i] != ids[j] }
-  }
-}
 
 pub spec fn is_undirected(rows: [List<Id>]) -> Bool {
   every a, row in rows {

@@ -3,10 +3,11 @@
 part proofs/chains, proofs/holders
 
 import graph { UnionFind }
-import ./adjacency { Id, has_no_repeats }
+import ./adjacency { Id }
 import ./edges { EdgeId, Edges, sides_take_turns }
 import ./nesting { Tree, is_piece, is_tree_of, piece_is_connected, piece_is_whole, tree_of }
 import ./pieces { is_sound, stays_sound }
+import ./proofs/lists { goes_deeper, has_no_repeats }
 import ./proofs/web { Web, links_connect, more_links_connect, stays_connected }
 
 // The truss number of a lone triangle's edges. Any edge that's shallower is in no triangle.
@@ -154,12 +155,12 @@ pub fn Chains.is_at(self, at: Size, k: Int) -> Bool {
 }
 
 pub fn Chains.groups_at(self, k: Int) -> List<Size> {
-  claim are_distinct(result) and every at: Size { result.has(at) == @spans(at, k) }
+  claim has_no_repeats(result) and every at: Size { result.has(at) == @spans(at, k) }
   claim never panics
 
   var found = List<Size>()
   for at in 0..@tree.groups.size {
-    invariant are_distinct(found)
+    invariant has_no_repeats(found)
       and every other: Size { found.has(other) == (other < at and @spans(other, k)) }
 
     if @is_at(at, k) { found.push(at) }
@@ -252,7 +253,7 @@ pub fn Chains.deepest_around(self, edges: Edges, nodes: [Id]) -> List<Size> {
   distinct = Set.of(nodes).keys()
   var shared = @groups_around(edges, distinct.first() else return []).keys()
   for done in 1..distinct.size {
-    invariant are_distinct(shared) and every at in shared { at < @tree.groups.size }
+    invariant has_no_repeats(shared) and every at in shared { at < @tree.groups.size }
     invariant every at: Size {
       shared.has(at) == every node in distinct[..done] { @reaches(edges, at, node) }
     }
@@ -270,7 +271,7 @@ pub fn Chains.deepest_around(self, edges: Edges, nodes: [Id]) -> List<Size> {
 pub fn Chains.in_order(self, groups: [Size]) -> List<Size> {
   require groups.all(at => at < @tree.groups.size)
   claim every at: Size { result.has(at) == groups.has(at) }
-  claim if are_distinct(groups) { are_distinct(result) }
+  claim if has_no_repeats(groups) { has_no_repeats(result) }
   claim every j in 0..result.size {
     every i in 0..j { @first_edge(result[i]) <= @first_edge(result[j]) }
   }
@@ -332,7 +333,7 @@ pub spec fn Chains.surrounds(self, edges: Edges, at: Int, nodes: [Id]) -> Bool {
 
 // Whether these are the deepest of the groups that surround some nodes, each once.
 pub spec fn Chains.are_deepest_around(self, groups: [Size], edges: Edges, nodes: [Id]) -> Bool {
-  are_distinct(groups)
+  has_no_repeats(groups)
     and (every at in groups { at < @tree.groups.size })
     and (every at: Size {
       not @surrounds(edges, at, nodes) or (groups.size > 0 and @depth(at) <= @depth(groups[0]))
@@ -340,24 +341,6 @@ pub spec fn Chains.are_deepest_around(self, groups: [Size], edges: Edges, nodes:
     and every at: Size {
       groups.has(at)
         == (@surrounds(edges, at, nodes) and groups.size > 0 and @depth(at) == @depth(groups[0]))
-    }
-}
-
-pub spec fn are_distinct(groups: [Size]) -> Bool {
-  every j in 0..groups.size {
-    every i in 0..j { groups[i] != groups[j] }
-  }
-}
-
-// Whether an order has each edge once, from shallow to deep.
-pub spec fn goes_deeper(order: [EdgeId], numbers: [u32]) -> Bool {
-  has_no_repeats(order)
-    and (every edge in order { edge < numbers.size })
-    and (every edge in 0..numbers.size {
-      any other in order { other == edge }
-    })
-    and every j in 0..order.size {
-      every i in 0..j { numbers[order[i]] <= numbers[order[j]] }
     }
 }
 

@@ -50,7 +50,7 @@ pub fn Communities.of_node(self, node: Node, k: Int) -> List<Community<Node>> {
   proof nodes_are_reached(self, node)
   around = @chains.groups_around(@trusses.edges, @id_of(node) else return [])
   groups = around.keys().filter(at => @chains.is_at(at, k))
-  prove are_distinct(groups)
+  prove has_no_repeats(groups)
   @listed(groups)
 }
 

@@ -2,11 +2,12 @@
 
 part proofs/cores, proofs/leaving_out
 
-import ./adjacency { Adjacency, Id, degree_fits, has_no_repeats }
+import ./adjacency { Adjacency, Id, degree_fits }
 import ./census { Census, finds_the_deepest }
 import ./counters { counter_is_full }
 import ./nesting { Tree, is_tree_of, tree_of }
 import ./peel { Peel }
+import ./proofs/lists { has_no_repeats }
 import ./proofs/web { Web }
 import ./ranking {
   Place, Ranking, are_changes, count_as_deep, count_later, is_before, is_peeling, may_fall,

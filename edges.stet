@@ -2,7 +2,8 @@
 
 part shortlists, proofs/edges, proofs/triangles, proofs/counting, proofs/shortlists
 
-import ./adjacency { Adjacency, Id, has_no_repeats }
+import ./adjacency { Adjacency, Id }
+import ./proofs/lists { has_no_repeats, is_rising }
 
 pub type EdgeId = u32
 
@@ -45,10 +46,7 @@ pub fn Edges.of(graph: Adjacency) -> Edges {
     invariant next_free.sum() == starts.sum() + 2 * ends.size and next_free.last() == starts.last()
 
     higher = row.filter(neighbor => neighbor > low).sorted()
-    prove every j in 0..higher.size {
-      every i in 0..j { higher[i] < higher[j] }
-    }
-
+    prove is_rising(higher)
     prove every id: Id { higher.has(id) == (id > low and row.has(id)) }
     for at, high in higher {
       invariant are_edges(ends, graph.rows.size)
@@ -122,10 +120,7 @@ pub fn Edges.nodes_of(self, edges: [EdgeId]) -> List<Id> {
     result.has(node) == any edge in edges { @ends[edge].0 == node or @ends[edge].1 == node }
   }
 
-  claim every j in 0..result.size {
-    every i in 0..j { result[i] < result[j] }
-  }
-
+  claim is_rising(result)
   claim terminates
   claim never panics
 

@@ -2,8 +2,8 @@
 
 part proofs/nesting
 
-import ./adjacency { has_no_repeats }
 import ./pieces { Piece, describes, find_pieces, is_forest, size_of_children, size_of_roots }
+import ./proofs/lists { has_no_repeats, is_rising }
 import ./proofs/web { Web, links_connect, no_cut_parts, stays_connected }
 
 // A connected piece of a k-core or a k-truss. A piece that stays the same for several values of k
@@ -154,9 +154,7 @@ spec fn are_linked(groups: [Group], roots: [Size]) -> Bool {
 }
 
 spec fn are_children(children: [Size], parent: Int, groups: [Group]) -> Bool {
-  (every j in 0..children.size {
-    every i in 0..j { children[i] < children[j] }
-  })
+  is_rising(children)
     and (every child in children {
       child < groups.size and (groups[child].parent else -1) == parent
     })

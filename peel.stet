@@ -4,7 +4,7 @@
 // The caller takes the next item, and weakens the items that leaned on it. No strength falls below
 // the level that's being peeled, so an item's last strength is the level at which it went.
 
-import ./adjacency { has_no_repeats }
+import ./proofs/lists { has_no_repeats }
 
 pub type Peel {
   pub readonly strengths: List<u32>,

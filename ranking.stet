@@ -9,8 +9,9 @@
 
 part proofs/ranking, proofs/rising, proofs/falling
 
-import ./adjacency { Adjacency, Id, degree_fits, has_no_repeats }
+import ./adjacency { Adjacency, Id, degree_fits }
 import ./counters { count_on, counter_is_full }
+import ./proofs/lists { has_no_repeats }
 
 // A node's place in the order. Places are compared field by field, so a node can be moved without
 // renumbering any other: a new round puts it at either end of a shell, which is the nodes with one

@@ -3,17 +3,17 @@
 part proofs/trusses, proofs/truss_laws, proofs/truss_tree
 part communities, community_laws, proofs/communities, proofs/answers, proofs/community_laws
 
-import ./adjacency { Adjacency, Id, has_no_repeats }
+import ./adjacency { Adjacency, Id }
 import ./chains {
-  Chains, are_distinct, depth_is_least, home_is_as_deep, is_chained_at, are_sides, goes_deeper,
-  is_chained, is_whole, least_depth,
+  Chains, depth_is_least, home_is_as_deep, is_chained_at, are_sides, is_chained, is_whole,
+  least_depth,
 }
 import ./edges {
   EdgeId, Edges, fewer_triangles, has_a_triangle, loses_a_triangle, too_many_edges, triangles_fit,
 }
 import ./nesting { Tree, is_piece, is_tree_of, piece_is_connected, piece_is_whole, tree_of }
 import ./peel { Peel }
-import ./proofs/lists { counts_no_more }
+import ./proofs/lists { counts_no_more, goes_deeper, has_no_repeats, is_rising }
 import ./proofs/web { Web }
 
 // The trusses of a graph as it was when they were worked out. Later edits don't change them.
@@ -319,14 +319,7 @@ internal spec fn Trusses.is_order(self, edges: [(Node, Node)]) -> Bool {
 spec fn is_edge_peeling(edges: Edges, order: [EdgeId], ranks: [u32], offset: Int) -> Bool {
   ranks.size == edges.ends.size
     and order.size == ranks.size
-    and has_no_repeats(order)
-    and (every edge in order { edge < ranks.size })
-    and (every edge in 0..ranks.size {
-      any other in order { other == edge }
-    })
-    and (every j in 0..order.size {
-      every i in 0..j { ranks[order[i]] <= ranks[order[j]] }
-    })
+    and goes_deeper(order, ranks)
     and (every turn, edge in order {
       triangles_left(edges, edge, order[..turn]) <= ranks[edge] - offset
     })

@@ -26,7 +26,7 @@ spec fn Communities.is_list_of(self, list: [Community<Node>], groups: [Size]) ->
     list.has(found) == any at in groups { @shows(found, at) }
   })
     and (list.size > 0) == (groups.size > 0)
-    and (not (are_distinct(groups) and @are_apart(groups)) or @trusses.are_in_order(list))
+    and (not (has_no_repeats(groups) and @are_apart(groups)) or @trusses.are_in_order(list))
 }
 
 spec fn Communities.are_ids_of(self, ids: [Id], nodes: [Node]) -> Bool {
@@ -51,14 +51,7 @@ proof fn names_a_community<Node: Key + Copy + Owned>(
   require at < chains.tree.groups.size, found.depth == chains.depth(at)
   require trusses.are_names_of(found.edges, edges), communities.are_ids_of(nodes, found.nodes)
   require every edge: EdgeId { edges.has(edge) == chains.members(at).has(edge) }
-  require every j in 0..edges.size {
-    every i in 0..j { edges[i] < edges[j] }
-  }
-
-  require every j in 0..nodes.size {
-    every i in 0..j { nodes[i] < nodes[j] }
-  }
-
+  require is_rising(edges), is_rising(nodes)
   require every node: Id {
     nodes.has(node) == any edge in edges { touches(trusses.edges.ends[edge], node) }
   }
@@ -302,7 +295,7 @@ proof fn lists_its_groups<Node: Key + Copy + Owned>(
 
   require list.size == ordered.size, every i, found in list { communities.shows(found, ordered[i]) }
   require every at: Size { ordered.has(at) == groups.has(at) }
-  require not are_distinct(groups) or are_distinct(ordered)
+  require not has_no_repeats(groups) or has_no_repeats(ordered)
   require every j in 0..ordered.size {
     every i in 0..j {
       chains.first_edge(ordered[i]) <= chains.first_edge(ordered[j])
@@ -322,7 +315,7 @@ proof fn lists_its_groups<Node: Key + Copy + Owned>(
 
   prove groups.size == 0 or ordered.has(groups[0])
   prove ordered.size == 0 or groups.has(ordered[0])
-  if are_distinct(groups) and communities.are_apart(groups) {
+  if has_no_repeats(groups) and communities.are_apart(groups) {
     prove every j, later in list {
       every i in 0..j {
         list[i].edges.size > 0

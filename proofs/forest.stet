@@ -1,9 +1,7 @@
 part of pieces
 
 spec fn are_orphans(orphans: [Size], pieces: [Piece]) -> Bool {
-  (every j in 0..orphans.size {
-    every i in 0..j { orphans[i] < orphans[j] }
-  })
+  is_rising(orphans)
     and (every at in orphans { at < pieces.size and pieces[at].parent is none })
     and every at, piece in pieces {
       piece.parent is not none or any orphan in orphans { orphan == at }

@@ -1,4 +1,29 @@
-// Lemmas about lists, which several modules use.
+// Definitions and lemmas about lists, which several modules use. None of this is compiled.
+
+pub spec fn has_no_repeats<T: Exact + Equal>(items: [T]) -> Bool {
+  every j in 0..items.size {
+    every i in 0..j { items[i] != items[j] }
+  }
+}
+
+// Whether each item is greater than all those before it.
+pub spec fn is_rising<T: Exact + Ordered>(items: [T]) -> Bool {
+  every j in 0..items.size {
+    every i in 0..j { items[i] < items[j] }
+  }
+}
+
+// Whether an order has each of the ranked items once, from shallow to deep.
+pub spec fn goes_deeper(order: [u32], ranks: [u32]) -> Bool {
+  has_no_repeats(order)
+    and (every item in order { item < ranks.size })
+    and (every item in 0..ranks.size {
+      any other in order { other == item }
+    })
+    and every j in 0..order.size {
+      every i in 0..j { ranks[order[i]] <= ranks[order[j]] }
+    }
+}
 
 // Compares counts over two lists whose items correspond, such as names and their ids.
 pub proof fn counts_no_more<A: Exact, B: Exact>(
