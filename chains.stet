@@ -23,9 +23,9 @@ pub type Chains {
 // `numbers` has the edges' truss numbers, and `order` is their peeling order. This finds nearly
 // every edge's triangles, so on a market it's only quick if `edges` has its shortlists.
 pub fn Chains.of(edges: Edges, numbers: [u32], order: [EdgeId]) -> Chains {
-  require numbers.size == edges.ends.size and order.all(edge => edge < numbers.size)
-  claim result.edge_count() == numbers.size
-  claim if goes_deeper(order, numbers) { result.is_of(edges, numbers) }
+  require numbers.size == edges.ends.size
+  proved require goes_deeper(order, numbers)
+  claim result.edge_count() == numbers.size and result.is_of(edges, numbers)
   claim terminates
   claim never panics
 
@@ -42,42 +42,25 @@ pub fn Chains.of(edges: Edges, numbers: [u32], order: [EdgeId]) -> Chains {
 // completes. A link between edges that are already joined is left out, so there are fewer links
 // than edges, however many triangles there are.
 fn link_by_triangles(edges: Edges, numbers: [u32], order: [EdgeId]) -> List<List<EdgeId>> {
-  proved require numbers.size == edges.ends.size and every edge in order { edge < numbers.size }
-  claim web_of(numbers, result).is_valid()
-  claim if goes_deeper(order, numbers) { are_links(edges, numbers, result) }
+  proved require numbers.size == edges.ends.size and goes_deeper(order, numbers)
+  claim web_of(numbers, result).is_valid() and are_links(edges, numbers, result)
   claim terminates
   claim never panics
 
   var rows = List.filled(numbers.size, List<EdgeId>()), is_gone = List.filled(numbers.size, true)
   var sets = UnionFind.new(), sides = List<EdgeId>()
-  spec is_peeling = goes_deeper(order, numbers)
   spec var depth = 1 << 32
   for left, edge in reverse order {
     invariant web_of(numbers, rows).is_valid() and is_gone.size == numbers.size
-    invariant if is_peeling {
-      every turn, other in order { is_gone[other] == (turn < left) }
-    }
-
-    invariant if is_peeling { is_linked(edges, numbers, rows, is_gone) }
-    invariant is_sound(web_of(numbers, rows), sets, depth) or not is_peeling
-    invariant if is_peeling {
-      every other in order[..left] { numbers[other] <= depth }
-    }
+    invariant every turn, other in order { is_gone[other] == (turn < left) }
+    invariant is_linked(edges, numbers, rows, is_gone)
+    invariant is_sound(web_of(numbers, rows), sets, depth)
+    invariant every other in order[..left] { numbers[other] <= depth }
 
     if numbers[edge] < least_depth { break }
     edges.find_triangles(edge, is_gone, edit sides)
-    prove if is_peeling {
-      every other, number in numbers { is_gone[other] or number >= numbers[edge] }
-    }
-
-    prove if is_peeling {
-      every side in sides { numbers[side] >= numbers[edge] }
-    }
-
-    prove if is_peeling { is_sound(web_of(numbers, rows), sets, numbers[edge]) } by {
-      stays_sound(web_of(numbers, rows), sets, depth, numbers[edge])
-    }
-
+    prove every other, number in numbers { is_gone[other] or number >= numbers[edge] }
+    proof stays_sound(web_of(numbers, rows), sets, depth, numbers[edge])
     spec depth = numbers[edge]
     spec before = rows
     link(edge, sides, edit rows, edit sets, proof_only(numbers))
@@ -85,10 +68,7 @@ fn link_by_triangles(edges: Edges, numbers: [u32], order: [EdgeId]) -> List<List
     is_gone[edge] = false
   }
 
-  prove if is_peeling {
-    every edge, number in numbers { number < least_depth or not is_gone[edge] }
-  }
-
+  prove every edge, number in numbers { number < least_depth or not is_gone[edge] }
   rows
 }
 
@@ -101,16 +81,15 @@ fn link(
   numbers: ProofOnly<List<u32>>,
 ) {
   proved require web_of(numbers, rows).is_valid() and edge < rows.size
-  proved require every side in sides { side < rows.size }
+  proved require every side in sides { side < rows.size and numbers[side] >= numbers[edge] }
 
   spec k = numbers[edge]
-  spec can_join = is_sound(web_of(numbers, old rows), old sets, k)
-    and every side in sides { numbers[side] >= k }
-  claim web_of(numbers, rows).is_valid() and gains_links(old rows, rows, edge, sides)
-  claim if can_join {
-    is_sound(web_of(numbers, rows), sets, k) and is_joined_to(web_of(numbers, rows), edge, sides)
-  }
 
+  proved require is_sound(web_of(numbers, rows), sets, k)
+
+  claim web_of(numbers, rows).is_valid() and gains_links(old rows, rows, edge, sides)
+  claim is_sound(web_of(numbers, rows), sets, k)
+    and is_joined_to(web_of(numbers, rows), edge, sides)
   claim never panics
 
   for side in sides {

@@ -92,25 +92,24 @@ proof fn stays_linked(
   }
 
   spec web = web_of(numbers, after)
-  spec is_gone = was_gone.with_item_at(edge, false)
-  spec is_next = is_linked(edges, numbers, before, was_gone)
-    and is_joined_to(web, edge, sides)
-    and every other, number in numbers { was_gone[other] or number >= numbers[edge] }
-  claim if is_next { is_linked(edges, numbers, after, is_gone) }
 
-  if is_next {
-    prove every k: Int, a: EdgeId, b: EdgeId {
-      if are_sides(edges, numbers, k, a, b)
-          and not is_gone[a]
-          and edges.share_a_triangle(a, b, is_gone) {
-        web.label(k, a) == web.label(k, b)
-      }
-    } by {
-      if a == edge or b == edge or edges.third_side(a, b) == edge {
-        stays_connected(web, numbers[edge], k, a, b)
-      } else {
-        more_links_connect(web_of(numbers, before), web, k, a, b)
-      }
+  require is_linked(edges, numbers, before, was_gone), is_joined_to(web, edge, sides)
+  require every other, number in numbers { was_gone[other] or number >= numbers[edge] }
+
+  spec is_gone = was_gone.with_item_at(edge, false)
+  claim is_linked(edges, numbers, after, is_gone)
+
+  prove every k: Int, a: EdgeId, b: EdgeId {
+    if are_sides(edges, numbers, k, a, b)
+        and not is_gone[a]
+        and edges.share_a_triangle(a, b, is_gone) {
+      web.label(k, a) == web.label(k, b)
+    }
+  } by {
+    if a == edge or b == edge or edges.third_side(a, b) == edge {
+      stays_connected(web, numbers[edge], k, a, b)
+    } else {
+      more_links_connect(web_of(numbers, before), web, k, a, b)
     }
   }
 }
@@ -156,16 +155,14 @@ proof fn links_make_communities(
   spec items = chains.tree.all_items()
 
   require web.is_valid(), is_tree_of(web, chains.tree.groups, items)
-  require chains.homes.size == numbers.size == edges.ends.size
+  require chains.homes.size == numbers.size == edges.ends.size, are_links(edges, numbers, rows)
 
-  claim if are_links(edges, numbers, rows) { chains.is_of(edges, numbers) }
+  claim chains.is_of(edges, numbers)
 
-  if are_links(edges, numbers, rows) {
-    prove every group in chains.tree.groups {
-      is_chained(edges, numbers, group.k, group.members_in(items))
-    } by {
-      piece_is_chained(edges, numbers, rows, group.k, group.members_in(items))
-    }
+  prove every group in chains.tree.groups {
+    is_chained(edges, numbers, group.k, group.members_in(items))
+  } by {
+    piece_is_chained(edges, numbers, rows, group.k, group.members_in(items))
   }
 }
 
