@@ -37,7 +37,11 @@ internal fn Trusses.of(take names: Set<Node>, graph: Adjacency) -> Trusses<Node>
   claim never panics except [too_many_edges]
 
   var edges = Edges.of(graph)
-  peel = shortlist_and_peel(edit edges)
+  counts = edges.count_triangles()
+
+  // These are kept after the peeling, since communities would be slow without them too.
+  edges.make_shortlists(counts)
+  peel = peel_edges(edges, counts)
   prove every edge, level in peel.strengths { level + 2 <= edges.node_count() } by {
     triangles_fit(edges, edge, side => is_as_deep(peel.strengths, side, level))
   }
@@ -45,22 +49,6 @@ internal fn Trusses.of(take names: Set<Node>, graph: Adjacency) -> Trusses<Node>
   numbers = peel.strengths.map(level => level + 2)
   proof levels_become_numbers(edges, peel.order, peel.strengths, numbers)
   Trusses { names, edges, numbers, order: peel.order }
-}
-
-// The shortlists stay in `edges`, since communities look for each edge's triangles again, and would
-// be slow without them. This isn't part of `Trusses.of`, which is generic, so that a user's release
-// doesn't have to prove the counts again.
-fn shortlist_and_peel(edit edges: Edges) -> Peel {
-  require edges.node_count() < 1 << 32
-  claim edges.node_count() == (old edges).node_count() and edges.ends == old edges.ends
-  claim every a: Int, b: Int { edges.between(a, b) == (old edges).between(a, b) }
-  claim is_edge_peeling(edges, result.order, result.strengths, 0)
-  claim terminates
-  claim never panics
-
-  counts = edges.count_triangles()
-  edges.make_shortlists(counts)
-  peel_edges(edges, counts)
 }
 
 // `counts` has the number of triangles that each edge is in.
