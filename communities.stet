@@ -48,7 +48,7 @@ pub fn Communities.of_node(self, node: Node, k: Int) -> List<Community<Node>> {
 
   proof communities_are_groups(self, k)
   proof nodes_are_reached(self, node)
-  around = @chains.groups_around(@trusses.edges, @id_of(node) else return [])
+  around = @chains.groups_around(@trusses.edges, id_of(@trusses.names, node) else return [])
   groups = around.keys().filter(at => @chains.is_at(at, k))
   prove has_no_repeats(groups)
   @listed(groups)
@@ -61,7 +61,7 @@ pub fn Communities.of_edge(self, a: Node, b: Node, k: Int) -> Community<Node>? {
   claim terminates
   claim never panics
 
-  edge = try @trusses.edges.find(try @id_of(a), try @id_of(b))
+  edge = try @trusses.edges.find(try id_of(@trusses.names, a), try id_of(@trusses.names, b))
   proof home_is_as_deep(@chains, @trusses.edges, @trusses.numbers, edge)
   at = try @chains.group_of(edge, k)
   found = @community(at)
@@ -88,7 +88,7 @@ pub fn Communities.tightest_around(self, nodes: [Node]) -> List<Community<Node>>
   var ids = List<Id>()
   for node in nodes {
     proof unknown_is_in_none(self, node)
-    ids.push(@id_of(node) else return [])
+    ids.push(id_of(@trusses.names, node) else return [])
   }
 
   groups = @chains.deepest_around(@trusses.edges, ids)
@@ -121,8 +121,6 @@ pub fn Communities.tree(self) -> Tree<(Node, Node)> {
   proof names_a_community_tree(self, tree)
   tree
 }
-
-fn Communities.id_of(self, node: Node) -> Id? { Id(try @trusses.names.position(node)) }
 
 fn Communities.listed(self, groups: [Size]) -> List<Community<Node>> {
   require groups.all(at => at < @chains.tree.groups.size)

@@ -28,7 +28,9 @@ pub proof fn nobody_is_left_out<Node: Key + Copy + Owned>(
 
   if group.size > 0 {
     spec first = group[earliest(graph, group)]
-    if graph.id_of(first) is some(id) { earliest_is_deep(graph, id, graph.neighbors(first), group) }
+    if id_of(graph.names, first) is some(id) {
+      earliest_is_deep(graph, id, graph.neighbors(first), group)
+    }
   }
 }
 
@@ -181,7 +183,7 @@ pub proof fn the_order_can_be_followed<Node: Key + Copy + Owned>(graph: Graph<No
     and graph.neighbors(left[0]).count(neighbor => left.has(neighbor)) <= k
     and every node in left { graph.core(k).has(node) }
 
-  if graph.id_of(left[0]) is some(id) {
+  if id_of(graph.names, left[0]) is some(id) {
     earliest_is_deep(graph, id, graph.neighbors(left[0]), left)
   }
 }
@@ -262,10 +264,6 @@ pub proof fn the_edge_order_can_be_followed<Node: Key + Copy + Owned>(
 spec fn first_mentions<Node: Exact + Equal>(edges: [(Node, Node)]) -> [Node] {
   (a, b) = edges.last() else return []
   with_mention(with_mention(first_mentions(edges[..edges.size - 1]), a), b)
-}
-
-spec fn with_mention<Node: Exact + Equal>(nodes: [Node], node: Node) -> [Node] {
-  if nodes.has(node) { nodes } else { nodes + [node] }
 }
 
 // Whether these are all the nodes of one connected piece of the k-core, and no others. They're deep

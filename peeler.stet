@@ -11,6 +11,7 @@ import ./adjacency { Adjacency, Id }
 import ./cores { Cores, count_marked, stands_without }
 import ./counters { counter_is_full }
 import ./edges { Edges, too_many_edges }
+import ./naming { id_of, intern, pair_of, with_mention }
 import ./nesting { is_piece, is_tree_of, piece_is_connected, piece_is_whole }
 import ./peel { Peel }
 import ./proofs/lists { counts_no_more }
@@ -95,24 +96,6 @@ pub fn Graph.from_edges(edges: [(Node, Node)]) -> Graph<Node> fails SelfLoop {
   Graph { names, cores }
 }
 
-fn intern<Node: Key + Copy + Owned>(edit names: Set<Node>, node: Node) -> Id {
-  claim names.position(node) == Int(result)
-  claim names.keys() == with_mention((old names).keys(), node)
-  claim if (old names).has(node) {
-    identical(names, old names)
-  } else {
-    result == old names.size and names.size == old names.size + 1
-  }
-
-  claim every other: Node {
-    other == node or names.position(other) == (old names).position(other)
-  }
-
-  if names.position(node) is some(id) { return Id(id) }
-  names.add(node)
-  Id(names.size - 1)
-}
-
 // Adds a node with no edges, and returns false if it was already there.
 pub fn Graph.add_node(edit self, node: Node) -> ignorable Bool {
   claim result == not (old self).has_node(node)
@@ -186,8 +169,8 @@ pub fn Graph.remove_edge(edit self, a: Node, b: Node) -> ignorable List<Node> {
   claim never panics except [counter_is_full]
   claim Peel.new never called
 
-  a_id = @id_of(a) else return []
-  b_id = @id_of(b) else return []
+  a_id = id_of(@names, a) else return []
+  b_id = id_of(@names, b) else return []
   fallen = @cores.remove_edge(a_id, b_id)
   @names_of(fallen)
 }
@@ -229,9 +212,10 @@ pub fn Graph.edges(self) -> List<(Node, Node)> {
   claim never panics except [too_many_edges]
 
   ends = Edges.of(@cores.graph).ends
-  named = ends.map(((a, b)) => (copy @names.key_at(a), copy @names.key_at(b)))
+  named = ends.map(pair => pair_of(@names, pair))
   prove every a: Node, b: Node {
-    named.has((a, b)) == (@id_of(a) is some(x) and @id_of(b) is some(y) and ends.has((x, y)))
+    named.has((a, b))
+      == (id_of(@names, a) is some(x) and id_of(@names, b) is some(y) and ends.has((x, y)))
   }
 
   named
@@ -248,7 +232,9 @@ pub fn Graph.has_edge(self, a: Node, b: Node) -> Bool {
   claim terminates
   claim never panics
 
-  @id_of(a) is some(a_id) and @id_of(b) is some(b_id) and @cores.graph.has_edge(a_id, b_id)
+  id_of(@names, a) is some(a_id)
+    and id_of(@names, b) is some(b_id)
+    and @cores.graph.has_edge(a_id, b_id)
 }
 
 // Returns a node's neighbors, in no particular order. A node that isn't in the graph has none.
@@ -256,11 +242,11 @@ pub fn Graph.neighbors(self, node: Node) -> List<Node> {
   claim result.all_distinct(other => other) and not result.has(node)
   claim every other: Node { result.has(other) == @has_edge(node, other) }
 
-  claim if @id_of(node) is some(id) { @are_names_of(result, @cores.graph.rows[id]) }
+  claim if id_of(@names, node) is some(id) { @are_names_of(result, @cores.graph.rows[id]) }
   claim terminates
   claim never panics
 
-  id = @id_of(node) else return []
+  id = id_of(@names, node) else return []
   @names_of(@cores.graph.rows[id])
 }
 
@@ -269,7 +255,7 @@ pub fn Graph.core_number(self, node: Node) -> Int? {
   claim terminates
   claim never panics
 
-  @cores.number(try @id_of(node))
+  @cores.number(try id_of(@names, node))
 }
 
 // Returns the largest core number, which is also called the degeneracy. It's 0 with no edges.
@@ -396,8 +382,6 @@ pub fn Graph.trusses(self) -> Trusses<Node> {
   trusses.Trusses<Node>.of(@names, @cores.graph)
 }
 
-fn Graph.id_of(self, node: Node) -> Id? { Id(try @names.position(node)) }
-
 fn Graph.id_or_add(edit self, node: Node) -> Id {
   claim @names.position(node) == Int(result)
   claim every other: Node {
@@ -422,7 +406,7 @@ fn Graph.names_of(self, ids: [Id]) -> List<Node> {
   claim never panics
   claim @are_names_of(result, ids)
   claim every node: Node {
-    result.has(node) == (@id_of(node) is some(id) and ids.has(id))
+    result.has(node) == (id_of(@names, node) is some(id) and ids.has(id))
   }
 
   ids.map(id => copy @names.key_at(id))
@@ -435,7 +419,7 @@ fn Graph.marks_of(self, nodes: [Node]) -> List<Bool> {
 
   var marks = List.filled(@names.size, false)
   for node in nodes {
-    if @id_of(node) is some(id) { marks[id] = true }
+    if id_of(@names, node) is some(id) { marks[id] = true }
   }
 
   marks

@@ -11,6 +11,7 @@ import ./chains {
 import ./edges {
   EdgeId, Edges, fewer_triangles, has_a_triangle, loses_a_triangle, too_many_edges, triangles_fit,
 }
+import ./naming { id_of, pair_of }
 import ./nesting { Tree, is_piece, is_tree_of, piece_is_connected, piece_is_whole, tree_of }
 import ./peel { Peel }
 import ./proofs/lists { counts_no_more, goes_deeper, has_no_repeats, is_rising }
@@ -97,7 +98,7 @@ pub fn Trusses.truss_number(self, a: Node, b: Node) -> Int? {
   claim terminates
   claim never panics
 
-  @numbers[try @edges.find(Id(try @names.position(a)), Id(try @names.position(b)))]
+  @numbers[try @edges.find(try id_of(@names, a), try id_of(@names, b))]
 }
 
 // Returns the largest truss number, or none if there are no edges.
@@ -209,8 +210,7 @@ fn Trusses.named(self, edge: EdgeId) -> (Node, Node) {
     (@edge_of(a, b) == edge) == (result == (a, b) or result == (b, a))
   }
 
-  (a, b) = @edges.ends[edge]
-  (@names.key_at(a), @names.key_at(b))
+  pair_of(@names, @edges.ends[edge])
 }
 
 // The claims are written in terms of these definitions, which are never compiled.

@@ -17,7 +17,7 @@ proof fn names_a_core_piece<Node: Key + Copy + Owned>(
     not (members.has(a) and graph.has_edge(a, b) and (graph.core_number(b) else 0) >= k)
       or members.has(b)
   } by {
-    if graph.id_of(a) is some(a_id) and graph.id_of(b) is some(b_id) {
+    if id_of(graph.names, a) is some(a_id) and id_of(graph.names, b) is some(b_id) {
       piece_is_whole(web, ids, k, a_id, b_id)
       piece_is_whole(web, ids, k, b_id, a_id)
     }
@@ -69,7 +69,7 @@ proof fn names_a_core_tree<Node: Key + Copy + Owned>(
   prove every node: Node {
     not graph.has_node(node) or any at in 0..tree.groups.size { tree.shell(at).has(node) }
   } by {
-    if graph.id_of(node) is some(id)
+    if id_of(graph.names, node) is some(id)
         and tree.groups.find_where(group => group.shell_in(ids).has(id)) is some(at) {
       prove tree.shell(at).has(node)
     }
