@@ -279,19 +279,7 @@ pub fn Graph.core(self, k: Int) -> List<Node> {
   claim terminates
   claim never panics
 
-  var members = List<Node>()
-  for id, place in @cores.ranking.places {
-    invariant members == @nodes()[..id].filter(node => (@core_number(node) else 0) >= k)
-    invariant members.all_distinct(node => node)
-    invariant every node: Node {
-      members.has(node)
-        == (@names.position(node) is some(at) and at < id and @cores.ranking.places[at].core >= k)
-    }
-
-    if place.core >= k { members.push(@names.key_at(id)) }
-  }
-
-  members
+  @nodes_where(id => @cores.ranking.places[id].core >= k)
 }
 
 // Returns the k-core that the graph would have without some nodes, in the same order as `nodes`.
@@ -313,7 +301,8 @@ pub fn Graph.core_without(self, k: Int, left_out: [Node]) -> List<Node> {
 
   is_left_out = @marks_of(left_out)
   is_member = @cores.core_without(k, is_left_out)
-  members = @marked_nodes(is_member)
+  members = @nodes_where(id => is_member[id])
+  prove @are_marks_of(is_member, members)
   prove every group: List<Node> {
     if @holds_without(group, k, left_out) {
       every node in group { members.has(node) }
@@ -425,22 +414,24 @@ fn Graph.marks_of(self, nodes: [Node]) -> List<Bool> {
   marks
 }
 
-// Returns the nodes whose ids are marked, in the graph's order.
-fn Graph.marked_nodes(self, marks: [Bool]) -> List<Node> {
-  require marks.size == @names.size
+// Returns the nodes whose ids pass a test, in the graph's order. It's inline so that a caller can
+// prove that its closure doesn't panic.
+inline fn Graph.nodes_where(self, is_wanted: fn(Size) -> Bool) -> List<Node> {
   claim result == @nodes().filter(node => result.has(node)) and result.all_distinct(node => node)
-  claim @are_marks_of(marks, result) and every node in result { @has_node(node) }
-  claim never panics
+  claim every node: Node {
+    result.has(node) == (@names.position(node) is some(id) and is_wanted(id))
+  }
 
   var nodes = List<Node>()
-  for id, is_marked in marks {
-    invariant nodes == @nodes()[..id].filter(node => @is_marked(node, marks))
+  for id in 0..@names.size {
+    invariant nodes
+      == @nodes()[..id].filter(node => @names.position(node) is some(at) and is_wanted(at))
     invariant nodes.all_distinct(node => node)
     invariant every node: Node {
-      nodes.has(node) == (@names.position(node) is some(at) and at < id and marks[at])
+      nodes.has(node) == (@names.position(node) is some(at) and at < id and is_wanted(at))
     }
 
-    if is_marked { nodes.push(@names.key_at(id)) }
+    if is_wanted(id) { nodes.push(@names.key_at(id)) }
   }
 
   nodes

@@ -63,10 +63,6 @@ spec fn Graph.are_marks_of(self, marks: [Bool], nodes: [Node]) -> Bool {
   marks.size == @names.size and every id, mark in marks { mark == nodes.has(@names.key_at(id)) }
 }
 
-spec fn Graph.is_marked(self, node: Node, marks: [Bool]) -> Bool {
-  @names.position(node) is some(id) and id < marks.size and marks[id]
-}
-
 // A group holds together by its names just if it does by its ids.
 proof fn holds_as_it_stands<Node: Key + Copy + Owned>(
   graph: Graph<Node>,
