@@ -57,7 +57,10 @@ pub fn Communities.of_node(self, node: Node, k: Int) -> List<Community<Node>> {
 // Returns the community at k that holds this edge, which can be named in either direction.
 pub fn Communities.of_edge(self, a: Node, b: Node, k: Int) -> Community<Node>? {
   claim (result is not none) == @trusses.is_in_truss(a, b, max(k, 3))
-  claim if result is some(found) { @trusses.is_community(found, k) and links(found.edges, a, b) }
+  claim if result is some(found) {
+    @trusses.is_community(found, k) and lists_edge(found.edges, a, b)
+  }
+
   claim terminates
   claim never panics
 
@@ -111,7 +114,7 @@ pub fn Communities.tree(self) -> Tree<(Node, Node)> {
 
   claim every a: Node, b: Node {
     not @trusses.is_in_truss(a, b, 3)
-      or any at in 0..result.groups.size { links(result.shell(at), a, b) }
+      or any at in 0..result.groups.size { lists_edge(result.shell(at), a, b) }
   }
 
   claim terminates
@@ -198,7 +201,7 @@ spec fn Trusses.are_in_order(self, list: [Community<Node>]) -> Bool {
 // Whether no triangle of the k-truss has one side among these edges and another outside them.
 spec fn Trusses.keeps_triangles(self, edges: [(Node, Node)], k: Int) -> Bool {
   every a: Node, b: Node, c: Node {
-    not (links(edges, a, b) and @is_triangle(a, b, c, k)) or links(edges, a, c)
+    not (lists_edge(edges, a, b) and @is_triangle(a, b, c, k)) or lists_edge(edges, a, c)
   }
 }
 
@@ -215,7 +218,8 @@ spec fn Trusses.is_triangle_piece(self, edges: [(Node, Node)], k: Int) -> Bool {
     and (every (a, b) in edges { @is_in_truss(a, b, k) })
     and @keeps_triangles(edges, k)
     and every part: List<(Node, Node)> {
-      not @keeps_triangles(part, k)
-        or every (a, b) in edges { links(part, a, b) == links(part, edges[0].0, edges[0].1) }
+      not @keeps_triangles(part, k) or every (a, b) in edges {
+        lists_edge(part, a, b) == lists_edge(part, edges[0].0, edges[0].1)
+      }
     }
 }

@@ -11,20 +11,22 @@ pub proof fn each_edge_is_in_one<Node: Key + Copy + Owned>(
   b: Node,
 ) {
   claim if trusses.communities() returns communities and communities.all(k) returns all {
-    all.any(found => links(found.edges, a, b)) == links(trusses.truss(max(k, 3)), a, b)
+    all.any(found => lists_edge(found.edges, a, b)) == lists_edge(trusses.truss(max(k, 3)), a, b)
       and every j, later in all {
-        every i in 0..j { not (links(all[i].edges, a, b) and links(later.edges, a, b)) }
+        every i in 0..j {
+          not (lists_edge(all[i].edges, a, b) and lists_edge(later.edges, a, b))
+        }
       }
   }
 
   if trusses.communities() returns communities and communities.all(k) returns all {
     an_edge_agrees(communities, k, a, b)
     prove trusses.is_in_truss(a, b, max(k, 3)) == (communities.of_edge(a, b, k) is not none)
-    prove trusses.is_in_truss(a, b, max(k, 3)) == links(trusses.truss(max(k, 3)), a, b)
-    prove trusses.is_in_truss(a, b, max(k, 3)) == all.any(found => links(found.edges, a, b))
+    prove trusses.is_in_truss(a, b, max(k, 3)) == lists_edge(trusses.truss(max(k, 3)), a, b)
+    prove trusses.is_in_truss(a, b, max(k, 3)) == all.any(found => lists_edge(found.edges, a, b))
     prove every j, later in all {
       every i in 0..j {
-        if links(all[i].edges, a, b) { not links(later.edges, a, b) }
+        if lists_edge(all[i].edges, a, b) { not lists_edge(later.edges, a, b) }
       }
     } by {
       prove all.has(all[i]) and all.has(later)
@@ -47,8 +49,8 @@ pub proof fn a_triangle_stays_together<Node: Key + Copy + Owned>(
   require trusses.is_triangle(a, b, c, if k <= 3 { 2 } else { k })
 
   claim communities.of_edge(a, b, k) is some(found)
-    and links(found.edges, a, c)
-    and links(found.edges, b, c)
+    and lists_edge(found.edges, a, c)
+    and lists_edge(found.edges, b, c)
 
   a_triangle_is_deep(trusses, a, b, c)
   if communities.of_edge(a, b, k) is some(found) { keeps_both_sides(trusses, found, k, a, b, c) }
@@ -63,7 +65,7 @@ pub proof fn edges_have_triangles_inside<Node: Key + Copy + Owned>(
   a: Node,
   b: Node,
 ) {
-  require communities.all(k).has(found), links(found.edges, a, b)
+  require communities.all(k).has(found), lists_edge(found.edges, a, b)
   claim found.depth >= max(k, 3)
   claim triangles_in(found.edges, communities.trusses.names.keys(), a, b) >= found.depth - 2
 
@@ -83,9 +85,9 @@ pub proof fn communities_nest<Node: Key + Copy + Owned>(
   claim inner.edges.first() is some((a, b))
     and communities.of_edge(a, b, shallow) is some(outer)
     and communities.all(shallow).has(outer)
-    and (every (x, y) in inner.edges { links(outer.edges, x, y) })
+    and (every (x, y) in inner.edges { lists_edge(outer.edges, x, y) })
     and every other in communities.all(shallow) {
-      other == outer or every (x, y) in inner.edges { not links(other.edges, x, y) }
+      other == outer or every (x, y) in inner.edges { not lists_edge(other.edges, x, y) }
     }
 
   spec trusses = communities.trusses
@@ -102,7 +104,7 @@ pub proof fn communities_nest<Node: Key + Copy + Owned>(
     )
     prove every other in communities.all(shallow) {
       every (x, y) in inner.edges {
-        if links(other.edges, x, y) { other == outer }
+        if lists_edge(other.edges, x, y) { other == outer }
       }
     } by {
       one_edge_decides(trusses, other, outer, shallow, x, y)
@@ -119,10 +121,10 @@ pub proof fn an_edge_agrees<Node: Key + Copy + Owned>(
 ) {
   claim every found: Community<Node> {
     (communities.of_edge(a, b, k) == found)
-      == (communities.all(k).has(found) and links(found.edges, a, b))
+      == (communities.all(k).has(found) and lists_edge(found.edges, a, b))
   } by {
     spec trusses = communities.trusses
-    if communities.all(k).has(found) and links(found.edges, a, b) {
+    if communities.all(k).has(found) and lists_edge(found.edges, a, b) {
       prove trusses.is_triangle_piece(found.edges, max(k, 3))
       numbers_tell(trusses, a, b, a, b)
       prove trusses.is_in_truss(a, b, max(k, 3))
@@ -197,14 +199,14 @@ pub proof fn a_community_is_in_the_tree<Node: Key + Copy + Owned>(
   if communities.tree() returns tree
       and found.edges.first_where(((x, y)) => trusses.truss_number(x, y) == found.depth)
         is some((a, b)) {
-    prove trusses.is_in_truss(a, b, 3) and links(found.edges, a, b)
+    prove trusses.is_in_truss(a, b, 3) and lists_edge(found.edges, a, b)
     numbers_tell(trusses, a, b, a, b)
     prove every at in 0..tree.groups.size {
-      if links(tree.shell(at), a, b) {
+      if lists_edge(tree.shell(at), a, b) {
         tree.groups[at].k == found.depth and have_same_edges(tree.members(at), found.edges)
       }
     } by {
-      prove tree.groups[at].k == found.depth and links(tree.members(at), a, b)
+      prove tree.groups[at].k == found.depth and lists_edge(tree.members(at), a, b)
       pieces_are_equal(trusses, tree.members(at), found.edges, found.depth, a, b)
     }
   }
@@ -240,5 +242,5 @@ spec fn have_same_edges<Node: Key + Copy + Owned>(
   one: [(Node, Node)],
   other: [(Node, Node)],
 ) -> Bool {
-  every a: Node, b: Node { links(one, a, b) == links(other, a, b) }
+  every a: Node, b: Node { lists_edge(one, a, b) == lists_edge(other, a, b) }
 }

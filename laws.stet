@@ -195,11 +195,13 @@ pub proof fn truss_edges_have_their_triangles<Node: Key + Copy + Owned>(
   a: Node,
   b: Node,
 ) {
-  claim if graph.trusses() returns ranks and ranks.truss(k) returns truss and links(truss, a, b) {
+  claim if graph.trusses() returns ranks
+      and ranks.truss(k) returns truss
+      and lists_edge(truss, a, b) {
     graph.has_edge(a, b) and triangles_in(truss, graph.nodes(), a, b) >= k - 2
   }
 
-  if graph.trusses() returns ranks and ranks.truss(k) returns truss and links(truss, a, b) {
+  if graph.trusses() returns ranks and ranks.truss(k) returns truss and lists_edge(truss, a, b) {
     has_its_triangles(ranks, graph.nodes(), truss, a, b, k)
   }
 }
@@ -216,7 +218,7 @@ pub proof fn no_edge_is_left_out<Node: Key + Copy + Owned>(
   }
 
   claim if graph.trusses() returns ranks and ranks.truss(k) returns truss {
-    every (a, b) in group { links(truss, a, b) }
+    every (a, b) in group { lists_edge(truss, a, b) }
   }
 
   if graph.trusses() returns ranks { group_is_deep(ranks, graph.nodes(), group, k) }
@@ -229,13 +231,13 @@ pub proof fn trusses_nest<Node: Key + Copy + Owned>(
   deep: Int,
 ) {
   require shallow <= deep
-  claim every (a, b) in trusses.truss(deep) { links(trusses.truss(shallow), a, b) }
+  claim every (a, b) in trusses.truss(deep) { lists_edge(trusses.truss(shallow), a, b) }
 }
 
 // The edges' peeling order has just the graph's edges.
 pub proof fn every_edge_has_a_turn<Node: Key + Copy + Owned>(graph: Graph<Node>, a: Node, b: Node) {
   claim if graph.trusses() returns ranks {
-    links(ranks.peeling_order(), a, b) == graph.has_edge(a, b)
+    lists_edge(ranks.peeling_order(), a, b) == graph.has_edge(a, b)
   }
 
   if graph.trusses() returns ranks { order_is_complete(ranks, ranks.peeling_order(), a, b) }
@@ -252,7 +254,7 @@ pub proof fn the_edge_order_can_be_followed<Node: Key + Copy + Owned>(
   spec ranks = graph.trusses()
   spec order = ranks.peeling_order()
   spec edge = order[turn]
-  claim not links(order[..turn], edge.0, edge.1)
+  claim not lists_edge(order[..turn], edge.0, edge.1)
   claim ranks.truss_number(edge.0, edge.1) is some(k)
     and triangles_in(order[turn..], graph.nodes(), edge.0, edge.1) <= k - 2
     and every (a, b) in order[turn..] { ranks.truss_number(a, b) is some(number) and number >= k }

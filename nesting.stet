@@ -29,7 +29,7 @@ pub type Tree<Member: Owned> {
   items: List<Member>,
 } where groups.all(group => is_nested(group, groups))
   claim every group in @groups { group.start < group.deeper <= group.end <= @items.size }
-  claim are_linked(@groups, @roots) and are_stacked(@groups) and go_deeper(@groups)
+  claim match_parents(@groups, @roots) and are_stacked(@groups) and go_deeper(@groups)
 
 fn is_nested(group: Group, groups: [Group]) -> Bool {
   at = group.parent else return true
@@ -147,7 +147,7 @@ pub spec fn Tree.has_each_once(self) -> Bool {
 }
 
 // Whether the roots and the children are just what the parents imply, in order.
-spec fn are_linked(groups: [Group], roots: [Size]) -> Bool {
+spec fn match_parents(groups: [Group], roots: [Size]) -> Bool {
   are_children(roots, -1, groups) and every at, group in groups {
     (group.parent else -1) < at and are_children(group.children, at, groups)
   }

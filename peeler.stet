@@ -17,7 +17,7 @@ import ./peel { Peel }
 import ./proofs/lists { counts_no_more }
 import ./ranking { Place, count_as_deep, count_later, is_before }
 import ./trusses {
-  are_sorted, face_forward, group_is_deep, has_its_triangles, links, order_is_complete,
+  are_sorted, face_forward, group_is_deep, has_its_triangles, lists_edge, order_is_complete,
   triangles_in, turn_is_valid,
 }
 

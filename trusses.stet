@@ -114,7 +114,7 @@ pub fn Trusses.max_truss_number(self) -> Int? {
 // Returns the edges of the k-truss, in the same order as the graph's `edges`.
 pub fn Trusses.truss(self, k: Int) -> List<(Node, Node)> {
   claim every a: Node, b: Node {
-    links(result, a, b) == (@truss_number(a, b) is some(number) and number >= k)
+    lists_edge(result, a, b) == (@truss_number(a, b) is some(number) and number >= k)
   }
 
   claim result.all_distinct(((a, b)) => @edge_of(a, b))
@@ -127,7 +127,7 @@ pub fn Trusses.truss(self, k: Int) -> List<(Node, Node)> {
     invariant members.all_distinct(((a, b)) => @edge_of(a, b))
     invariant face_forward(members, @names) and are_sorted(members, @names)
     invariant every a: Node, b: Node {
-      links(members, a, b) == (0 <= @edge_of(a, b) < edge and @numbers[@edge_of(a, b)] >= k)
+      lists_edge(members, a, b) == (0 <= @edge_of(a, b) < edge and @numbers[@edge_of(a, b)] >= k)
     }
 
     if number >= k { members.push(@named(EdgeId(edge))) }
@@ -156,7 +156,8 @@ pub fn Trusses.tree(self) -> Tree<(Node, Node)> {
   }
 
   claim every a: Node, b: Node {
-    @truss_number(a, b) is none or any at in 0..result.groups.size { links(result.shell(at), a, b) }
+    @truss_number(a, b) is none
+      or any at in 0..result.groups.size { lists_edge(result.shell(at), a, b) }
   }
 
   claim terminates
@@ -216,7 +217,7 @@ fn Trusses.named(self, edge: EdgeId) -> (Node, Node) {
 // The claims are written in terms of these definitions, which are never compiled.
 
 // Whether a list has this edge, in either direction.
-internal spec fn links<Node: Exact + Equal>(edges: [(Node, Node)], a: Node, b: Node) -> Bool {
+internal spec fn lists_edge<Node: Exact + Equal>(edges: [(Node, Node)], a: Node, b: Node) -> Bool {
   edges.has((a, b)) or edges.has((b, a))
 }
 
@@ -252,7 +253,7 @@ internal spec fn triangles_in<Node: Exact + Equal>(
   a: Node,
   b: Node,
 ) -> Int {
-  nodes.count(corner => links(group, a, corner) and links(group, b, corner))
+  nodes.count(corner => lists_edge(group, a, corner) and lists_edge(group, b, corner))
 }
 
 // Whether these are all the edges of one connected piece of the k-truss, and no others. They're
@@ -262,7 +263,7 @@ spec fn Trusses.is_truss_piece(self, members: [(Node, Node)], k: Int) -> Bool {
   members.size > 0
     and (every (a, b) in members { @is_in_truss(a, b, k) and is_earlier(a, b, @names) })
     and (every a: Node, b: Node {
-      not (reaches(members, a) and @is_in_truss(a, b, k)) or links(members, a, b)
+      not (reaches(members, a) and @is_in_truss(a, b, k)) or lists_edge(members, a, b)
     })
     and every side: List<Node> { is_crossed(members, side) or not parts(side, members) }
 }

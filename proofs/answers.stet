@@ -109,7 +109,7 @@ proof fn edges_decide<Node: Key + Copy + Owned>(
   other: Community<Node>,
 ) {
   require trusses.is_written_out(one), trusses.is_written_out(other)
-  require every a: Node, b: Node { links(one.edges, a, b) == links(other.edges, a, b) }
+  require every a: Node, b: Node { lists_edge(one.edges, a, b) == lists_edge(other.edges, a, b) }
   claim one == other
 
   edges_ascend(trusses, one)
@@ -140,7 +140,7 @@ proof fn shows_its_group<Node: Key + Copy + Owned>(
   claim trusses.edge_of(found.edges[0].0, found.edges[0].1) == chains.first_edge(at)
   claim chains.holds(at, chains.first_edge(at))
   claim every a: Node, b: Node {
-    links(found.edges, a, b) == chains.holds(at, trusses.edge_of(a, b))
+    lists_edge(found.edges, a, b) == chains.holds(at, trusses.edge_of(a, b))
   }
 
   spec members = chains.members(at)
@@ -209,17 +209,17 @@ proof fn piece_is_its_group<Node: Key + Copy + Owned>(
 
   spec inside = edges.filter(((a, b)) => has_id(members, trusses.edge_of(a, b)))
   prove every a: Node, b: Node {
-    links(inside, a, b) == has_id(members, trusses.edge_of(a, b))
+    lists_edge(inside, a, b) == has_id(members, trusses.edge_of(a, b))
   } by {
-    among_is_linked(trusses, edges, a, b)
+    among_is_listed(trusses, edges, a, b)
     numbers_tell(trusses, a, b, a, b)
   }
 
   prove inside.has(edges[0])
   names_a_chain(trusses, inside, members, k)
   prove trusses.keeps_triangles(inside, k)
-  prove every (a, b) in edges { links(inside, a, b) }
-  prove every a: Node, b: Node { links(edges, a, b) == links(inside, a, b) }
+  prove every (a, b) in edges { lists_edge(inside, a, b) }
+  prove every a: Node, b: Node { lists_edge(edges, a, b) == lists_edge(inside, a, b) }
 }
 
 proof fn community_is_a_group<Node: Key + Copy + Owned>(
@@ -367,7 +367,7 @@ proof fn node_is_reached<Node: Key + Copy + Owned>(
       spec x = trusses.names.keys()[a]
       spec y = trusses.names.keys()[b]
       prove trusses.edge_of(x, y) == edge
-      prove links(found.edges, x, y)
+      prove lists_edge(found.edges, x, y)
     }
   }
 }

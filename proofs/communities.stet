@@ -6,7 +6,7 @@ spec fn has_id(ids: [EdgeId], edge: Int) -> Bool { ids.any(id => id == edge) }
 
 // Whether two lists have the same edges, by name and by number, in any order.
 spec fn Trusses.are_same_edges(self, named: [(Node, Node)], ids: [EdgeId]) -> Bool {
-  every a: Node, b: Node { links(named, a, b) == has_id(ids, @edge_of(a, b)) }
+  every a: Node, b: Node { lists_edge(named, a, b) == has_id(ids, @edge_of(a, b)) }
 }
 
 spec fn Trusses.is_among(self, edge: Int, named: [(Node, Node)]) -> Bool {
@@ -47,7 +47,7 @@ proof fn other_side_is_kept<Node: Key + Copy + Owned>(
   b: Node,
   side: EdgeId,
 ) {
-  require trusses.keeps_triangles(part, k), links(part, a, b)
+  require trusses.keeps_triangles(part, k), lists_edge(part, a, b)
   require are_sides(trusses.edges, trusses.numbers, k, trusses.edge_of(a, b), side)
   claim trusses.is_among(side, part)
 
@@ -61,7 +61,7 @@ proof fn other_side_is_kept<Node: Key + Copy + Owned>(
   prove (trusses.edge_of(a, c) == side and trusses.edge_of(b, c) == third)
     or (trusses.edge_of(b, c) == side and trusses.edge_of(a, c) == third)
   prove trusses.is_triangle(a, b, c, k) and trusses.is_triangle(b, a, c, k)
-  prove links(part, a, c) and links(part, b, c)
+  prove lists_edge(part, a, c) and lists_edge(part, b, c)
 }
 
 // A set of named edges that no triangle leaves has all of a chain, or none of it.
@@ -95,14 +95,14 @@ proof fn has_all_or_none<Node: Key + Copy + Owned>(
   prove every edge in ids { inside.has(edge) == inside.has(ids[0]) }
 }
 
-proof fn among_is_linked<Node: Key + Copy + Owned>(
+proof fn among_is_listed<Node: Key + Copy + Owned>(
   trusses: Trusses<Node>,
   part: [(Node, Node)],
   a: Node,
   b: Node,
 ) {
   claim trusses.edge_of(a, b) < 0
-    or trusses.is_among(trusses.edge_of(a, b), part) == links(part, a, b)
+    or trusses.is_among(trusses.edge_of(a, b), part) == lists_edge(part, a, b)
 }
 
 proof fn names_a_chain<Node: Key + Copy + Owned>(
@@ -117,7 +117,7 @@ proof fn names_a_chain<Node: Key + Copy + Owned>(
 
   prove every (a, b) in named { has_id(ids, trusses.edge_of(a, b)) }
   prove every a: Node, b: Node, c: Node {
-    if links(named, a, b) and trusses.is_triangle(a, b, c, k) { links(named, a, c) }
+    if lists_edge(named, a, b) and trusses.is_triangle(a, b, c, k) { lists_edge(named, a, c) }
   } by {
     triangle_has_sides(trusses, a, b, c, k)
     prove ids.has(EdgeId(trusses.edge_of(a, c)))
@@ -125,12 +125,14 @@ proof fn names_a_chain<Node: Key + Copy + Owned>(
 
   prove every part: List<(Node, Node)> {
     if trusses.keeps_triangles(part, k) {
-      every (a, b) in named { links(part, a, b) == links(part, named[0].0, named[0].1) }
+      every (a, b) in named {
+        lists_edge(part, a, b) == lists_edge(part, named[0].0, named[0].1)
+      }
     }
   } by {
     has_all_or_none(trusses, part, ids, k)
-    prove every (a, b) in named { links(part, a, b) == trusses.is_among(ids[0], part) } by {
-      among_is_linked(trusses, part, a, b)
+    prove every (a, b) in named { lists_edge(part, a, b) == trusses.is_among(ids[0], part) } by {
+      among_is_listed(trusses, part, a, b)
     }
   }
 }
@@ -167,7 +169,7 @@ proof fn names_a_community_tree<Node: Key + Copy + Owned>(
 
   claim every a: Node, b: Node {
     if trusses.is_in_truss(a, b, 3) {
-      any at in 0..tree.groups.size { links(tree.shell(at), a, b) }
+      any at in 0..tree.groups.size { lists_edge(tree.shell(at), a, b) }
     }
   } by {
     spec edge = trusses.edge_of(a, b)

@@ -11,9 +11,9 @@ proof fn pieces_nest<Node: Key + Copy + Owned>(
   a: Node,
   b: Node,
 ) {
-  require shallow <= deep, outer.size <= 1 << 48, links(outer, a, b), links(inner, a, b)
+  require shallow <= deep, outer.size <= 1 << 48, lists_edge(outer, a, b), lists_edge(inner, a, b)
   require trusses.is_triangle_piece(outer, shallow), trusses.is_triangle_piece(inner, deep)
-  claim every (x, y) in inner { links(outer, x, y) }
+  claim every (x, y) in inner { lists_edge(outer, x, y) }
 
   prove trusses.keeps_triangles(outer, deep)
 }
@@ -26,7 +26,7 @@ proof fn pieces_are_equal<Node: Key + Copy + Owned>(
   a: Node,
   b: Node,
 ) {
-  require one.size <= 1 << 48, other.size <= 1 << 48, links(one, a, b), links(other, a, b)
+  require one.size <= 1 << 48, other.size <= 1 << 48, lists_edge(one, a, b), lists_edge(other, a, b)
   require trusses.is_triangle_piece(one, k), trusses.is_triangle_piece(other, k)
   claim have_same_edges(one, other)
 
@@ -44,7 +44,7 @@ proof fn one_edge_decides<Node: Key + Copy + Owned>(
   b: Node,
 ) {
   require trusses.is_community(one, k), trusses.is_community(other, k)
-  require links(one.edges, a, b), links(other.edges, a, b)
+  require lists_edge(one.edges, a, b), lists_edge(other.edges, a, b)
   claim one == other
 
   pieces_are_equal(trusses, one.edges, other.edges, max(k, 3), a, b)
@@ -84,9 +84,9 @@ proof fn keeps_both_sides<Node: Key + Copy + Owned>(
   c: Node,
 ) {
   require trusses.is_community(found, k),
-    links(found.edges, a, b),
+    lists_edge(found.edges, a, b),
     trusses.is_triangle(a, b, c, max(k, 3))
-  claim links(found.edges, a, c) and links(found.edges, b, c)
+  claim lists_edge(found.edges, a, c) and lists_edge(found.edges, b, c)
 
   numbers_tell(trusses, a, b, a, b)
   prove trusses.keeps_triangles(found.edges, max(k, 3)) and trusses.is_triangle(b, a, c, max(k, 3))
@@ -113,7 +113,7 @@ proof fn has_its_triangles_inside<Node: Key + Copy + Owned>(
   a: Node,
   b: Node,
 ) {
-  require trusses.is_community(found, found.depth), found.depth >= 3, links(found.edges, a, b)
+  require trusses.is_community(found, found.depth), found.depth >= 3, lists_edge(found.edges, a, b)
 
   spec nodes = trusses.names.keys()
   spec k = found.depth
@@ -123,8 +123,8 @@ proof fn has_its_triangles_inside<Node: Key + Copy + Owned>(
   spec truss = trusses.truss(k)
   has_its_triangles(trusses, nodes, truss, a, b, k)
   prove every c in nodes {
-    if links(truss, a, c) and links(truss, b, c) {
-      links(found.edges, a, c) and links(found.edges, b, c)
+    if lists_edge(truss, a, c) and lists_edge(truss, b, c) {
+      lists_edge(found.edges, a, c) and lists_edge(found.edges, b, c)
     }
   } by {
     keeps_both_sides(trusses, found, k, a, b, c)

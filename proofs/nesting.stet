@@ -60,7 +60,7 @@ spec fn is_added(before: Layout, piece: Piece, parent: Int, after: Layout) -> Bo
 spec fn Layout.is_of(self, web: Web, pieces: [Piece]) -> Bool {
   @next_free.size == @groups.size <= pieces.size
     and @items.size == web.tree_size()
-    and are_linked(@groups, @roots)
+    and match_parents(@groups, @roots)
     and @has_ranges(pieces)
     and @has_shells(pieces)
     and @is_nested(web, pieces)
@@ -167,7 +167,7 @@ proof fn stays_laid_out(web: Web, pieces: [Piece], before: Layout, after: Layout
   claim after.is_of(web, pieces)
 
   keeps_its_ranges(web, pieces, before, after)
-  prove are_linked(after.groups, after.roots)
+  prove match_parents(after.groups, after.roots)
   prove every at in 0..count {
     is_within(web, pieces, count, at)
       == (parent == at or (parent > at and is_within(web, pieces, parent, at)))

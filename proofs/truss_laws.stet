@@ -13,7 +13,7 @@ internal proof fn has_its_triangles<Node: Key + Copy + Owned>(
 ) {
   require trusses.are_nodes(nodes), trusses.truss_number(a, b) is some(number) and number >= k
   require every x: Node, y: Node {
-    links(group, x, y) == (trusses.truss_number(x, y) is some(number) and number >= k)
+    lists_edge(group, x, y) == (trusses.truss_number(x, y) is some(number) and number >= k)
   }
 
   claim triangles_in(group, nodes, a, b) >= k - 2
@@ -22,7 +22,7 @@ internal proof fn has_its_triangles<Node: Key + Copy + Owned>(
   spec rank = trusses.numbers[edge]
   prove every id, corner in nodes {
     not trusses.edges.is_corner(edge, id, side => is_as_deep(trusses.numbers, side, rank))
-      or (links(group, a, corner) and links(group, b, corner))
+      or (lists_edge(group, a, corner) and lists_edge(group, b, corner))
   } by {
     prove trusses.truss_number(a, corner) is none or trusses.edge_of(a, corner) >= 0
     prove trusses.truss_number(b, corner) is none or trusses.edge_of(b, corner) >= 0
@@ -36,7 +36,7 @@ internal proof fn has_its_triangles<Node: Key + Copy + Owned>(
     range_list(0, nodes.size),
     nodes,
     id => trusses.edges.is_corner(edge, id, side => is_as_deep(trusses.numbers, side, rank)),
-    corner => links(group, a, corner) and links(group, b, corner),
+    corner => lists_edge(group, a, corner) and lists_edge(group, b, corner),
   )
 }
 
@@ -62,7 +62,7 @@ proof fn has_no_more_at_its_turn<Node: Key + Copy + Owned>(
   spec edge = trusses.order[turn]
   spec gone = trusses.order[..turn]
   prove every id, corner in nodes {
-    not (links(group, a, corner) and links(group, b, corner))
+    not (lists_edge(group, a, corner) and lists_edge(group, b, corner))
       or trusses.edges.is_corner(edge, id, side => not gone.any(other => other == side))
   } by {
     prove trusses.edge_of(a, corner) == trusses.edge_of(corner, a)
@@ -108,7 +108,7 @@ internal proof fn turn_is_valid<Node: Key + Copy + Owned>(
   claim trusses.truss_number(left[0].0, left[0].1) is some(k)
     and triangles_in(left, nodes, left[0].0, left[0].1) <= k - 2
     and every (a, b) in left { trusses.truss_number(a, b) is some(number) and number >= k }
-  claim not links(order[..turn], left[0].0, left[0].1)
+  claim not lists_edge(order[..turn], left[0].0, left[0].1)
 
   has_no_more_at_its_turn(trusses, nodes, left, left[0].0, left[0].1, turn)
 }
@@ -120,7 +120,7 @@ internal proof fn order_is_complete<Node: Key + Copy + Owned>(
   b: Node,
 ) {
   require trusses.is_order(order)
-  claim links(order, a, b) == (trusses.truss_number(a, b) is not none)
+  claim lists_edge(order, a, b) == (trusses.truss_number(a, b) is not none)
 
   prove trusses.edge_of(a, b) == trusses.edge_of(b, a)
 }

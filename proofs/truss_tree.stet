@@ -60,7 +60,7 @@ proof fn neighbor_is_a_member<Node: Key + Copy + Owned>(
     is_piece(web, ids, k)
   require at < members.size, members[at].0 == a or members[at].1 == a
   require trusses.edge_of(a, b) >= 0, trusses.numbers[trusses.edge_of(a, b)] >= k
-  claim links(members, a, b)
+  claim lists_edge(members, a, b)
 
   spec edge = EdgeId(trusses.edge_of(a, b))
   if trusses.names.position(a) is some(node) and deepest[node] is some(anchor) {
@@ -103,7 +103,7 @@ proof fn names_a_truss_piece<Node: Key + Copy + Owned>(
   claim trusses.is_truss_piece(members, k)
 
   prove every a: Node, b: Node {
-    not (reaches(members, a) and trusses.is_in_truss(a, b, k)) or links(members, a, b)
+    not (reaches(members, a) and trusses.is_in_truss(a, b, k)) or lists_edge(members, a, b)
   } by {
     if trusses.is_in_truss(a, b, k)
         and members.find_where(((x, y)) => x == a or y == a) is some(at) {
@@ -135,7 +135,7 @@ proof fn names_a_truss_tree<Node: Key + Copy + Owned>(
 
   claim every a: Node, b: Node {
     trusses.truss_number(a, b) is none
-      or any at in 0..tree.groups.size { links(tree.shell(at), a, b) }
+      or any at in 0..tree.groups.size { lists_edge(tree.shell(at), a, b) }
   }
 
   prove every at, group in tree.groups { trusses.is_truss_piece(tree.members(at), group.k) } by {
@@ -143,13 +143,13 @@ proof fn names_a_truss_tree<Node: Key + Copy + Owned>(
   }
 
   prove every a: Node, b: Node {
-    trusses.edge_of(a, b) < 0 or any at in 0..tree.groups.size { links(tree.shell(at), a, b) }
+    trusses.edge_of(a, b) < 0 or any at in 0..tree.groups.size { lists_edge(tree.shell(at), a, b) }
   } by {
     spec edge = EdgeId(max(trusses.edge_of(a, b), 0))
     if trusses.edge_of(a, b) >= 0
         and tree.groups.find_where(group => group.shell_in(ids).has(edge)) is some(at)
         and tree.groups[at].shell_in(ids).find(edge) is some(i) {
-      prove links(tree.shell(at), a, b)
+      prove lists_edge(tree.shell(at), a, b)
     }
   }
 }
