@@ -66,7 +66,7 @@ pub fn Adjacency.of(node_count: Size, edges: [(Id, Id)]) -> Adjacency {
   }
 
   proof rows_are_undirected(rows, edges)
-  proof links_pair_up(rows)
+  proof arcs_pair_up(rows)
   edge_count = rows.sum(row => row.size) / 2
   Adjacency { rows, edge_count }
 }

@@ -180,13 +180,13 @@ pub fn Chains.groups_around(self, edges: Edges, node: Id) -> Set<Size> {
   claim never panics
 
   var found = Set<Size>()
-  row = edges.links_of(node)
-  for done, link in row {
+  row = edges.arcs_of(node)
+  for done, arc in row {
     invariant every at: Size {
       found.has(at) == any seen in row[..done] { @holds(at, seen.edge) }
     }
 
-    @add_holders(link.edge, edit found)
+    @add_holders(arc.edge, edit found)
   }
 
   found

@@ -7,21 +7,21 @@ import ./proofs/lists { has_no_repeats, is_rising }
 
 pub type EdgeId = u32
 
-// One direction of an edge.
-pub data Link { neighbor: Id, edge: EdgeId }
+// One direction of an edge. A node's row has the arcs that lead from it.
+pub data Arc { neighbor: Id, edge: EdgeId }
 
 pub type Edges {
   // Each edge's two nodes, the lower id first. The list is sorted.
   pub readonly ends: List<(Id, Id)>,
-  // Node n's links are from starts[n] to starts[n + 1], sorted by neighbor.
+  // Node n's arcs are from starts[n] to starts[n + 1], sorted by neighbor.
   starts: List<Size>,
-  links: List<Link>,
+  arcs: List<Arc>,
   // All the triangles of some of the edges.
   shortlists: Map<EdgeId, List<Sides>> = Map(),
 }
   claim @starts.size > 0 and are_edges(@ends, @starts.size - 1)
   claim every node in 0..@starts.size - 1 {
-    is_row_at(@links, @starts[node], @starts[node + 1], node, @ends)
+    is_row_at(@arcs, @starts[node], @starts[node + 1], node, @ends)
   }
   claim every edge, shortlist in @shortlists { is_shortlist(shortlist, edge, @ends) }
 
@@ -30,7 +30,7 @@ pub fn Edges.of(graph: Adjacency) -> Edges {
   claim every a: Id, b: Id { result.ends.has((a, b)) == (a < b and graph.joins(a, b)) }
   claim never panics except [too_many_edges]
 
-  var links = List.filled(2 * graph.edge_count, Link { neighbor: 0, edge: 0 })
+  var arcs = List.filled(2 * graph.edge_count, Arc { neighbor: 0, edge: 0 })
   var starts: List<Size> = [0]
   for node, row in graph.rows {
     invariant has_room(starts, graph.rows[..node])
@@ -38,11 +38,11 @@ pub fn Edges.of(graph: Adjacency) -> Edges {
     starts.push(starts[node] + row.size)
   }
 
-  // A node gets its links to lower nodes first, on their turns, so each row comes out sorted.
+  // A node gets its arcs to lower nodes first, on their turns, so each row comes out sorted.
   var ends = List<(Id, Id)>(), next_free = copy starts
   for low, row in graph.rows {
     invariant are_edges(ends, graph.rows.size) and is_listed_before(ends, graph, low, 0)
-    invariant is_laid_out(links, starts, next_free, ends)
+    invariant is_laid_out(arcs, starts, next_free, ends)
     invariant next_free.sum() == starts.sum() + 2 * ends.size and next_free.last() == starts.last()
 
     higher = row.filter(neighbor => neighbor > low).sorted()
@@ -56,35 +56,35 @@ pub fn Edges.of(graph: Adjacency) -> Edges {
         low,
         if at < higher.size { Int(higher[at]) } else { 1 << 32 },
       )
-      invariant is_laid_out(links, starts, next_free, ends)
+      invariant is_laid_out(arcs, starts, next_free, ends)
       invariant next_free.sum() == starts.sum() + 2 * ends.size
         and next_free.last() == starts.last()
 
       spec ends_before = ends
-      spec links_before = links
+      spec arcs_before = arcs
       spec free_before = next_free
-      proof row_has_room(graph, links[starts[low]..next_free[low]], Id(low), high, ends)
-      proof row_has_room(graph, links[starts[high]..next_free[high]], high, Id(low), ends)
+      proof row_has_room(graph, arcs[starts[low]..next_free[low]], Id(low), high, ends)
+      proof row_has_room(graph, arcs[starts[high]..next_free[high]], high, Id(low), ends)
       edge = EdgeId.of(ends.size) else too_many_edges(ends.size)
       ends.push((Id(low), high))
-      links[next_free[low]] = Link { neighbor: high, edge }
-      links[next_free[high]] = Link { neighbor: Id(low), edge }
+      arcs[next_free[low]] = Arc { neighbor: high, edge }
+      arcs[next_free[high]] = Arc { neighbor: Id(low), edge }
       next_free[low] += 1
       next_free[high] += 1
       prove every node in 0..graph.rows.size {
-        is_row_at(links, starts[node], next_free[node], node, ends)
+        is_row_at(arcs, starts[node], next_free[node], node, ends)
       } by {
-        stays_laid_out(links_before, starts, free_before, ends_before, Id(low), high, node)
+        stays_laid_out(arcs_before, starts, free_before, ends_before, Id(low), high, node)
       }
     }
   }
 
   prove every node in 0..graph.rows.size { next_free[node] == starts[node + 1] } by {
-    row_is_full(graph, links[starts[node]..next_free[node]], node, ends)
+    row_is_full(graph, arcs[starts[node]..next_free[node]], node, ends)
   }
 
   prove next_free == starts[1..] + [starts[graph.rows.size]]
-  Edges { ends, starts, links }
+  Edges { ends, starts, arcs }
 }
 
 // This is the one panic that the claims about listing and ranking edges allow, so its caller has to
@@ -97,10 +97,10 @@ pub fn too_many_edges(numbered: Size) -> never {
 
 pub fn Edges.node_count(self) -> Size { @starts.size - 1 }
 
-pub fn Edges.links_of(self, node: Id) -> [Link] {
-  claim is_ascending(result) and @are_links_of(result, node) and result.size == @degree(node)
+pub fn Edges.arcs_of(self, node: Id) -> [Arc] {
+  claim is_ascending(result) and @are_arcs_of(result, node) and result.size == @degree(node)
 
-  @links[@starts[node]..@starts[Int(node) + 1]]
+  @arcs[@starts[node]..@starts[Int(node) + 1]]
 }
 
 pub fn Edges.find(self, a: Id, b: Id) -> EdgeId? {
@@ -108,9 +108,9 @@ pub fn Edges.find(self, a: Id, b: Id) -> EdgeId? {
   claim if result is some(edge) { edge == @between(a, b) } else { @between(a, b) < 0 }
   claim never panics
 
-  row = @links_of(a)
-  link = try row.get(seek(row, 0, b))
-  if link.neighbor == b { link.edge } else { none }
+  row = @arcs_of(a)
+  arc = try row.get(seek(row, 0, b))
+  if arc.neighbor == b { arc.edge } else { none }
 }
 
 // Returns the ends of these edges, each once and in order.
@@ -130,9 +130,9 @@ pub fn Edges.nodes_of(self, edges: [EdgeId]) -> List<Id> {
   nodes
 }
 
-// Returns the position of the first link, at `from` or later, whose neighbor is at least `wanted`.
-// Its stride doubles, so it's quick whether that link is the next one or far along a hub's row.
-inline fn seek(row: [Link], from: Int, wanted: Id) -> Int {
+// Returns the position of the first arc, at `from` or later, whose neighbor is at least `wanted`.
+// Its stride doubles, so it's quick whether that arc is the next one or far along a hub's row.
+inline fn seek(row: [Arc], from: Int, wanted: Id) -> Int {
   proved require is_ascending(row) and 0 <= from <= row.size
   claim from <= result <= row.size
   claim every at in from..row.size { (row[at].neighbor < wanted) == (at < result) }
@@ -145,7 +145,7 @@ inline fn seek(row: [Link], from: Int, wanted: Id) -> Int {
   }
 
   if low == high { return low }
-  low + row[low..min(high, row.size)].partition_point(link => link.neighbor < wanted)
+  low + row[low..min(high, row.size)].partition_point(arc => arc.neighbor < wanted)
 }
 
 // Replaces `found` with the other two sides of each of this edge's triangles, leaving out those
@@ -171,11 +171,11 @@ inline fn Edges.search_rows(self, edge: EdgeId, is_gone: [Bool], edit found: Lis
   claim never panics
 
   (quiet, busy) = @quieter_first(edge)
-  shorter = @links_of(quiet)
-  longer = @links_of(busy)
+  shorter = @arcs_of(quiet)
+  longer = @arcs_of(busy)
 
   var at = 0
-  for done, link in shorter {
+  for done, arc in shorter {
     invariant every passed in longer[..at] { passed.neighbor < next_neighbor(shorter, done) }
     invariant has_no_repeats(found)
     invariant every side: EdgeId {
@@ -184,12 +184,12 @@ inline fn Edges.search_rows(self, edge: EdgeId, is_gone: [Bool], edit found: Lis
           and @far_end(edge, side) < next_neighbor(shorter, done))
     }
 
-    proof sides_at_a_link(self, edge, is_gone, quiet, busy, shorter, done)
-    if is_gone[link.edge] { continue }
-    at = seek(longer, at, link.neighbor)
+    proof sides_at_an_arc(self, edge, is_gone, quiet, busy, shorter, done)
+    if is_gone[arc.edge] { continue }
+    at = seek(longer, at, arc.neighbor)
     other = longer.get(at) else break
-    if other.neighbor == link.neighbor and not is_gone[other.edge] {
-      found.push(link.edge)
+    if other.neighbor == arc.neighbor and not is_gone[other.edge] {
+      found.push(arc.edge)
       found.push(other.edge)
     }
   }
@@ -198,7 +198,7 @@ inline fn Edges.search_rows(self, edge: EdgeId, is_gone: [Bool], edit found: Lis
 // Returns an edge's two ends, beginning with the one that has the shorter row.
 inline fn Edges.quieter_first(self, edge: EdgeId) -> (Id, Id) {
   (a, b) = @ends[edge]
-  if @links_of(a).size <= @links_of(b).size { (a, b) } else { (b, a) }
+  if @arcs_of(a).size <= @arcs_of(b).size { (a, b) } else { (b, a) }
 }
 
 // Returns the number of triangles that each edge is in.
@@ -228,23 +228,23 @@ inline fn Edges.visit_triangles(self, edit visits: Visits, visit: fn(EdgeId, Edg
   require @node_count() < 1 << 32
   claim @are_counts(visits)
 
-  upward = List.filled_by(@node_count(), node => @upward_links(Id(node)))
+  upward = List.filled_by(@node_count(), node => @upward_arcs(Id(node)))
   prove @is_oriented(upward)
   visits = proof_only(@ends.map(_ => u32(0)))
   var edge_to = List<EdgeId?>.filled(upward.size, none)
   for node, row in upward {
     invariant @is_counted_to(visits, upward, node, 0, 0)
 
-    for at, link in row {
+    for at, arc in row {
       invariant is_marked(edge_to, row[..at]) and edge_to.size == upward.size
 
-      edge_to[link.neighbor] = link.edge
+      edge_to[arc.neighbor] = arc.edge
     }
 
-    links = @links_of(Id(node))
-    proof begins_a_row(self, visits, upward, node, links)
-    for at, first in links {
-      invariant @is_counted_to(visits, upward, node, next_neighbor(links, at), 0)
+    arcs = @arcs_of(Id(node))
+    proof begins_a_row(self, visits, upward, node, arcs)
+    for at, first in arcs {
+      invariant @is_counted_to(visits, upward, node, next_neighbor(arcs, at), 0)
 
       // A triangle is found where the rows of its two quieter nodes meet. The longer row is marked
       // and the shorter is read, so that a busy node's row isn't read for each of its neighbors.
@@ -264,16 +264,16 @@ inline fn Edges.visit_triangles(self, edit visits: Visits, visit: fn(EdgeId, Edg
         }
       }
 
-      proof ends_a_link(self, visits, upward, node, links, at)
+      proof ends_an_arc(self, visits, upward, node, arcs, at)
     }
 
     proof ends_a_row(self, visits, upward, node)
-    for at, link in row {
+    for at, arc in row {
       invariant every other, edge in edge_to {
         edge is none or any left in row[at..] { left.neighbor == other }
       }
 
-      edge_to[link.neighbor] = none
+      edge_to[arc.neighbor] = none
     }
   }
 
@@ -284,13 +284,13 @@ inline fn Edges.visit_triangles(self, edit visits: Visits, visit: fn(EdgeId, Edg
 
 // Each edge is only followed toward its busier node. That finds each triangle once, and leaves no
 // node with more than about the square root of the edges to follow.
-fn Edges.upward_links(self, node: Id) -> List<Link> {
+fn Edges.upward_arcs(self, node: Id) -> List<Arc> {
   require node < @node_count()
-  claim @are_upward_links(result, node)
+  claim @are_upward_arcs(result, node)
   claim never panics
 
-  own = (@links_of(node).size, node)
-  @links_of(node).filter(link => own < (@links_of(link.neighbor).size, link.neighbor))
+  own = (@arcs_of(node).size, node)
+  @arcs_of(node).filter(arc => own < (@arcs_of(arc.neighbor).size, arc.neighbor))
 }
 
 // The claims are written in terms of these definitions, which are never compiled.

@@ -14,10 +14,10 @@ fn adjacency_of(pairs: [Pair], size: Int) -> Adjacency {
 }
 
 test "seek finds what a plain scan does" {
-  row = List.filled_by(each(0..20), at => Link { neighbor: Id(2 * at + 1), edge: 0 })
+  row = List.filled_by(each(0..20), at => Arc { neighbor: Id(2 * at + 1), edge: 0 })
   for from in 0..=row.size {
     for wanted in 0..42 {
-      expect seek(row, from, Id(wanted)) == from + row[from..].count(link => link.neighbor < wanted)
+      expect seek(row, from, Id(wanted)) == from + row[from..].count(arc => arc.neighbor < wanted)
     }
   }
 }

@@ -3,14 +3,14 @@
 
 part of edges
 
-// A search is wasteful if it reads at least this many links for each triangle that it finds.
+// A search is wasteful if it reads at least this many arcs for each triangle that it finds.
 const wasteful_search = 32
 
 // The shortlists hold at most this many triangles for each edge of the graph, so that memory
 // doesn't grow with the triangles.
 const room_per_edge = 4
 
-// Making them takes about as long as reading this many links for each edge of the graph, and one
+// Making them takes about as long as reading this many arcs for each edge of the graph, and one
 // for each of its triangles.
 const cost_per_edge = 8
 
@@ -101,10 +101,10 @@ fn Edges.worth_listing(self, counts: [u32]) -> List<EdgeId> {
   if saving > cost { chosen } else { [] }
 }
 
-// How many links `search_rows` reads for an edge.
+// How many arcs `search_rows` reads for an edge.
 fn Edges.search_size(self, edge: EdgeId) -> Size {
   (a, b) = @ends[edge]
-  min(@links_of(a).size, @links_of(b).size)
+  min(@arcs_of(a).size, @arcs_of(b).size)
 }
 
 // Returns each of these edges with the other sides of each of its triangles, sorted by edge.

@@ -202,7 +202,7 @@ fn Trusses.deepest_edge(self, node: Id) -> EdgeId? {
   claim @is_anchor(result, node)
   claim never panics
 
-  @edges.links_of(node).max_by(link => @numbers[link.edge])?.edge
+  @edges.arcs_of(node).max_by(arc => @numbers[arc.edge])?.edge
 }
 
 fn Trusses.named(self, edge: EdgeId) -> (Node, Node) {

@@ -15,33 +15,33 @@ proof fn rows_are_undirected(rows: [List<Id>], edges: [(Id, Id)]) {
 }
 
 // Each edge is in the rows of both its ends, so their sizes add up to an even number.
-proof fn links_pair_up(rows: [List<Id>]) {
+proof fn arcs_pair_up(rows: [List<Id>]) {
   require is_undirected(rows)
   claim rows.sum(row => row.size) % 2 == 0
 
-  links_below_pair_up(rows, rows.size)
+  arcs_below_pair_up(rows, rows.size)
 }
 
 spec fn count_below(row: [Id], end: Int) -> Int { row.count(id => id < end) }
 
-proof fn links_below_pair_up(rows: [List<Id>], end: Int) {
+proof fn arcs_below_pair_up(rows: [List<Id>], end: Int) {
   require is_undirected(rows), 0 <= end <= rows.size
   claim rows[..end].sum(row => count_below(row, end)) % 2 == 0
 
   if end > 0 {
-    links_below_pair_up(rows, end - 1)
-    links_mirror(rows, end - 1, end - 1)
+    arcs_below_pair_up(rows, end - 1)
+    arcs_mirror(rows, end - 1, end - 1)
   }
 }
 
-// The first rows have as many links to a node as it has to them.
-proof fn links_mirror(rows: [List<Id>], node: Int, end: Int) {
+// The first rows have as many arcs to a node as it has to them.
+proof fn arcs_mirror(rows: [List<Id>], node: Int, end: Int) {
   require is_undirected(rows), 0 <= end <= node < rows.size
   claim rows[..end].sum(row => count_below(row, node + 1))
     == rows[..end].sum(row => count_below(row, node)) + count_below(rows[node], end)
 
   if end > 0 {
-    links_mirror(rows, node, end - 1)
+    arcs_mirror(rows, node, end - 1)
 
     // The last of those rows has the node just if the node's row has it.
     one_more_below(rows[end - 1], node)

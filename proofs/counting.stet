@@ -1,6 +1,6 @@
 // `visit_triangles` meets each triangle once, on a path that ends at its busiest node, and begins
 // at whichever of the others has the longer row. Its three loops are at (start, middle, j), which
-// are the first two nodes of that path and the position of its second link.
+// are the first two nodes of that path and the position of its second arc.
 
 part of edges
 
@@ -12,58 +12,58 @@ spec fn Edges.is_quieter(self, a: Int, b: Int) -> Bool {
   @degree(a) < @degree(b) or (@degree(a) == @degree(b) and a < b)
 }
 
-spec fn Edges.are_upward_links(self, row: [Link], node: Int) -> Bool {
+spec fn Edges.are_upward_arcs(self, row: [Arc], node: Int) -> Bool {
   is_ascending(row)
-    and (every link in row {
-      link.neighbor < @starts.size - 1
-        and link.edge == @between(node, link.neighbor)
-        and @is_quieter(node, link.neighbor)
+    and (every arc in row {
+      arc.neighbor < @starts.size - 1
+        and arc.edge == @between(node, arc.neighbor)
+        and @is_quieter(node, arc.neighbor)
     })
     and every other in 0..@starts.size - 1 {
       @between(node, other) < 0
         or not @is_quieter(node, other)
-        or any link in row { link.neighbor == other }
+        or any arc in row { arc.neighbor == other }
     }
 }
 
-spec fn Edges.is_oriented(self, upward: [List<Link>]) -> Bool {
-  upward.size == @starts.size - 1 and every node, row in upward { @are_upward_links(row, node) }
+spec fn Edges.is_oriented(self, upward: [List<Arc>]) -> Bool {
+  upward.size == @starts.size - 1 and every node, row in upward { @are_upward_arcs(row, node) }
 }
 
-// Whether `edge_to` has the edge of each of these links, and nothing else.
-spec fn is_marked(edge_to: [EdgeId?], row: [Link]) -> Bool {
-  (every link in row {
-    link.neighbor < edge_to.size and edge_to[link.neighbor] == link.edge
+// Whether `edge_to` has the edge of each of these arcs, and nothing else.
+spec fn is_marked(edge_to: [EdgeId?], row: [Arc]) -> Bool {
+  (every arc in row {
+    arc.neighbor < edge_to.size and edge_to[arc.neighbor] == arc.edge
   })
     and every node, edge in edge_to {
-      edge is none or any link in row { link.neighbor == node }
+      edge is none or any arc in row { arc.neighbor == node }
     }
 }
 
-// The position of the link from a to b in a's row, or -1 if there's none.
-spec fn link_at(upward: [List<Link>], a: Int, b: Int) -> Int {
+// The position of the arc from a to b in a's row, or -1 if there's none.
+spec fn arc_at(upward: [List<Arc>], a: Int, b: Int) -> Int {
   opaque
 
   claim result == -1
     or (0 <= a < upward.size and 0 <= result < upward[a].size and upward[a][result].neighbor == b)
   claim if 0 <= a < upward.size {
-    result >= 0 or every link in upward[a] { link.neighbor != b }
+    result >= 0 or every arc in upward[a] { arc.neighbor != b }
   }
 
-  if 0 <= a < upward.size { upward[a].find_where(link => link.neighbor == b) else -1 } else { -1 }
+  if 0 <= a < upward.size { upward[a].find_where(arc => arc.neighbor == b) else -1 } else { -1 }
 }
 
 // Whether a path can begin by going from a to b.
-spec fn leads_to(upward: [List<Link>], a: Int, b: Int) -> Bool {
+spec fn leads_to(upward: [List<Arc>], a: Int, b: Int) -> Bool {
   0 <= a < upward.size
     and 0 <= b < upward.size
-    and (link_at(upward, a, b) >= 0 or link_at(upward, b, a) >= 0)
+    and (arc_at(upward, a, b) >= 0 or arc_at(upward, b, a) >= 0)
     and (upward[b].size < upward[a].size or (upward[b].size == upward[a].size and b < a))
 }
 
 // Whether the path through a, b and c goes round a triangle, and has been followed.
 spec fn is_followed(
-  upward: [List<Link>],
+  upward: [List<Arc>],
   a: Int,
   b: Int,
   c: Int,
@@ -71,10 +71,10 @@ spec fn is_followed(
   middle: Int,
   j: Int,
 ) -> Bool {
-  second = link_at(upward, b, c)
+  second = arc_at(upward, b, c)
   leads_to(upward, a, b)
     and second >= 0
-    and link_at(upward, a, c) >= 0
+    and arc_at(upward, a, c) >= 0
     and (a < start or (a == start and (b < middle or (b == middle and second < j))))
 }
 
@@ -82,7 +82,7 @@ spec fn Edges.is_met(
   self,
   edge: Int,
   c: Int,
-  upward: [List<Link>],
+  upward: [List<Arc>],
   start: Int,
   middle: Int,
   j: Int,
@@ -100,7 +100,7 @@ spec fn Edges.is_met(
 spec fn Edges.count_met(
   self,
   edge: Int,
-  upward: [List<Link>],
+  upward: [List<Arc>],
   start: Int,
   middle: Int,
   j: Int,
@@ -111,7 +111,7 @@ spec fn Edges.count_met(
 spec fn Edges.is_counted_to(
   self,
   counts: [u32],
-  upward: [List<Link>],
+  upward: [List<Arc>],
   start: Int,
   middle: Int,
   j: Int,
@@ -133,10 +133,10 @@ spec fn one_more(counts: [u32], edge: Int) -> [u32] {
 spec fn Edges.is_step(
   self,
   edge: Int,
-  upward: [List<Link>],
+  upward: [List<Arc>],
   edge_to: [EdgeId?],
   start: Int,
-  first: Link,
+  first: Arc,
   j: Int,
 ) -> Bool {
   first.neighbor < upward.size
@@ -154,10 +154,10 @@ spec fn Edges.is_step(
 proof fn counts_one_more(
   edges: Edges,
   edge: Size,
-  upward: [List<Link>],
+  upward: [List<Arc>],
   edge_to: [EdgeId?],
   start: Size,
-  first: Link,
+  first: Arc,
   j: Size,
 ) {
   require edges.is_oriented(upward), edge < edges.ends.size, leads_to(upward, start, first.neighbor)
@@ -167,10 +167,10 @@ proof fn counts_one_more(
 
   spec middle = first.neighbor
   spec high = upward[middle][j].neighbor
-  spec is_triangle = link_at(upward, start, high) >= 0
-  prove edges.are_upward_links(upward[start], start)
-    and edges.are_upward_links(upward[middle], middle)
-  prove link_at(upward, middle, high) == j
+  spec is_triangle = arc_at(upward, start, high) >= 0
+  prove edges.are_upward_arcs(upward[start], start)
+    and edges.are_upward_arcs(upward[middle], middle)
+  prove arc_at(upward, middle, high) == j
   prove edges.is_quieter(middle, high)
   prove if edge_to[high] is some(third) {
     is_triangle and third == edges.between(start, high) and edges.is_quieter(start, high)
@@ -208,7 +208,7 @@ proof fn counts_one_more(
 
 proof fn follows_one_more(
   edges: Edges,
-  upward: [List<Link>],
+  upward: [List<Arc>],
   a: Int,
   b: Int,
   c: Int,
@@ -219,60 +219,54 @@ proof fn follows_one_more(
   require edges.is_oriented(upward), leads_to(upward, start, middle), j < upward[middle].size
 
   spec is_next =
-    a == start and b == middle and c == upward[middle][j].neighbor and link_at(upward, a, c) >= 0
+    a == start and b == middle and c == upward[middle][j].neighbor and arc_at(upward, a, c) >= 0
   spec was_followed = is_followed(upward, a, b, c, start, middle, j)
   claim Int(is_followed(upward, a, b, c, start, middle, j + 1)) == Int(was_followed) + Int(is_next)
   claim if was_followed { edges.is_quieter(a, c) and edges.is_quieter(b, c) }
 }
 
-proof fn begins_a_row(
-  edges: Edges,
-  counts: [u32],
-  upward: [List<Link>],
-  start: Size,
-  links: [Link],
-) {
+proof fn begins_a_row(edges: Edges, counts: [u32], upward: [List<Arc>], start: Size, arcs: [Arc]) {
   require edges.is_oriented(upward),
     upward.size < 1 << 32,
-    is_ascending(links),
-    edges.are_links_of(links, start)
+    is_ascending(arcs),
+    edges.are_arcs_of(arcs, start)
   require edges.is_counted_to(counts, upward, start, 0, 0)
-  claim edges.is_counted_to(counts, upward, start, next_neighbor(links, 0), 0)
+  claim edges.is_counted_to(counts, upward, start, next_neighbor(arcs, 0), 0)
 
-  prove every b in 0..next_neighbor(links, 0) { not leads_to(upward, start, b) }
+  prove every b in 0..next_neighbor(arcs, 0) { not leads_to(upward, start, b) }
 }
 
-proof fn ends_a_link(
+proof fn ends_an_arc(
   edges: Edges,
   counts: [u32],
-  upward: [List<Link>],
+  upward: [List<Arc>],
   start: Size,
-  links: [Link],
+  arcs: [Arc],
   at: Size,
 ) {
   require edges.is_oriented(upward),
     upward.size < 1 << 32,
-    is_ascending(links),
-    edges.are_links_of(links, start)
-  require at < links.size, start < upward.size
+    is_ascending(arcs),
+    edges.are_arcs_of(arcs, start)
+  require at < arcs.size, start < upward.size
 
-  spec middle = links[at].neighbor
+  spec middle = arcs[at].neighbor
   spec j = if leads_to(upward, start, middle) { upward[middle].size } else { 0 }
   claim if edges.is_counted_to(counts, upward, start, middle, j) {
-    edges.is_counted_to(counts, upward, start, next_neighbor(links, at + 1), 0)
+    edges.is_counted_to(counts, upward, start, next_neighbor(arcs, at + 1), 0)
   }
 
-  prove every b in middle + 1..next_neighbor(links, at + 1) { not leads_to(upward, start, b) }
+  prove every b in middle + 1..next_neighbor(arcs, at + 1) { not leads_to(upward, start, b) }
 }
 
-proof fn ends_a_row(edges: Edges, counts: [u32], upward: [List<Link>], start: Size) {
+proof fn ends_a_row(edges: Edges, counts: [u32], upward: [List<Arc>], start: Size) {
   require upward.size < 1 << 32
   claim if edges.is_counted_to(counts, upward, start, 1 << 32, 0) {
     edges.is_counted_to(counts, upward, start + 1, 0, 0)
   }
 }
 
-proof fn all_are_counted(edges: Edges, edge: Size, upward: [List<Link>]) {
+proof fn all_are_counted(edges: Edges, edge: Size, upward: [List<Arc>]) {
   require edges.is_oriented(upward), edge < edges.ends.size
   claim edges.count_met(edge, upward, upward.size, 0, 0) == edges.triangles(edge, _ => true)
 
@@ -285,9 +279,9 @@ proof fn all_are_counted(edges: Edges, edge: Size, upward: [List<Link>]) {
   }
 }
 
-proof fn points_one_way(edges: Edges, upward: [List<Link>], a: Int, b: Int) {
+proof fn points_one_way(edges: Edges, upward: [List<Arc>], a: Int, b: Int) {
   require edges.is_oriented(upward), 0 <= a < upward.size, 0 <= b < upward.size
-  claim (link_at(upward, a, b) >= 0) == (edges.between(a, b) >= 0 and edges.is_quieter(a, b))
-  claim (link_at(upward, b, a) >= 0) == (edges.between(a, b) >= 0 and edges.is_quieter(b, a))
+  claim (arc_at(upward, a, b) >= 0) == (edges.between(a, b) >= 0 and edges.is_quieter(a, b))
+  claim (arc_at(upward, b, a) >= 0) == (edges.between(a, b) >= 0 and edges.is_quieter(b, a))
   claim a != b or edges.between(a, b) < 0
 }

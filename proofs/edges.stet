@@ -15,25 +15,25 @@ spec fn is_between(edge: (Id, Id), a: Int, b: Int) -> Bool {
   (edge.0 == a and edge.1 == b) or (edge.0 == b and edge.1 == a)
 }
 
-spec fn is_ascending(row: [Link]) -> Bool {
+spec fn is_ascending(row: [Arc]) -> Bool {
   every j in 0..row.size {
     every i in 0..j { row[i].neighbor < row[j].neighbor }
   }
 }
 
-// Whether a row has a link for each of a node's edges, and no others, sorted by neighbor.
-spec fn is_row(row: [Link], node: Int, ends: [(Id, Id)]) -> Bool {
+// Whether a row has an arc for each of a node's edges, and no others, sorted by neighbor.
+spec fn is_row(row: [Arc], node: Int, ends: [(Id, Id)]) -> Bool {
   is_ascending(row)
-    and (every link in row {
-      link.edge < ends.size and is_between(ends[link.edge], node, link.neighbor)
+    and (every arc in row {
+      arc.edge < ends.size and is_between(ends[arc.edge], node, arc.neighbor)
     })
     and every edge, (a, b) in ends {
-      (a != node and b != node) or any link in row { link.edge == edge }
+      (a != node and b != node) or any arc in row { arc.edge == edge }
     }
 }
 
-spec fn is_row_at(links: [Link], start: Int, end: Int, node: Int, ends: [(Id, Id)]) -> Bool {
-  0 <= start <= end <= links.size and is_row(links[start..end], node, ends)
+spec fn is_row_at(arcs: [Arc], start: Int, end: Int, node: Int, ends: [(Id, Id)]) -> Bool {
+  0 <= start <= end <= arcs.size and is_row(arcs[start..end], node, ends)
 }
 
 // Whether each row has a range of its own size.
@@ -55,35 +55,35 @@ spec fn is_listed_before(ends: [(Id, Id)], graph: Adjacency, low: Int, high: Int
 }
 
 // Whether the part of each node's range that has been filled is its row, for the edges so far.
-spec fn is_laid_out(links: [Link], starts: [Size], next_free: [Size], ends: [(Id, Id)]) -> Bool {
+spec fn is_laid_out(arcs: [Arc], starts: [Size], next_free: [Size], ends: [(Id, Id)]) -> Bool {
   next_free.size == starts.size and every node in 0..starts.size - 1 {
     next_free[node] <= starts[node + 1]
-      and is_row_at(links, starts[node], next_free[node], node, ends)
+      and is_row_at(arcs, starts[node], next_free[node], node, ends)
   }
 }
 
-proof fn row_has_room(graph: Adjacency, row: [Link], node: Id, missing: Id, ends: [(Id, Id)]) {
+proof fn row_has_room(graph: Adjacency, row: [Arc], node: Id, missing: Id, ends: [(Id, Id)]) {
   require is_row(row, node, ends), graph.joins(node, missing)
   require every (a, b) in ends { graph.joins(a, b) and not is_between((a, b), node, missing) }
   claim row.size < graph.rows[node].size
 
-  spec longer = row + [Link { neighbor: missing, edge: 0 }]
-  pigeonhole(longer, link => link.neighbor, graph.rows[node])
+  spec longer = row + [Arc { neighbor: missing, edge: 0 }]
+  pigeonhole(longer, arc => arc.neighbor, graph.rows[node])
 }
 
-proof fn row_is_full(graph: Adjacency, row: [Link], node: Size, ends: [(Id, Id)]) {
+proof fn row_is_full(graph: Adjacency, row: [Arc], node: Size, ends: [(Id, Id)]) {
   require node < graph.rows.size, is_row(row, node, ends)
   require is_listed_before(ends, graph, graph.rows.size, 0)
   claim row.size >= graph.rows[node].size
 
-  spec neighbors = row.map(link => link.neighbor)
+  spec neighbors = row.map(arc => arc.neighbor)
 
   pigeonhole(graph.rows[node], id => id, neighbors)
 }
 
 // Adding the next edge at the ends of its two rows keeps every row right.
 proof fn stays_laid_out(
-  links: [Link],
+  arcs: [Arc],
   starts: [Size],
   next_free: [Size],
   ends: [(Id, Id)],
@@ -96,15 +96,15 @@ proof fn stays_laid_out(
     every i in 0..j { starts[i] <= starts[j] }
   }
 
-  require is_laid_out(links, starts, next_free, ends)
-  require next_free[low] < starts[low + 1] <= links.size,
-    next_free[high] < starts[high + 1] <= links.size
+  require is_laid_out(arcs, starts, next_free, ends)
+  require next_free[low] < starts[low + 1] <= arcs.size,
+    next_free[high] < starts[high + 1] <= arcs.size
   require every (a, b) in ends { a < b and (a < low or (a == low and b < high)) }
 
   spec edge = EdgeId(ends.size)
-  spec written = links
-    .with_item_at(next_free[low], Link { neighbor: high, edge })
-    .with_item_at(next_free[high], Link { neighbor: low, edge })
+  spec written = arcs
+    .with_item_at(next_free[low], Arc { neighbor: high, edge })
+    .with_item_at(next_free[high], Arc { neighbor: low, edge })
   spec end = next_free[node] + Int(node == low or node == high)
   claim is_row_at(written, starts[node], end, node, ends + [(low, high)])
 }

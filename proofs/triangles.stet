@@ -1,16 +1,16 @@
 part of edges
 
-spec fn Edges.are_links_of(self, row: [Link], node: Int) -> Bool {
-  (every link in row {
-    link.neighbor < @starts.size - 1 and link.edge == @between(node, link.neighbor)
+spec fn Edges.are_arcs_of(self, row: [Arc], node: Int) -> Bool {
+  (every arc in row {
+    arc.neighbor < @starts.size - 1 and arc.edge == @between(node, arc.neighbor)
   })
     and every other in 0..@starts.size - 1 {
-      @between(node, other) < 0 or any link in row { link.neighbor == other }
+      @between(node, other) < 0 or any arc in row { arc.neighbor == other }
     }
 }
 
 // The neighbor at this position in a row, or past its end, a number above them all.
-spec fn next_neighbor(row: [Link], at: Int) -> Int {
+spec fn next_neighbor(row: [Arc], at: Int) -> Int {
   if 0 <= at < row.size { row[at].neighbor } else { 1 << 32 }
 }
 
@@ -22,35 +22,35 @@ spec fn Edges.far_end(self, edge: Int, side: Int) -> Int {
 }
 
 // Each triangle's corner is in the row of either end, so a step along that row passes at most one.
-proof fn sides_at_a_link(
+proof fn sides_at_an_arc(
   edges: Edges,
   edge: EdgeId,
   is_gone: [Bool],
   near: Id,
   far: Id,
-  row: [Link],
+  row: [Arc],
   at: Size,
 ) {
   require edge < edges.ends.size,
     is_gone.size == edges.ends.size,
     is_between(edges.ends[edge], near, far)
-  require is_ascending(row), edges.are_links_of(row, near), at < row.size
+  require is_ascending(row), edges.are_arcs_of(row, near), at < row.size
 
-  spec link = row[at]
-  spec other = edges.between(far, link.neighbor)
-  spec is_whole = other >= 0 and not is_gone[link.edge] and not is_gone[other]
+  spec arc = row[at]
+  spec other = edges.between(far, arc.neighbor)
+  spec is_whole = other >= 0 and not is_gone[arc.edge] and not is_gone[other]
   claim every side: EdgeId {
     not edges.share_a_triangle(edge, side, is_gone)
       or (edges.between(far, edges.far_end(edge, side)) >= 0
-        and not (link.neighbor < edges.far_end(edge, side) < next_neighbor(row, at + 1)))
+        and not (arc.neighbor < edges.far_end(edge, side) < next_neighbor(row, at + 1)))
   }
 
   claim every side: EdgeId {
-    (edges.share_a_triangle(edge, side, is_gone) and edges.far_end(edge, side) == link.neighbor)
-      == (is_whole and (side == link.edge or side == other))
+    (edges.share_a_triangle(edge, side, is_gone) and edges.far_end(edge, side) == arc.neighbor)
+      == (is_whole and (side == arc.edge or side == other))
   }
 
-  claim other != link.edge
+  claim other != arc.edge
 
   prove every side: EdgeId {
     not edges.share_a_triangle(edge, side, is_gone)
