@@ -148,7 +148,8 @@ pub fn Chains.groups_at(self, k: Int) -> List<Size> {
   found
 }
 
-// Returns the group that holds this edge at k. It has more edges than this takes steps.
+// Returns the group that holds this edge at k, by climbing from the edge's home. Each group on the
+// way has a shell that's part of the answer, so the climb costs less than listing that answer.
 pub fn Chains.group_of(self, edge: EdgeId, k: Int) -> Size? {
   require edge < @homes.size
   claim if result is some(at) {

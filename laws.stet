@@ -291,9 +291,9 @@ spec fn Graph.is_crossed(self, members: [Node], side: [Node]) -> Bool {
   }
 }
 
-// In either tree, two groups only share a member if one lies inside the other, is deeper, and is
-// clear of its shell. So a member is in just one shell, and a group's parent is the deepest group
-// that holds it.
+// In any of the three trees, two groups only share a member if one lies inside the other, is
+// deeper, and is clear of its shell. So a member is in just one shell, and a group's parent is the
+// deepest group that holds it.
 pub proof fn groups_that_meet_nest<Member: Key + Copy + Owned>(
   tree: Tree<Member>,
   outer: Size,

@@ -6,9 +6,9 @@ import ./pieces { Piece, describes, find_pieces, is_forest, size_of_children, si
 import ./proofs/lists { has_no_repeats, is_rising }
 import ./proofs/web { Web, links_connect, no_cut_parts, stays_connected }
 
-// A connected piece of a k-core or a k-truss. A piece that stays the same for several values of k
-// is one group, with the largest of them. `parent` and `children` are positions in the tree's
-// `groups`.
+// A connected piece of a k-core or a k-truss, or a community at k. One that stays the same for
+// several values of k is one group, with the largest of them. `parent` and `children` are positions
+// in the tree's `groups`.
 pub type Group {
   pub readonly k: Int,
   pub readonly parent: Size?,
@@ -24,7 +24,7 @@ pub type Group {
 pub type Tree<Member: Owned> {
   // The deepest come last, so each comes after its parent.
   pub readonly groups: List<Group>,
-  // The positions of the groups with no parent, one for each connected piece of the graph.
+  // The positions of the outermost groups, which have no parent.
   pub readonly roots: List<Size>,
   items: List<Member>,
 } where groups.all(group => is_nested(group, groups))
@@ -139,7 +139,7 @@ internal spec fn Group.shell_in<T: Exact>(self, items: [T]) -> [T] {
   if @start <= @deeper <= items.size { items[@start..@deeper] } else { [] }
 }
 
-// Whether no member is stored twice. Both kinds of tree claim this when they're made.
+// Whether no member is stored twice. All three kinds of tree claim this when they're made.
 pub spec fn Tree.has_each_once(self) -> Bool {
   every j in 0..@items.size {
     every i in 0..j { not identical(@items[i], @items[j]) }

@@ -32,7 +32,7 @@ pub fn edges_of(shape: Shape, size: Int, edit rng: random.Rng) -> Edges {
       }
     }
     // Short runs of nodes are linked within themselves, some thinly and some densely. The runs
-    // overlap, so both trees are deep and have many branches.
+    // overlap, so all three trees are deep and have many branches.
     :clusters => for _ in 0..size / 12 {
       width = 2 + rng.below(20)
       first = rng.below(size)
