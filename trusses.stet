@@ -8,9 +8,7 @@ import ./chains {
   Chains, depth_is_least, home_is_as_deep, is_chained_at, are_sides, is_chained, is_whole,
   least_depth,
 }
-import ./edges {
-  EdgeId, Edges, fewer_triangles, has_a_triangle, loses_a_triangle, too_many_edges, triangles_fit,
-}
+import ./edges { EdgeId, Edges, has_a_triangle, loses_a_triangle, too_many_edges, triangles_fit }
 import ./naming { id_of, pair_of }
 import ./nesting { Tree, is_piece, is_tree_of, piece_is_connected, piece_is_whole, tree_of }
 import ./peel { Peel }

@@ -246,17 +246,6 @@ proof fn community_is_a_group<Node: Key + Copy + Owned>(
   }
 }
 
-proof fn first_edges_differ<Node: Key + Copy + Owned>(communities: Communities<Node>, k: Int) {
-  spec chains = communities.chains
-  claim every at: Size, other: Size {
-    if chains.spans(at, k)
-        and chains.spans(other, k)
-        and chains.first_edge(at) == chains.first_edge(other) {
-      at == other
-    }
-  }
-}
-
 proof fn communities_are_groups<Node: Key + Copy + Owned>(communities: Communities<Node>, k: Int) {
   spec chains = communities.chains
   claim every found: Community<Node> {
@@ -280,8 +269,6 @@ proof fn communities_are_groups<Node: Key + Copy + Owned>(communities: Communiti
       or at == other
       or chains.first_edge(at) != chains.first_edge(other)
   }
-
-  first_edges_differ(communities, k)
 }
 
 proof fn lists_its_groups<Node: Key + Copy + Owned>(

@@ -59,11 +59,6 @@ proof fn sides_at_an_arc(
   }
 }
 
-pub proof fn fewer_triangles(edges: Edges, edge: Int, few: fn(Int) -> Bool, many: fn(Int) -> Bool) {
-  require every side in 0..edges.ends.size { not few(side) or many(side) }
-  claim edges.triangles(edge, few) <= edges.triangles(edge, many)
-}
-
 // Each of an edge's triangles has a corner of its own, which isn't one of the edge's two ends.
 pub proof fn triangles_fit(edges: Edges, edge: Size, is_kept: fn(Int) -> Bool) {
   require edge < edges.ends.size
