@@ -48,9 +48,15 @@ pub fn Communities.of_node(self, node: Node, k: Int) -> List<Community<Node>> {
 
   proof communities_are_groups(self, k)
   proof nodes_are_reached(self, node)
-  around = @chains.groups_around(@trusses.edges, id_of(@trusses.names, node) else return [])
-  groups = around.keys().filter(at => @chains.is_at(at, k))
+  id = id_of(@trusses.names, node) else return []
+  groups = @chains.groups_around(@trusses.edges, id).keys().filter(at => @chains.is_at(at, k))
   prove has_no_repeats(groups)
+
+  // These are just the groups that span k and have an edge at the node.
+  prove every at: Size {
+    groups.has(at) == (@chains.spans(at, k) and @chains.reaches(@trusses.edges, at, id))
+  }
+
   @listed(groups)
 }
 
