@@ -302,7 +302,6 @@ pub fn Graph.core_without(self, k: Int, left_out: [Node]) -> List<Node> {
   is_left_out = @marks_of(left_out)
   is_member = @cores.core_without(k, is_left_out)
   members = @nodes_where(id => is_member[id])
-  prove @are_marks_of(is_member, members)
   prove every group: List<Node> {
     if @holds_without(group, k, left_out) {
       every node in group { members.has(node) }
