@@ -3,7 +3,7 @@
 part shortlists, proofs/edges, proofs/triangles, proofs/counting, proofs/shortlists
 
 import ./adjacency { Adjacency, Id }
-import ./proofs/lists { has_no_repeats, is_rising }
+import ./proofs/lists { has_no_repeats, strictly_rises }
 
 pub type EdgeId = u32
 
@@ -46,7 +46,7 @@ pub fn Edges.of(graph: Adjacency) -> Edges {
     invariant next_free.sum() == starts.sum() + 2 * ends.size and next_free.last() == starts.last()
 
     higher = row.filter(neighbor => neighbor > low).sorted()
-    prove is_rising(higher)
+    prove strictly_rises(higher)
     prove every id: Id { higher.has(id) == (id > low and row.has(id)) }
     for at, high in higher {
       invariant are_edges(ends, graph.rows.size)
@@ -120,7 +120,7 @@ pub fn Edges.nodes_of(self, edges: [EdgeId]) -> List<Id> {
     result.has(node) == any edge in edges { @ends[edge].0 == node or @ends[edge].1 == node }
   }
 
-  claim is_rising(result)
+  claim strictly_rises(result)
   claim terminates
   claim never panics
 

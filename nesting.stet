@@ -3,7 +3,7 @@
 part proofs/nesting
 
 import ./pieces { Piece, describes, find_pieces, is_forest, size_of_children, size_of_roots }
-import ./proofs/lists { has_no_repeats, is_rising }
+import ./proofs/lists { has_no_repeats, strictly_rises }
 import ./proofs/web { Web, links_connect, no_cut_parts, stays_connected }
 
 // A connected piece of a k-core or a k-truss, or a community at k. One that stays the same for
@@ -154,7 +154,7 @@ spec fn match_parents(groups: [Group], roots: [Size]) -> Bool {
 }
 
 spec fn are_children(children: [Size], parent: Int, groups: [Group]) -> Bool {
-  is_rising(children)
+  strictly_rises(children)
     and (every child in children {
       child < groups.size and (groups[child].parent else -1) == parent
     })

@@ -3,7 +3,7 @@
 part proofs/pieces, proofs/forest
 
 import graph { UnionFind }
-import ./proofs/lists { has_no_repeats, is_rising }
+import ./proofs/lists { has_no_repeats, strictly_rises }
 import ./proofs/web { Web, links_connect, no_cut_parts, stays_connected }
 
 // A piece that has an item of rank k, and none that's shallower. Its shell is those of rank k, and

@@ -12,7 +12,7 @@ import ./edges { EdgeId, Edges, has_a_triangle, loses_a_triangle, too_many_edges
 import ./naming { id_of, pair_of }
 import ./nesting { Tree, is_piece, is_tree_of, piece_is_connected, piece_is_whole, tree_of }
 import ./peel { Peel }
-import ./proofs/lists { counts_no_more, goes_deeper, has_no_repeats, is_rising }
+import ./proofs/lists { counts_no_more, goes_deeper, has_no_repeats, strictly_rises }
 import ./proofs/web { Web }
 
 // The trusses of a graph as it was when they were worked out. Later edits don't change them.

@@ -51,7 +51,7 @@ proof fn names_a_community<Node: Key + Copy + Owned>(
   require at < chains.tree.groups.size, found.depth == chains.depth(at)
   require trusses.are_names_of(found.edges, edges), communities.are_ids_of(nodes, found.nodes)
   require every edge: EdgeId { edges.has(edge) == chains.members(at).has(edge) }
-  require is_rising(edges), is_rising(nodes)
+  require strictly_rises(edges), strictly_rises(nodes)
   require every node: Id {
     nodes.has(node) == any edge in edges { touches(trusses.edges.ends[edge], node) }
   }

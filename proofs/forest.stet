@@ -1,7 +1,7 @@
 part of pieces
 
 spec fn are_orphans(orphans: [Size], pieces: [Piece]) -> Bool {
-  is_rising(orphans)
+  strictly_rises(orphans)
     and (every at in orphans { at < pieces.size and pieces[at].parent is none })
     and every at, piece in pieces {
       piece.parent is not none or any orphan in orphans { orphan == at }

@@ -7,7 +7,7 @@ pub spec fn has_no_repeats<T: Exact + Equal>(items: [T]) -> Bool {
 }
 
 // Whether each item is greater than all those before it.
-pub spec fn is_rising<T: Exact + Ordered>(items: [T]) -> Bool {
+pub spec fn strictly_rises<T: Exact + Ordered>(items: [T]) -> Bool {
   every j in 0..items.size {
     every i in 0..j { items[i] < items[j] }
   }
